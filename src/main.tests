@@ -1,4 +1,6 @@
 // These tests run the real server on a simulated network, disk and clock.
+import json
+import tasks
 import server/access_test { Customer }
 import server/request_search
 import server/scenarios { TestClient, anonymous, as_user, kill, start }
@@ -14,6 +16,17 @@ fn log_in(name: Str) -> TestClient {
     .with_login(anonymous().post("/login", "name={name}&password={name}+password", :form))
 }
 
+// Returns the new audit's path.
+fn new_audit(lead: TestClient, name: Str) -> Text {
+  "/audits/{lead.post("/audits", json.object().put("name", name).finish()).text_at("id")}"
+}
+
+fn join_as(lead: TestClient, audit: Str, name: Str, role: Str) -> TestClient {
+  person = sign_up(name)
+  expect lead.put("{audit}/people/{name}", json.object().put("role", role).finish()).status() == 204
+  person
+}
+
 test "an audit is started once for each idempotency key, even across a crash" with scenarios {
   with_server(() => {
     ann = sign_up("ann").with_header("idempotency-key", "k")
@@ -25,15 +38,64 @@ test "an audit is started once for each idempotency key, even across a crash" wi
   })
 }
 
+test "a lead adds and removes people, and outsiders can't tell that the audit exists"
+    with scenarios {
+  with_server(() => {
+    ann = sign_up("ann")
+    audit = new_audit(ann, "Shop")
+    tess = join_as(ann, audit, "tess", "tester")
+    expect tess.get("/audits").text_at("audits.0.role") == "tester"
+    expect tess.get("{audit}/people").int_at("people.size") == 2
+    expect tess.put("{audit}/people/tess", `{"role":"lead"}`).status() == 403
+    expect ann.put("{audit}/people/nobody", `{"role":"client"}`).status() == 404
+    expect ann.delete("{audit}/people/ann").status() == 409
+
+    expect ann.delete("{audit}/people/tess").status() == 204
+    expect tess.get("/audits").int_at("audits.size") == 0
+    expect tess.get("{audit}/people").body == tess.get("/audits/none/people").body
+    expect tess.get("{audit}/people").status() == 404
+  })
+}
+
+test "when two leads remove each other at once, one stays" with scenarios {
+  with_server(() => {
+    ann = sign_up("ann")
+    audit = new_audit(ann, "Shop")
+    removals = [(join_as(ann, audit, "bo", "lead"), "ann"), (ann, "bo")]
+    statuses = simulate(only: [], () => tasks.map_index(2, i => {
+      removals[i].0.delete("{audit}/people/{removals[i].1}").status()
+    }))
+
+    expect statuses.sorted() == [204, 404]
+  })
+}
+
 // The searches below find each route by themselves, and copy the requests that are sent here.
 fn set_up_customer(name: Str) -> Customer {
   (lead, spare) = (sign_up(name), log_in(name))
-  Customer { people: [lead], leavers: [(spare, spare.new_request("POST", "/logout", ""))] }
+  audit = new_audit(lead, name)
+  tester = join_as(lead, audit, "{name}-tester", "tester")
+  developer = join_as(lead, audit, "{name}-developer", "developer")
+  client = join_as(lead, audit, "{name}-client", "client")
+  leaver = join_as(lead, audit, "{name}-leaver", "lead")
+  Customer {
+    people: [lead, tester, developer, client],
+    refused: [(client, "/audits/:audit/*")],
+    leavers: [
+      (spare, spare.new_request("POST", "/logout", "")),
+      (leaver, lead.new_request("DELETE", "{audit}/people/{name}-leaver", "")),
+    ],
+  }
 }
 
 test "each route keeps audits apart" with scenarios {
   set_time_limit(5m)
-  access_test.run(with_server, set_up_customer)
+
+  // Accounts belong to no audit, so a lead may name anyone's. That gives the lead nothing of
+  // theirs.
+  access_test.run(with_server, set_up_customer, [
+    :shared_input("PUT /audits/:audit/people/:name", "name"),
+  ])
 }
 
 test "no sequence of requests breaks a rule" (seed: request_search.Seed) with scenarios {

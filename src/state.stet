@@ -2,8 +2,10 @@
 import server/private_rows { Private }
 import server/saved_state { Tx }
 import server/store
+import ./roles { Action, Role }
 
 const max_audits_per_creator = 1_000
+const max_people = 200
 
 pub type AuditName = Text where 1 <= it.size <= 200 and not it.is_blank()
 pub data Audit { name: AuditName, creator: Text }
@@ -16,21 +18,34 @@ pub AuditIndexes is store.Indexes<Text, Private<Audit>> {
   }
 }
 
+pub data SeatIndexes { member: store.Index<Text> }
+
+pub SeatIndexes is store.Indexes<(Text, Text), Role> {
+  fn add_keys(edit self, key: (Text, Text), _role: Role) { @member.add(key.1) }
+}
+
 // Every key begins with an audit's id, and that id is the owner of each `Private` row.
 pub type State {
   pub audits: store.Table<Text, Private<Audit>, store.InMemory, AuditIndexes> = store.Table(),
+
+  // By audit and member. These aren't `Private`, since they decide who gets to read the rest.
+  pub seats: store.Table<(Text, Text), Role, store.InMemory, SeatIndexes> = store.Table(),
 }
 
 pub State is store.Tables
 
 pub const database = saved_state.Database<State>.new()
 
+pub fn State.allows(self, audit: Str, member: Str, action: Action) -> Bool {
+  @seats.get((audit, member)) is some(role) and roles.may(role, action)
+}
+
 pub State is saved_state.Stored {
   keeps_members = true
 
   fn rules(before: State, after: State, edit tx: Tx) {
     // A new table won't compile until it's listed here.
-    State { audits } = after
+    State { audits, seats } = after
 
     audits_are_kept = audits.all_old_rows(before.audits, _ => false)
     tx.guard_rule("an audit is never replaced or removed", audits_are_kept)
@@ -39,6 +54,25 @@ pub State is saved_state.Stored {
       "a member creates at most 1,000 audits",
       audits.count_by(it => it.creator, tx.user_id) <= max_audits_per_creator,
       message: "You have created too many audits.",
+    )
+
+    seated_by_lead = seats.all_changes(before.seats, ((audit, member), _, _) => {
+      is_creator = not before.audits.has(audit) and audits.has(audit) and member == tx.user_id
+      is_creator or before.allows(audit, tx.user_id, :set_people)
+    })
+
+    tx.guard_rule("only a lead changes who is in an audit", seated_by_lead)
+
+    has_lead = seats.all_changes(before.seats, ((audit, _), _, _) => {
+      seats.all().under(audit).values().has(:lead)
+    })
+
+    tx.guard_rule("an audit always has a lead", has_lead, message: "An audit needs a lead.")
+
+    tx.guard_rule(
+      "an audit has at most 200 people",
+      seats.all_changes(before.seats, ((audit, _), _, _) => seats.count_under(audit) <= max_people),
+      message: "This audit has too many people.",
     )
   }
 }

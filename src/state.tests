@@ -1,10 +1,15 @@
 // These tests break each rule in `State.rules` on purpose. The routes never do, so nothing else
 // would notice if a rule were weakened or removed.
 
-// Returns whether the rules let `user_id` make this edit to a State in which Ann has the audit "a".
+// Returns whether the rules let `user_id` make this edit to a State that has the audit "a". Ann is
+// its lead, Dev its developer, Tess its tester and Cy its client.
 fn is_allowed(user_id: Str, make_edit: fn(edit State)) -> Bool {
   var before = State {}
   add_audit(edit before, "a", "ann")
+  before.seats.put(("a", "ann"), :lead)
+  before.seats.put(("a", "dev"), :developer)
+  before.seats.put(("a", "tess"), :tester)
+  before.seats.put(("a", "cy"), :client)
   var after = copy before, tx = saved_state.fake_tx(user_id, Moment.epoch())
   make_edit(edit after)
   saved_state.run_rules(before, after, edit tx)
@@ -23,4 +28,24 @@ test "an audit is never replaced or removed" {
 test "a member creates at most 1,000 audits" {
   expect is_allowed("ann", state => for i in 1..1_000 { add_audit(edit state, "{i}", "ann") })
   expect not is_allowed("ann", state => for i in 1..1_001 { add_audit(edit state, "{i}", "ann") })
+}
+
+// Returns who may make this edit, of the audit's people and the outsider Bo.
+fn who_may(make_edit: fn(edit State)) -> List<Str> {
+  ["ann", "dev", "tess", "cy", "bo"].filter(name => is_allowed(name, make_edit))
+}
+
+test "only a lead changes who is in an audit" {
+  expect who_may(state => state.seats.put(("a", "bo"), :lead)) == ["ann"]
+  expect who_may(state => state.seats.remove(("a", "cy"))) == ["ann"]
+}
+
+test "an audit always has a lead" {
+  expect who_may(state => state.seats.remove(("a", "ann"))).is_empty()
+  expect who_may(state => state.seats.put(("a", "ann"), :client)).is_empty()
+}
+
+test "an audit has at most 200 people" {
+  expect is_allowed("ann", state => for i in 4..200 { state.seats.put(("a", "{i}"), :client) })
+  expect not is_allowed("ann", state => for i in 4..201 { state.seats.put(("a", "{i}"), :client) })
 }

@@ -1,19 +1,92 @@
-// Starting an audit.
+// Starting an audit, and choosing its people.
+import error
 import json { Json }
 import server/http { Created, Reply, Request, Response, SignedIn }
 import server/private_rows { Private }
 import server/verbs { Verbs }
+import /src/access
+import /src/roles { Role }
 import /src/state { Audit, AuditName, database }
 
-pub fn add_routes(edit router: http.Router<Text>) { router.write("POST /audits", create) }
+pub fn add_routes(edit router: http.Router<Text>) {
+  router.write("POST /audits", create)
+  router.read("GET /audits", list)
+  router.read("GET /audits/:audit/people", list_people)
+  router.write("PUT /audits/:audit/people/:name", set_role)
+  router.write("DELETE /audits/:audit/people/:name", remove_person)
+}
 
 data NewAudit is Json { name: AuditName }
-data AuditView is Json { id: Text, name: Text }
+data AuditView is Json { id: Text, name: Text, role: Role }
 
 fn create(caller: SignedIn<Text>, request: Request, new: NewAudit) -> Response {
   database.write(request, caller, (state, tx) => {
     id = tx.new_id()
     state.audits.insert(id, Private(id, Audit { name: new.name, creator: tx.user_id }))
-    Created(AuditView { id, name: new.name }).respond()
+    state.seats.insert((id, tx.user_id), :lead)
+    Created(AuditView { id, name: new.name, role: :lead }).respond()
+  })
+}
+
+pub type PageSize = Int where 1 <= it <= 200
+pub data Paging is http.Query { from: Text = "", limit: PageSize = 50 }
+
+data AuditList is Json { audits: List<AuditView>, next: Text? }
+
+fn list(caller: SignedIn<Text>, request: Request, paging: Paging) -> AuditList {
+  database.read(request, state => {
+    seats = state.seats.all_with_key(it => it.member, caller.id)
+    page = seats.page<AuditView>(paging.from, paging.limit, ((id, _), role) => {
+      viewer = access.admit(state, caller, id, :read_report)
+      stored = state.audits.get(id) else panic("a seat has no audit")
+      AuditView { id, name: viewer.open(stored).name, role }
+    })
+
+    AuditList { audits: page.items, next: page.next }
+  })
+}
+
+data Person is Json { name: Text, role: Role }
+data People is Json { people: List<Person> }
+
+fn list_people(caller: SignedIn<Text>, request: Request, audit: Str) -> People {
+  seats = database.read(request, state => {
+    viewer = access.admit(state, caller, audit, :read_work)
+    state.seats.all().under(viewer.audit()).to_list()
+  })
+
+  People { people: seats.map((((_, member), role)) => Person { name: name_of(member), role }) }
+}
+
+pub fn name_of(member: Str) -> Text {
+  (database.members().get(member) else panic("accounts are never removed")).name
+}
+
+data NewRole is Json { role: Role }
+
+fn set_role(
+  caller: SignedIn<Text>,
+  request: Request,
+  audit: Str,
+  name: Str,
+  new: NewRole,
+) -> Response {
+  database.write(request, caller, (state, tx) => {
+    viewer = access.admit(state, caller, audit, :set_people)
+    member = tx.members.by_name(name) else fail error.not_found("Nobody has that name.")
+    state.seats.put((viewer.audit(), member.id), new.role)
+    tx.withhold_stored_responses(member.id)
+    http.empty(204)
+  })
+}
+
+fn remove_person(caller: SignedIn<Text>, request: Request, audit: Str, name: Str) -> Response {
+  database.write(request, caller, (state, tx) => {
+    viewer = access.admit(state, caller, audit, :set_people)
+    member = error.found(tx.members.by_name(name))
+    if not state.seats.has((viewer.audit(), member.id)) { fail error.not_found() }
+    state.seats.remove((viewer.audit(), member.id))
+    tx.withhold_stored_responses(member.id)
+    http.empty(204)
   })
 }

@@ -1,0 +1,27 @@
+// Who may do what. Handlers look inside an audit's rows only through a Viewer.
+import error
+import server/http
+import server/private_rows { Private, Reader }
+import ./roles { Action }
+import ./state { State }
+
+// Someone who was let in to one audit. The reader is private, so a handler can't make its own.
+pub check Viewer { reader: Reader }
+
+// Someone who isn't in the audit gets 404, as if it didn't exist.
+pub fn admit(state: State, caller: http.SignedIn<Text>, audit: Str, action: Action) -> Viewer {
+  claim succeeds == state.allows(audit, caller.id, action)
+  claim if succeeds { result.reader.owner == audit }
+
+  role = error.found(state.seats.get((audit, caller.id)))
+  if not roles.may(role, action) { fail error.forbidden(code: "not_allowed") }
+  Viewer { reader: private_rows.read_as(audit) }
+}
+
+pub fn Viewer.audit(self) -> Str { @reader.owner }
+
+pub fn Viewer.open<T>(self, stored: Private<T>) -> read T {
+  from stored
+
+  stored.read(@reader) else panic("a row is under the key of another audit")
+}
