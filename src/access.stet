@@ -2,6 +2,7 @@
 import error
 import server/http
 import server/private_rows { Private, Reader }
+import ./inventory { Inventory }
 import ./roles { Action }
 import ./state { State }
 
@@ -24,4 +25,10 @@ pub fn Viewer.open<T>(self, stored: Private<T>) -> read T {
   from stored
 
   stored.read(@reader) else panic("a row is under the key of another audit")
+}
+
+pub fn Viewer.site(self, state: State) -> Frozen<Inventory> {
+  stored = state.sites.get(@audit())
+    else fail error.conflict("No inventory has been submitted yet.", code: "no_inventory")
+  @open(stored)
 }

@@ -13,6 +13,7 @@ import server/saved_state
 import ./access
 import ./routes/accounts
 import ./routes/audits
+import ./routes/setup
 import ./state { database }
 
 // An audit's private rows can only be read for someone whom `admit` has let in to that audit.
@@ -21,6 +22,7 @@ claim never uses private_rows.read_as except [access.admit]
 fn add_routes(edit router: http.Router<Text>) {
   accounts.add_routes(edit router)
   audits.add_routes(edit router)
+  setup.add_routes(edit router)
   router.health("/healthz", () => true)
 }
 

@@ -4,6 +4,7 @@ import tasks
 import server/access_test { Customer }
 import server/request_search
 import server/scenarios { TestClient, anonymous, as_user, kill, start }
+import ./fixtures { inventory_of }
 
 fn with_server(scenario: fn()) { scenarios.run(main, scenario) }
 
@@ -70,6 +71,25 @@ test "when two leads remove each other at once, one stays" with scenarios {
   })
 }
 
+test "an inventory is kept as it was sent, and a bad one says where it's wrong" with scenarios {
+  with_server(() => {
+    ann = sign_up("ann")
+    audit = new_audit(ann, "Shop")
+    expect ann.get("{audit}/inventory").text_at("error") == "no_inventory"
+
+    site = json.encode(inventory_of(["/ nav", "/cart nav form"], journey: ["/cart"]))
+    expect ann.put("{audit}/inventory", site).status() == 204
+
+    refusal = ann.put("{audit}/inventory", json.encode(inventory_of(["/ nav"], journey: ["/pay"])))
+    expect refusal.status() == 400 and refusal.text_at("field") == "journeys[0].pages[0]"
+    expect ann.put("{audit}/inventory", site.replace(`["form"]`, `["Form"]`)).status() == 400
+
+    kill()
+    start([])
+    expect ann.get("{audit}/inventory").body == site
+  })
+}
+
 // The searches below find each route by themselves, and copy the requests that are sent here.
 fn set_up_customer(name: Str) -> Customer {
   (lead, spare) = (sign_up(name), log_in(name))
@@ -78,9 +98,13 @@ fn set_up_customer(name: Str) -> Customer {
   developer = join_as(lead, audit, "{name}-developer", "developer")
   client = join_as(lead, audit, "{name}-client", "client")
   leaver = join_as(lead, audit, "{name}-leaver", "lead")
+  site =
+    inventory_of(["/{name} nav", "/{name}/cart nav form"], journey: ["/{name}", "/{name}/cart"])
+  expect developer.put("{audit}/inventory", json.encode(site)).status() == 204
+
   Customer {
     people: [lead, tester, developer, client],
-    refused: [(client, "/audits/:audit/*")],
+    refused: [(client, "/audits/:audit/*"), (tester, "PUT /audits/:audit/inventory")],
     leavers: [
       (spare, spare.new_request("POST", "/logout", "")),
       (leaver, lead.new_request("DELETE", "{audit}/people/{name}-leaver", "")),

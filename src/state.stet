@@ -2,6 +2,7 @@
 import server/private_rows { Private }
 import server/saved_state { Tx }
 import server/store
+import ./inventory { Inventory }
 import ./roles { Action, Role }
 
 const max_audits_per_creator = 1_000
@@ -30,6 +31,9 @@ pub type State {
 
   // By audit and member. These aren't `Private`, since they decide who gets to read the rest.
   pub seats: store.Table<(Text, Text), Role, store.InMemory, SeatIndexes> = store.Table(),
+
+  // A site may take megabytes, so readers share it.
+  pub sites: store.Table<Text, Private<Frozen<Inventory>>> = store.Table(),
 }
 
 pub State is store.Tables
@@ -45,7 +49,7 @@ pub State is saved_state.Stored {
 
   fn rules(before: State, after: State, edit tx: Tx) {
     // A new table won't compile until it's listed here.
-    State { audits, seats } = after
+    State { audits, seats, sites } = after
 
     audits_are_kept = audits.all_old_rows(before.audits, _ => false)
     tx.guard_rule("an audit is never replaced or removed", audits_are_kept)
@@ -73,6 +77,14 @@ pub State is saved_state.Stored {
       "an audit has at most 200 people",
       seats.all_changes(before.seats, ((audit, _), _, _) => seats.count_under(audit) <= max_people),
       message: "This audit has too many people.",
+    )
+
+    tx.guard_rule(
+      "only a developer or a lead changes the inventory",
+      sites.all_changes(
+        before.sites,
+        (audit, _, _) => before.allows(audit, tx.user_id, :set_inventory),
+      ),
     )
   }
 }

@@ -1,5 +1,6 @@
 // These tests break each rule in `State.rules` on purpose. The routes never do, so nothing else
 // would notice if a rule were weakened or removed.
+import ./fixtures { inventory_of }
 
 // Returns whether the rules let `user_id` make this edit to a State that has the audit "a". Ann is
 // its lead, Dev its developer, Tess its tester and Cy its client.
@@ -48,4 +49,9 @@ test "an audit always has a lead" {
 test "an audit has at most 200 people" {
   expect is_allowed("ann", state => for i in 4..200 { state.seats.put(("a", "{i}"), :client) })
   expect not is_allowed("ann", state => for i in 4..201 { state.seats.put(("a", "{i}"), :client) })
+}
+
+test "only a developer or a lead changes the inventory" {
+  site = Private("a", Frozen.of(inventory_of(["/ nav"])))
+  expect who_may(state => state.sites.put("a", site)) == ["ann", "dev"]
 }

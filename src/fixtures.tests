@@ -1,0 +1,37 @@
+// Short ways to write a site in a test.
+import ./inventory { Component, Inventory, Journey, Page, Variant, VariantEntry }
+
+// Reads "nav" as version 1 of nav, and "nav@2" as version 2. "nav.small" names a variant of it.
+pub fn variant(word: Str) -> Variant {
+  (whole_name, version) = word.cut('@')
+  (component, name) = whole_name.cut('.')
+  Variant { component, version: version else "1", name: name else "default" }
+}
+
+// Each line is a path and the variants that it shows, as in "/cart nav form@2". Each variant has
+// one feature, which is its component's name.
+pub fn inventory_of(lines: [Str], journey: [Str] = []) -> Inventory {
+  var pages = List<Page>(), variants = Set<Variant>()
+  for line in lines {
+    words = line.words().list()
+    shows = words[1..].map(word => variant(word))
+    variants.extend(shows)
+    pages.push(Page { path: words[0], shows })
+  }
+
+  components = variants.map(each_variant => Component {
+    name: each_variant.component,
+    version: each_variant.version,
+    variants: [VariantEntry { name: each_variant.name, features: [each_variant.component] }],
+  })
+
+  var journeys = List<Journey>()
+  if not journey.is_empty() {
+    journeys.push(Journey {
+      name: "Buy",
+      pages: journey.map<inventory.PagePath>(path => copy path),
+    })
+  }
+
+  Inventory { components, pages, journeys }
+}

@@ -1,0 +1,136 @@
+// A site as its developers describe it: components, the pages that show them, and journeys.
+import error
+import json { Json }
+
+const max_variants = 2_000
+const max_placements = 200_000
+
+pub type Name = Text where 1 <= it.size <= 100 and not it.is_blank(), "must have 1 to 100 bytes"
+
+pub type PagePath = Text
+  where it.starts_with("/") and it.size <= 500, "must start with / and have at most 500 bytes"
+
+// A feature has only one spelling, so that a check for "form" can't silently miss a "Form".
+pub type Feature = Text
+  where 1 <= it.size <= 40 and it.bytes.all(c => c is 'a'..='z' | '0'..='9' | '-'),
+    "must be 1 to 40 lower-case letters, digits and hyphens"
+
+pub type Features = List<Feature> where it.size <= 20, "must have at most 20 features"
+
+// What a result is about. Two places show the same thing only if all three parts are equal.
+pub data Variant { component: Name, version: Name, name: Name }
+pub Variant is Json { name as "variant" }
+
+pub data VariantEntry { name: Name, features: Features = [] }
+pub type VariantEntries = List<VariantEntry> where not it.is_empty(), "needs a variant"
+
+// One version of a component. A site may run several versions at once.
+pub data Component { name: Name, version: Name, variants: VariantEntries }
+
+pub type Shown = List<Variant> where it.size <= 100, "must have at most 100 variants"
+pub data Page { path: PagePath, shows: Shown }
+pub type Pages = List<Page> where 1 <= it.size <= 10_000, "must have 1 to 10,000 pages"
+
+pub type Stops = List<PagePath> where 1 <= it.size <= 100, "must have 1 to 100 pages"
+pub data Journey { name: Name, pages: Stops }
+pub type Journeys = List<Journey> where it.size <= 200, "must have at most 200 journeys"
+
+pub data Inventory { components: List<Component>, pages: Pages, journeys: Journeys = [] }
+pub Inventory is Json
+
+pub fn Component.variant(self, entry: VariantEntry) -> Variant {
+  Variant { component: @name, version: @version, name: entry.name }
+}
+
+pub fn Inventory.page(self, path: Str) -> read Page? {
+  @pages.first_where(page => page.path == path)
+}
+
+pub table Fault     | sentence: error.Sentence {
+  repeated          | "is listed twice"
+  unknown_variant   | "isn't among the components"
+  unknown_page      | "isn't among the pages"
+  unused_variant    | "isn't on any page, so it couldn't be tested"
+  too_many_variants | "must have at most 2,000 variants in all"
+  too_many_shown    | "must show at most 200,000 variants in all"
+}
+
+// `field` is the place in the submitted JSON, such as "pages[3].shows[0]".
+pub data Invalid { field: Text, fault: Fault }
+
+// Fails unless the parts agree with each other, so that a sample of pages can cover them.
+pub fn Inventory.validate(self) {
+  if @components.sum(component => component.variants.size) > max_variants {
+    fail Invalid { field: "components", fault: :too_many_variants }
+  }
+
+  if @pages.sum(page => page.shows.size) > max_placements {
+    fail Invalid { field: "pages", fault: :too_many_shown }
+  }
+
+  @refuse_repeats()
+  @refuse_unknown_variants()
+  @refuse_unused_variants()
+  @refuse_unknown_pages()
+}
+
+fn Inventory.refuse_repeats(self) {
+  var variants = Set<Variant>(), paths = Set<Text>()
+  for i, component in @components {
+    for j, entry in component.variants {
+      if not variants.add(component.variant(entry)) {
+        fail Invalid { field: "components[{i}].variants[{j}]", fault: :repeated }
+      }
+    }
+  }
+
+  for i, page in @pages {
+    if not paths.add(page.path) { fail Invalid { field: "pages[{i}].path", fault: :repeated } }
+
+    var shown = Set<Variant>()
+    for j, variant in page.shows {
+      if not shown.add(variant) {
+        fail Invalid { field: "pages[{i}].shows[{j}]", fault: :repeated }
+      }
+    }
+  }
+}
+
+fn Inventory.refuse_unknown_variants(self) {
+  declared = @features()
+  for i, page in @pages {
+    if page.shows.find_where(variant => not declared.has(variant)) is some(j) {
+      fail Invalid { field: "pages[{i}].shows[{j}]", fault: :unknown_variant }
+    }
+  }
+}
+
+fn Inventory.refuse_unused_variants(self) {
+  var shown = Set<Variant>()
+  for page in @pages { shown.extend(page.shows) }
+
+  for i, component in @components {
+    if component.variants.find_where(entry => not shown.has(component.variant(entry))) is some(j) {
+      fail Invalid { field: "components[{i}].variants[{j}]", fault: :unused_variant }
+    }
+  }
+}
+
+fn Inventory.refuse_unknown_pages(self) {
+  paths = Set.of(@pages.map(page => page.path))
+  for i, journey in @journeys {
+    if journey.pages.find_where(path => not paths.has(path)) is some(j) {
+      fail Invalid { field: "journeys[{i}].pages[{j}]", fault: :unknown_page }
+    }
+  }
+}
+
+// Returns each variant of each component, with its features.
+pub fn Inventory.features(self) -> Map<Variant, Features> {
+  var features = Map<Variant, Features>()
+  for component in @components {
+    for entry in component.variants { features[component.variant(entry)] = entry.features }
+  }
+
+  features
+}
