@@ -2,8 +2,8 @@
 import error
 import server/http
 import server/private_rows { Private, Reader }
-import ./inventory { Inventory }
 import ./roles { Action }
+import ./sample { Site }
 import ./state { State }
 
 // Someone who was let in to one audit. The reader is private, so a handler can't make its own.
@@ -27,7 +27,7 @@ pub fn Viewer.open<T>(self, stored: Private<T>) -> read T {
   stored.read(@reader) else panic("a row is under the key of another audit")
 }
 
-pub fn Viewer.site(self, state: State) -> Frozen<Inventory> {
+pub fn Viewer.site(self, state: State) -> Frozen<Site> {
   stored = state.sites.get(@audit())
     else fail error.conflict("No inventory has been submitted yet.", code: "no_inventory")
   @open(stored)

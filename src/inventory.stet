@@ -60,6 +60,8 @@ pub data Invalid { field: Text, fault: Fault }
 
 // Fails unless the parts agree with each other, so that a sample of pages can cover them.
 pub fn Inventory.validate(self) {
+  claim if succeeds { @shows_every_variant() }
+
   if @components.sum(component => component.variants.size) > max_variants {
     fail Invalid { field: "components", fault: :too_many_variants }
   }
@@ -105,15 +107,33 @@ fn Inventory.refuse_unknown_variants(self) {
   }
 }
 
-fn Inventory.refuse_unused_variants(self) {
-  var shown = Set<Variant>()
-  for page in @pages { shown.extend(page.shows) }
+pub spec fn Inventory.shows_every_variant(self) -> Bool {
+  every component in @components {
+    every entry in component.variants {
+      any page in @pages { page.shows.has(component.variant(entry)) }
+    }
+  }
+}
 
+fn Inventory.refuse_unused_variants(self) {
+  claim if succeeds { @shows_every_variant() }
+
+  shown = @shown_variants()
   for i, component in @components {
     if component.variants.find_where(entry => not shown.has(component.variant(entry))) is some(j) {
       fail Invalid { field: "components[{i}].variants[{j}]", fault: :unused_variant }
     }
   }
+}
+
+fn Inventory.shown_variants(self) -> Set<Variant> {
+  claim every variant in result {
+    any page in @pages { page.shows.has(variant) }
+  }
+
+  var shown = Set<Variant>()
+  for page in @pages { shown.extend(page.shows) }
+  shown
 }
 
 fn Inventory.refuse_unknown_pages(self) {
@@ -133,4 +153,18 @@ pub fn Inventory.features(self) -> Map<Variant, Features> {
   }
 
   features
+}
+
+// Returns the pages of all the journeys, in the order that those reach them.
+pub fn Inventory.journey_pages(self) -> Set<Text> {
+  claim every journey in @journeys {
+    every path in journey.pages { result.has(path) }
+  }
+
+  var paths = Set<Text>()
+  for journey in @journeys {
+    for path in journey.pages { paths.add(path) }
+  }
+
+  paths
 }

@@ -78,7 +78,7 @@ test "an inventory is kept as it was sent, and a bad one says where it's wrong" 
     expect ann.get("{audit}/inventory").text_at("error") == "no_inventory"
 
     site = json.encode(inventory_of(["/ nav", "/cart nav form"], journey: ["/cart"]))
-    expect ann.put("{audit}/inventory", site).status() == 204
+    expect ann.put("{audit}/inventory", site).json_at("sample") == `["/cart"]`
 
     refusal = ann.put("{audit}/inventory", json.encode(inventory_of(["/ nav"], journey: ["/pay"])))
     expect refusal.status() == 400 and refusal.text_at("field") == "journeys[0].pages[0]"
@@ -100,7 +100,7 @@ fn set_up_customer(name: Str) -> Customer {
   leaver = join_as(lead, audit, "{name}-leaver", "lead")
   site =
     inventory_of(["/{name} nav", "/{name}/cart nav form"], journey: ["/{name}", "/{name}/cart"])
-  expect developer.put("{audit}/inventory", json.encode(site)).status() == 204
+  expect developer.put("{audit}/inventory", json.encode(site)).status() == 200
 
   Customer {
     people: [lead, tester, developer, client],

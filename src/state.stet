@@ -2,8 +2,8 @@
 import server/private_rows { Private }
 import server/saved_state { Tx }
 import server/store
-import ./inventory { Inventory }
 import ./roles { Action, Role }
+import ./sample { Site }
 
 const max_audits_per_creator = 1_000
 const max_people = 200
@@ -33,7 +33,7 @@ pub type State {
   pub seats: store.Table<(Text, Text), Role, store.InMemory, SeatIndexes> = store.Table(),
 
   // A site may take megabytes, so readers share it.
-  pub sites: store.Table<Text, Private<Frozen<Inventory>>> = store.Table(),
+  pub sites: store.Table<Text, Private<Frozen<Site>>> = store.Table(),
 }
 
 pub State is store.Tables

@@ -52,6 +52,6 @@ test "an audit has at most 200 people" {
 }
 
 test "only a developer or a lead changes the inventory" {
-  site = Private("a", Frozen.of(inventory_of(["/ nav"])))
+  site = Private("a", Frozen.of(Site(inventory_of(["/ nav"]))))
   expect who_may(state => state.sites.put("a", site)) == ["ann", "dev"]
 }
