@@ -2,6 +2,7 @@
 import error
 import server/http
 import server/private_rows { Private, Reader }
+import ./checks { Check }
 import ./roles { Action }
 import ./sample { Site }
 import ./state { State }
@@ -31,4 +32,11 @@ pub fn Viewer.site(self, state: State) -> Frozen<Site> {
   stored = state.sites.get(@audit())
     else fail error.conflict("No inventory has been submitted yet.", code: "no_inventory")
   @open(stored)
+}
+
+// Returns the audit's checks by id, in the order that they were added.
+pub fn Viewer.checks(self, state: State) -> Map<Text, Check> {
+  var found = Map<Text, Check>()
+  for row in state.checks.all().under(@audit()) { found[row.key().1] = @open(row.value()) }
+  found
 }

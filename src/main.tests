@@ -28,6 +28,12 @@ fn join_as(lead: TestClient, audit: Str, name: Str, role: Str) -> TestClient {
   person
 }
 
+// Returns the new check's id.
+fn add_check(lead: TestClient, audit: Str, title: Str, applies_to: List<Text> = []) -> Text {
+  body = json.object().put("title", title).put("method", "keyboard").put("applies_to", applies_to)
+  lead.post("{audit}/checks", body.finish()).text_at("id")
+}
+
 test "an audit is started once for each idempotency key, even across a crash" with scenarios {
   with_server(() => {
     ann = sign_up("ann").with_header("idempotency-key", "k")
@@ -90,6 +96,20 @@ test "an inventory is kept as it was sent, and a bad one says where it's wrong" 
   })
 }
 
+test "checks are listed in the order that they were added, until they're retired" with scenarios {
+  with_server(() => {
+    ann = sign_up("ann")
+    audit = new_audit(ann, "Shop")
+    focus = add_check(ann, audit, "Focus")
+    _ = add_check(ann, audit, "Labels", ["form"])
+    expect ann.get("{audit}/checks").text_at("checks.1.applies_to.0") == "form"
+
+    expect ann.delete("{audit}/checks/{focus}").status() == 204
+    expect ann.delete("{audit}/checks/{focus}").status() == 404
+    expect ann.get("{audit}/checks").text_at("checks.0.title") == "Labels"
+  })
+}
+
 // The searches below find each route by themselves, and copy the requests that are sent here.
 fn set_up_customer(name: Str) -> Customer {
   (lead, spare) = (sign_up(name), log_in(name))
@@ -101,10 +121,16 @@ fn set_up_customer(name: Str) -> Customer {
   site =
     inventory_of(["/{name} nav", "/{name}/cart nav form"], journey: ["/{name}", "/{name}/cart"])
   expect developer.put("{audit}/inventory", json.encode(site)).status() == 200
+  _ = add_check(lead, audit, "{name} focus")
 
   Customer {
     people: [lead, tester, developer, client],
-    refused: [(client, "/audits/:audit/*"), (tester, "PUT /audits/:audit/inventory")],
+    refused: [
+      (client, "/audits/:audit/*"),
+      (tester, "PUT /audits/:audit/inventory"),
+      (tester, "POST DELETE /audits/:audit/checks/*"),
+      (developer, "POST DELETE /audits/:audit/checks/*"),
+    ],
     leavers: [
       (spare, spare.new_request("POST", "/logout", "")),
       (leaver, lead.new_request("DELETE", "{audit}/people/{name}-leaver", "")),

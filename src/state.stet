@@ -2,11 +2,13 @@
 import server/private_rows { Private }
 import server/saved_state { Tx }
 import server/store
+import ./checks { Check }
 import ./roles { Action, Role }
 import ./sample { Site }
 
 const max_audits_per_creator = 1_000
 const max_people = 200
+const max_checks = 200
 
 pub type AuditName = Text where 1 <= it.size <= 200 and not it.is_blank()
 pub data Audit { name: AuditName, creator: Text }
@@ -34,6 +36,9 @@ pub type State {
 
   // A site may take megabytes, so readers share it.
   pub sites: store.Table<Text, Private<Frozen<Site>>> = store.Table(),
+
+  // By audit and id.
+  pub checks: store.Table<(Text, Text), Private<Check>> = store.Table(),
 }
 
 pub State is store.Tables
@@ -49,7 +54,7 @@ pub State is saved_state.Stored {
 
   fn rules(before: State, after: State, edit tx: Tx) {
     // A new table won't compile until it's listed here.
-    State { audits, seats, sites } = after
+    State { audits, seats, sites, checks } = after
 
     audits_are_kept = audits.all_old_rows(before.audits, _ => false)
     tx.guard_rule("an audit is never replaced or removed", audits_are_kept)
@@ -85,6 +90,21 @@ pub State is saved_state.Stored {
         before.sites,
         (audit, _, _) => before.allows(audit, tx.user_id, :set_inventory),
       ),
+    )
+
+    checks_from_lead = checks.all_changes(before.checks, ((audit, _), old_row, new_row) => {
+      (old_row is none or new_row is none) and before.allows(audit, tx.user_id, :set_checks)
+    })
+
+    tx.guard_rule("only a lead adds or retires a check, and nobody edits one", checks_from_lead)
+
+    tx.guard_rule(
+      "an audit has at most 200 checks",
+      checks.all_changes(
+        before.checks,
+        ((audit, _), _, _) => checks.count_under(audit) <= max_checks,
+      ),
+      message: "This audit has too many checks.",
     )
   }
 }

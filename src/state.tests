@@ -11,6 +11,7 @@ fn is_allowed(user_id: Str, make_edit: fn(edit State)) -> Bool {
   before.seats.put(("a", "dev"), :developer)
   before.seats.put(("a", "tess"), :tester)
   before.seats.put(("a", "cy"), :client)
+  add_check(edit before, "0", "Focus")
   var after = copy before, tx = saved_state.fake_tx(user_id, Moment.epoch())
   make_edit(edit after)
   saved_state.run_rules(before, after, edit tx)
@@ -19,6 +20,10 @@ fn is_allowed(user_id: Str, make_edit: fn(edit State)) -> Bool {
 
 fn add_audit(edit state: State, id: Str, creator: Str) {
   state.audits.put(id, Private(id, Audit { name: "Shop", creator }))
+}
+
+fn add_check(edit state: State, id: Str, title: Str) {
+  state.checks.put(("a", id), Private("a", Check { title, method: :keyboard }))
 }
 
 test "an audit is never replaced or removed" {
@@ -54,4 +59,15 @@ test "an audit has at most 200 people" {
 test "only a developer or a lead changes the inventory" {
   site = Private("a", Frozen.of(Site(inventory_of(["/ nav"]))))
   expect who_may(state => state.sites.put("a", site)) == ["ann", "dev"]
+}
+
+test "only a lead adds or retires a check, and nobody edits one" {
+  expect who_may(state => add_check(edit state, "1", "Labels")) == ["ann"]
+  expect who_may(state => state.checks.remove(("a", "0"))) == ["ann"]
+  expect who_may(state => add_check(edit state, "0", "Labels")).is_empty()
+}
+
+test "an audit has at most 200 checks" {
+  expect is_allowed("ann", state => for i in 1..200 { add_check(edit state, "{i}", "Labels") })
+  expect not is_allowed("ann", state => for i in 1..201 { add_check(edit state, "{i}", "Labels") })
 }

@@ -1,10 +1,12 @@
-// What an audit starts from: the developers' inventory.
+// What an audit starts from: the developers' inventory and the lead's checks.
 import error
+import format
 import json { Json }
-import server/http { Later, Request, Response, SignedIn }
+import server/http { Created, Later, Reply, Request, Response, SignedIn }
 import server/private_rows { Private }
 import server/verbs { Verbs }
 import /src/access
+import /src/checks { Check }
 import /src/inventory { Inventory }
 import /src/sample { Site }
 import /src/state { database }
@@ -14,6 +16,11 @@ pub fn add_routes(edit router: http.Router<Text>) {
     group.write("PUT /audits/:audit/inventory", set_inventory)
     group.read("GET /audits/:audit/inventory", show_inventory)
   })
+
+  // allow(mass-assignment): every field of a Check is the lead's to set
+  router.write("POST /audits/:audit/checks", add_check)
+  router.read("GET /audits/:audit/checks", list_checks)
+  router.write("DELETE /audits/:audit/checks/:id", retire_check)
 }
 
 data Chosen is Json { sample: List<Text> }
@@ -43,5 +50,38 @@ fn set_inventory(
 fn show_inventory(caller: SignedIn<Text>, request: Request, audit: Str) -> Inventory {
   database.read(request, state => {
     access.admit(state, caller, audit, :read_work).site(state).inventory
+  })
+}
+
+pub data CheckView is Json { id: Text, wording: format.Flat<Check> }
+
+pub fn CheckView.new(id: Str, wording: Check) -> CheckView {
+  CheckView { id, wording: format.Flat(wording) }
+}
+
+fn add_check(caller: SignedIn<Text>, request: Request, audit: Str, new: Check) -> Response {
+  database.write(request, caller, (state, tx) => {
+    viewer = access.admit(state, caller, audit, :set_checks)
+    id = tx.new_id()
+    state.checks.insert((viewer.audit(), id), Private(viewer.audit(), new))
+    Created(CheckView(id, new)).respond()
+  })
+}
+
+data CheckList is Json { checks: List<CheckView> }
+
+fn list_checks(caller: SignedIn<Text>, request: Request, audit: Str) -> CheckList {
+  database.read(request, state => {
+    viewer = access.admit(state, caller, audit, :read_work)
+    CheckList { checks: viewer.checks(state).map((id, wording) => CheckView(id, wording)) }
+  })
+}
+
+fn retire_check(caller: SignedIn<Text>, request: Request, audit: Str, id: Str) -> Response {
+  database.write(request, caller, (state, _) => {
+    viewer = access.admit(state, caller, audit, :set_checks)
+    if not state.checks.has((viewer.audit(), id)) { fail error.not_found() }
+    state.checks.remove((viewer.audit(), id))
+    http.empty(204)
   })
 }
