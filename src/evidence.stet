@@ -1,0 +1,99 @@
+// What testers have found, and when that may stand in for a page that they haven't tested.
+import json { Json }
+import ./inventory { Variant }
+
+pub type Outcome = passed | failed
+pub Outcome is Json
+
+// One tester's result for one check of a variant, on one page.
+pub data Observation { variant: Variant, check_id: Text, page: Text, outcome: Outcome }
+
+// Two results for one check of a variant that disagree. They may be from the same page.
+pub data Conflict { check_id: Text, passed_on: Text, failed_on: Text }
+
+pub type Answer = own(Outcome) | reused(outcome: Outcome, source: Text) | open
+
+// All that's known about one variant, at one version.
+pub type Evidence {
+  pub readonly variant: Variant,
+  pub readonly conflict: Conflict?,
+  pub readonly observations: List<Observation> = [],
+  outcomes: Map<Text, Map<Text, Outcome>> = Map(),  // by check and page
+}
+  claim every seen in @observations { seen.variant == @variant }
+  claim @conflict is not none or all_agree(@observations)
+  claim every seen in @observations {
+    @outcomes.get(seen.check_id) is some(by_page)
+      and by_page.get(seen.page) is some(outcome)
+      and (outcome == seen.outcome or outcome is :failed)
+  }
+  claim every check_id, by_page in @outcomes {
+    not by_page.is_empty() and every page, outcome in by_page {
+      @observations.has(Observation { variant: @variant, check_id, page, outcome })
+    }
+  }
+
+// No check of a variant both passed and failed.
+pub spec fn all_agree(observations: [Observation]) -> Bool {
+  every a in observations {
+    every b in observations {
+      if a.variant == b.variant and a.check_id == b.check_id { a.outcome == b.outcome }
+    }
+  }
+}
+
+// A conflict outlives the results that caused it, so an earlier one is passed in.
+pub fn Evidence.new(variant: Variant, earlier_conflict: Conflict?) -> Evidence {
+  Evidence { variant, conflict: earlier_conflict }
+}
+
+pub fn Evidence.add(edit self, seen: Observation) {
+  proved require seen.variant == @variant
+  claim @variant == old @variant and @observations == old @observations + [seen]
+  claim (@conflict is none) == (old @conflict is none and all_agree(@observations))
+
+  edit by_page = @outcomes.get_or_insert(seen.check_id, Map())
+
+  // Until there's a conflict, all of a check's outcomes are the same as its first.
+  if @conflict is none and not by_page.is_empty() and by_page.value_at(0) != seen.outcome {
+    @conflict = conflict_with(seen, other_page: by_page.key_at(0))
+  }
+
+  // If testers disagree about one page, the barrier that one of them met is kept.
+  if by_page.get(seen.page) is not some(:failed) { by_page[seen.page] = seen.outcome }
+  @observations.push(seen)
+}
+
+fn conflict_with(seen: Observation, other_page: Str) -> Conflict {
+  match seen.outcome {
+    :passed => Conflict { check_id: seen.check_id, passed_on: seen.page, failed_on: other_page }
+    :failed => Conflict { check_id: seen.check_id, passed_on: other_page, failed_on: seen.page }
+  }
+}
+
+// Returns how a check stands for this variant on a page.
+pub fn Evidence.answer(self, check_id: Str, page: Str) -> Answer {
+  spec has_own = any seen in @observations { seen.check_id == check_id and seen.page == page }
+  spec has_any = any seen in @observations { seen.check_id == check_id }
+  claim (result is :own(_)) == has_own
+  claim (result is :open) == (not has_own and (@conflict is not none or not has_any))
+  claim if result is :own(outcome) { @has_seen(check_id, page, outcome) }
+  claim if @has_seen(check_id, page, :failed) { result is :own(:failed) }
+  claim if result is :reused(outcome, source) {
+    @has_seen(check_id, source, outcome) and @conflict is none and all_agree(@observations)
+  }
+
+  by_page = @outcomes.get(check_id) else return :open
+  if by_page.get(page) is some(outcome) { return :own(outcome) }
+  if @conflict is not none { return :open }
+  :reused(by_page.value_at(0), by_page.key_at(0))
+}
+
+pub spec fn Evidence.has_seen(self, check_id: Str, page: Str, outcome: Outcome) -> Bool {
+  any seen in @observations {
+    seen.variant == @variant
+      and seen.check_id == check_id
+      and seen.page == page
+      and seen.outcome == outcome
+  }
+}
