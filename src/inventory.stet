@@ -19,6 +19,7 @@ pub type Features = List<Feature> where it.size <= 20, "must have at most 20 fea
 
 // What a result is about. Two places show the same thing only if all three parts are equal.
 pub data Variant { component: Name, version: Name, name: Name }
+pub Variant is Ordered
 pub Variant is Json { name as "variant" }
 
 pub data VariantEntry { name: Name, features: Features = [] }

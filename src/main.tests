@@ -3,8 +3,9 @@ import json
 import tasks
 import server/access_test { Customer }
 import server/request_search
-import server/scenarios { TestClient, anonymous, as_user, kill, start }
-import ./fixtures { inventory_of }
+import server/scenarios { Reply, TestClient, anonymous, as_user, kill, start }
+import ./evidence { Outcome }
+import ./fixtures { inventory_of, variant }
 
 fn with_server(scenario: fn()) { scenarios.run(main, scenario) }
 
@@ -32,6 +33,43 @@ fn join_as(lead: TestClient, audit: Str, name: Str, role: Str) -> TestClient {
 fn add_check(lead: TestClient, audit: Str, title: Str, applies_to: List<Text> = []) -> Text {
   body = json.object().put("title", title).put("method", "keyboard").put("applies_to", applies_to)
   lead.post("{audit}/checks", body.finish()).text_at("id")
+}
+
+// An audit that's under way. It has one check, which is for every variant.
+data Underway { audit: Text, check_id: Text, lead: TestClient, tester: TestClient }
+
+fn underway(lines: [Str], journey: [Str] = []) -> Underway {
+  lead = sign_up("ann")
+  audit = new_audit(lead, "Shop")
+  tester = join_as(lead, audit, "tess", "tester")
+  shop = Underway { audit, check_id: add_check(lead, audit, "Focus"), lead, tester }
+  shop.submit(lines, journey)
+  shop
+}
+
+fn Underway.submit(self, lines: [Str], journey: [Str] = []) {
+  expect @lead.put("{@audit}/inventory", json.encode(inventory_of(lines, journey))).status() == 200
+}
+
+fn Underway.get(self, route: Str) -> Reply { @lead.get("{@audit}/{route}") }
+
+fn Underway.record(
+  self,
+  page: Str,
+  word: Str,
+  outcome: Outcome,
+  note: Str = "Focus is lost",
+) -> Reply {
+  subject = variant(word)
+  body = json.object()
+    .put("page", page)
+    .put("component", subject.component)
+    .put("version", subject.version)
+    .put("variant", subject.name)
+  @tester.post(
+    "{@audit}/results",
+    body.put("check_id", @check_id).put("outcome", outcome).put("note", note).finish(),
+  )
 }
 
 test "an audit is started once for each idempotency key, even across a crash" with scenarios {
@@ -110,6 +148,47 @@ test "checks are listed in the order that they were added, until they're retired
   })
 }
 
+test "a result has to be for a check that applies to what the page shows now" with scenarios {
+  with_server(() => {
+    shop = underway(["/ nav", "/cart nav@2 form"])
+    expect shop.record("/", "nav@2", :passed).text_at("error") == "not_on_page"
+    expect shop.record("/gone", "nav", :passed).text_at("error") == "not_on_page"
+    expect shop.record("/", "nav", :failed, note: " ").text_at("field") == "note"
+
+    labels = Underway { ..shop, check_id: add_check(shop.lead, shop.audit, "Labels", ["form"]) }
+    expect labels.record("/", "nav", :passed).text_at("error") == "does_not_apply"
+    expect labels.record("/cart", "form", :passed).status() == 200
+    expect shop.lead.delete("{shop.audit}/checks/{labels.check_id}").status() == 204
+    expect labels.record("/cart", "form", :passed).text_at("error") == "does_not_apply"
+
+    listed = shop.get("results")
+    expect listed.int_at("results.size") == 1 and listed.text_at("results.0.tester") == "tess"
+  })
+}
+
+test "a tester may correct a result, but that doesn't end a conflict" with scenarios {
+  with_server(() => {
+    shop = underway(["/a nav", "/b nav"])
+    expect shop.record("/a", "nav", :failed).json_at("is_conflicted") == "false"
+    expect shop.record("/a", "nav", :passed).json_at("is_conflicted") == "false"
+    expect shop.record("/b", "nav", :failed).json_at("is_conflicted") == "true"
+    expect shop.record("/b", "nav", :passed).json_at("is_conflicted") == "true"
+    expect shop.get("results").int_at("results.size") == 2
+  })
+}
+
+test "two testers who disagree at the same moment make a conflict" with scenarios {
+  with_server(() => {
+    shop = underway(["/a nav", "/b nav"])
+    other = Underway { ..shop, tester: shop.lead }
+    replies = simulate(only: [], () => tasks.map_index(2, i => {
+      if i == 0 { shop.record("/a", "nav", :passed) } else { other.record("/b", "nav", :failed) }
+    }))
+
+    expect replies.map(reply => reply.json_at("is_conflicted")).sorted() == ["false", "true"]
+  })
+}
+
 // The searches below find each route by themselves, and copy the requests that are sent here.
 fn set_up_customer(name: Str) -> Customer {
   (lead, spare) = (sign_up(name), log_in(name))
@@ -121,7 +200,9 @@ fn set_up_customer(name: Str) -> Customer {
   site =
     inventory_of(["/{name} nav", "/{name}/cart nav form"], journey: ["/{name}", "/{name}/cart"])
   expect developer.put("{audit}/inventory", json.encode(site)).status() == 200
-  _ = add_check(lead, audit, "{name} focus")
+  shop = Underway { audit, check_id: add_check(lead, audit, "{name} focus"), lead, tester }
+  expect shop.record("/{name}", "nav", :failed, "{name} lost the focus").status() == 200
+  expect shop.record("/{name}/cart", "nav", :passed, "{name} kept the focus").status() == 200
 
   Customer {
     people: [lead, tester, developer, client],
@@ -129,6 +210,7 @@ fn set_up_customer(name: Str) -> Customer {
       (client, "/audits/:audit/*"),
       (tester, "PUT /audits/:audit/inventory"),
       (tester, "POST DELETE /audits/:audit/checks/*"),
+      (developer, "POST /audits/:audit/results"),
       (developer, "POST DELETE /audits/:audit/checks/*"),
     ],
     leavers: [

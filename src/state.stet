@@ -3,12 +3,15 @@ import server/private_rows { Private }
 import server/saved_state { Tx }
 import server/store
 import ./checks { Check }
+import ./evidence { Conflict, Outcome }
+import ./inventory { Variant }
 import ./roles { Action, Role }
 import ./sample { Site }
 
 const max_audits_per_creator = 1_000
 const max_people = 200
 const max_checks = 200
+const max_results = 100_000
 
 pub type AuditName = Text where 1 <= it.size <= 200 and not it.is_blank()
 pub data Audit { name: AuditName, creator: Text }
@@ -27,6 +30,9 @@ pub SeatIndexes is store.Indexes<(Text, Text), Role> {
   fn add_keys(edit self, key: (Text, Text), _role: Role) { @member.add(key.1) }
 }
 
+pub type Note = Text where it.size <= 2_000, "must have at most 2,000 bytes"
+pub data Recorded { outcome: Outcome, note: Note, at: Moment }
+
 // Every key begins with an audit's id, and that id is the owner of each `Private` row.
 pub type State {
   pub audits: store.Table<Text, Private<Audit>, store.InMemory, AuditIndexes> = store.Table(),
@@ -39,6 +45,12 @@ pub type State {
 
   // By audit and id.
   pub checks: store.Table<(Text, Text), Private<Check>> = store.Table(),
+
+  // By audit, variant, check, page and tester, so a tester can correct only their own result.
+  pub results: store.Table<(Text, Variant, Text, Text, Text), Private<Recorded>> = store.Table(),
+
+  // By audit and variant. Each row is the first conflict that was found.
+  pub conflicts: store.Table<(Text, Variant), Private<Conflict>> = store.Table(),
 }
 
 pub State is store.Tables
@@ -54,7 +66,7 @@ pub State is saved_state.Stored {
 
   fn rules(before: State, after: State, edit tx: Tx) {
     // A new table won't compile until it's listed here.
-    State { audits, seats, sites, checks } = after
+    State { audits, seats, sites, checks, results, conflicts } = after
 
     audits_are_kept = audits.all_old_rows(before.audits, _ => false)
     tx.guard_rule("an audit is never replaced or removed", audits_are_kept)
@@ -106,5 +118,26 @@ pub State is saved_state.Stored {
       ),
       message: "This audit has too many checks.",
     )
+
+    own_results = results.all_changes(before.results, ((audit, _, _, _, tester), _, new_row) => {
+      new_row is not none and tester == tx.user_id and before.allows(audit, tester, :record)
+    })
+
+    tx.guard_rule("a result is written only by its own tester, and never removed", own_results)
+
+    tx.guard_rule(
+      "an audit has at most 100,000 results",
+      results.all_changes(
+        before.results,
+        ((audit, _, _, _, _), _, _) => results.count_under(audit) <= max_results,
+      ),
+      message: "This audit has too many results.",
+    )
+
+    conflicts_stay = conflicts.all_changes(before.conflicts, ((audit, _), old_row, _) => {
+      old_row is none and before.allows(audit, tx.user_id, :record)
+    })
+
+    tx.guard_rule("a conflict comes from testing, and never changes or ends", conflicts_stay)
   }
 }

@@ -1,6 +1,6 @@
 // These tests break each rule in `State.rules` on purpose. The routes never do, so nothing else
 // would notice if a rule were weakened or removed.
-import ./fixtures { inventory_of }
+import ./fixtures { inventory_of, variant }
 
 // Returns whether the rules let `user_id` make this edit to a State that has the audit "a". Ann is
 // its lead, Dev its developer, Tess its tester and Cy its client.
@@ -12,6 +12,8 @@ fn is_allowed(user_id: Str, make_edit: fn(edit State)) -> Bool {
   before.seats.put(("a", "tess"), :tester)
   before.seats.put(("a", "cy"), :client)
   add_check(edit before, "0", "Focus")
+  add_result(edit before, "/", "tess")
+  add_conflict(edit before, "nav", "/")
   var after = copy before, tx = saved_state.fake_tx(user_id, Moment.epoch())
   make_edit(edit after)
   saved_state.run_rules(before, after, edit tx)
@@ -24,6 +26,16 @@ fn add_audit(edit state: State, id: Str, creator: Str) {
 
 fn add_check(edit state: State, id: Str, title: Str) {
   state.checks.put(("a", id), Private("a", Check { title, method: :keyboard }))
+}
+
+fn add_result(edit state: State, page: Str, tester: Str, outcome: Outcome = :passed) {
+  recorded = Recorded { outcome, note: "", at: Moment.epoch() }
+  state.results.put(("a", variant("nav"), "0", page, tester), Private("a", recorded))
+}
+
+fn add_conflict(edit state: State, word: Str, page: Str) {
+  conflict = Conflict { check_id: "0", passed_on: page, failed_on: page }
+  state.conflicts.put(("a", variant(word)), Private("a", conflict))
 }
 
 test "an audit is never replaced or removed" {
@@ -70,4 +82,29 @@ test "only a lead adds or retires a check, and nobody edits one" {
 test "an audit has at most 200 checks" {
   expect is_allowed("ann", state => for i in 1..200 { add_check(edit state, "{i}", "Labels") })
   expect not is_allowed("ann", state => for i in 1..201 { add_check(edit state, "{i}", "Labels") })
+}
+
+test "a result is written only by its own tester, and never removed" {
+  expect who_may(state => add_result(edit state, "/", "tess", :failed)) == ["tess"]
+  expect who_may(state => add_result(edit state, "/", "ann")) == ["ann"]
+  for name in ["dev", "cy", "bo"] {
+    expect who_may(state => add_result(edit state, "/", name)).is_empty()
+  }
+
+  expect who_may(state => _ = state.results.remove_range(:under("a"))).is_empty()
+}
+
+test "an audit has at most 100,000 results" {
+  set_time_limit(120s)
+  expect is_allowed("ann", state => for i in 1..100_000 { add_result(edit state, "/{i}", "ann") })
+  expect not is_allowed(
+    "ann",
+    state => for i in 1..100_001 { add_result(edit state, "/{i}", "ann") },
+  )
+}
+
+test "a conflict comes from testing, and never changes or ends" {
+  expect who_may(state => add_conflict(edit state, "form", "/")) == ["ann", "tess"]
+  expect who_may(state => add_conflict(edit state, "nav", "/cart")).is_empty()
+  expect who_may(state => state.conflicts.remove(("a", variant("nav")))).is_empty()
 }

@@ -1,0 +1,122 @@
+// Recording what testers find.
+import error
+import format
+import json { Json }
+import server/http { Request, Response, SignedIn }
+import server/private_rows { Private }
+import server/verbs { Verbs }
+import /src/access { Viewer }
+import /src/evidence { Evidence, Outcome }
+import /src/inventory { PagePath, Variant }
+import /src/state { database, Note, Recorded, State }
+import ./audits { name_of, Paging }
+
+pub fn add_routes(edit router: http.Router<Text>) {
+  // allow(mass-assignment): the Variant only names one that the inventory has to have
+  router.write("POST /audits/:audit/results", record)
+  router.read("GET /audits/:audit/results", list)
+}
+
+// It names the version that was tested, so a late result can't be taken for a newer version's.
+data NewResult is Json {
+  page: PagePath,
+  subject: format.Flat<Variant>,
+  check_id: Text,
+  outcome: Outcome,
+  note: Note = "",
+}
+
+data Receipt is Json { is_conflicted: Bool }
+
+fn record(caller: SignedIn<Text>, request: Request, audit: Str, new: NewResult) -> Response {
+  database.write(request, caller, (state, tx) => {
+    viewer = access.admit(state, caller, audit, :record)
+    if new.outcome is :failed and new.note.is_blank() {
+      fail error.with_field(error.bad_request("must say what went wrong"), "note")
+    }
+
+    refuse_unless_it_applies(state, viewer, new)
+
+    variant = new.subject.value
+    key = (copy viewer.audit(), variant, new.check_id, new.page, tx.user_id)
+    recorded = Recorded { outcome: new.outcome, note: new.note, at: tx.now }
+    state.results.put(key, Private(viewer.audit(), recorded))
+    save_any_conflict(edit state, viewer, variant, new.check_id)
+
+    http.json_of(200, Receipt { is_conflicted: state.conflicts.has((viewer.audit(), variant)) })
+  })
+}
+
+// These are 409s, since the inventory or the checks may have changed while the tester worked.
+fn refuse_unless_it_applies(state: State, viewer: Viewer, new: NewResult) {
+  site = viewer.site(state)
+  variant = new.subject.value
+  if not (site.inventory.page(new.page) is some(page) and page.shows.has(variant)) {
+    fail error.conflict("No such page shows that version of that variant.", code: "not_on_page")
+  }
+
+  checks = viewer.checks(state)
+  if not (checks.get(new.check_id) is some(found)
+      and found.applies(site.inventory.features()[variant])) {
+    fail error.conflict("No such check applies to that variant.", code: "does_not_apply")
+  }
+}
+
+// The conflict gets a row of its own, so that it still holds if one of its results is corrected.
+fn save_any_conflict(edit state: State, viewer: Viewer, variant: Variant, check_id: Str) {
+  if state.conflicts.has((viewer.audit(), variant)) { return }
+
+  var found = Evidence(variant, none)
+  for row in state.results.all().under((viewer.audit(), variant, check_id)) {
+    found.add(evidence.Observation {
+      variant,
+      check_id,
+      page: row.key().3,
+      outcome: viewer.open(row.value()).outcome,
+    })
+  }
+
+  if found.conflict is some(conflict) {
+    state.conflicts.insert((viewer.audit(), variant), Private(viewer.audit(), conflict))
+  }
+}
+
+data ResultView is Json {
+  page: Text,
+  subject: format.Flat<Variant>,
+  check_id: Text,
+  outcome: Outcome,
+  note: Text,
+  tester: Text,
+  at: Moment,
+}
+
+data ResultList is Json { results: List<ResultView>, next: Text? }
+
+fn list(caller: SignedIn<Text>, request: Request, audit: Str, paging: Paging) -> ResultList {
+  page = database.read(request, state => {
+    viewer = access.admit(state, caller, audit, :read_work)
+    rows = state.results.all().under(viewer.audit())
+    rows.page<ResultView>(
+      paging.from,
+      paging.limit,
+      ((_, variant, check_id, path, tester), stored) => {
+        Recorded { outcome, note, at } = viewer.open(stored)
+        ResultView {
+          page: path,
+          subject: format.Flat(variant),
+          check_id,
+          outcome,
+          note,
+          tester,
+          at,
+        }
+      },
+    )
+  })
+
+  ResultList {
+    results: page.items.map(item => ResultView { ..item, tester: name_of(item.tester) }),
+    next: page.next,
+  }
+}
