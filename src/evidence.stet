@@ -73,10 +73,8 @@ fn conflict_with(seen: Observation, other_page: Str) -> Conflict {
 
 // Returns how a check stands for this variant on a page.
 pub fn Evidence.answer(self, check_id: Str, page: Str) -> Answer {
-  spec has_own = any seen in @observations { seen.check_id == check_id and seen.page == page }
-  spec has_any = any seen in @observations { seen.check_id == check_id }
-  claim (result is :own(_)) == has_own
-  claim (result is :open) == (not has_own and (@conflict is not none or not has_any))
+  claim (result is :own(_)) == @was_tried_on(check_id, page)
+  claim (result is :open) == @is_open(check_id, page)
   claim if result is :own(outcome) { @has_seen(check_id, page, outcome) }
   claim if @has_seen(check_id, page, :failed) { result is :own(:failed) }
   claim if result is :reused(outcome, source) {
@@ -96,4 +94,56 @@ pub spec fn Evidence.has_seen(self, check_id: Str, page: Str, outcome: Outcome) 
       and seen.page == page
       and seen.outcome == outcome
   }
+}
+
+pub spec fn Evidence.was_tried_on(self, check_id: Str, page: Str) -> Bool {
+  any seen in @observations { seen.check_id == check_id and seen.page == page }
+}
+
+// The page has no result of its own for the check, and there's none that may be reused.
+pub spec fn Evidence.is_open(self, check_id: Str, page: Str) -> Bool {
+  if @conflict is none {
+    every seen in @observations { seen.check_id != check_id }
+  } else {
+    not @was_tried_on(check_id, page)
+  }
+}
+
+// Sorts an audit's observations by variant. Those about any other variant or version are left out.
+pub fn gather(
+  variants: Set<Variant>,
+  observations: [Observation],
+  conflicts: Map<Variant, Conflict>,
+) -> Map<Variant, Evidence> {
+  claim every variant in variants { result.has(variant) }
+  claim every variant, found in result {
+    found.variant == variant and found.is_drawn_from(observations, conflicts)
+  }
+
+  var gathered = Map<Variant, Evidence>()
+  for variant in variants {
+    gathered[variant] = Evidence(variant, conflicts.get(variant))
+  }
+
+  for done, seen in observations {
+    invariant every variant in variants { gathered.has(variant) }
+    invariant every variant, found in gathered {
+      found.variant == variant and found.is_drawn_from(observations[..done], conflicts)
+    }
+
+    if edit gathered.get(seen.variant) is some(found) { found.add(seen) }
+  }
+
+  gathered
+}
+
+// It has just the observations of its own variant, and a conflict just if they disagree or once
+// did.
+pub spec fn Evidence.is_drawn_from(
+  self,
+  observations: [Observation],
+  conflicts: Map<Variant, Conflict>,
+) -> Bool {
+  @observations == observations.filter(seen => seen.variant == @variant)
+    and (@conflict is none) == (not conflicts.has(@variant) and all_agree(@observations))
 }

@@ -1,5 +1,9 @@
-// Short ways to write a site in a test.
+// Short ways to write a site and its results in a test.
+import ./checks { Check }
+import ./evidence { Observation, Outcome }
 import ./inventory { Component, Inventory, Journey, Page, Variant, VariantEntry }
+import ./sample { Site }
+import ./survey { Records, Survey }
 
 // Reads "nav" as version 1 of nav, and "nav@2" as version 2. "nav.small" names a variant of it.
 pub fn variant(word: Str) -> Variant {
@@ -34,4 +38,23 @@ pub fn inventory_of(lines: [Str], journey: [Str] = []) -> Inventory {
   }
 
   Inventory { components, pages, journeys }
+}
+
+// Each result is a page, a variant, a check and an outcome. "focus" is a check for every variant,
+// and "labels" is for forms. The pages that have results count as visited, along with `visited`.
+pub fn survey_of(
+  site: Inventory,
+  results: [(Str, Str, Str, Outcome)],
+  visited: [Str] = [],
+) -> Survey {
+  var records = Records {}, checks = Map<Text, Check>()
+  checks["focus"] = Check { title: "Focus", method: :keyboard }
+  checks["labels"] = Check { title: "Labels", method: :screen_reader, applies_to: ["form"] }
+  for page in visited { records.visited.add(page) }
+  for (page, word, check_id, outcome) in results {
+    records.observations.push(Observation { variant: variant(word), check_id, page, outcome })
+    records.visited.add(page)
+  }
+
+  Survey(Frozen.of(Site(site)), checks, records)
 }

@@ -127,7 +127,11 @@ fn Inventory.refuse_unused_variants(self) {
   }
 }
 
-fn Inventory.shown_variants(self) -> Set<Variant> {
+pub fn Inventory.shown_variants(self) -> Set<Variant> {
+  claim every page in @pages {
+    every variant in page.shows { result.has(variant) }
+  }
+
   claim every variant in result {
     any page in @pages { page.shows.has(variant) }
   }

@@ -1,0 +1,165 @@
+// Where an audit stands: which pages are in its sample now, and what's left to do on each.
+import json { Json }
+import ./checks { Check }
+import ./evidence { Answer, Conflict, Evidence, Observation }
+import ./inventory { Features, Page, Variant }
+import ./sample { Site }
+
+// All that has been saved about the testing of a site.
+pub data Records {
+  observations: List<Observation> = [],
+  conflicts: Map<Variant, Conflict> = Map(),
+  visited: Set<Text> = Set(),
+}
+
+// A variant that's on the site, with the ids of the checks that apply to it.
+pub data Subject { check_ids: List<Text>, evidence: Evidence }
+
+// It's worked out afresh for each request, so it can't fall behind what's saved.
+pub type Survey {
+  pub readonly site: Frozen<Site>,
+  pub readonly subjects: Map<Variant, Subject>,
+  pub readonly visited: Set<Text>,
+}
+  claim every page in @site.inventory.pages {
+    every variant in page.shows { @subjects.has(variant) }
+  }
+  claim every variant, subject in @subjects { subject.evidence.variant == variant }
+
+pub fn Survey.new(site: Frozen<Site>, checks: Map<Text, Check>, records: Records) -> Survey {
+  claim identical(result.site, site) and identical(result.visited, records.visited)
+  claim every variant, subject in result.subjects {
+    subject.evidence.is_drawn_from(records.observations, records.conflicts)
+      and subject.check_ids == applicable(checks, site.inventory.features()[variant])
+  }
+
+  features = site.inventory.features()
+  var subjects = Map<Variant, Subject>()
+  for variant, found in evidence.gather(
+    site.inventory.shown_variants(),
+    records.observations,
+    records.conflicts,
+  ) {
+    subjects[variant] = Subject {
+      check_ids: applicable(checks, features[variant]),
+      evidence: found,
+    }
+  }
+
+  Survey { site, subjects, visited: records.visited }
+}
+
+fn applicable(checks: Map<Text, Check>, features: Features) -> List<Text> {
+  claim every id, wording in checks { result.has(id) == wording.applies(features) }
+  claim every id in result { checks.has(id) }
+
+  checks.filter_map((id, wording) => if wording.applies(features) { id } else { none })
+}
+
+// Why a page is in the sample.
+pub type Reason = planned | conflict
+pub Reason is Json
+
+pub fn Survey.reason_to_visit(self, page: Page) -> Reason? {
+  claim (result is not none) == @is_in_sample(page)
+
+  if @site.sample.has(page.path) { return :planned }
+  if page.shows.any(variant => @subjects[variant].evidence.conflict is not none) {
+    return :conflict
+  }
+
+  none
+}
+
+pub spec fn Survey.is_in_sample(self, page: Page) -> Bool {
+  @site.sample.has(page.path) or any variant in page.shows {
+    @subjects.get(variant) is some(subject) and subject.evidence.conflict is not none
+  }
+}
+
+// A check of one of a page's variants.
+pub data Task { variant: Variant, check_id: Text }
+
+// Returns the page's first check that has no result, of its own or reused.
+pub fn Survey.open_task(self, page: Page) -> Task? {
+  claim (result is none) == @is_answered(page)
+  claim if result is some(task) {
+    page.shows.has(task.variant)
+      and @subjects.get(task.variant) is some(subject)
+      and subject.check_ids.has(task.check_id)
+      and subject.evidence.is_open(task.check_id, page.path)
+  }
+
+  for variant in page.shows {
+    subject = @subjects[variant]
+    for check_id in subject.check_ids {
+      if subject.evidence.answer(check_id, page.path) is :open { return Task { variant, check_id } }
+    }
+  }
+
+  none
+}
+
+pub spec fn Survey.is_answered(self, page: Page) -> Bool {
+  every variant in page.shows {
+    @subjects.get(variant) is some(subject)
+      and every check_id in subject.check_ids { not subject.evidence.is_open(check_id, page.path) }
+  }
+}
+
+pub fn Survey.is_done(self, page: Page) -> Bool {
+  claim result == (@visited.has(page.path) and @is_answered(page))
+
+  @visited.has(page.path) and @open_task(page) is none
+}
+
+pub data Stop is Json { page: Text, reason: Reason, is_done: Bool }
+
+// Returns the sample in the order to test it: journeys, the other planned pages, and then those
+// that a conflict has added.
+pub fn Survey.stops(self) -> List<Stop> {
+  claim every page in @site.inventory.pages {
+    if @is_in_sample(page) {
+      any stop in result {
+        stop.page == page.path and stop.is_done == (@visited.has(page.path) and @is_answered(page))
+      }
+    }
+  }
+
+  claim every stop in result {
+    any page in @site.inventory.pages { page.path == stop.page and @is_in_sample(page) }
+  }
+
+  var stops = List<Stop>()
+  for page in @site.inventory.pages {
+    reason = @reason_to_visit(page) else continue
+    stops.push(Stop { page: page.path, reason, is_done: @is_done(page) })
+  }
+
+  stops.sort_by(stop => @site.sample.position(stop.page) else @site.sample.size)
+  stops
+}
+
+pub fn Survey.is_complete(self) -> Bool {
+  claim result == @has_finished_sample()
+
+  @site.inventory.pages.all(page => @reason_to_visit(page) is none or @is_done(page))
+}
+
+pub spec fn Survey.has_finished_sample(self) -> Bool {
+  every page in @site.inventory.pages {
+    if @is_in_sample(page) { @visited.has(page.path) and @is_answered(page) }
+  }
+}
+
+// Finishing the sample leaves no check open anywhere on the site, and no journey's page unvisited.
+pub proof fn the_sample_is_enough(survey: Survey) {
+  require sample.covers(survey.site.sample, survey.site.inventory), survey.has_finished_sample()
+
+  claim every page in survey.site.inventory.pages { survey.is_answered(page) }
+  claim every page in survey.site.inventory.pages {
+    if any journey in survey.site.inventory.journeys { journey.pages.has(page.path) } {
+      survey.visited.has(page.path)
+    }
+  }
+}
