@@ -3,9 +3,11 @@ import error
 import server/http
 import server/private_rows { Private, Reader }
 import ./checks { Check }
+import ./evidence { Observation }
 import ./roles { Action }
 import ./sample { Site }
 import ./state { State }
+import ./survey { Records, Survey }
 
 // Someone who was let in to one audit. The reader is private, so a handler can't make its own.
 pub check Viewer { reader: Reader }
@@ -39,4 +41,22 @@ pub fn Viewer.checks(self, state: State) -> Map<Text, Check> {
   var found = Map<Text, Check>()
   for row in state.checks.all().under(@audit()) { found[row.key().1] = @open(row.value()) }
   found
+}
+
+pub fn Viewer.survey(self, state: State) -> Survey {
+  site = @site(state)
+  var records = Records {}
+  for row in state.results.all().under(@audit()) {
+    (_, variant, check_id, page, _) = row.key()
+    outcome = @open(row.value()).outcome
+    records.observations.push(Observation { variant, check_id, page, outcome })
+  }
+
+  for row in state.conflicts.all().under(@audit()) {
+    records.conflicts[row.key().1] = @open(row.value())
+  }
+
+  for row in state.visits.all().under(@audit()) { records.visited.add(row.key().1) }
+
+  Survey(site, @checks(state), records)
 }

@@ -173,3 +173,16 @@ pub fn Inventory.journey_pages(self) -> Set<Text> {
 
   paths
 }
+
+// Returns the pages of an earlier inventory that are gone, or that now show something new.
+pub fn Inventory.pages_changed_since(self, earlier: Inventory) -> List<Text> {
+  var positions = Map<Text, Int>()
+  for i, page in @pages { positions[page.path] = i }
+
+  earlier.pages.filter_map<Text>(was => {
+    shown = Set.of(was.shows)
+    is_same =
+      positions.get(was.path) is some(i) and @pages[i].shows.all(variant => shown.has(variant))
+    if is_same { none } else { was.path }
+  })
+}

@@ -62,3 +62,9 @@ test "a site's pages show at most 200,000 variants in all" {
   site.pages.push(Page { path: "/more", shows: [variant("nav")] })
   expect site.validate() fails Invalid { fault: :too_many_shown, .. }
 }
+
+test "a page has changed if it's gone or shows something new" {
+  earlier = inventory_of(["/same nav form", "/less nav form", "/more nav", "/newer nav", "/gone"])
+  later = inventory_of(["/newer nav@2", "/more nav form", "/less nav", "/same form nav", "/added"])
+  expect later.pages_changed_since(earlier) == ["/more", "/newer", "/gone"]
+}

@@ -13,6 +13,7 @@ import server/saved_state
 import ./access
 import ./routes/accounts
 import ./routes/audits
+import ./routes/guide
 import ./routes/results
 import ./routes/setup
 import ./state { database }
@@ -24,6 +25,7 @@ fn add_routes(edit router: http.Router<Text>) {
   accounts.add_routes(edit router)
   audits.add_routes(edit router)
   setup.add_routes(edit router)
+  guide.add_routes(edit router)
   results.add_routes(edit router)
   router.health("/healthz", () => true)
 }

@@ -72,6 +72,20 @@ fn Underway.record(
   )
 }
 
+fn Underway.visit(self, page: Str) -> Reply {
+  @tester.post("{@audit}/visits", json.object().put("page", page).finish())
+}
+
+// Returns the next step in a few words, such as "/cart form@1" or "visit /pay".
+fn Underway.next(self, query: Str = "") -> Text {
+  step = @tester.get("{@audit}/next{query}")
+  match step.text_at("step") {
+    "check" => "{step.text_at("page")} {step.text_at("component")}@{step.text_at("version")}"
+    "visit" => "visit {step.text_at("page")}"
+    else => step.text_at("step")
+  }
+}
+
 test "an audit is started once for each idempotency key, even across a crash" with scenarios {
   with_server(() => {
     ann = sign_up("ann").with_header("idempotency-key", "k")
@@ -189,6 +203,59 @@ test "two testers who disagree at the same moment make a conflict" with scenario
   })
 }
 
+test "a tester is led through the journey and then the rest, with results reused" with scenarios {
+  with_server(() => {
+    shop =
+      underway(["/find nav map", "/about nav", "/cart nav", "/pay nav"], journey: ["/cart", "/pay"])
+    expect shop.get("next").text_at("check.title") == "Focus"
+    expect shop.next() == "/cart nav@1" and shop.next("?page=/find") == "/find nav@1"
+    expect shop.record("/cart", "nav", :passed).status() == 200
+
+    expect shop.next() == "visit /pay"
+    expect shop.get("page?page=/pay").text_at("shows.0.checks.0.reused_from") == "/cart"
+    expect shop.visit("/pay").status() == 204 and shop.visit("/gone").status() == 409
+
+    expect shop.next() == "/find map@1"
+    expect shop.record("/find", "map", :passed).status() == 200
+    expect shop.next() == "done" and shop.get("sample").int_at("pages.size") == 3
+    expect shop.get("next?page=/gone").status() == 404
+  })
+}
+
+test "a conflict widens the sample, and only a new version narrows it again" with scenarios {
+  with_server(() => {
+    shop = underway(["/a nav", "/b nav", "/c nav"])
+    expect shop.record("/a", "nav", :passed).status() == 200 and shop.next() == "done"
+    expect shop.record("/b", "nav", :failed).status() == 200 and shop.next() == "/c nav@1"
+    expect shop.get("sample").text_at("pages.2.reason") == "conflict"
+
+    // Correcting the result, dropping its page and restarting don't bring reuse back.
+    expect shop.record("/b", "nav", :passed).status() == 200
+    shop.submit(["/a nav", "/c nav"])
+    kill()
+    start([])
+    expect shop.next() == "/c nav@1"
+
+    shop.submit(["/a nav@2", "/c nav@2"])
+    expect shop.next() == "/a nav@2"
+    expect shop.record("/a", "nav@2", :passed).status() == 200 and shop.next() == "done"
+
+    shop.submit(["/a nav@2", "/c nav", "/d nav"])
+    expect shop.record("/c", "nav", :passed).status() == 200 and shop.next() == "/d nav@1"
+  })
+}
+
+test "a journey's page needs another visit once it shows something new" with scenarios {
+  with_server(() => {
+    shop = underway(["/a nav", "/b nav@2"], journey: ["/a", "/b"])
+    expect shop.record("/a", "nav", :passed).status() == 200
+    expect shop.record("/b", "nav@2", :passed).status() == 200
+    shop.submit(["/a nav@2", "/b nav@2"], journey: ["/a", "/b"])
+    expect shop.next() == "visit /a"
+    expect shop.visit("/a").status() == 204 and shop.next() == "done"
+  })
+}
+
 // The searches below find each route by themselves, and copy the requests that are sent here.
 fn set_up_customer(name: Str) -> Customer {
   (lead, spare) = (sign_up(name), log_in(name))
@@ -203,6 +270,8 @@ fn set_up_customer(name: Str) -> Customer {
   shop = Underway { audit, check_id: add_check(lead, audit, "{name} focus"), lead, tester }
   expect shop.record("/{name}", "nav", :failed, "{name} lost the focus").status() == 200
   expect shop.record("/{name}/cart", "nav", :passed, "{name} kept the focus").status() == 200
+  expect shop.visit("/{name}").status() == 204
+  expect shop.get("page?page=/{name}").status() == 200
 
   Customer {
     people: [lead, tester, developer, client],
@@ -211,6 +280,7 @@ fn set_up_customer(name: Str) -> Customer {
       (tester, "PUT /audits/:audit/inventory"),
       (tester, "POST DELETE /audits/:audit/checks/*"),
       (developer, "POST /audits/:audit/results"),
+      (developer, "POST /audits/:audit/visits"),
       (developer, "POST DELETE /audits/:audit/checks/*"),
     ],
     leavers: [

@@ -32,6 +32,7 @@ pub SeatIndexes is store.Indexes<(Text, Text), Role> {
 
 pub type Note = Text where it.size <= 2_000, "must have at most 2,000 bytes"
 pub data Recorded { outcome: Outcome, note: Note, at: Moment }
+pub data Visit { tester: Text, at: Moment }
 
 // Every key begins with an audit's id, and that id is the owner of each `Private` row.
 pub type State {
@@ -51,6 +52,9 @@ pub type State {
 
   // By audit and variant. Each row is the first conflict that was found.
   pub conflicts: store.Table<(Text, Variant), Private<Conflict>> = store.Table(),
+
+  // By audit and page. Each row is the latest visit since the page last changed.
+  pub visits: store.Table<(Text, Text), Private<Visit>> = store.Table(),
 }
 
 pub State is store.Tables
@@ -66,7 +70,7 @@ pub State is saved_state.Stored {
 
   fn rules(before: State, after: State, edit tx: Tx) {
     // A new table won't compile until it's listed here.
-    State { audits, seats, sites, checks, results, conflicts } = after
+    State { audits, seats, sites, checks, results, conflicts, visits } = after
 
     audits_are_kept = audits.all_old_rows(before.audits, _ => false)
     tx.guard_rule("an audit is never replaced or removed", audits_are_kept)
@@ -139,5 +143,11 @@ pub State is saved_state.Stored {
     })
 
     tx.guard_rule("a conflict comes from testing, and never changes or ends", conflicts_stay)
+
+    visits_are_earned = visits.all_changes(before.visits, ((audit, _), _, new_row) => {
+      before.allows(audit, tx.user_id, if new_row is none { :set_inventory } else { :record })
+    })
+
+    tx.guard_rule("a visit comes from testing, and ends with an inventory", visits_are_earned)
   }
 }

@@ -14,6 +14,7 @@ fn is_allowed(user_id: Str, make_edit: fn(edit State)) -> Bool {
   add_check(edit before, "0", "Focus")
   add_result(edit before, "/", "tess")
   add_conflict(edit before, "nav", "/")
+  add_visit(edit before, "/")
   var after = copy before, tx = saved_state.fake_tx(user_id, Moment.epoch())
   make_edit(edit after)
   saved_state.run_rules(before, after, edit tx)
@@ -36,6 +37,10 @@ fn add_result(edit state: State, page: Str, tester: Str, outcome: Outcome = :pas
 fn add_conflict(edit state: State, word: Str, page: Str) {
   conflict = Conflict { check_id: "0", passed_on: page, failed_on: page }
   state.conflicts.put(("a", variant(word)), Private("a", conflict))
+}
+
+fn add_visit(edit state: State, page: Str) {
+  state.visits.put(("a", page), Private("a", Visit { tester: "tess", at: Moment.epoch() }))
 }
 
 test "an audit is never replaced or removed" {
@@ -107,4 +112,9 @@ test "a conflict comes from testing, and never changes or ends" {
   expect who_may(state => add_conflict(edit state, "form", "/")) == ["ann", "tess"]
   expect who_may(state => add_conflict(edit state, "nav", "/cart")).is_empty()
   expect who_may(state => state.conflicts.remove(("a", variant("nav")))).is_empty()
+}
+
+test "a visit comes from testing, and ends with an inventory" {
+  expect who_may(state => add_visit(edit state, "/cart")) == ["ann", "tess"]
+  expect who_may(state => state.visits.remove(("a", "/"))) == ["ann", "dev"]
 }

@@ -4,17 +4,19 @@ import format
 import json { Json }
 import server/http { Request, Response, SignedIn }
 import server/private_rows { Private }
+import server/saved_state { Tx }
 import server/verbs { Verbs }
 import /src/access { Viewer }
 import /src/evidence { Evidence, Outcome }
 import /src/inventory { PagePath, Variant }
-import /src/state { database, Note, Recorded, State }
+import /src/state { database, Note, Recorded, State, Visit }
 import ./audits { name_of, Paging }
 
 pub fn add_routes(edit router: http.Router<Text>) {
   // allow(mass-assignment): the Variant only names one that the inventory has to have
   router.write("POST /audits/:audit/results", record)
   router.read("GET /audits/:audit/results", list)
+  router.write("POST /audits/:audit/visits", visit)
 }
 
 // It names the version that was tested, so a late result can't be taken for a newer version's.
@@ -42,6 +44,7 @@ fn record(caller: SignedIn<Text>, request: Request, audit: Str, new: NewResult) 
     recorded = Recorded { outcome: new.outcome, note: new.note, at: tx.now }
     state.results.put(key, Private(viewer.audit(), recorded))
     save_any_conflict(edit state, viewer, variant, new.check_id)
+    save_visit(edit state, tx, viewer, new.page)
 
     http.json_of(200, Receipt { is_conflicted: state.conflicts.has((viewer.audit(), variant)) })
   })
@@ -79,6 +82,26 @@ fn save_any_conflict(edit state: State, viewer: Viewer, variant: Variant, check_
   if found.conflict is some(conflict) {
     state.conflicts.insert((viewer.audit(), variant), Private(viewer.audit(), conflict))
   }
+}
+
+data NewVisit is Json { page: PagePath }
+
+// A tester has been through the page, and has met nothing that contradicts its reused results.
+fn visit(caller: SignedIn<Text>, request: Request, audit: Str, new: NewVisit) -> Response {
+  database.write(request, caller, (state, tx) => {
+    viewer = access.admit(state, caller, audit, :record)
+    if viewer.site(state).inventory.page(new.page) is none {
+      fail error.conflict("The inventory has no such page.", code: "unknown_page")
+    }
+
+    save_visit(edit state, tx, viewer, new.page)
+    http.empty(204)
+  })
+}
+
+fn save_visit(edit state: State, tx: Tx, viewer: Viewer, page: Str) {
+  latest = Visit { tester: tx.user_id, at: tx.now }
+  state.visits.put((viewer.audit(), page), Private(viewer.audit(), latest))
 }
 
 data ResultView is Json {

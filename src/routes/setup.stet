@@ -42,6 +42,15 @@ fn set_inventory(
 
   database.write(request, caller, (state, _) => {
     viewer = access.admit(state, caller, audit, :set_inventory)
+
+    // A visit vouches only for what the page showed then.
+    if state.sites.has(viewer.audit()) {
+      earlier = viewer.site(state)
+      for path in site.inventory.pages_changed_since(earlier.inventory) {
+        state.visits.remove((viewer.audit(), path))
+      }
+    }
+
     state.sites.put(viewer.audit(), Private(viewer.audit(), site))
     http.json_of(200, Chosen { sample: site.sample.keys() })
   })

@@ -1,0 +1,91 @@
+// Leading testers through the sample.
+import error
+import format
+import json { Json }
+import server/http { Request, SignedIn }
+import server/verbs { Verbs }
+import /src/access
+import /src/evidence { Outcome }
+import /src/inventory { PagePath, Variant }
+import /src/state { database }
+import /src/survey { Stop }
+import ./setup { CheckView }
+
+pub fn add_routes(edit router: http.Router<Text>) {
+  router.read("GET /audits/:audit/sample", show_sample)
+  router.read("GET /audits/:audit/next", show_next)
+  router.read("GET /audits/:audit/page", show_page)
+}
+
+data SampleView is Json { pages: List<Stop> }
+
+fn show_sample(caller: SignedIn<Text>, request: Request, audit: Str) -> SampleView {
+  database.read(request, state => {
+    SampleView { pages: access.admit(state, caller, audit, :read_work).survey(state).stops() }
+  })
+}
+
+type Step = run_check(CheckStep) | visit(VisitStep) | done
+
+Step is Json {
+  tag = :member("step")
+  run_check as "check"
+}
+
+data CheckStep { page: Text, subject: format.Flat<Variant>, to_run: CheckView }
+CheckStep is Json { to_run as "check" }
+data VisitStep { page: Text }
+
+// Testers who work side by side each name a page of their own.
+data AnyPage is http.Query { page: PagePath? }
+
+fn show_next(caller: SignedIn<Text>, request: Request, audit: Str, wanted: AnyPage) -> Step {
+  database.read(request, state => {
+    viewer = access.admit(state, caller, audit, :read_work)
+    progress = viewer.survey(state)
+    path: Text = wanted.page
+      else progress.stops().first_where(stop => not stop.is_done)?.page
+      else return Step.done
+    page = error.found(progress.site.inventory.page(path))
+
+    if progress.open_task(page) is some(task) {
+      to_run = CheckView(task.check_id, viewer.checks(state)[task.check_id])
+      return Step.run_check(CheckStep { page: path, subject: format.Flat(task.variant), to_run })
+    }
+
+    if progress.visited.has(path) { Step.done } else { Step.visit(VisitStep { page: path }) }
+  })
+}
+
+type Basis = own | reused | open
+
+data CheckLine { check_id: Text, basis: Basis, outcome: Outcome? = none, reused_from: Text? = none }
+data VariantLines { subject: format.Flat<Variant>, is_conflicted: Bool, checks: List<CheckLine> }
+data PageView is Json { page: Text, is_visited: Bool, shows: List<VariantLines> }
+data OnePage is http.Query { page: PagePath }
+
+// Shows the reused results too, so that a tester can notice where this page behaves differently.
+fn show_page(caller: SignedIn<Text>, request: Request, audit: Str, wanted: OnePage) -> PageView {
+  database.read(request, state => {
+    progress = access.admit(state, caller, audit, :read_work).survey(state)
+    page = error.found(progress.site.inventory.page(wanted.page))
+    shows = page.shows.map(variant => {
+      subject = progress.subjects[variant]
+      VariantLines {
+        subject: format.Flat(variant),
+        is_conflicted: subject.evidence.conflict is not none,
+        checks: subject.check_ids.map(id => check_line(id, subject.evidence.answer(id, page.path))),
+      }
+    })
+
+    PageView { page: page.path, is_visited: progress.visited.has(page.path), shows }
+  })
+}
+
+fn check_line(check_id: Str, answer: evidence.Answer) -> CheckLine {
+  match answer {
+    :own(outcome) => CheckLine { check_id, basis: :own, outcome }
+    :reused(outcome, source) => CheckLine { check_id, basis: :reused, outcome, reused_from: source }
+    :open => CheckLine { check_id, basis: :open }
+  }
+}
