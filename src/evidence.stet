@@ -10,6 +10,7 @@ pub data Observation { variant: Variant, check_id: Text, page: Text, outcome: Ou
 
 // Two results for one check of a variant that disagree. They may be from the same page.
 pub data Conflict { check_id: Text, passed_on: Text, failed_on: Text }
+pub Conflict is Json
 
 pub type Answer = own(Outcome) | reused(outcome: Outcome, source: Text) | open
 

@@ -14,6 +14,7 @@ import ./access
 import ./routes/accounts
 import ./routes/audits
 import ./routes/guide
+import ./routes/report
 import ./routes/results
 import ./routes/setup
 import ./state { database }
@@ -27,6 +28,7 @@ fn add_routes(edit router: http.Router<Text>) {
   setup.add_routes(edit router)
   guide.add_routes(edit router)
   results.add_routes(edit router)
+  report.add_routes(edit router)
   router.health("/healthz", () => true)
 }
 

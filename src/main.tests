@@ -256,6 +256,35 @@ test "a journey's page needs another visit once it shows something new" with sce
   })
 }
 
+test "the client's report keeps tested, inferred and untested pages apart" with scenarios {
+  with_server(() => {
+    shop = underway(["/a nav", "/b nav", "/c nav", "/blank"])
+    client = join_as(shop.lead, shop.audit, "cy", "client")
+    expect client.get("{shop.audit}/report").json_at("is_complete") == "false"
+
+    expect shop.record("/a", "nav", :passed).status() == 200
+    sent = client.get("{shop.audit}/report")
+    expect sent.json_at("is_complete") == "true"
+    expect sent.json_at("counts") == `{"total":4,"tested":1,"inferred":2,"untested":1}`
+    expect sent.json_at("pages") == `{"tested":["/a"],"inferred":["/b","/c"],"untested":["/blank"]}`
+
+    expect shop.record("/b", "nav", :failed).status() == 200
+    widened = client.get("{shop.audit}/report")
+    expect widened.json_at("is_complete") == "false"
+    expect widened.json_at("counts") == `{"total":4,"tested":2,"inferred":0,"untested":2}`
+    expect widened.text_at("conflicts.0.failed_on") == "/b"
+  })
+}
+
+test "the report names a variant that no check applies to" with scenarios {
+  with_server(() => {
+    shop = underway(["/a nav form"])
+    _ = add_check(shop.lead, shop.audit, "Labels", ["form"])
+    expect shop.lead.delete("{shop.audit}/checks/{shop.check_id}").status() == 204
+    expect shop.get("report").json_at("variants_without_checks") == json.encode([variant("nav")])
+  })
+}
+
 // The searches below find each route by themselves, and copy the requests that are sent here.
 fn set_up_customer(name: Str) -> Customer {
   (lead, spare) = (sign_up(name), log_in(name))
@@ -276,7 +305,7 @@ fn set_up_customer(name: Str) -> Customer {
   Customer {
     people: [lead, tester, developer, client],
     refused: [
-      (client, "/audits/:audit/*"),
+      (client, "/audits/:audit/* except /audits/:audit/report"),
       (tester, "PUT /audits/:audit/inventory"),
       (tester, "POST DELETE /audits/:audit/checks/*"),
       (developer, "POST /audits/:audit/results"),

@@ -1,0 +1,63 @@
+// Sorting a site's pages by how much is known about each.
+import json { Json }
+import ./inventory { Page }
+import ./survey { Survey }
+
+pub type Status = tested | inferred | untested
+
+// A page that no check applies to is untested, since nothing has been learned about it.
+pub fn status(progress: Survey, page: Page) -> Status {
+  claim (result is not :untested) == (has_check(progress, page) and progress.is_answered(page))
+  claim if result is not :untested { (result is :tested) == progress.visited.has(page.path) }
+
+  if page.shows.all(variant => progress.subjects[variant].check_ids.is_empty()) { return :untested }
+  if progress.open_task(page) is not none { return :untested }
+  if progress.visited.has(page.path) { :tested } else { :inferred }
+}
+
+pub spec fn has_check(progress: Survey, page: Page) -> Bool {
+  any variant in page.shows {
+    progress.subjects.get(variant) is some(subject) and subject.check_ids.size > 0
+  }
+}
+
+pub data Counts { total: Int, tested: Int, inferred: Int, untested: Int }
+pub data Paths { tested: List<Text> = [], inferred: List<Text> = [], untested: List<Text> = [] }
+pub data Coverage is Json { counts: Counts, pages: Paths }
+
+pub fn of(progress: Survey) -> Coverage {
+  spec pages = progress.site.inventory.pages
+  claim result.counts.total == pages.size
+  claim result.counts.tested + result.counts.inferred + result.counts.untested == pages.size
+  claim result.counts.tested == result.pages.tested.size
+    and result.counts.inferred == result.pages.inferred.size
+    and result.counts.untested == result.pages.untested.size
+  claim every page in pages {
+    match status(progress, page) {
+      :tested => result.pages.tested.has(page.path)
+      :inferred => result.pages.inferred.has(page.path)
+      :untested => result.pages.untested.has(page.path)
+    }
+  }
+
+  claim every path in result.pages.tested { progress.visited.has(path) }
+  claim every path in result.pages.inferred { not progress.visited.has(path) }
+
+  var paths = Paths {}
+  for page in progress.site.inventory.pages {
+    match status(progress, page) {
+      :tested => paths.tested.push(page.path)
+      :inferred => paths.inferred.push(page.path)
+      :untested => paths.untested.push(page.path)
+    }
+  }
+
+  counts = Counts {
+    total: progress.site.inventory.pages.size,
+    tested: paths.tested.size,
+    inferred: paths.inferred.size,
+    untested: paths.untested.size,
+  }
+
+  Coverage { counts, pages: paths }
+}
