@@ -4,9 +4,10 @@ import server/http
 import server/private_rows { Private, Reader }
 import ./checks { Check }
 import ./evidence { Observation }
+import ./inventory { Variant }
 import ./roles { Action }
 import ./sample { Site }
-import ./state { State }
+import ./state { Recorded, State }
 import ./survey { Records, Survey }
 
 // Someone who was let in to one audit. The reader is private, so a handler can't make its own.
@@ -41,6 +42,23 @@ pub fn Viewer.checks(self, state: State) -> Map<Text, Check> {
   var found = Map<Text, Check>()
   for row in state.checks.all().under(@audit()) { found[row.key().1] = @open(row.value()) }
   found
+}
+
+// Returns what each tester who failed this check on this page wrote about it.
+pub fn Viewer.failure_notes(
+  self,
+  state: State,
+  variant: Variant,
+  check_id: Str,
+  page: Str,
+) -> List<Text> {
+  var notes = List<Text>()
+  for row in state.results.all().under((@audit(), variant, check_id, page)) {
+    Recorded { outcome, note, .. } = @open(row.value())
+    if outcome is :failed { notes.push(note) }
+  }
+
+  notes
 }
 
 pub fn Viewer.survey(self, state: State) -> Survey {

@@ -88,6 +88,21 @@ pub fn Evidence.answer(self, check_id: Str, page: Str) -> Answer {
   :reused(by_page.value_at(0), by_page.key_at(0))
 }
 
+// Returns the first page on which the check failed.
+pub fn Evidence.first_failure(self, check_id: Str) -> Text? {
+  claim (result is not none) == @has_failed(check_id)
+
+  for page, outcome in try @outcomes.get(check_id) {
+    if outcome is :failed { return page }
+  }
+
+  none
+}
+
+pub spec fn Evidence.has_failed(self, check_id: Str) -> Bool {
+  any seen in @observations { seen.check_id == check_id and seen.outcome is :failed }
+}
+
 pub spec fn Evidence.has_seen(self, check_id: Str, page: Str, outcome: Outcome) -> Bool {
   any seen in @observations {
     seen.variant == @variant

@@ -86,6 +86,10 @@ fn Underway.next(self, query: Str = "") -> Text {
   }
 }
 
+fn Underway.pages_of_finding(self, component: Str) -> Reply {
+  @get("findings/pages?component={component}&version=1&variant=default&check_id={@check_id}")
+}
+
 test "an audit is started once for each idempotency key, even across a crash" with scenarios {
   with_server(() => {
     ann = sign_up("ann").with_header("idempotency-key", "k")
@@ -285,6 +289,27 @@ test "the report names a variant that no check applies to" with scenarios {
   })
 }
 
+test "the client receives findings in order, each with its pages and notes" with scenarios {
+  with_server(() => {
+    shop = underway(["/a map nav", "/b nav", "/c form"])
+    client = join_as(shop.lead, shop.audit, "cy", "client")
+    expect shop.record("/a", "map", :failed, "It traps the focus").status() == 200
+    expect shop.record("/b", "nav", :failed, "No outline").status() == 200
+    expect shop.record("/c", "form", :passed).status() == 200
+
+    sent = client.get("{shop.audit}/findings")
+    expect sent.int_at("total") == 2 and sent.text_at("findings.0.component") == "nav"
+    expect sent.int_at("findings.0.pages_affected") == 2
+    expect sent.json_at("findings.0.example") == `{"page":"/b","note":"No outline"}`
+    expect shop.get("findings?offset=1&limit=1").int_at("findings.0.rank") == 2
+    expect shop.get("findings?offset=9").int_at("findings.size") == 0
+
+    expect shop.pages_of_finding("nav").body
+      == `{"observed":[{"page":"/b","notes":["No outline"]}],"inferred":["/a"],"untested":[]}`
+    expect shop.pages_of_finding("form").status() == 404
+  })
+}
+
 // The searches below find each route by themselves, and copy the requests that are sent here.
 fn set_up_customer(name: Str) -> Customer {
   (lead, spare) = (sign_up(name), log_in(name))
@@ -299,13 +324,14 @@ fn set_up_customer(name: Str) -> Customer {
   shop = Underway { audit, check_id: add_check(lead, audit, "{name} focus"), lead, tester }
   expect shop.record("/{name}", "nav", :failed, "{name} lost the focus").status() == 200
   expect shop.record("/{name}/cart", "nav", :passed, "{name} kept the focus").status() == 200
+  expect shop.pages_of_finding("nav").status() == 200
   expect shop.visit("/{name}").status() == 204
   expect shop.get("page?page=/{name}").status() == 200
 
   Customer {
     people: [lead, tester, developer, client],
     refused: [
-      (client, "/audits/:audit/* except /audits/:audit/report"),
+      (client, "/audits/:audit/* except /audits/:audit/report /audits/:audit/findings/*"),
       (tester, "PUT /audits/:audit/inventory"),
       (tester, "POST DELETE /audits/:audit/checks/*"),
       (developer, "POST /audits/:audit/results"),

@@ -1,4 +1,5 @@
 // What the client receives.
+import error
 import format
 import json { Json }
 import server/http { Request, SignedIn }
@@ -6,11 +7,16 @@ import server/verbs { Verbs }
 import /src/access
 import /src/coverage { Coverage }
 import /src/evidence { Conflict }
-import /src/inventory { Variant }
+import /src/findings { Reach }
+import /src/inventory { Name, Page, Variant }
 import /src/state { database }
+import ./audits { PageSize }
+import ./setup { CheckView }
 
 pub fn add_routes(edit router: http.Router<Text>) {
   router.read("GET /audits/:audit/report", show_report)
+  router.read("GET /audits/:audit/findings", list_findings)
+  router.read("GET /audits/:audit/findings/pages", list_pages)
 }
 
 data ConflictView { subject: format.Flat<Variant>, conflict: format.Flat<Conflict> }
@@ -38,5 +44,94 @@ fn show_report(caller: SignedIn<Text>, request: Request, audit: Str) -> Report {
         if subject.check_ids.is_empty() { variant } else { none }
       }),
     }
+  })
+}
+
+data Example { page: Text, note: Text }
+
+data FindingView {
+  rank: Int,
+  subject: format.Flat<Variant>,
+  failed_check: CheckView,
+  pages_affected: Int,
+  reach: format.Flat<Reach>,
+  example: Example,
+}
+
+FindingView is Json { failed_check as "check" }
+
+data FindingList is Json { total: Int, findings: List<FindingView> }
+data Window is http.Query { offset: Size = 0, limit: PageSize = 50 }
+
+fn list_findings(
+  caller: SignedIn<Text>,
+  request: Request,
+  audit: Str,
+  window: Window,
+) -> FindingList {
+  database.read(request, state => {
+    viewer = access.admit(state, caller, audit, :read_report)
+    (progress, checks) = (viewer.survey(state), viewer.checks(state))
+    all_findings = findings.ranked(progress)
+
+    var views = List<FindingView>()
+    for i in window.offset..min(window.offset + window.limit, all_findings.size) {
+      findings.Finding { variant, check_id, reach } = all_findings[i]
+      page = progress.subjects[variant].evidence.first_failure(check_id)
+        else panic("a finding has no failure")
+      views.push(FindingView {
+        rank: i + 1,
+        subject: format.Flat(variant),
+        failed_check: CheckView(check_id, checks[check_id]),
+        pages_affected: reach.affected(),
+        reach: format.Flat(reach),
+        example: Example { page, note: viewer.failure_notes(state, variant, check_id, page)[0] },
+      })
+    }
+
+    FindingList { total: all_findings.size, findings: views }
+  })
+}
+
+data OneFinding is http.Query { component: Name, version: Name, variant: Name, check_id: Text }
+data Sighting { page: Text, notes: List<Text> }
+
+data FindingPages is Json {
+  observed: List<Sighting> = [],
+  inferred: List<Text> = [],
+  untested: List<Text> = [],
+}
+
+fn list_pages(
+  caller: SignedIn<Text>,
+  request: Request,
+  audit: Str,
+  wanted: OneFinding,
+) -> FindingPages {
+  OneFinding { component, version, variant: name, check_id } = wanted
+  variant = Variant { component, version, name }
+  database.read(request, state => {
+    viewer = access.admit(state, caller, audit, :read_report)
+    progress = viewer.survey(state)
+    subject = error.found(progress.subjects.get(variant))
+    if not subject.check_ids.has(check_id) or subject.evidence.first_failure(check_id) is none {
+      fail error.not_found()
+    }
+
+    var pages = FindingPages {}
+    for Page { path, shows } in progress.site.inventory.pages {
+      if not shows.has(variant) { continue }
+      match findings.standing(subject.evidence.answer(check_id, path)) {
+        :observed => pages.observed.push(Sighting {
+          page: path,
+          notes: viewer.failure_notes(state, variant, check_id, path),
+        })
+        :inferred => pages.inferred.push(path)
+        :untested => pages.untested.push(path)
+        :clear => {}
+      }
+    }
+
+    pages
   })
 }

@@ -1,0 +1,39 @@
+import ./fixtures { inventory_of, survey_of, variant }
+
+fn finding(word: Str, check_id: Str, reach: Reach) -> Finding {
+  Finding { variant: variant(word), check_id, reach }
+}
+
+test "findings are ranked by the pages that they affect" {
+  site = inventory_of(["/a form nav map", "/b nav", "/c nav", "/d nav@2"])
+  progress = survey_of(site, [
+    ("/a", "form", "labels", :failed),
+    ("/a", "map", "focus", :passed),
+    ("/b", "nav", "focus", :failed),
+  ])
+  expect ranked(progress) == [
+    finding("nav", "focus", Reach { observed: 1, inferred: 2 }),
+    finding("form", "labels", Reach { observed: 1 }),
+  ]
+}
+
+test "after a conflict a finding is inferred nowhere, but wins a tie while pages are untested" {
+  site = inventory_of(["/a form nav", "/b nav", "/c nav"])
+  progress = survey_of(site, [
+    ("/a", "form", "focus", :failed),
+    ("/a", "nav", "focus", :passed),
+    ("/b", "nav", "focus", :failed),
+  ])
+  expect ranked(progress) == [
+    finding("nav", "focus", Reach { observed: 1, untested: 1 }),
+    finding("form", "focus", Reach { observed: 1 }),
+  ]
+}
+
+test "a failure outlives its page, but not its version" {
+  progress = survey_of(inventory_of(["/a nav form@2"]), [
+    ("/gone", "nav", "focus", :failed),
+    ("/a", "form", "focus", :failed),
+  ])
+  expect ranked(progress) == [finding("nav", "focus", Reach { inferred: 1 })]
+}
