@@ -4,6 +4,7 @@ import tasks
 import server/access_test { Customer }
 import server/request_search
 import server/scenarios { Reply, TestClient, anonymous, as_user, kill, start }
+import server/two_worlds
 import ./evidence { Outcome }
 import ./fixtures { inventory_of, variant }
 import ./model { Entry, Model, Place, Question, Thing }
@@ -308,6 +309,42 @@ test "the client receives findings in order, each with its pages and notes" with
     expect shop.pages_of_finding("nav").body
       == `{"observed":[{"page":"/b","notes":["No outline"]}],"inferred":["/a"],"untested":[]}`
     expect shop.pages_of_finding("form").status() == 404
+  })
+}
+
+// This runs many times, with a crash, a power loss, a full disk or a failed sync at each write.
+test "whatever fails, a result is saved along with its visit and its conflict, or not at all"
+    with scenarios {
+  with_server(() => {
+    shop = underway(["/0 nav", "/1 nav", "/2 nav"])
+    replies = simulate(() => tasks.map_index(2, i => shop.record("/{i}", "nav", Outcome.all[i])))
+
+    saved = shop.get("results")
+    for i, reply in replies {
+      if reply.end is :status(200) { expect saved.contains("\"page\":\"/{i}\"") }
+    }
+
+    count = saved.int_at("results.size")
+    expect shop.get("report").int_at("counts.tested") == count
+
+    // The failure on /1 is corrected first, so that this can't start a conflict. Only one that was
+    // saved with the two results can then stop their reuse.
+    for i in [1, 0] { expect shop.record("/{i}", "nav", :passed).status() == 200 }
+    expect shop.get("results").int_at("results.size") == 2
+    expect shop.next() == if count == 2 { "/2 nav@1" } else { "done" }
+  })
+}
+
+test "nobody outside an audit can tell what its testers found" with scenarios {
+  set_time_limit(120s)
+  two_worlds.run(with_server, worlds => {
+    shop = underway(["/a nav", "/b nav"])
+    bo = set_up_customer("bo").people[0]
+    _ = worlds.secretly(
+      owner: shop.lead,
+      outsiders: [bo, anonymous()],
+      () => shop.record("/a", "nav", :failed),
+    )
   })
 }
 
