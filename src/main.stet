@@ -26,9 +26,14 @@ fn add_routes(edit router: http.Router<Text>) {
   accounts.add_routes(edit router)
   audits.add_routes(edit router)
   setup.add_routes(edit router)
-  guide.add_routes(edit router)
   results.add_routes(edit router)
-  report.add_routes(edit router)
+
+  // These read a whole audit, which at the largest size takes seconds and hundreds of megabytes.
+  router.with(http.Options { slow: :finish, memory: 1 << 30 }, group => {
+    guide.add_routes(edit group)
+    report.add_routes(edit group)
+  })
+
   router.health("/healthz", () => true)
 }
 

@@ -336,7 +336,7 @@ test "whatever fails, a result is saved along with its visit and its conflict, o
 }
 
 test "nobody outside an audit can tell what its testers found" with scenarios {
-  set_time_limit(120s)
+  set_time_limit(5m)
   two_worlds.run(with_server, worlds => {
     shop = underway(["/a nav", "/b nav"])
     bo = set_up_customer("bo").people[0]

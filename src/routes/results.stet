@@ -58,9 +58,9 @@ fn refuse_unless_it_applies(state: State, viewer: Viewer, new: NewResult) {
     fail error.conflict("No such page shows that version of that variant.", code: "not_on_page")
   }
 
-  checks = viewer.checks(state)
-  if not (checks.get(new.check_id) is some(found)
-      and found.applies(site.inventory.features()[variant])) {
+  features = site.inventory.features()[variant]
+  stored = state.checks.get((viewer.audit(), new.check_id))
+  if not (stored is some(found) and viewer.open(found).applies(features)) {
     fail error.conflict("No such check applies to that variant.", code: "does_not_apply")
   }
 }
