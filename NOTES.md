@@ -22,3 +22,25 @@
    A page that nobody visited is never called tested.
 6. No failure on the site is left out of the findings, and those that affect more pages come first.
 7. Only an audit's own people can see it, and each changes only what their role allows.
+
+## Other rules that a user would notice
+
+- Every journey in the inventory counts as important.
+- An inventory is refused if it declares a variant that no page shows, or lists a variant, a page or
+  one page's variant twice. Names, versions and paths are compared exactly as they're spelled.
+- Each inventory gets a new sample, so the planned pages may change. Results and conflicts carry
+  over, and apply again if an old version comes back. A result may be reused after its page is gone.
+- A visit lapses when its page is removed or shows something new, including a new version.
+- The guide asks for a check once, on the first page that needs it. So a conflict arises only when a
+  tester records a result of their own in place of a reused one, or two testers do the same step.
+- Steps aren't assigned. Two testers who ask for the next one get the same, and both results count.
+- A tester's second result for the same check, variant and page replaces their first, and the two
+  don't conflict. Two testers who disagree about one page do, and the page counts as failing.
+- A check can't be edited. Retiring it takes it out of the guide and the findings, but a conflict
+  that it caused stays. Adding one reopens the pages that it applies to.
+- A page that no check applies to is untested, even after a visit. Neither it nor a variant without
+  checks stops an audit from being complete, and the report lists both.
+- A finding affects the pages where it was seen and those where it's inferred. A tie goes to the one
+  with more pages left to test after a conflict.
+- Anyone may sign up, and a lead may add any account to an audit without its consent. Someone who is
+  removed loses access, and their results stay. Accounts and audits can't be deleted.

@@ -1,7 +1,7 @@
 // Where an audit stands: which pages are in its sample now, and what's left to do on each.
 import json { Json }
 import ./checks { Check }
-import ./evidence { Answer, Conflict, Evidence, Observation }
+import ./evidence { Conflict, Evidence, Observation }
 import ./inventory { Features, Page, Variant }
 import ./sample { Site }
 
