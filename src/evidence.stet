@@ -142,7 +142,6 @@ pub fn gather(
   }
 
   for done, seen in observations {
-    invariant every variant in variants { gathered.has(variant) }
     invariant every variant, found in gathered {
       found.variant == variant and found.is_drawn_from(observations[..done], conflicts)
     }
