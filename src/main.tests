@@ -1,5 +1,6 @@
 // These tests run the real server on a simulated network, disk and clock.
 import json
+import random
 import tasks
 import server/access_test { Customer }
 import server/request_search
@@ -7,7 +8,7 @@ import server/scenarios { Reply, TestClient, anonymous, as_user, kill, start }
 import server/two_worlds
 import ./evidence { Outcome }
 import ./fixtures { inventory_of, variant }
-import ./model { Entry, Model, Place, Question, Thing }
+import ./twins { Move }
 
 fn with_server(scenario: fn()) { scenarios.run(main, scenario) }
 
@@ -348,138 +349,27 @@ test "nobody outside an audit can tell what its testers found" with scenarios {
   })
 }
 
-type Move =
-  | record(Entry)
-  | visit(Place)
-  | change_page(Place, Set<Thing>)
-  | follow_guide(Bool)
-  | crash
+fn compare_with_model(moves: [Move]) {
+  with_server(() => {
+    ann = sign_up("ann")
+    audit = new_audit(ann, "Shop")
+    twins.play(audit, ann, join_as(ann, audit, "tess", "tester"), moves)
+  })
+}
 
 type Moves = List<Move> where it.size <= 24
-
-// The server and the model, which are given the same moves. The journey is /a and then /d.
-data Twins { shop: Underway, check_ids: List<Text>, model: Model = Model {} }
-
-fn Twins.submit(self) {
-  lines = Place.all.map(
-    place => "/{place.name} {@model.shows[Int(place)].map(thing => thing.word).join(" ")}"
-  )
-  @shop.submit(lines.map(line => line[..]), journey: ["/a", "/d"])
-}
-
-fn Twins.record(edit self, entry: Entry) {
-  tester = if entry.tester is :ann { @shop.lead } else { @shop.tester }
-  reply = Underway { ..@shop, tester, check_id: @check_ids[Int(entry.question)] }.record(
-    "/{entry.place.name}",
-    entry.thing.word,
-    if entry.is_failure { :failed } else { :passed },
-  )
-
-  is_asked = @model.asks(entry.place, entry.thing, entry.question)
-  expect reply.status() == if is_asked { 200 } else { 409 }
-  if is_asked { @model.record(entry) }
-}
-
-fn Twins.visit(edit self, place: Place) {
-  expect @shop.visit("/{place.name}").status() == 204
-  @model.visited.push(place)
-}
-
-// Returns the variant that a reply names, in the fields that begin with `at`.
-fn thing_in(reply: Reply, at: Str) -> Thing {
-  named = variant("{reply.text_at("{at}component")}@{reply.text_at("{at}version")}")
-  Thing.all.first_where(thing => variant(thing.word) == named) else panic("an unknown variant")
-}
-
-fn Twins.question_in(self, reply: Reply, at: Str) -> Question {
-  Question.all[@check_ids.find(reply.text_at("{at}check.id")) else panic("an unknown check")]
-}
-
-// Does the next step, which has to be one that's needed. Returns false if there's none.
-fn Twins.follow_guide(edit self, is_failure: Bool) -> Bool {
-  step = @shop.get("next")
-  if step.text_at("step") == "done" { return false }
-
-  place = Place.from_name(step.text_at("page")[1..]) else panic("an unknown page")
-  if step.text_at("step") == "visit" {
-    expect not @model.visited.has(place)
-    @visit(place)
-  } else {
-    (thing, question) = (thing_in(step, ""), @question_in(step, ""))
-    expect @model.asks(place, thing, question) and @model.counted(place, thing, question).is_empty()
-    @record(Entry { place, thing, question, tester: :tess, is_failure })
-  }
-
-  true
-}
-
-fn Twins.compare(self) {
-  sent = @shop.get("report")
-  for status in ["tested", "inferred", "untested"] {
-    paths = Place.all.filter(place => @model.status(place) == status).map(place => "/{place.name}")
-    expect sent.json_at("pages.{status}") == json.encode(paths)
-    expect sent.int_at("counts.{status}") == paths.size
-  }
-
-  expect sent.json_at("is_complete") == json.encode(@shop.next() == "done")
-
-  ranked = @shop.get("findings")
-  var listed = Map<(Thing, Question), (Int, Int)>(), sizes = List<Int>()
-  for i in 0..ranked.int_at("total") {
-    at = "findings.{i}."
-    reach = (ranked.int_at("{at}observed"), ranked.int_at("{at}inferred"))
-    expect listed.put((thing_in(ranked, at), @question_in(ranked, at)), reach) is none
-    expect ranked.int_at("{at}pages_affected") == reach.0 + reach.1 and reach != (0, 0)
-    sizes.push(reach.0 + reach.1)
-  }
-
-  expect sizes.reversed().is_sorted()
-  for thing in Thing.all {
-    for question in Question.all {
-      expect (listed.get((thing, question)) else (0, 0)) == @model.reach(thing, question)
-    }
-  }
-}
 
 test "the server agrees with a plain model, and its guide leaves nothing untested" (moves: Moves)
     with scenarios {
   set_time_limit(120s)
-  with_server(() => {
-    shop = underway(["/"])
-    labels = add_check(shop.lead, shop.audit, "Labels", ["form"])
-    var twins = Twins { shop, check_ids: [shop.check_id, labels] }
-    twins.submit()
-    for move in moves {
-      match move {
-        :record(entry) => twins.record(entry)
-        :visit(place) => twins.visit(place)
-        :change_page(place, things) => {
-          twins.model.change_page(place, things.keys())
-          twins.submit()
-        }
-        :follow_guide(is_failure) => _ = twins.follow_guide(is_failure)
-        :crash => {
-          kill()
-          start([])
-        }
-      }
+  compare_with_model(moves)
+}
 
-      twins.compare()
-    }
-
-    while twins.follow_guide(is_failure: false) {}
-    twins.compare()
-    model = twins.model
-    expect model.visited.has(:a) and model.visited.has(:d)
-    for place in Place.all {
-      expect model.status(place) != "untested" or model.shows[Int(place)].is_empty()
-    }
-
-    for thing in Thing.all {
-      showing = Place.all.filter(place => model.shows[Int(place)].has(thing))
-      expect showing.is_empty() or showing.any(place => model.visited.has(place))
-    }
-  })
+// Generated lists of moves are mostly short, and a slow test gets few of them.
+test "the server agrees with the model through long audits" with scenarios {
+  set_time_limit(120s)
+  var rng = random.new(u64(each(0..12)))
+  compare_with_model(List.filled_by(40, _ => twins.random_move(edit rng)))
 }
 
 // The searches below find each route by themselves, and copy the requests that are sent here.

@@ -3,70 +3,119 @@
 // With so few of each, random steps often meet.
 pub type Place = a | b | c | d
 pub type Tester = ann | tess
-pub type Question = focus | labels
+pub type Tag = form | menu
 
-pub table Thing | word: Str {
-  nav           | "nav"
-  new_nav       | "nav@2"
-  form          | "form"
+pub fn Place.path(self) -> Text { "/{@name}" }
+
+pub table Thing | component: Str | version: Str | variant: Str {
+  nav           | "nav"          | "1"          | "wide"
+  small_nav     | "nav"          | "1"          | "small"
+  new_nav       | "nav"          | "2"          | "wide"
+  form          | "form"         | "1"          | "wide"
 }
 
-pub data Entry { place: Place, thing: Thing, question: Question, tester: Tester, is_failure: Bool }
+pub data Question { place: Place, thing: Thing, check_id: Text }
+pub data Entry { question: Question, tester: Tester, is_failure: Bool }
 
 pub data Model {
-  shows: List<List<Thing>> = [[:nav], [:nav, :form], [:nav, :form], [:new_nav]],  // by place
+  pages: Map<Place, List<Thing>> = Map(),
+  tags: Map<Thing, Set<Tag>> = Map(),
+  journey: List<Place> = [],
+  checks: Map<Text, Set<Tag>> = Map(),  // those that aren't retired, by id
   entries: List<Entry> = [],
   conflicted: List<Thing> = [],
   visited: List<Place> = [],
 }
 
-pub fn Model.asks(self, place: Place, thing: Thing, question: Question) -> Bool {
-  @shows[Int(place)].has(thing) and (question is :focus or thing is :form)
+pub fn Model.shows(self, place: Place, thing: Thing) -> Bool {
+  @pages.get(place) is some(things) and things.has(thing)
 }
 
-pub fn Model.change_page(edit self, place: Place, things: List<Thing>) {
-  if things.any(thing => not @shows[Int(place)].has(thing)) {
-    @visited.retain(other => other != place)
+pub fn Model.places_of(self, thing: Thing) -> List<Place> {
+  @pages.keys().filter(place => @shows(place, thing))
+}
+
+// Returns what's on the site, in the order that its pages first show it.
+pub fn Model.things(self) -> List<Thing> {
+  Set.of(@pages.values().flat_map(things => things)).keys()
+}
+
+pub fn Model.checks_for(self, thing: Thing) -> List<Text> {
+  tags = @tags.get(thing) else Set<Tag>()
+  @checks.keys().filter(id => @checks[id].is_empty() or @checks[id].has_any(tags))
+}
+
+// Returns each check of each variant on each page.
+pub fn Model.questions(self) -> List<Question> {
+  var questions = List<Question>()
+  for place, things in @pages {
+    for thing in things {
+      for check_id in @checks_for(thing) { questions.push(Question { place, thing, check_id }) }
+    }
   }
 
-  @shows[Int(place)] = things
+  questions
+}
+
+// It adds the page at the end if the site doesn't have it.
+pub fn Model.change_page(edit self, place: Place, things: List<Thing>) {
+  if things.any(thing => not @shows(place, thing)) { @visited.retain(other => other != place) }
+  @pages[place] = things
+}
+
+pub fn Model.remove_page(edit self, place: Place) {
+  @pages.retain((other, _) => other != place)
+  @journey.retain(other => other != place)
+  @visited.retain(other => other != place)
 }
 
 pub fn Model.record(edit self, entry: Entry) {
-  @entries.retain(other => Entry { ..other, is_failure: entry.is_failure } != entry)
+  Question { place, thing, check_id } = entry.question
+  @entries.retain(other => (other.question, other.tester) != (entry.question, entry.tester))
   @entries.push(entry)
-  @visited.push(entry.place)
-  if @about(entry.thing, entry.question).any(other => other.is_failure != entry.is_failure) {
-    @conflicted.push(entry.thing)
+  @visited.push(place)
+  if @about(thing, check_id).any(other => other.is_failure != entry.is_failure) {
+    @conflicted.push(thing)
   }
 }
 
-fn Model.about(self, thing: Thing, question: Question) -> List<Entry> {
-  @entries.filter(entry => entry.thing == thing and entry.question == question)
+pub fn Model.about(self, thing: Thing, check_id: Str) -> List<Entry> {
+  @entries.filter(entry => entry.question.thing == thing and entry.question.check_id == check_id)
+}
+
+pub fn Model.own(self, question: Question) -> List<Entry> {
+  @entries.filter(entry => entry.question == question)
 }
 
 // Returns the results that count for a page: its own, or else any that may be reused.
-pub fn Model.counted(self, place: Place, thing: Thing, question: Question) -> List<Entry> {
-  own = @about(thing, question).filter(entry => entry.place == place)
-  if own.is_empty() and not @conflicted.has(thing) { @about(thing, question) } else { own }
+pub fn Model.counted(self, question: Question) -> List<Entry> {
+  if @own(question).is_empty() and not @conflicted.has(question.thing) {
+    @about(question.thing, question.check_id)
+  } else {
+    @own(question)
+  }
+}
+
+pub fn Model.open_questions(self, place: Place) -> List<Question> {
+  @questions().filter(question => question.place == place and @counted(question).is_empty())
+}
+
+pub fn Model.has_checks(self, place: Place) -> Bool {
+  @questions().any(question => question.place == place)
 }
 
 pub fn Model.status(self, place: Place) -> Str {
-  has_gap = Thing.all.any(thing => Question.all.any(question => {
-    @asks(place, thing, question) and @counted(place, thing, question).is_empty()
-  }))
-
-  if has_gap or @shows[Int(place)].is_empty() { return "untested" }
+  if not @has_checks(place) or not @open_questions(place).is_empty() { return "untested" }
   if @visited.has(place) { "tested" } else { "inferred" }
 }
 
 // Returns on how many pages the check is seen to fail, and on how many that's inferred.
-pub fn Model.reach(self, thing: Thing, question: Question) -> (Int, Int) {
-  affected = Place.all.filter(place => {
-    @asks(place, thing, question)
-      and @counted(place, thing, question).any(entry => entry.is_failure)
+pub fn Model.reach(self, thing: Thing, check_id: Str) -> (Int, Int) {
+  affected = @questions().filter(question => {
+    (question.thing, question.check_id[..]) == (thing, check_id)
+      and @counted(question).any(entry => entry.is_failure)
   })
 
-  seen = affected.count(place => @about(thing, question).any(entry => entry.place == place))
+  seen = affected.count(question => not @own(question).is_empty())
   (seen, affected.size - seen)
 }

@@ -1,0 +1,246 @@
+// Makes the same moves on the running server and on the model, and compares them after each one.
+import json
+import random { Rng }
+import server/scenarios { Reply, TestClient, kill, start }
+import ./inventory { Component, Feature, Inventory, Journey, Page, PagePath, Variant, VariantEntry }
+import ./model { Entry, Model, Place, Question, Tag, Tester, Thing }
+
+// A `pick` counts round a list of what there is to choose from.
+pub type Move =
+  | record(pick: u8, tester: Tester, is_failure: Bool)
+  | try_to_record(Place, Thing, pick: u8, is_failure: Bool)  // whether or not the check applies
+  | visit(Place)
+  | follow_guide(is_failure: Bool)
+  | change_page(Place, Set<Thing>)
+  | remove_page(Place)
+  | change_features(Thing, Set<Tag>)
+  | change_journey(Set<Place>)
+  | add_check(Set<Tag>)
+  | retire_check(pick: u8)
+  | crash
+
+// Most of these are results, so that there's something for the other moves to disturb.
+pub fn random_move(edit rng: Rng) -> Move {
+  (place, thing) = (Place.all[rng.below(4)], Thing.all[rng.below(4)])
+  (pick, is_failure) = (u8(rng.below(256)), rng.chance(0.4))
+  tags = Set.of(rng.sample(Tag.all, rng.below(3)))
+  match rng.below(20) {
+    0 => :try_to_record(place, thing, pick, is_failure)
+    1 => :visit(place)
+    2..=4 => :follow_guide(is_failure)
+    5..=7 => :change_page(place, Set.of(rng.sample(Thing.all, rng.below(4))))
+    8 => :remove_page(place)
+    9 => :change_features(thing, tags)
+    10 => :change_journey(Set.of(rng.sample(Place.all, rng.below(3))))
+    11 => :add_check(tags)
+    12 => :retire_check(pick)
+    13 => :crash
+    else => :record(pick, Tester.all[rng.below(2)], is_failure)
+  }
+}
+
+type Twins {
+  audit: Text,
+  ann: TestClient,
+  tess: TestClient,
+  model: Model,
+  check_ids: List<Text> = [],  // including the retired ones
+}
+
+// Ann has to be the lead of a new audit, and Tess its tester.
+pub fn play(audit: Str, ann: TestClient, tess: TestClient, moves: [Move]) {
+  var twins = Twins { audit, ann, tess, model: Model { journey: [:d, :a] } }
+  twins.model.change_page(:a, [:nav])
+  twins.model.change_page(:b, [:nav, :form])
+  twins.model.change_page(:c, [:form, :small_nav])
+  twins.model.change_page(:d, [:new_nav, :nav])
+  twins.model.tags[:form] = Set.of([Tag.form])
+  twins.submit()
+  twins.add_check(Set())
+  twins.add_check(Set.of([Tag.form]))
+  for move in moves {
+    twins.make(move)
+    twins.compare()
+  }
+
+  while twins.follow_guide(is_failure: false) {}
+  twins.compare()
+
+  // The guide has left nothing out.
+  model = twins.model
+  expect model.journey.all(place => model.visited.has(place))
+  expect model.pages.keys().all(place => model.open_questions(place).is_empty())
+  expect model.things().all(thing => model.places_of(thing).any(place => model.visited.has(place)))
+}
+
+fn Twins.make(edit self, move: Move) {
+  match move {
+    :record(pick, tester, is_failure) => {
+      questions = @model.questions()
+      if questions.is_empty() { return }
+      @record(Entry { question: questions[pick % questions.size], tester, is_failure })
+    }
+    :try_to_record(place, thing, pick, is_failure) => {
+      question = Question { place, thing, check_id: @check_ids[pick % @check_ids.size] }
+      @record(Entry { question, tester: :tess, is_failure })
+    }
+    :visit(place) => @visit(place)
+    :follow_guide(is_failure) => _ = @follow_guide(is_failure)
+    :change_page(place, things) => {
+      @model.change_page(place, things.keys())
+      @submit()
+    }
+    :remove_page(place) => if @model.pages.size > 1 {
+      @model.remove_page(place)
+      @submit()
+    }
+    :change_features(thing, tags) => {
+      @model.tags[thing] = tags
+      @submit()
+    }
+    :change_journey(places) => {
+      @model.journey = places.keys().filter(place => @model.pages.has(place))
+      @submit()
+    }
+    :add_check(tags) => @add_check(tags)
+    :retire_check(pick) => @retire_check(copy @check_ids[pick % @check_ids.size])
+    :crash => {
+      kill()
+      start([])
+    }
+  }
+}
+
+fn variant_of(thing: Thing) -> Variant {
+  Variant { component: thing.component, version: thing.version, name: thing.variant }
+}
+
+fn Twins.submit(self) {
+  var components = List<Component>()
+  for _, things in @model.things().group_by(thing => "{thing.component}@{thing.version}") {
+    variants = things.map(thing => VariantEntry {
+      name: thing.variant,
+      features: (@model.tags.get(thing) else Set<Tag>()).map<Feature>(tag => copy tag.name),
+    })
+
+    components.push(Component { name: things[0].component, version: things[0].version, variants })
+  }
+
+  pages =
+    @model.pages.map((place, things) => Page { path: place.path(), shows: things.map(variant_of) })
+  var site = Inventory { components, pages }
+  if not @model.journey.is_empty() {
+    site.journeys.push(Journey { name: "Buy", pages: @model.journey.map<PagePath>(Place.path) })
+  }
+
+  expect @ann.put("{@audit}/inventory", json.encode(site)).status() == 200
+}
+
+fn Twins.add_check(edit self, tags: Set<Tag>) {
+  body = json.object()
+    .put("title", "Check {@check_ids.size}")
+    .put("method", "keyboard")
+    .put("applies_to", tags.map<Text>(tag => copy tag.name))
+  id = @ann.post("{@audit}/checks", body.finish()).text_at("id")
+  @model.checks[id] = tags
+  @check_ids.push(id)
+}
+
+fn Twins.retire_check(edit self, id: Str) {
+  expect @ann.delete("{@audit}/checks/{id}").status()
+    == if @model.checks.has(id) { 204 } else { 404 }
+  @model.checks.retain((other, _) => other != id)
+}
+
+fn Twins.record(edit self, entry: Entry) {
+  Question { place, thing, check_id } = entry.question
+  body = json.object()
+    .put("page", place.path())
+    .put("component", thing.component)
+    .put("version", thing.version)
+    .put("variant", thing.variant)
+    .put("check_id", check_id)
+    .put("outcome", if entry.is_failure { "failed" } else { "passed" })
+    .put("note", note_of(entry))
+  tester = if entry.tester is :ann { @ann } else { @tess }
+  reply = tester.post("{@audit}/results", body.finish())
+
+  is_asked = @model.questions().has(entry.question)
+  expect reply.status() == if is_asked { 200 } else { 409 }
+  if is_asked {
+    @model.record(entry)
+    expect reply.json_at("is_conflicted") == "{@model.conflicted.has(thing)}"
+  }
+}
+
+// No two results have the same note.
+fn note_of(entry: Entry) -> Text { "{entry}" }
+
+fn Twins.visit(edit self, place: Place) {
+  reply = @tess.post("{@audit}/visits", json.object().put("page", place.path()).finish())
+  expect reply.status() == if @model.pages.has(place) { 204 } else { 409 }
+  if @model.pages.has(place) { @model.visited.push(place) }
+}
+
+fn Twins.get(self, route: Str) -> Reply { @tess.get("{@audit}/{route}") }
+
+fn place_at(reply: Reply, at: Str) -> Place {
+  Place.from_name(reply.text_at(at)[1..]) else panic("an unknown page")
+}
+
+// Returns the variant that a reply names, in the fields that begin with `at`.
+fn thing_at(reply: Reply, at: Str) -> Thing {
+  named = Variant {
+    component: reply.text_at("{at}component"),
+    version: reply.text_at("{at}version"),
+    name: reply.text_at("{at}variant"),
+  }
+
+  Thing.all.first_where(thing => variant_of(thing) == named) else panic("an unknown variant")
+}
+
+// Does the next step, which has to be one that's needed. Returns false if there's none.
+fn Twins.follow_guide(edit self, is_failure: Bool) -> Bool {
+  step = @get("next")
+  if step.text_at("step") == "done" { return false }
+
+  place = place_at(step, "page")
+  if step.text_at("step") == "visit" {
+    expect not @model.visited.has(place)
+    @visit(place)
+  } else {
+    question = Question { place, thing: thing_at(step, ""), check_id: step.text_at("check.id") }
+    expect @model.open_questions(place).has(question)
+    @record(Entry { question, tester: :tess, is_failure })
+  }
+
+  true
+}
+
+fn Twins.compare(self) {
+  sent = @get("report")
+  for status in ["tested", "inferred", "untested"] {
+    places = @model.pages.keys().filter(place => @model.status(place) == status)
+    expect sent.json_at("pages.{status}") == json.encode(places.map(Place.path))
+    expect sent.int_at("counts.{status}") == places.size
+  }
+
+  expect sent.json_at("is_complete") == json.encode(@get("next").text_at("step") == "done")
+
+  ranked = @get("findings")
+  var listed = Map<(Thing, Text), (Int, Int)>(), sizes = List<Int>()
+  for i in 0..ranked.int_at("total") {
+    at = "findings.{i}."
+    reach = (ranked.int_at("{at}observed"), ranked.int_at("{at}inferred"))
+    expect listed.put((thing_at(ranked, at), ranked.text_at("{at}check.id")), reach) is none
+    expect ranked.int_at("{at}pages_affected") == reach.0 + reach.1 and reach != (0, 0)
+    sizes.push(reach.0 + reach.1)
+  }
+
+  expect sizes.reversed().is_sorted()
+  for thing in Thing.all {
+    for id in @check_ids {
+      expect (listed.get((thing, id)) else (0, 0)) == @model.reach(thing, id)
+    }
+  }
+}
