@@ -41,6 +41,9 @@
 - A page that no check applies to is untested, even after a visit. Neither it nor a variant without
   checks stops an audit from being complete, and the report lists both.
 - A finding affects the pages where it was seen and those where it's inferred. A tie goes to the one
-  with more pages left to test after a conflict.
+  with more pages left to test after a conflict, and then to the order of the inventory's pages and
+  of the checks.
+- A finding's example is the first page of the inventory where it was seen. It's a page that has gone
+  or changed only if the failure was seen on no other.
 - Anyone may sign up, and a lead may add any account to an audit without its consent. Someone who is
   removed loses access, and their results stay. Accounts and audits can't be deleted.

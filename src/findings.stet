@@ -20,7 +20,8 @@ pub data Reach is Json { observed: Int = 0, inferred: Int = 0, untested: Int = 0
 
 pub fn Reach.affected(self) -> Int { @observed + @inferred }
 
-pub data Finding { variant: Variant, check_id: Text, reach: Reach }
+// `example` is a page where the failure was seen. If it can be, it's one that still has the fault.
+pub data Finding { variant: Variant, check_id: Text, reach: Reach, example: Text }
 
 // Those that affect the most pages come first. A tie goes to the one with more pages still to test,
 // and then to the order of the inventory's pages and of the checks.
@@ -64,36 +65,42 @@ fn findings_for(subject: Subject, paths: [Text]) -> List<Finding> {
 
   var findings = List<Finding>()
   for check_id in subject.check_ids {
-    if subject.evidence.first_failure(check_id) is none { continue }
-
-    // It affects no page if it was only seen on one that no longer shows the variant, and can't be
-    // reused.
-    reach = reach_of(subject.evidence, check_id, paths)
-    if reach.affected() > 0 {
-      findings.push(Finding { variant: subject.evidence.variant, check_id, reach })
-    }
+    if finding_of(subject.evidence, check_id, paths) is some(finding) { findings.push(finding) }
   }
 
   findings
 }
 
-fn reach_of(found: Evidence, check_id: Str, paths: [Text]) -> Reach {
-  claim result.observed == paths.count(path => found.has_seen(check_id, path, :failed))
-  claim result.inferred == paths.count(path => {
-    found.conflict is none and not found.was_tried_on(check_id, path) and found.has_failed(check_id)
-  })
+fn finding_of(found: Evidence, check_id: Str, paths: [Text]) -> Finding? {
+  claim if paths.any(path => found.has_seen(check_id, path, :failed)) { result is not none }
+  claim if result is some(finding) {
+    finding.variant == found.variant
+      and finding.check_id == check_id
+      and finding.reach.observed == paths.count(path => found.has_seen(check_id, path, :failed))
+      and finding.reach.inferred == paths.count(path => {
+        found.conflict is none
+          and not found.was_tried_on(check_id, path)
+          and found.has_failed(check_id)
+      })
+  }
 
-  var reach = Reach {}
+  var example = try found.first_failure(check_id), reach = Reach {}
   for path in paths {
     match standing(found.answer(check_id, path)) {
-      :observed => reach.observed += 1
+      :observed => {
+        if reach.observed == 0 { example = path }
+        reach.observed += 1
+      }
       :inferred => reach.inferred += 1
       :untested => reach.untested += 1
       :clear => {}
     }
   }
 
-  reach
+  // It affects no page if it was only seen on one that no longer shows the variant, and can't be
+  // reused.
+  if reach.affected() == 0 { return none }
+  Finding { variant: found.variant, check_id, reach, example }
 }
 
 fn pages_by_variant(pages: [Page]) -> Map<Variant, List<Text>> {

@@ -1,7 +1,7 @@
 import ./fixtures { inventory_of, survey_of, variant }
 
-fn finding(word: Str, check_id: Str, reach: Reach) -> Finding {
-  Finding { variant: variant(word), check_id, reach }
+fn finding(word: Str, check_id: Str, reach: Reach, example: Str) -> Finding {
+  Finding { variant: variant(word), check_id, reach, example }
 }
 
 test "findings are ranked by the pages that they affect" {
@@ -12,8 +12,8 @@ test "findings are ranked by the pages that they affect" {
     ("/b", "nav", "focus", :failed),
   ])
   expect ranked(progress) == [
-    finding("nav", "focus", Reach { observed: 1, inferred: 2 }),
-    finding("form", "labels", Reach { observed: 1 }),
+    finding("nav", "focus", Reach { observed: 1, inferred: 2 }, "/b"),
+    finding("form", "labels", Reach { observed: 1 }, "/a"),
   ]
 }
 
@@ -25,8 +25,8 @@ test "after a conflict a finding is inferred nowhere, but wins a tie while pages
     ("/b", "nav", "focus", :failed),
   ])
   expect ranked(progress) == [
-    finding("nav", "focus", Reach { observed: 1, untested: 1 }),
-    finding("form", "focus", Reach { observed: 1 }),
+    finding("nav", "focus", Reach { observed: 1, untested: 1 }, "/b"),
+    finding("form", "focus", Reach { observed: 1 }, "/a"),
   ]
 }
 
@@ -35,5 +35,14 @@ test "a failure outlives its page, but not its version" {
     ("/gone", "nav", "focus", :failed),
     ("/a", "form", "focus", :failed),
   ])
-  expect ranked(progress) == [finding("nav", "focus", Reach { inferred: 1 })]
+  expect ranked(progress) == [finding("nav", "focus", Reach { inferred: 1 }, "/gone")]
+}
+
+test "a finding's example is a page that still has the fault" {
+  progress = survey_of(inventory_of(["/fixed form", "/b nav", "/c nav"]), [
+    ("/gone", "nav", "focus", :failed),
+    ("/fixed", "nav", "focus", :failed),
+    ("/c", "nav", "focus", :failed),
+  ])
+  expect ranked(progress) == [finding("nav", "focus", Reach { observed: 1, inferred: 1 }, "/c")]
 }

@@ -17,13 +17,16 @@ pub table Thing | component: Str | version: Str | variant: Str {
 pub data Question { place: Place, thing: Thing, check_id: Text }
 pub data Entry { question: Question, tester: Tester, is_failure: Bool }
 
+// The result that began a conflict, and those that it contradicted.
+pub data Dispute { entry: Entry, others: List<Entry> }
+
 pub data Model {
   pages: Map<Place, List<Thing>> = Map(),
   tags: Map<Thing, Set<Tag>> = Map(),
   journey: List<Place> = [],
   checks: Map<Text, Set<Tag>> = Map(),  // those that aren't retired, by id
   entries: List<Entry> = [],
-  conflicted: List<Thing> = [],
+  conflicts: Map<Thing, Dispute> = Map(),
   visited: List<Place> = [],
 }
 
@@ -74,8 +77,9 @@ pub fn Model.record(edit self, entry: Entry) {
   @entries.retain(other => (other.question, other.tester) != (entry.question, entry.tester))
   @entries.push(entry)
   @visited.push(place)
-  if @about(thing, check_id).any(other => other.is_failure != entry.is_failure) {
-    @conflicted.push(thing)
+  others = @about(thing, check_id).filter(other => other.is_failure != entry.is_failure)
+  if not others.is_empty() and not @conflicts.has(thing) {
+    @conflicts[thing] = Dispute { entry, others }
   }
 }
 
@@ -89,7 +93,7 @@ pub fn Model.own(self, question: Question) -> List<Entry> {
 
 // Returns the results that count for a page: its own, or else any that may be reused.
 pub fn Model.counted(self, question: Question) -> List<Entry> {
-  if @own(question).is_empty() and not @conflicted.has(question.thing) {
+  if @own(question).is_empty() and not @conflicts.has(question.thing) {
     @about(question.thing, question.check_id)
   } else {
     @own(question)
@@ -109,13 +113,60 @@ pub fn Model.status(self, place: Place) -> Str {
   if @visited.has(place) { "tested" } else { "inferred" }
 }
 
-// Returns on how many pages the check is seen to fail, and on how many that's inferred.
-pub fn Model.reach(self, thing: Thing, check_id: Str) -> (Int, Int) {
-  affected = @questions().filter(question => {
-    (question.thing, question.check_id[..]) == (thing, check_id)
-      and @counted(question).any(entry => entry.is_failure)
-  })
+// Returns the pages to test, in order. Any `planned` ones that cover the site would do.
+pub fn Model.sample(self, planned: [Place]) -> List<Place> {
+  widened = @pages.keys().filter(place => @pages[place].any(thing => @conflicts.has(thing)))
+  Set.of(planned + widened).keys()
+}
 
-  seen = affected.count(question => not @own(question).is_empty())
-  (seen, affected.size - seen)
+pub fn Model.is_done(self, place: Place) -> Bool {
+  @visited.has(place) and @open_questions(place).is_empty()
+}
+
+pub data Fault {
+  thing: Thing,
+  check_id: Text,
+  observed: List<Place> = [],
+  inferred: List<Place> = [],
+  untested: List<Place> = [],
+}
+
+pub fn Fault.affected(self) -> Int { @observed.size + @inferred.size }
+
+// Returns none unless the check applies to something on the site, and has a failure.
+pub fn Model.fault(self, thing: Thing, check_id: Str) -> Fault? {
+  if @places_of(thing).is_empty() or not @checks_for(thing).has(check_id) { return none }
+  if not @about(thing, check_id).any(entry => entry.is_failure) { return none }
+
+  var fault = Fault { thing, check_id }
+  for place in @places_of(thing) {
+    question = Question { place, thing, check_id }
+    if @counted(question).is_empty() {
+      fault.untested.push(place)
+    } else if @own(question).any(entry => entry.is_failure) {
+      fault.observed.push(place)
+    } else if @counted(question).any(entry => entry.is_failure) {
+      fault.inferred.push(place)
+    }
+  }
+
+  fault
+}
+
+pub fn Model.findings(self) -> List<Fault> {
+  var left = @things().flat_map(thing => @checks.keys().filter_map(id => @fault(thing, id)))
+  left.retain(fault => fault.affected() > 0)
+
+  var ranked = List<Fault>()
+  while not left.is_empty() {
+    best = left.find_where(fault => not left.any(other => other.outranks(fault)))
+    ranked.push(left.remove(best else panic("none is first")))
+  }
+
+  ranked
+}
+
+fn Fault.outranks(self, other: Fault) -> Bool {
+  @affected() > other.affected()
+    or (@affected() == other.affected() and @untested.size > other.untested.size)
 }

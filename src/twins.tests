@@ -3,7 +3,7 @@ import json
 import random { Rng }
 import server/scenarios { Reply, TestClient, kill, start }
 import ./inventory { Component, Feature, Inventory, Journey, Page, PagePath, Variant, VariantEntry }
-import ./model { Entry, Model, Place, Question, Tag, Tester, Thing }
+import ./model { Entry, Fault, Model, Place, Question, Tag, Tester, Thing }
 
 // A `pick` counts round a list of what there is to choose from.
 pub type Move =
@@ -45,6 +45,7 @@ type Twins {
   tess: TestClient,
   model: Model,
   check_ids: List<Text> = [],  // including the retired ones
+  planned: List<Place> = [],
 }
 
 // Ann has to be the lead of a new audit, and Tess its tester.
@@ -115,7 +116,7 @@ fn variant_of(thing: Thing) -> Variant {
   Variant { component: thing.component, version: thing.version, name: thing.variant }
 }
 
-fn Twins.submit(self) {
+fn Twins.submit(edit self) {
   var components = List<Component>()
   for _, things in @model.things().group_by(thing => "{thing.component}@{thing.version}") {
     variants = things.map(thing => VariantEntry {
@@ -133,7 +134,10 @@ fn Twins.submit(self) {
     site.journeys.push(Journey { name: "Buy", pages: @model.journey.map<PagePath>(Place.path) })
   }
 
-  expect @ann.put("{@audit}/inventory", json.encode(site)).status() == 200
+  chosen = @ann.put("{@audit}/inventory", json.encode(site))
+  @planned = List.filled_by(chosen.int_at("sample.size"), i => place_at(chosen, "sample.{i}"))
+  expect @planned.first_items(@model.journey.size) == @model.journey
+  expect @model.things().all(thing => @planned.any(place => @model.shows(place, thing)))
 }
 
 fn Twins.add_check(edit self, tags: Set<Tag>) {
@@ -169,7 +173,7 @@ fn Twins.record(edit self, entry: Entry) {
   expect reply.status() == if is_asked { 200 } else { 409 }
   if is_asked {
     @model.record(entry)
-    expect reply.json_at("is_conflicted") == "{@model.conflicted.has(thing)}"
+    expect reply.json_at("is_conflicted") == "{@model.conflicts.has(thing)}"
   }
 }
 
@@ -217,30 +221,158 @@ fn Twins.follow_guide(edit self, is_failure: Bool) -> Bool {
   true
 }
 
+fn paths_json(places: [Place]) -> Text { json.encode(places.map(Place.path)) }
+
 fn Twins.compare(self) {
+  @compare_sample()
+  for place in Place.all { @compare_page(place) }
+  @compare_report()
+  @compare_findings()
+  for thing in Thing.all {
+    for check_id in @check_ids { @compare_finding_pages(thing, check_id) }
+  }
+}
+
+fn Twins.compare_sample(self) {
+  (sent, sample) = (@get("sample"), @model.sample(@planned))
+  expect sent.int_at("pages.size") == sample.size
+  for i, place in sample {
+    expect place_at(sent, "pages.{i}.page") == place
+    expect sent.text_at("pages.{i}.reason")
+      == if i < @planned.size { "planned" } else { "conflict" }
+    expect sent.json_at("pages.{i}.is_done") == "{@model.is_done(place)}"
+  }
+
+  @compare_step(@get("next"), sample.first_where(place => not @model.is_done(place)))
+}
+
+fn Twins.compare_step(self, step: Reply, on: Place?) {
+  if on is some(place) and not @model.is_done(place) {
+    expect place_at(step, "page") == place
+    if @model.open_questions(place).first() is some(question) {
+      expect step.text_at("step") == "check" and thing_at(step, "") == question.thing
+      @compare_check(step, "check.", question.check_id)
+    } else {
+      expect step.text_at("step") == "visit"
+    }
+  } else {
+    expect step.body == `{"step":"done"}`
+  }
+}
+
+fn Twins.compare_check(self, sent: Reply, at: Str, check_id: Str) {
+  expect sent.text_at("{at}id") == check_id
+  expect sent.text_at("{at}title")
+    == "Check {@check_ids.find(check_id) else panic("no such check")}"
+}
+
+fn Twins.compare_page(self, place: Place) {
+  (sent, step) = (@get("page?page={place.path()}"), @get("next?page={place.path()}"))
+  things = @model.pages.get(place) else {
+    expect sent.status() == 404 and step.status() == 404
+    return
+  }
+
+  @compare_step(step, place)
+  expect place_at(sent, "page") == place and sent.int_at("shows.size") == things.size
+  expect sent.json_at("is_visited") == "{@model.visited.has(place)}"
+  for i, thing in things {
+    expect thing_at(sent, "shows.{i}.") == thing
+    expect sent.json_at("shows.{i}.is_conflicted") == "{@model.conflicts.has(thing)}"
+    expect sent.int_at("shows.{i}.checks.size") == @model.checks_for(thing).size
+    for j, check_id in @model.checks_for(thing) {
+      @compare_answer(sent, "shows.{i}.checks.{j}", Question { place, thing, check_id })
+    }
+  }
+}
+
+fn Twins.compare_answer(self, sent: Reply, at: Str, question: Question) {
+  counted = @model.counted(question)
+  outcome = if counted.any(entry => entry.is_failure) { "failed" } else { "passed" }
+  var line = json.object().put("check_id", question.check_id)
+  if counted.is_empty() {
+    line = line.put("basis", "open")
+  } else if not @model.own(question).is_empty() {
+    line = line.put("basis", "own").put("outcome", outcome)
+  } else {
+    source = place_at(sent, "{at}.reused_from")
+    expect counted.any(entry => entry.question.place == source)
+    line = line.put("basis", "reused").put("outcome", outcome).put("reused_from", source.path())
+  }
+
+  expect sent.json_at(at) == line.finish()
+}
+
+fn Twins.compare_report(self) {
   sent = @get("report")
+  expect sent.int_at("counts.total") == @model.pages.size
   for status in ["tested", "inferred", "untested"] {
     places = @model.pages.keys().filter(place => @model.status(place) == status)
-    expect sent.json_at("pages.{status}") == json.encode(places.map(Place.path))
+    expect sent.json_at("pages.{status}") == paths_json(places)
     expect sent.int_at("counts.{status}") == places.size
   }
 
-  expect sent.json_at("is_complete") == json.encode(@get("next").text_at("step") == "done")
+  is_complete = @model.sample(@planned).all(place => @model.is_done(place))
+  expect sent.json_at("is_complete") == "{is_complete}"
 
-  ranked = @get("findings")
-  var listed = Map<(Thing, Text), (Int, Int)>(), sizes = List<Int>()
-  for i in 0..ranked.int_at("total") {
+  unchecked = @model.things().filter(thing => @model.checks_for(thing).is_empty())
+  expect sent.json_at("variants_without_checks") == json.encode(unchecked.map(variant_of))
+
+  conflicted = @model.things().filter(thing => @model.conflicts.has(thing))
+  expect sent.int_at("conflicts.size") == conflicted.size
+  for i, thing in conflicted {
+    (at, dispute) = ("conflicts.{i}.", @model.conflicts[thing])
+    (passed, failed) = (place_at(sent, "{at}passed_on"), place_at(sent, "{at}failed_on"))
+    (later, earlier) = if dispute.entry.is_failure { (failed, passed) } else { (passed, failed) }
+    named = Question {
+      place: later,
+      thing: thing_at(sent, at),
+      check_id: sent.text_at("{at}check_id"),
+    }
+
+    expect named == dispute.entry.question
+    expect dispute.others.any(other => other.question.place == earlier)
+  }
+}
+
+fn Twins.failure_notes(self, place: Place, fault: Fault) -> List<Text> {
+  question = Question { place, thing: fault.thing, check_id: fault.check_id }
+  @model.own(question).filter(entry => entry.is_failure).map(note_of)
+}
+
+fn Twins.compare_findings(self) {
+  (sent, faults) = (@get("findings?limit=200"), @model.findings())
+  expect sent.int_at("total") == faults.size and sent.int_at("findings.size") == faults.size
+  for i, fault in faults {
     at = "findings.{i}."
-    reach = (ranked.int_at("{at}observed"), ranked.int_at("{at}inferred"))
-    expect listed.put((thing_at(ranked, at), ranked.text_at("{at}check.id")), reach) is none
-    expect ranked.int_at("{at}pages_affected") == reach.0 + reach.1 and reach != (0, 0)
-    sizes.push(reach.0 + reach.1)
+    expect sent.int_at("{at}rank") == i + 1 and thing_at(sent, at) == fault.thing
+    @compare_check(sent, "{at}check.", fault.check_id)
+    expect sent.int_at("{at}pages_affected") == fault.affected()
+    expect sent.int_at("{at}observed") == fault.observed.size
+    expect sent.int_at("{at}inferred") == fault.inferred.size
+    expect sent.int_at("{at}untested") == fault.untested.size
+
+    example = place_at(sent, "{at}example.page")
+    expect @failure_notes(example, fault).has(sent.text_at("{at}example.note"))
+    expect fault.observed.has(example) or fault.observed.is_empty()
+  }
+}
+
+fn Twins.compare_finding_pages(self, thing: Thing, check_id: Str) {
+  subject = "component={thing.component}&version={thing.version}&variant={thing.variant}"
+  sent = @get("findings/pages?{subject}&check_id={check_id}")
+  fault = @model.fault(thing, check_id) else {
+    expect sent.status() == 404
+    return
   }
 
-  expect sizes.reversed().is_sorted()
-  for thing in Thing.all {
-    for id in @check_ids {
-      expect (listed.get((thing, id)) else (0, 0)) == @model.reach(thing, id)
-    }
+  expect sent.json_at("inferred") == paths_json(fault.inferred)
+  expect sent.json_at("untested") == paths_json(fault.untested)
+  expect sent.int_at("observed.size") == fault.observed.size
+  for i, place in fault.observed {
+    at = "observed.{i}."
+    notes = List.filled_by(sent.int_at("{at}notes.size"), j => sent.text_at("{at}notes.{j}"))
+    expect place_at(sent, "{at}page") == place
+    expect notes.sorted() == @failure_notes(place, fault).sorted()
   }
 }

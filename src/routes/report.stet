@@ -76,9 +76,7 @@ fn list_findings(
 
     var views = List<FindingView>()
     for i in window.offset..min(window.offset + window.limit, all_findings.size) {
-      findings.Finding { variant, check_id, reach } = all_findings[i]
-      page = progress.subjects[variant].evidence.first_failure(check_id)
-        else panic("a finding has no failure")
+      findings.Finding { variant, check_id, reach, example: page } = all_findings[i]
       views.push(FindingView {
         rank: i + 1,
         subject: format.Flat(variant),
