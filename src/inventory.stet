@@ -59,52 +59,39 @@ pub table Fault     | sentence: error.Sentence {
 // `field` is the place in the submitted JSON, such as "pages[3].shows[0]".
 pub data Invalid { field: Text, fault: Fault }
 
-// Fails unless the parts agree with each other, so that a sample of pages can cover them.
-pub fn Inventory.validate(self) {
-  claim if succeeds { @shows_every_variant() }
-
-  if @components.sum(component => component.variants.size) > max_variants {
-    fail Invalid { field: "components", fault: :too_many_variants }
-  }
-
-  if @pages.sum(page => page.shows.size) > max_placements {
-    fail Invalid { field: "pages", fault: :too_many_shown }
-  }
-
-  @refuse_repeats()
-  @refuse_unknown_variants()
-  @refuse_unused_variants()
-  @refuse_unknown_pages()
+// The parts agree with each other, so a sample of pages can cover them.
+pub spec fn Inventory.is_consistent(self) -> Bool {
+  @declares_variants_once()
+    and @lists_pages_once()
+    and @shows_only_declared()
+    and @shows_every_variant()
+    and @has_journey_pages()
 }
 
-fn Inventory.refuse_repeats(self) {
-  var variants = Set<Variant>(), paths = Set<Text>()
-  for i, component in @components {
-    for j, entry in component.variants {
-      if not variants.add(component.variant(entry)) {
-        fail Invalid { field: "components[{i}].variants[{j}]", fault: :repeated }
-      }
-    }
-  }
+pub spec fn Inventory.declares_variants_once(self) -> Bool {
+  every i, component in @components { component.is_new_after(@components[..i]) }
+}
 
-  for i, page in @pages {
-    if not paths.add(page.path) { fail Invalid { field: "pages[{i}].path", fault: :repeated } }
+spec fn Component.is_new_after(self, earlier: [Component]) -> Bool {
+  @variants.all_distinct(entry => entry.name)
+    and every entry in @variants { not declares(earlier, @variant(entry)) }
+}
 
-    var shown = Set<Variant>()
-    for j, variant in page.shows {
-      if not shown.add(variant) {
-        fail Invalid { field: "pages[{i}].shows[{j}]", fault: :repeated }
-      }
-    }
+pub spec fn declares(components: [Component], variant: Variant) -> Bool {
+  any component in components {
+    any entry in component.variants { component.variant(entry) == variant }
   }
 }
 
-fn Inventory.refuse_unknown_variants(self) {
-  declared = @features()
-  for i, page in @pages {
-    if page.shows.find_where(variant => not declared.has(variant)) is some(j) {
-      fail Invalid { field: "pages[{i}].shows[{j}]", fault: :unknown_variant }
-    }
+// No two pages have the same path, and no page shows a variant twice.
+pub spec fn Inventory.lists_pages_once(self) -> Bool {
+  @pages.all_distinct(page => page.path)
+    and every page in @pages { page.shows.all_distinct(variant => variant) }
+}
+
+pub spec fn Inventory.shows_only_declared(self) -> Bool {
+  every page in @pages {
+    every variant in page.shows { declares(@components, variant) }
   }
 }
 
@@ -116,8 +103,111 @@ pub spec fn Inventory.shows_every_variant(self) -> Bool {
   }
 }
 
+pub spec fn Inventory.has_journey_pages(self) -> Bool {
+  every journey in @journeys {
+    every path in journey.pages { @has_page(path) }
+  }
+}
+
+pub spec fn Inventory.has_page(self, path: Str) -> Bool {
+  any page in @pages { page.path == path }
+}
+
+pub spec fn Inventory.is_within_limits(self) -> Bool {
+  @components.sum(component => component.variants.size) <= 2_000
+    and @pages.sum(page => page.shows.size) <= 200_000
+}
+
+pub fn Inventory.validate(self) {
+  claim succeeds == (@is_within_limits() and @is_consistent())
+
+  if @components.sum(component => component.variants.size) > max_variants {
+    fail Invalid { field: "components", fault: :too_many_variants }
+  }
+
+  if @pages.sum(page => page.shows.size) > max_placements {
+    fail Invalid { field: "pages", fault: :too_many_shown }
+  }
+
+  @refuse_repeated_variants()
+  @refuse_repeated_pages()
+  @refuse_unknown_variants()
+  @refuse_unused_variants()
+  @refuse_unknown_pages()
+}
+
+fn Inventory.refuse_repeated_variants(self) {
+  claim succeeds == @declares_variants_once()
+
+  var variants = Set<Variant>()
+  for i, component in @components {
+    invariant every variant: Variant {
+      variants.has(variant) == declares(@components[..i], variant)
+    }
+
+    invariant every done in 0..i { @components[done].is_new_after(@components[..done]) }
+
+    for j, entry in component.variants {
+      invariant component.variants[..j].all_distinct(earlier => earlier.name)
+      invariant every earlier in component.variants[..j] {
+        not declares(@components[..i], component.variant(earlier))
+      }
+
+      invariant every variant: Variant {
+        variants.has(variant)
+          == (declares(@components[..i], variant)
+            or any earlier in component.variants[..j] { component.variant(earlier) == variant })
+      }
+
+      if not variants.add(component.variant(entry)) {
+        fail Invalid { field: "components[{i}].variants[{j}]", fault: :repeated }
+      }
+    }
+  }
+}
+
+fn Inventory.refuse_repeated_pages(self) {
+  claim succeeds == @lists_pages_once()
+
+  var paths = Set<Text>()
+  for i, page in @pages {
+    invariant every path in paths {
+      any earlier in @pages[..i] { earlier.path == path }
+    }
+
+    invariant every earlier in @pages[..i] { paths.has(earlier.path) }
+
+    if not paths.add(page.path) { fail Invalid { field: "pages[{i}].path", fault: :repeated } }
+    if first_repeat(page.shows) is some(j) {
+      fail Invalid { field: "pages[{i}].shows[{j}]", fault: :repeated }
+    }
+  }
+}
+
+fn first_repeat(variants: [Variant]) -> Int? {
+  claim (result is none) == variants.all_distinct(variant => variant)
+
+  var earlier = Set<Variant>()
+  for i, variant in variants {
+    if not earlier.add(variant) { return i }
+  }
+
+  none
+}
+
+fn Inventory.refuse_unknown_variants(self) {
+  claim succeeds == @shows_only_declared()
+
+  declared = @features()
+  for i, page in @pages {
+    if page.shows.find_where(variant => not declared.has(variant)) is some(j) {
+      fail Invalid { field: "pages[{i}].shows[{j}]", fault: :unknown_variant }
+    }
+  }
+}
+
 fn Inventory.refuse_unused_variants(self) {
-  claim if succeeds { @shows_every_variant() }
+  claim succeeds == @shows_every_variant()
 
   shown = @shown_variants()
   for i, component in @components {
@@ -142,6 +232,8 @@ pub fn Inventory.shown_variants(self) -> Set<Variant> {
 }
 
 fn Inventory.refuse_unknown_pages(self) {
+  claim succeeds == @has_journey_pages()
+
   paths = Set.of(@pages.map(page => page.path))
   for i, journey in @journeys {
     if journey.pages.find_where(path => not paths.has(path)) is some(j) {
@@ -152,6 +244,17 @@ fn Inventory.refuse_unknown_pages(self) {
 
 // Returns each variant of each component, with its features.
 pub fn Inventory.features(self) -> Map<Variant, Features> {
+  claim every variant in result.keys() { declares(@components, variant) }
+  claim every component in @components {
+    every entry in component.variants { result.has(component.variant(entry)) }
+  }
+
+  claim if @declares_variants_once() {
+    every component in @components {
+      every entry in component.variants { result.get(component.variant(entry)) == entry.features }
+    }
+  }
+
   var features = Map<Variant, Features>()
   for component in @components {
     for entry in component.variants { features[component.variant(entry)] = entry.features }
@@ -164,6 +267,10 @@ pub fn Inventory.features(self) -> Map<Variant, Features> {
 pub fn Inventory.journey_pages(self) -> Set<Text> {
   claim every journey in @journeys {
     every path in journey.pages { result.has(path) }
+  }
+
+  claim every path in result {
+    any journey in @journeys { journey.pages.any(stop => stop == path) }
   }
 
   var paths = Set<Text>()
