@@ -121,7 +121,8 @@ pub spec fn Inventory.is_within_limits(self) -> Bool {
 pub fn Inventory.validate(self) {
   claim succeeds == (@is_within_limits() and @is_consistent())
 
-  if @components.sum(component => component.variants.size) > max_variants {
+  // This runs on each site that is read from the disk, where no sum may overflow.
+  if @components.sum(component => i128(component.variants.size)) > max_variants {
     fail Invalid { field: "components", fault: :too_many_variants }
   }
 

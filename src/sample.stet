@@ -4,18 +4,36 @@ import ./inventory { Inventory, Page, Variant }
 
 // A valid inventory, and the pages that were chosen for it. Those of journeys come first.
 pub type Site { pub readonly inventory: Inventory, pub readonly sample: Set<Text> }
+  claim is_valid(@inventory)
+  claim is_covering(@sample, @inventory)
+
 pub Site is store.Row
 pub Site is Equal
 
 pub fn Site.new(take submitted: Inventory) -> Site {
+  claim succeeds == ((old submitted).is_within_limits() and (old submitted).is_consistent())
   claim if succeeds { result.inventory == old submitted }
-  claim if succeeds {
-    result.inventory.shows_every_variant() and covers(result.sample, result.inventory)
-  }
 
   submitted.validate()
   sample = choose(submitted)
   Site { inventory: submitted, sample }
+}
+
+// A site that's read from the disk is tested against its claims, so those call these two functions.
+// Running `covers` itself would compare every page with every other.
+fn is_valid(site: Inventory) -> Bool {
+  claim result == (site.is_within_limits() and site.is_consistent())
+
+  site.validate() catch _ { return false }
+  true
+}
+
+fn is_covering(sample: Set<Text>, site: Inventory) -> Bool {
+  claim result == covers(sample, site)
+
+  covered = variants_on(sample, site.pages)
+  site.journeys.all(journey => journey.pages.all(path => sample.has(path)))
+    and site.pages.all(page => page.shows.all(variant => covered.has(variant)))
 }
 
 // The sample has every page of every journey, and whatever a page shows is on a page of the sample.
@@ -64,6 +82,11 @@ fn complete(edit sample: Set<Text>, pages: [Page]) {
 
 fn variants_on(sample: Set<Text>, pages: [Page]) -> Set<Variant> {
   claim every variant in result { is_on_sample(variant, sample, pages) }
+  claim every page in pages {
+    if sample.has(page.path) {
+      every variant in page.shows { result.has(variant) }
+    }
+  }
 
   var variants = Set<Variant>()
   for page in pages {

@@ -152,14 +152,21 @@ pub spec fn Survey.has_finished_sample(self) -> Bool {
   }
 }
 
-// Finishing the sample leaves no check open anywhere on the site, and no journey's page unvisited.
+// Finishing the sample leaves no check open anywhere on the site, no journey's page unvisited, and
+// no variant that a tester hasn't met.
 pub proof fn the_sample_is_enough(survey: Survey) {
-  require sample.covers(survey.site.sample, survey.site.inventory), survey.has_finished_sample()
+  require survey.has_finished_sample()
 
-  claim every page in survey.site.inventory.pages { survey.is_answered(page) }
-  claim every page in survey.site.inventory.pages {
-    if any journey in survey.site.inventory.journeys { journey.pages.has(page.path) } {
-      survey.visited.has(page.path)
+  spec site = survey.site.inventory
+
+  claim every page in site.pages { survey.is_answered(page) }
+  claim every journey in site.journeys {
+    every path in journey.pages { survey.visited.has(path) }
+  }
+
+  claim every component in site.components {
+    every entry in component.variants {
+      sample.is_on_sample(component.variant(entry), survey.visited, site.pages)
     }
   }
 }
