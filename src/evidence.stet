@@ -91,6 +91,7 @@ pub fn Evidence.answer(self, check_id: Str, page: Str) -> Answer {
 // Returns the first page on which the check failed.
 pub fn Evidence.first_failure(self, check_id: Str) -> Text? {
   claim (result is not none) == @has_failed(check_id)
+  claim if result is some(page) { @has_seen(check_id, page, :failed) }
 
   for page, outcome in try @outcomes.get(check_id) {
     if outcome is :failed { return page }

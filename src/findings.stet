@@ -26,16 +26,23 @@ pub data Finding { variant: Variant, check_id: Text, reach: Reach, example: Text
 // Those that affect the most pages come first. A tie goes to the one with more pages still to test,
 // and then to the order of the inventory's pages and of the checks.
 pub fn ranked(progress: Survey) -> List<Finding> {
-  claim every i in 1..result.size { result[i - 1].reach.affected() >= result[i].reach.affected() }
-  claim every page in progress.site.inventory.pages {
+  spec pages = progress.site.inventory.pages
+  claim every finding in result { finding.is_true_of(progress) }
+  claim result.all_distinct(finding => (finding.variant, finding.check_id))
+  claim every page in pages {
     every variant in page.shows {
       progress.subjects.get(variant) is some(subject) and reports(result, subject, page.path)
     }
   }
 
+  claim every i in 1..result.size { not result[i].reach.outranks(result[i - 1].reach) }
+
   var findings = List<Finding>()
   by_variant = pages_by_variant(progress.site.inventory.pages)
   for variant, paths in by_variant {
+    invariant every finding in findings { finding.is_true_of(progress) }
+    invariant every finding in findings { not _rest.has(finding.variant) }
+    invariant findings.all_distinct(finding => (finding.variant, finding.check_id))
     invariant every done, its_paths in by_variant {
       _rest.has(done)
         or (progress.subjects.get(done) is some(subject)
@@ -49,10 +56,46 @@ pub fn ranked(progress: Survey) -> List<Finding> {
   findings
 }
 
-// Each check that applies to the variant and failed on this page is among the findings.
+pub spec fn Reach.outranks(self, other: Reach) -> Bool {
+  (affected, other_affected) = (@observed + @inferred, other.observed + other.inferred)
+  affected > other_affected or (affected == other_affected and @untested > other.untested)
+}
+
+// Its check applies to a variant on the site, and it describes the pages that show that variant.
+pub spec fn Finding.is_true_of(self, progress: Survey) -> Bool {
+  progress.subjects.get(@variant) is some(subject)
+    and subject.check_ids.has(@check_id)
+    and @describes(subject.evidence, paths_showing(progress.site.inventory.pages, @variant))
+}
+
+pub spec fn paths_showing(pages: [Page], variant: Variant) -> [Text] {
+  pages.filter(page => page.shows.has(variant)).map<Text>(page => page.path)
+}
+
+// A tester saw the check fail, it affects at least one of these pages, and the counts are theirs.
+pub spec fn Finding.describes(self, found: Evidence, paths: [Text]) -> Bool {
+  @variant == found.variant
+    and found.has_seen(@check_id, @example, :failed)
+    and (@reach.observed == 0 or paths.has(@example))
+    and @reach.observed == paths.count(path => found.has_seen(@check_id, path, :failed))
+    and @reach.inferred == paths.count(path => infers_failure(found, @check_id, path))
+    and @reach.untested == paths.count(path => found.is_open(@check_id, path))
+    and @reach.observed + @reach.inferred > 0
+}
+
+pub spec fn infers_failure(found: Evidence, check_id: Str, path: Str) -> Bool {
+  found.has_failed(check_id) and found.conflict is none and not found.was_tried_on(check_id, path)
+}
+
+pub spec fn affects(found: Evidence, check_id: Str, path: Str) -> Bool {
+  found.has_seen(check_id, path, :failed) or infers_failure(found, check_id, path)
+}
+
+// Each check that applies to the variant, and is seen or inferred to fail on this page, is among
+// the findings.
 pub spec fn reports(findings: [Finding], subject: Subject, path: Str) -> Bool {
   every check_id in subject.check_ids {
-    if subject.evidence.has_seen(check_id, path, :failed) {
+    if affects(subject.evidence, check_id, path) {
       any finding in findings {
         finding.variant == subject.evidence.variant and finding.check_id == check_id
       }
@@ -62,9 +105,18 @@ pub spec fn reports(findings: [Finding], subject: Subject, path: Str) -> Bool {
 
 fn findings_for(subject: Subject, paths: [Text]) -> List<Finding> {
   claim every path in paths { reports(result, subject, path) }
+  claim every finding in result {
+    subject.check_ids.has(finding.check_id) and finding.describes(subject.evidence, paths)
+  }
+
+  claim if subject.check_ids.all_distinct(id => id) {
+    result.all_distinct(finding => finding.check_id)
+  }
 
   var findings = List<Finding>()
-  for check_id in subject.check_ids {
+  for done, check_id in subject.check_ids {
+    invariant every finding in findings { subject.check_ids[..done].has(finding.check_id) }
+
     if finding_of(subject.evidence, check_id, paths) is some(finding) { findings.push(finding) }
   }
 
@@ -72,20 +124,19 @@ fn findings_for(subject: Subject, paths: [Text]) -> List<Finding> {
 }
 
 fn finding_of(found: Evidence, check_id: Str, paths: [Text]) -> Finding? {
-  claim if paths.any(path => found.has_seen(check_id, path, :failed)) { result is not none }
+  claim if any path in paths { affects(found, check_id, path) } { result is not none }
   claim if result is some(finding) {
-    finding.variant == found.variant
-      and finding.check_id == check_id
-      and finding.reach.observed == paths.count(path => found.has_seen(check_id, path, :failed))
-      and finding.reach.inferred == paths.count(path => {
-        found.conflict is none
-          and not found.was_tried_on(check_id, path)
-          and found.has_failed(check_id)
-      })
+    finding.check_id == check_id and finding.describes(found, paths)
   }
 
   var example = try found.first_failure(check_id), reach = Reach {}
-  for path in paths {
+  for done, path in paths {
+    invariant found.has_seen(check_id, example, :failed)
+      and (reach.observed == 0 or paths.has(example))
+    invariant reach.observed == paths[..done].count(it => found.has_seen(check_id, it, :failed))
+    invariant reach.inferred == paths[..done].count(it => infers_failure(found, check_id, it))
+    invariant reach.untested == paths[..done].count(it => found.is_open(check_id, it))
+
     match standing(found.answer(check_id, path)) {
       :observed => {
         if reach.observed == 0 { example = path }
@@ -104,13 +155,26 @@ fn finding_of(found: Evidence, check_id: Str, paths: [Text]) -> Finding? {
 }
 
 fn pages_by_variant(pages: [Page]) -> Map<Variant, List<Text>> {
+  proved require every page in pages { page.shows.all_distinct(variant => variant) }
+  claim every variant, paths in result { paths == paths_showing(pages, variant) }
   claim every page in pages {
     every variant in page.shows { result.get(variant) is some(paths) and paths.has(page.path) }
   }
 
   var by_variant = Map<Variant, List<Text>>()
-  for page in pages {
-    for variant in page.shows { by_variant.get_or_insert(variant, []).push(page.path) }
+  for i, page in pages {
+    invariant every variant: Variant {
+      (by_variant.get(variant) else []) == paths_showing(pages[..i], variant)
+    }
+
+    for j, shown in page.shows {
+      invariant every variant: Variant {
+        (by_variant.get(variant) else [])
+          == paths_showing(pages[..if page.shows[..j].has(variant) { i + 1 } else { i }], variant)
+      }
+
+      by_variant.get_or_insert(shown, []).push(page.path)
+    }
   }
 
   by_variant

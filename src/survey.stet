@@ -25,6 +25,7 @@ pub type Survey {
     every variant in page.shows { @subjects.has(variant) }
   }
   claim every variant, subject in @subjects { subject.evidence.variant == variant }
+  claim every _, subject in @subjects { subject.check_ids.all_distinct(id => id) }
 
 pub fn Survey.new(site: Frozen<Site>, checks: Map<Text, Check>, records: Records) -> Survey {
   claim identical(result.site, site) and identical(result.visited, records.visited)
@@ -52,6 +53,7 @@ pub fn Survey.new(site: Frozen<Site>, checks: Map<Text, Check>, records: Records
 fn applicable(checks: Map<Text, Check>, features: Features) -> List<Text> {
   claim every id, wording in checks { result.has(id) == wording.applies(features) }
   claim every id in result { checks.has(id) }
+  claim result.all_distinct(id => id)
 
   checks.filter_map((id, wording) => if wording.applies(features) { id } else { none })
 }
