@@ -18,6 +18,8 @@ pub Check is Json
 
 // A check that names no feature is for every variant. Otherwise any one of its features will do.
 pub fn Check.applies(self, features: [Feature]) -> Bool {
+  claim result == (@applies_to.size == 0 or any feature in features { @applies_to.has(feature) })
+
   @applies_to.is_empty() or @applies_to.any(feature => features.has(feature))
 }
 

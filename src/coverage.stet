@@ -7,12 +7,23 @@ pub type Status = tested | inferred | untested
 
 // A page that no check applies to is untested, since nothing has been learned about it.
 pub fn status(progress: Survey, page: Page) -> Status {
-  claim (result is not :untested) == (has_check(progress, page) and progress.is_answered(page))
-  claim if result is not :untested { (result is :tested) == progress.visited.has(page.path) }
+  claim result == true_status(progress, page)
 
   if page.shows.all(variant => progress.subjects[variant].check_ids.is_empty()) { return :untested }
   if progress.open_task(page) is not none { return :untested }
   if progress.visited.has(page.path) { :tested } else { :inferred }
+}
+
+pub spec fn true_status(progress: Survey, page: Page) -> Status {
+  if has_check(progress, page) and progress.is_answered(page) {
+    if progress.visited.has(page.path) { :tested } else { :inferred }
+  } else {
+    :untested
+  }
+}
+
+pub spec fn paths_with(progress: Survey, wanted: Status, pages: [Page]) -> [Text] {
+  pages.filter(page => true_status(progress, page) == wanted).map<Text>(page => page.path)
 }
 
 pub spec fn has_check(progress: Survey, page: Page) -> Bool {
@@ -32,12 +43,16 @@ pub fn of(progress: Survey) -> Coverage {
   claim result.counts.tested == result.pages.tested.size
     and result.counts.inferred == result.pages.inferred.size
     and result.counts.untested == result.pages.untested.size
+  claim result.pages.tested == paths_with(progress, :tested, pages)
+    and result.pages.inferred == paths_with(progress, :inferred, pages)
+    and result.pages.untested == paths_with(progress, :untested, pages)
+
+  // Each page is in exactly one of the lists.
   claim every page in pages {
-    match status(progress, page) {
-      :tested => result.pages.tested.has(page.path)
-      :inferred => result.pages.inferred.has(page.path)
-      :untested => result.pages.untested.has(page.path)
-    }
+    Int(result.pages.tested.has(page.path))
+        + Int(result.pages.inferred.has(page.path))
+        + Int(result.pages.untested.has(page.path))
+      == 1
   }
 
   claim every path in result.pages.tested { progress.visited.has(path) }

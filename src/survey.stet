@@ -34,6 +34,16 @@ pub fn Survey.new(site: Frozen<Site>, checks: Map<Text, Check>, records: Records
       and subject.check_ids == applicable(checks, site.inventory.features()[variant])
   }
 
+  // A variant is asked just the checks that match the features which its developers gave it.
+  claim every component in site.inventory.components {
+    every entry in component.variants {
+      result.subjects.get(component.variant(entry)) is some(subject)
+        and every id, wording in checks {
+          subject.check_ids.has(id) == wording.applies(entry.features)
+        }
+    }
+  }
+
   features = site.inventory.features()
   var subjects = Map<Variant, Subject>()
   for variant, found in evidence.gather(
