@@ -95,12 +95,7 @@ pub data Task { variant: Variant, check_id: Text }
 // Returns the page's first check that has no result, of its own or reused.
 pub fn Survey.open_task(self, page: Page) -> Task? {
   claim (result is none) == @is_answered(page)
-  claim if result is some(task) {
-    page.shows.has(task.variant)
-      and @subjects.get(task.variant) is some(subject)
-      and subject.check_ids.has(task.check_id)
-      and subject.evidence.is_open(task.check_id, page.path)
-  }
+  claim if result is some(task) { @is_open_on(task, page) }
 
   for variant in page.shows {
     subject = @subjects[variant]
@@ -110,6 +105,13 @@ pub fn Survey.open_task(self, page: Page) -> Task? {
   }
 
   none
+}
+
+pub spec fn Survey.is_open_on(self, task: Task, page: Page) -> Bool {
+  page.shows.has(task.variant)
+    and @subjects.get(task.variant) is some(subject)
+    and subject.check_ids.has(task.check_id)
+    and subject.evidence.is_open(task.check_id, page.path)
 }
 
 pub spec fn Survey.is_answered(self, page: Page) -> Bool {
@@ -139,7 +141,11 @@ pub fn Survey.stops(self) -> List<Stop> {
   }
 
   claim every stop in result {
-    any page in @site.inventory.pages { page.path == stop.page and @is_in_sample(page) }
+    any page in @site.inventory.pages {
+      page.path == stop.page
+        and @is_in_sample(page)
+        and stop.is_done == (@visited.has(page.path) and @is_answered(page))
+    }
   }
 
   var stops = List<Stop>()

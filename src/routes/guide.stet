@@ -5,10 +5,12 @@ import json { Json }
 import server/http { Request, SignedIn }
 import server/verbs { Verbs }
 import /src/access
+import /src/checks { Check }
 import /src/evidence { Outcome }
 import /src/inventory { PagePath, Variant }
 import /src/state { database }
-import /src/survey { Stop }
+import /src/steps { Step }
+import /src/survey { Stop, Survey, Task }
 import ./setup { CheckView }
 
 pub fn add_routes(edit router: http.Router<Text>) {
@@ -25,9 +27,9 @@ fn show_sample(caller: SignedIn<Text>, request: Request, audit: Str) -> SampleVi
   })
 }
 
-type Step = run_check(CheckStep) | visit(VisitStep) | done
+type StepView = run_check(CheckStep) | visit(VisitStep) | done
 
-Step is Json {
+StepView is Json {
   tag = :member("step")
   run_check as "check"
 }
@@ -39,22 +41,46 @@ data VisitStep { page: Text }
 // Testers who work side by side each name a page of their own.
 data AnyPage is http.Query { page: PagePath? }
 
-fn show_next(caller: SignedIn<Text>, request: Request, audit: Str, wanted: AnyPage) -> Step {
+fn show_next(caller: SignedIn<Text>, request: Request, audit: Str, wanted: AnyPage) -> StepView {
   database.read(request, state => {
     viewer = access.admit(state, caller, audit, :read_work)
-    progress = viewer.survey(state)
-    path: Text = wanted.page
-      else progress.stops().first_where(stop => not stop.is_done)?.page
-      else return Step.done
-    page = error.found(progress.site.inventory.page(path))
-
-    if progress.open_task(page) is some(task) {
-      to_run = CheckView(task.check_id, viewer.checks(state)[task.check_id])
-      return Step.run_check(CheckStep { page: path, subject: format.Flat(task.variant), to_run })
-    }
-
-    if progress.visited.has(path) { Step.done } else { Step.visit(VisitStep { page: path }) }
+    next_step(viewer.survey(state), viewer.checks(state), wanted)
   })
+}
+
+fn next_step(progress: Survey, checks: Map<Text, Check>, wanted: AnyPage) -> StepView {
+  claim succeeds == (wanted.page is not some(path) or progress.site.inventory.has_page(path))
+  claim if succeeds and wanted.page is none { (result is :done) == progress.has_finished_sample() }
+  claim if succeeds and (result is not :done or wanted.page is not none) {
+    any page in progress.site.inventory.pages {
+      (if wanted.page is some(path) { page.path == path } else { progress.is_in_sample(page) })
+        and steps.is_due(progress, result.step(), page)
+    }
+  }
+
+  step = match wanted.page {
+    some(path) => steps.on_page(progress, error.found(progress.site.inventory.page(path)))
+    none => steps.next(progress)
+  }
+
+  match step {
+    :run_check(page, Task { variant, check_id }) => {
+      to_run = CheckView(check_id, checks[check_id])
+      :run_check(CheckStep { page, subject: format.Flat(variant), to_run })
+    }
+    :visit(page) => :visit(VisitStep { page })
+    :done => :done
+  }
+}
+
+// What the reply tells a tester to do.
+spec fn StepView.step(self) -> Step {
+  match self {
+    :run_check(it) =>
+      :run_check(it.page, Task { variant: it.subject.value, check_id: it.to_run.id })
+    :visit(it) => :visit(it.page)
+    :done => :done
+  }
 }
 
 type Basis = own | reused | open
