@@ -2,6 +2,7 @@
 import error
 import server/http
 import server/private_rows { Private, Reader }
+import server/saved_state { Tx }
 import ./checks { Check }
 import ./evidence { Observation }
 import ./inventory { Variant }
@@ -13,12 +14,24 @@ import ./survey { Records, Survey }
 // Someone who was let in to one audit. The reader is private, so a handler can't make its own.
 pub check Viewer { reader: Reader }
 
-// Someone who isn't in the audit gets 404, as if it didn't exist.
 pub fn admit(state: State, caller: http.SignedIn<Text>, audit: Str, action: Action) -> Viewer {
   claim succeeds == state.allows(audit, caller.id, action)
   claim if succeeds { result.reader.owner == audit }
 
-  role = error.found(state.seats.get((audit, caller.id)))
+  let_in(state, caller.id, audit, action)
+}
+
+// For use inside a change, where `State.rules` judges whoever `tx` is for.
+pub fn admit_writer(state: State, tx: Tx, audit: Str, action: Action) -> Viewer {
+  claim succeeds == state.allows(audit, tx.user_id, action)
+  claim if succeeds { result.reader.owner == audit }
+
+  let_in(state, tx.user_id, audit, action)
+}
+
+// Someone who isn't in the audit gets 404, as if it didn't exist.
+fn let_in(state: State, member: Str, audit: Str, action: Action) -> Viewer {
+  role = error.found(state.seats.get((audit, member)))
   if not roles.may(role, action) { fail error.forbidden(code: "not_allowed") }
   Viewer { reader: private_rows.read_as(audit) }
 }

@@ -40,6 +40,8 @@ pub data Inventory { components: List<Component>, pages: Pages, journeys: Journe
 pub Inventory is Json
 
 pub fn Component.variant(self, entry: VariantEntry) -> Variant {
+  claim result.component == @name and result.version == @version and result.name == entry.name
+
   Variant { component: @name, version: @version, name: entry.name }
 }
 

@@ -19,8 +19,8 @@ import ./routes/results
 import ./routes/setup
 import ./state { database }
 
-// An audit's private rows can only be read for someone whom `admit` has let in to that audit.
-claim never uses private_rows.read_as except [access.admit]
+// An audit's private rows can only be read for someone who has been admitted to that audit.
+claim never uses private_rows.read_as except [access.admit, access.admit_writer]
 
 fn add_routes(edit router: http.Router<Text>) {
   accounts.add_routes(edit router)

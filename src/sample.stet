@@ -4,7 +4,8 @@ import ./inventory { Inventory, Page, Variant }
 
 // A valid inventory, and the pages that were chosen for it. Those of journeys come first.
 pub type Site { pub readonly inventory: Inventory, pub readonly sample: Set<Text> }
-  claim is_valid(@inventory)
+  // As a claim, this would keep the prover from following a site into the store.
+  where is_valid(inventory)
   claim is_covering(@sample, @inventory)
 
 pub Site is store.Row
@@ -19,7 +20,7 @@ pub fn Site.new(take submitted: Inventory) -> Site {
   Site { inventory: submitted, sample }
 }
 
-// A site that's read from the disk is tested against its claims, so those call these two functions.
+// A site that's read from the disk is tested with these two functions.
 // Running `covers` itself would compare every page with every other.
 fn is_valid(site: Inventory) -> Bool {
   claim result == (site.is_within_limits() and site.is_consistent())

@@ -73,7 +73,19 @@ pub State is saved_state.Stored {
     State { audits, seats, sites, checks, results, conflicts, visits } = after
 
     audits_are_kept = audits.all_old_rows(before.audits, _ => false)
-    tx.guard_rule("an audit is never replaced or removed", audits_are_kept)
+    kept_audits_are_kept = tx.keeps_rule("an audit is never replaced or removed", audits_are_kept)
+    proved require kept_audits_are_kept
+
+    is_filed_right = audits.all_changes(before.audits, (audit, _, row) => belongs_to(row, audit))
+      and sites.all_changes(before.sites, (audit, _, row) => belongs_to(row, audit))
+      and checks.all_changes(before.checks, (key, _, row) => belongs_to(row, key.0))
+      and results.all_changes(before.results, (key, _, row) => belongs_to(row, key.0))
+      and conflicts.all_changes(before.conflicts, (key, _, row) => belongs_to(row, key.0))
+      and visits.all_changes(before.visits, (key, _, row) => belongs_to(row, key.0))
+
+    kept_filed_right =
+      tx.keeps_rule("a row is private to the audit that it's under", is_filed_right)
+    proved require kept_filed_right
 
     tx.guard_rule(
       "a member creates at most 1,000 audits",
@@ -86,7 +98,8 @@ pub State is saved_state.Stored {
       is_creator or before.allows(audit, tx.user_id, :set_people)
     })
 
-    tx.guard_rule("only a lead changes who is in an audit", seated_by_lead)
+    kept_seated_by_lead = tx.keeps_rule("only a lead changes who is in an audit", seated_by_lead)
+    proved require kept_seated_by_lead
 
     has_lead = seats.all_changes(before.seats, ((audit, _), _, _) => {
       seats.all().under(audit).values().has(:lead)
@@ -100,19 +113,22 @@ pub State is saved_state.Stored {
       message: "This audit has too many people.",
     )
 
-    tx.guard_rule(
-      "only a developer or a lead changes the inventory",
-      sites.all_changes(
-        before.sites,
-        (audit, _, _) => before.allows(audit, tx.user_id, :set_inventory),
-      ),
+    site_from_developer = sites.all_changes(
+      before.sites,
+      (audit, _, _) => before.allows(audit, tx.user_id, :set_inventory),
     )
+
+    kept_site_from_developer =
+      tx.keeps_rule("only a developer or a lead changes the inventory", site_from_developer)
+    proved require kept_site_from_developer
 
     checks_from_lead = checks.all_changes(before.checks, ((audit, _), old_row, new_row) => {
       (old_row is none or new_row is none) and before.allows(audit, tx.user_id, :set_checks)
     })
 
-    tx.guard_rule("only a lead adds or retires a check, and nobody edits one", checks_from_lead)
+    kept_checks_from_lead =
+      tx.keeps_rule("only a lead adds or retires a check, and nobody edits one", checks_from_lead)
+    proved require kept_checks_from_lead
 
     tx.guard_rule(
       "an audit has at most 200 checks",
@@ -127,7 +143,9 @@ pub State is saved_state.Stored {
       new_row is not none and tester == tx.user_id and before.allows(audit, tester, :record)
     })
 
-    tx.guard_rule("a result is written only by its own tester, and never removed", own_results)
+    kept_own_results =
+      tx.keeps_rule("a result is written only by its own tester, and never removed", own_results)
+    proved require kept_own_results
 
     tx.guard_rule(
       "an audit has at most 100,000 results",
@@ -142,12 +160,20 @@ pub State is saved_state.Stored {
       old_row is none and before.allows(audit, tx.user_id, :record)
     })
 
-    tx.guard_rule("a conflict comes from testing, and never changes or ends", conflicts_stay)
+    kept_conflicts_stay =
+      tx.keeps_rule("a conflict comes from testing, and never changes or ends", conflicts_stay)
+    proved require kept_conflicts_stay
 
     visits_are_earned = visits.all_changes(before.visits, ((audit, _), _, new_row) => {
       before.allows(audit, tx.user_id, if new_row is none { :set_inventory } else { :record })
     })
 
-    tx.guard_rule("a visit comes from testing, and ends with an inventory", visits_are_earned)
+    kept_visits_are_earned =
+      tx.keeps_rule("a visit comes from testing, and ends with an inventory", visits_are_earned)
+    proved require kept_visits_are_earned
   }
+}
+
+fn belongs_to<T>(row: Private<T>?, audit: Str) -> Bool {
+  row is not some(stored) or stored.owner == audit
 }

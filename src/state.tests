@@ -63,6 +63,27 @@ test "only a lead changes who is in an audit" {
   expect who_may(state => state.seats.remove(("a", "cy"))) == ["ann"]
 }
 
+test "a row is private to the audit that it's under" {
+  (owner, table_number) = (each("a", "b"), each(0..6))
+  (nav, at) = (variant("nav"), Moment.epoch())
+  site = Frozen.of(Site(inventory_of(["/ nav"])))
+  conflict = Conflict { check_id: "0", passed_on: "/", failed_on: "/" }
+  recorded = Recorded { outcome: :passed, note: "", at }
+  is_saved = is_allowed("ann", state => match table_number {
+    0 => state.audits.put("new", Private(if owner == "a" { "new" } else { owner }, Audit {
+      name: "Shop",
+      creator: "ann",
+    }))
+    1 => state.sites.put("a", Private(owner, site))
+    2 => state.checks.put(("a", "1"), Private(owner, Check { title: "Name", method: :keyboard }))
+    3 => state.results.put(("a", nav, "0", "/", "ann"), Private(owner, recorded))
+    4 => state.conflicts.put(("a", variant("form")), Private(owner, conflict))
+    else => state.visits.put(("a", "/"), Private(owner, Visit { tester: "ann", at }))
+  })
+
+  expect is_saved == (owner == "a")
+}
+
 test "an audit always has a lead" {
   expect who_may(state => state.seats.remove(("a", "ann"))).is_empty()
   expect who_may(state => state.seats.put(("a", "ann"), :client)).is_empty()

@@ -44,6 +44,7 @@ pub fn Survey.new(site: Frozen<Site>, checks: Map<Text, Check>, records: Records
     }
   }
 
+  prove site.inventory.declares_variants_once() and site.inventory.shows_every_variant()
   features = site.inventory.features()
   var subjects = Map<Variant, Subject>()
   for variant, found in evidence.gather(
@@ -55,6 +56,10 @@ pub fn Survey.new(site: Frozen<Site>, checks: Map<Text, Check>, records: Records
       check_ids: applicable(checks, features[variant]),
       evidence: found,
     }
+  }
+
+  prove every component in site.inventory.components {
+    every entry in component.variants { subjects.has(component.variant(entry)) }
   }
 
   Survey { site, subjects, visited: records.visited }

@@ -72,7 +72,7 @@ fn set_role(
   new: NewRole,
 ) -> Response {
   database.write(request, caller, (state, tx) => {
-    viewer = access.admit(state, caller, audit, :set_people)
+    viewer = access.admit_writer(state, tx, audit, :set_people)
     member = tx.members.by_name(name) else fail error.not_found("Nobody has that name.")
     state.seats.put((viewer.audit(), member.id), new.role)
     tx.withhold_stored_responses(member.id)
@@ -82,7 +82,7 @@ fn set_role(
 
 fn remove_person(caller: SignedIn<Text>, request: Request, audit: Str, name: Str) -> Response {
   database.write(request, caller, (state, tx) => {
-    viewer = access.admit(state, caller, audit, :set_people)
+    viewer = access.admit_writer(state, tx, audit, :set_people)
     member = error.found(tx.members.by_name(name))
     if not state.seats.has((viewer.audit(), member.id)) { fail error.not_found() }
     state.seats.remove((viewer.audit(), member.id))

@@ -32,7 +32,7 @@ data Receipt is Json { is_conflicted: Bool }
 
 fn record(caller: SignedIn<Text>, request: Request, audit: Str, new: NewResult) -> Response {
   database.write(request, caller, (state, tx) => {
-    viewer = access.admit(state, caller, audit, :record)
+    viewer = access.admit_writer(state, tx, audit, :record)
     if new.outcome is :failed and new.note.is_blank() {
       fail error.with_field(error.bad_request("must say what went wrong"), "note")
     }
@@ -89,7 +89,7 @@ data NewVisit is Json { page: PagePath }
 // A tester has been through the page, and has met nothing that contradicts its reused results.
 fn visit(caller: SignedIn<Text>, request: Request, audit: Str, new: NewVisit) -> Response {
   database.write(request, caller, (state, tx) => {
-    viewer = access.admit(state, caller, audit, :record)
+    viewer = access.admit_writer(state, tx, audit, :record)
     if viewer.site(state).inventory.page(new.page) is none {
       fail error.conflict("The inventory has no such page.", code: "unknown_page")
     }

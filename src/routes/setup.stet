@@ -40,8 +40,8 @@ fn set_inventory(
     fail error.with_field(error.bad_request(invalid.fault.sentence), invalid.field)
   })
 
-  database.write(request, caller, (state, _) => {
-    viewer = access.admit(state, caller, audit, :set_inventory)
+  database.write(request, caller, (state, tx) => {
+    viewer = access.admit_writer(state, tx, audit, :set_inventory)
 
     // A visit vouches only for what the page showed then.
     if state.sites.has(viewer.audit()) {
@@ -70,7 +70,7 @@ pub fn CheckView.new(id: Str, wording: Check) -> CheckView {
 
 fn add_check(caller: SignedIn<Text>, request: Request, audit: Str, new: Check) -> Response {
   database.write(request, caller, (state, tx) => {
-    viewer = access.admit(state, caller, audit, :set_checks)
+    viewer = access.admit_writer(state, tx, audit, :set_checks)
     id = tx.new_id()
     state.checks.insert((viewer.audit(), id), Private(viewer.audit(), new))
     Created(CheckView(id, new)).respond()
@@ -87,8 +87,8 @@ fn list_checks(caller: SignedIn<Text>, request: Request, audit: Str) -> CheckLis
 }
 
 fn retire_check(caller: SignedIn<Text>, request: Request, audit: Str, id: Str) -> Response {
-  database.write(request, caller, (state, _) => {
-    viewer = access.admit(state, caller, audit, :set_checks)
+  database.write(request, caller, (state, tx) => {
+    viewer = access.admit_writer(state, tx, audit, :set_checks)
     if not state.checks.has((viewer.audit(), id)) { fail error.not_found() }
     state.checks.remove((viewer.audit(), id))
     http.empty(204)
