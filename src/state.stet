@@ -171,9 +171,43 @@ pub State is saved_state.Stored {
     kept_visits_are_earned =
       tx.keeps_rule("a visit comes from testing, and ends with an inventory", visits_are_earned)
     proved require kept_visits_are_earned
+
+    // What follows is proved of every change. It never runs, since it would read whole tables.
+    if not tx.skips_proof {
+      proved require if before.keeps_conflicts() { after.keeps_conflicts() }
+    }
   }
 }
 
 fn belongs_to<T>(row: Private<T>?, audit: Str) -> Bool {
   row is not some(stored) or stored.owner == audit
+}
+
+// Wherever two saved results for one check of a variant disagree, the variant has a saved conflict.
+pub spec fn State.keeps_conflicts(self) -> Bool {
+  every key, _ in @results.contents() {
+    @conflicts.row((key.0, key.1)) is not none or @results_agree(key.0, key.1, key.2)
+  }
+}
+
+pub spec fn State.results_agree(self, audit: Str, variant: Variant, check_id: Str) -> Bool {
+  every a, first in @results.contents() {
+    every b, second in @results.contents() {
+      if a.0 == audit
+          and a.1 == variant
+          and a.2 == check_id
+          and b.0 == audit
+          and b.1 == variant
+          and b.2 == check_id {
+        inside(first)?.outcome == inside(second)?.outcome
+      }
+    }
+  }
+}
+
+pub proof fn a_new_state_is_sound() { claim State {}.keeps_conflicts() }
+
+// What a row holds. Only proofs can call this.
+pub spec fn inside<T: Copy>(stored: Private<T>) -> T? {
+  stored.read(private_rows.read_as(stored.owner))
 }

@@ -9,7 +9,7 @@ import server/verbs { Verbs }
 import /src/access { Viewer }
 import /src/evidence { Evidence, Outcome }
 import /src/inventory { PagePath, Variant }
-import /src/state { database, Note, Recorded, State, Visit }
+import /src/state { database, inside, Note, Recorded, State, Visit }
 import ./audits { name_of, Paging }
 
 pub fn add_routes(edit router: http.Router<Text>) {
@@ -67,10 +67,23 @@ fn refuse_unless_it_applies(state: State, viewer: Viewer, new: NewResult) {
 
 // The conflict gets a row of its own, so that it still holds if one of its results is corrected.
 fn save_any_conflict(edit state: State, viewer: Viewer, variant: Variant, check_id: Str) {
+  spec audit = viewer.audit()
+  claim state.conflicts.row((audit, variant)) is not none
+    or state.results_agree(audit, variant, check_id)
+
   if state.conflicts.has((viewer.audit(), variant)) { return }
 
   var found = Evidence(variant, none)
   for row in state.results.all().under((viewer.audit(), variant, check_id)) {
+    invariant found.variant == variant
+      and every seen in found.observations { seen.check_id == check_id }
+    invariant every key, stored in state.results.contents() {
+      if key.0 == audit and key.1 == variant and key.2 == check_id {
+        _rest.rows_left().has(key)
+          or any seen in found.observations { inside(stored)?.outcome == seen.outcome }
+      }
+    }
+
     found.add(evidence.Observation {
       variant,
       check_id,
