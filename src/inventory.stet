@@ -115,6 +115,10 @@ pub spec fn Inventory.has_page(self, path: Str) -> Bool {
   any page in @pages { page.path == path }
 }
 
+pub spec fn Inventory.shows(self, path: Str, variant: Variant) -> Bool {
+  any page in @pages { page.path == path and page.shows.has(variant) }
+}
+
 pub spec fn Inventory.is_within_limits(self) -> Bool {
   @components.sum(component => component.variants.size) <= 2_000
     and @pages.sum(page => page.shows.size) <= 200_000
@@ -284,15 +288,31 @@ pub fn Inventory.journey_pages(self) -> Set<Text> {
   paths
 }
 
+// The page is still there, and shows nothing that it didn't in the earlier inventory.
+pub spec fn Inventory.keeps_page(self, earlier: Inventory, path: Str) -> Bool {
+  any page in @pages {
+    page.path == path and every variant in page.shows { earlier.shows(path, variant) }
+  }
+}
+
 // Returns the pages of an earlier inventory that are gone, or that now show something new.
 pub fn Inventory.pages_changed_since(self, earlier: Inventory) -> List<Text> {
+  proved require @lists_pages_once() and earlier.lists_pages_once()
+  claim every was in earlier.pages { result.has(was.path) == not @keeps_page(earlier, was.path) }
+
   var positions = Map<Text, Int>()
-  for i, page in @pages { positions[page.path] = i }
+  for i, page in @pages {
+    invariant every path, at in positions { 0 <= at < i and @pages[at].path == path }
+    invariant every done in @pages[..i] { positions.has(done.path) }
+
+    positions[page.path] = i
+  }
 
   earlier.pages.filter_map<Text>(was => {
     shown = Set.of(was.shows)
     is_same =
       positions.get(was.path) is some(i) and @pages[i].shows.all(variant => shown.has(variant))
+    prove is_same == @keeps_page(earlier, was.path)
     if is_same { none } else { was.path }
   })
 }

@@ -175,6 +175,9 @@ pub State is saved_state.Stored {
     // What follows is proved of every change. It never runs, since it would read whole tables.
     if not tx.skips_proof {
       proved require if before.keeps_conflicts() { after.keeps_conflicts() }
+      proved require if before.has_visited_pages() { after.has_visited_pages() }
+      proved require if before.has_visited_pages() { visits_lapse(before, after) }
+      proved require results_are_current(before, after)
     }
   }
 }
@@ -205,7 +208,39 @@ pub spec fn State.results_agree(self, audit: Str, variant: Variant, check_id: St
   }
 }
 
-pub proof fn a_new_state_is_sound() { claim State {}.keeps_conflicts() }
+// Each visit is to a page that its audit's site has now.
+pub spec fn State.has_visited_pages(self) -> Bool {
+  every (audit, path), _ in @visits.contents() {
+    @site(audit) is some(site) and site.inventory.has_page(path)
+  }
+}
+
+pub proof fn a_new_state_is_sound() {
+  claim State {}.keeps_conflicts() and State {}.has_visited_pages()
+}
+
+// A visit stays just while its page does, and shows nothing that it didn't before.
+pub spec fn visits_lapse(before: State, after: State) -> Bool {
+  every (audit, path), _ in before.visits.contents() {
+    before.site(audit) is some(earlier)
+      and after.site(audit) is some(site)
+      and (after.visits.row((audit, path)) is not none)
+        == site.inventory.keeps_page(earlier.inventory, path)
+  }
+}
+
+// A result is saved only for a version that its page shows at the time, and counts as a visit.
+spec fn results_are_current(before: State, after: State) -> Bool {
+  every key, stored in after.results.contents() {
+    (audit, variant, _, path, _) = key
+    identical(before.results.row(key), some(stored))
+      or (after.site(audit) is some(site)
+        and site.inventory.shows(path, variant)
+        and after.visits.row((audit, path)) is not none)
+  }
+}
+
+pub spec fn State.site(self, audit: Str) -> Frozen<Site>? { inside(try @sites.row(audit)) }
 
 // What a row holds. Only proofs can call this.
 pub spec fn inside<T: Copy>(stored: Private<T>) -> T? {

@@ -5,11 +5,11 @@ import json { Json }
 import server/http { Created, Later, Reply, Request, Response, SignedIn }
 import server/private_rows { Private }
 import server/verbs { Verbs }
-import /src/access
+import /src/access { Viewer }
 import /src/checks { Check }
 import /src/inventory { Inventory }
 import /src/sample { Site }
-import /src/state { database }
+import /src/state { database, State, visits_lapse }
 
 pub fn add_routes(edit router: http.Router<Text>) {
   router.with(http.Options { max_body: 32 << 20, cpu: 5s }, group => {
@@ -42,18 +42,50 @@ fn set_inventory(
 
   database.write(request, caller, (state, tx) => {
     viewer = access.admit_writer(state, tx, audit, :set_inventory)
-
-    // A visit vouches only for what the page showed then.
-    if state.sites.has(viewer.audit()) {
-      earlier = viewer.site(state)
-      for path in site.inventory.pages_changed_since(earlier.inventory) {
-        state.visits.remove((viewer.audit(), path))
-      }
-    }
-
-    state.sites.put(viewer.audit(), Private(viewer.audit(), site))
+    replace_site(edit state, viewer, site)
     http.json_of(200, Chosen { sample: site.sample.keys() })
   })
+}
+
+fn replace_site(edit state: State, viewer: Viewer, site: Frozen<Site>) {
+  claim if succeeds and (old state).has_visited_pages() { state.has_visited_pages() }
+
+  claim if succeeds and (old state).has_visited_pages() { visits_lapse(old state, state) }
+
+  // A visit vouches only for what the page showed then.
+  if state.sites.has(viewer.audit()) {
+    earlier = viewer.site(state)
+    changed = site.inventory.pages_changed_since(earlier.inventory)
+    for done, path in changed {
+      invariant every key: (Text, Text) {
+        (state.visits.row(key) is not none)
+          == ((old state).visits.row(key) is not none
+            and not (key.0 == viewer.audit() and changed[..done].has(key.1)))
+      }
+
+      state.visits.remove((viewer.audit(), path))
+    }
+  }
+
+  state.sites.put(viewer.audit(), Private(viewer.audit(), site))
+  prove identical(state.site(viewer.audit()), some(site))
+  prove every other: Text {
+    other == viewer.audit() or identical(state.site(other), (old state).site(other))
+  }
+
+  prove every (audit, path), _ in (old state).visits.contents() {
+    if (old state).site(audit) is some(was) and was.inventory.has_page(path) {
+      (state.visits.row((audit, path)) is not none)
+        == (audit != viewer.audit() or site.inventory.keeps_page(was.inventory, path))
+    }
+  }
+
+  prove every key, _ in state.visits.contents() { (old state).visits.row(key) is not none }
+  prove every (audit, path), _ in (old state).visits.contents() {
+    if (old state).site(audit) is some(was) and was.inventory.has_page(path) {
+      was.inventory.keeps_page(was.inventory, path)
+    }
+  }
 }
 
 fn show_inventory(caller: SignedIn<Text>, request: Request, audit: Str) -> Inventory {
