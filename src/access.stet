@@ -4,11 +4,11 @@ import server/http
 import server/private_rows { Private, Reader }
 import server/saved_state { Tx }
 import ./checks { Check }
-import ./evidence { Observation }
+import ./evidence { Conflict, Observation }
 import ./inventory { Variant }
 import ./roles { Action }
 import ./sample { Site }
-import ./state { Recorded, State }
+import ./state { inside, Recorded, State }
 import ./survey { Records, Survey }
 
 // Someone who was let in to one audit. The reader is private, so a handler can't make its own.
@@ -52,8 +52,24 @@ pub fn Viewer.site(self, state: State) -> Frozen<Site> {
 
 // Returns the audit's checks by id, in the order that they were added.
 pub fn Viewer.checks(self, state: State) -> Map<Text, Check> {
+  claim every (audit, id), stored in state.checks.contents() {
+    audit != @audit() or result.get(id) == inside(stored)
+  }
+
+  claim every id, _ in result {
+    any key, _ in state.checks.contents() { key.0 == @audit() and key.1 == id }
+  }
+
   var found = Map<Text, Check>()
-  for row in state.checks.all().under(@audit()) { found[row.key().1] = @open(row.value()) }
+  for row in state.checks.all().under(@audit()) {
+    invariant every key, _ in _rest.rows_left() { key.0 == @audit() }
+    invariant every key, stored in state.checks.contents() {
+      key.0 != @audit() or _rest.rows_left().has(key) or found.get(key.1) == inside(stored)
+    }
+
+    found[row.key().1] = @open(row.value())
+  }
+
   found
 }
 
@@ -75,19 +91,133 @@ pub fn Viewer.failure_notes(
 }
 
 pub fn Viewer.survey(self, state: State) -> Survey {
+  claim succeeds == (state.site(@audit()) is not none)
+  claim if succeeds { identical(state.site(@audit()), some(result.site)) }
+  claim if succeeds {
+    every path: Text {
+      result.visited.has(path) == (state.visits.row((@audit(), path)) is not none)
+    }
+  }
+
+  // A variant's evidence is just this audit's saved results for it.
+  claim if succeeds {
+    every key, stored in state.results.contents() {
+      if key.0 == @audit() and result.subjects.get(key.1) is some(subject) {
+        any seen in subject.evidence.observations { is_saved_as(seen, key, stored) }
+      }
+    }
+  }
+
+  claim if succeeds {
+    every _, subject in result.subjects {
+      every seen in subject.evidence.observations {
+        any key, stored in state.results.contents() {
+          key.0 == @audit() and is_saved_as(seen, key, stored)
+        }
+      }
+    }
+  }
+
+  // Once it's saved, a conflict stops the reuse of its variant's results in every survey.
+  claim if succeeds {
+    every variant, subject in result.subjects {
+      state.conflicts.row((@audit(), variant)) is none or subject.evidence.conflict is not none
+    }
+  }
+
   site = @site(state)
-  var records = Records {}
-  for row in state.results.all().under(@audit()) {
-    (_, variant, check_id, page, _) = row.key()
-    outcome = @open(row.value()).outcome
-    records.observations.push(Observation { variant, check_id, page, outcome })
+  records = Records {
+    observations: @observations(state),
+    conflicts: @conflicts(state),
+    visited: @visited(state),
   }
-
-  for row in state.conflicts.all().under(@audit()) {
-    records.conflicts[row.key().1] = @open(row.value())
-  }
-
-  for row in state.visits.all().under(@audit()) { records.visited.add(row.key().1) }
 
   Survey(site, @checks(state), records)
+}
+
+// Each of these returns what all of this audit's rows say, and nothing from another's.
+fn Viewer.observations(self, state: State) -> List<Observation> {
+  claim every key, stored in state.results.contents() {
+    key.0 != @audit() or any seen in result { is_saved_as(seen, key, stored) }
+  }
+
+  claim every seen in result {
+    any key, stored in state.results.contents() {
+      key.0 == @audit() and is_saved_as(seen, key, stored)
+    }
+  }
+
+  var observations = List<Observation>()
+  for row in state.results.all().under(@audit()) {
+    invariant every key, _ in _rest.rows_left() { key.0 == @audit() }
+    invariant every key, stored in state.results.contents() {
+      key.0 != @audit()
+        or _rest.rows_left().has(key)
+        or any seen in observations { is_saved_as(seen, key, stored) }
+    }
+
+    invariant every seen in observations {
+      any key, stored in state.results.contents() {
+        key.0 == @audit() and is_saved_as(seen, key, stored)
+      }
+    }
+
+    (_, variant, check_id, page, _) = row.key()
+    outcome = @open(row.value()).outcome
+    observations.push(Observation { variant, check_id, page, outcome })
+  }
+
+  observations
+}
+
+spec fn is_saved_as(
+  seen: Observation,
+  key: (Text, Variant, Text, Text, Text),
+  stored: Private<Recorded>,
+) -> Bool {
+  key.1 == seen.variant
+    and key.2 == seen.check_id
+    and key.3 == seen.page
+    and inside(stored)?.outcome == seen.outcome
+}
+
+fn Viewer.conflicts(self, state: State) -> Map<Variant, Conflict> {
+  claim every (audit, variant), _ in state.conflicts.contents() {
+    audit != @audit() or result.has(variant)
+  }
+
+  claim every variant, _ in result {
+    any key, _ in state.conflicts.contents() { key.0 == @audit() and key.1 == variant }
+  }
+
+  var conflicts = Map<Variant, Conflict>()
+  for row in state.conflicts.all().under(@audit()) {
+    invariant every key, _ in _rest.rows_left() { key.0 == @audit() }
+    invariant every key, _ in state.conflicts.contents() {
+      key.0 != @audit() or _rest.rows_left().has(key) or conflicts.has(key.1)
+    }
+
+    conflicts[row.key().1] = @open(row.value())
+  }
+
+  conflicts
+}
+
+fn Viewer.visited(self, state: State) -> Set<Text> {
+  claim every (audit, path), _ in state.visits.contents() { audit != @audit() or result.has(path) }
+  claim every path in result {
+    any key, _ in state.visits.contents() { key.0 == @audit() and key.1 == path }
+  }
+
+  var visited = Set<Text>()
+  for row in state.visits.all().under(@audit()) {
+    invariant every key, _ in _rest.rows_left() { key.0 == @audit() }
+    invariant every key, _ in state.visits.contents() {
+      key.0 != @audit() or _rest.rows_left().has(key) or visited.has(key.1)
+    }
+
+    visited.add(row.key().1)
+  }
+
+  visited
 }
