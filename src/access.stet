@@ -16,6 +16,7 @@ pub check Viewer { reader: Reader }
 
 pub fn admit(state: State, caller: http.SignedIn<Text>, audit: Str, action: Action) -> Viewer {
   claim succeeds == state.allows(audit, caller.id, action)
+  claim if not state.seats.has((audit, caller.id)) { fails e and identical(e, error.not_found()) }
   claim if succeeds { result.reader.owner == audit }
 
   let_in(state, caller.id, audit, action)
@@ -24,6 +25,7 @@ pub fn admit(state: State, caller: http.SignedIn<Text>, audit: Str, action: Acti
 // For use inside a change, where `State.rules` judges whoever `tx` is for.
 pub fn admit_writer(state: State, tx: Tx, audit: Str, action: Action) -> Viewer {
   claim succeeds == state.allows(audit, tx.user_id, action)
+  claim if not state.seats.has((audit, tx.user_id)) { fails e and identical(e, error.not_found()) }
   claim if succeeds { result.reader.owner == audit }
 
   let_in(state, tx.user_id, audit, action)

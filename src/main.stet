@@ -21,6 +21,7 @@ import ./state { database }
 
 // An audit's private rows can only be read for someone who has been admitted to that audit.
 claim never uses private_rows.read_as except [access.admit, access.admit_writer]
+claim never uses private_rows.Private.read_for_index except [state.AuditIndexes.add_keys]
 
 fn add_routes(edit router: http.Router<Text>) {
   accounts.add_routes(edit router)

@@ -349,6 +349,93 @@ test "nobody outside an audit can tell what its testers found" with scenarios {
   })
 }
 
+test "nobody outside an audit can tell how it's set up, or where its testers have been"
+    with scenarios {
+  set_time_limit(5m)
+  secret = each("inventory", "check", "visit", "conflict")
+  two_worlds.run(with_server, worlds => {
+    shop = underway(["/a nav", "/b nav"])
+    expect shop.record("/a", "nav", :passed).status() == 200
+    bo = set_up_customer("bo").people[0]
+    _ = worlds.secretly(owner: shop.lead, outsiders: [bo, anonymous()], () => match secret {
+      "inventory" => shop.lead.put("{shop.audit}/inventory", json.encode(inventory_of(["/c map"])))
+      "check" => shop.lead.delete("{shop.audit}/checks/{shop.check_id}")
+      "visit" => shop.visit("/b")
+      else => shop.record("/b", "nav", :failed)
+    })
+  })
+}
+
+test "nobody outside an audit can tell that it exists" with scenarios {
+  set_time_limit(5m)
+  two_worlds.run(with_server, worlds => {
+    (ann, bo) = (sign_up("ann"), set_up_customer("bo").people[0])
+    _ = worlds.secretly(
+      owner: ann,
+      outsiders: [bo, anonymous()],
+      () => ann.post("/audits", `{"name":"Shop"}`),
+    )
+  })
+}
+
+test "a client can't tell who recorded a result, or what was noted about a pass" with scenarios {
+  set_time_limit(5m)
+  two_worlds.run(with_server, worlds => {
+    shop = underway(["/a nav", "/b nav"])
+    client = join_as(shop.lead, shop.audit, "cy", "client")
+    expect shop.record("/a", "nav", :failed).status() == 200
+    other = Underway { ..shop, tester: join_as(shop.lead, shop.audit, "tom", "tester") }
+    third = Underway { ..shop, tester: shop.lead }
+    _ = worlds.secretly_either(
+      owner: shop.lead,
+      outsiders: [client],
+      () => other.record("/a", "nav", :passed, "Tess is wrong"),
+      () => third.record("/a", "nav", :passed, "It works for me"),
+    )
+    worlds.also_get([
+      "{shop.audit}/findings/pages?component=nav&version=1&variant=default&check_id={shop.check_id}",
+    ])
+  })
+}
+
+test "each role may use just the routes that README.md gives it" with scenarios {
+  role = each("lead", "developer", "tester", "client")
+  with_server(() => {
+    shop = underway(["/a nav"])
+    expect shop.record("/a", "nav", :failed).status() == 200
+    (audit, person) = (shop.audit, join_as(shop.lead, shop.audit, "pat", role))
+    own = Underway { ..shop, lead: person, tester: person }
+    (everyone, workers) = ("lead developer tester client", "lead developer tester")
+    calls: List<(Reply, Str)> = [
+      (own.get("report"), everyone),
+      (own.get("findings"), everyone),
+      (own.pages_of_finding("nav"), everyone),
+      (own.get("people"), workers),
+      (own.get("inventory"), workers),
+      (own.get("checks"), workers),
+      (own.get("results"), workers),
+      (own.get("sample"), workers),
+      (own.get("next"), workers),
+      (own.get("page?page=/a"), workers),
+      (own.record("/a", "nav", :failed), "lead tester"),
+      (own.visit("/a"), "lead tester"),
+      (person.put("{audit}/inventory", json.encode(inventory_of(["/b nav"]))), "lead developer"),
+      (person.post("{audit}/checks", `{"title":"Name","method":"keyboard"}`), "lead"),
+      (person.delete("{audit}/checks/{shop.check_id}"), "lead"),
+      (person.put("{audit}/people/tess", `{"role":"client"}`), "lead"),
+      (person.delete("{audit}/people/tess"), "lead"),
+    ]
+
+    for (reply, allowed) in calls {
+      expect if allowed.words().has(role) {
+        200 <= reply.status() < 300
+      } else {
+        reply.status() == 403
+      }
+    }
+  })
+}
+
 fn compare_with_model(moves: [Move]) {
   with_server(() => {
     ann = sign_up("ann")
