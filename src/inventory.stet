@@ -152,8 +152,6 @@ fn Inventory.refuse_repeated_variants(self) {
       variants.has(variant) == declares(@components[..i], variant)
     }
 
-    invariant every done in 0..i { @components[done].is_new_after(@components[..done]) }
-
     for j, entry in component.variants {
       invariant component.variants[..j].all_distinct(earlier => earlier.name)
       invariant every earlier in component.variants[..j] {

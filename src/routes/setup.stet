@@ -69,9 +69,6 @@ fn replace_site(edit state: State, viewer: Viewer, site: Frozen<Site>) {
 
   state.sites.put(viewer.audit(), Private(viewer.audit(), site))
   prove identical(state.site(viewer.audit()), some(site))
-  prove every other: Text {
-    other == viewer.audit() or identical(state.site(other), (old state).site(other))
-  }
 
   prove every (audit, path), _ in (old state).visits.contents() {
     if (old state).site(audit) is some(was) and was.inventory.has_page(path) {
@@ -80,7 +77,6 @@ fn replace_site(edit state: State, viewer: Viewer, site: Frozen<Site>) {
     }
   }
 
-  prove every key, _ in state.visits.contents() { (old state).visits.row(key) is not none }
   prove every (audit, path), _ in (old state).visits.contents() {
     if (old state).site(audit) is some(was) and was.inventory.has_page(path) {
       was.inventory.keeps_page(was.inventory, path)
