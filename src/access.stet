@@ -120,6 +120,26 @@ pub fn Viewer.survey(self, state: State) -> Survey {
     }
   }
 
+  // Each of the audit's checks is asked of just the variants that it applies to.
+  claim if succeeds {
+    every component in result.site.inventory.components {
+      every entry in component.variants {
+        result.subjects.get(component.variant(entry)) is some(subject)
+          and every (audit, id), stored in state.checks.contents() {
+            if audit == @audit() and inside(stored) is some(wording) {
+              subject.check_ids.has(id) == wording.applies(entry.features)
+            }
+          }
+      }
+    }
+  }
+
+  claim if succeeds {
+    every _, subject in result.subjects {
+      every id in subject.check_ids { state.checks.row((@audit(), id)) is not none }
+    }
+  }
+
   // Once it's saved, a conflict stops the reuse of its variant's results in every survey.
   claim if succeeds {
     every variant, subject in result.subjects {
