@@ -13,14 +13,17 @@
 ## Rules that must always hold
 
 1. Every variant is on a page of the sample, and so is every page of an important journey. An audit
-   isn't complete until a tester has visited each page of the sample.
+   isn't complete until a tester has visited each page of the sample. A visit lapses when its page
+   is removed or shows something new, including a new version.
 2. A result is reused only for the same check of the same variant, at the same version.
 3. Once two results for a variant disagree, none of its results is ever reused, and every page that
-   shows it joins the sample.
-4. Testers are asked for each check that applies and has no result, and for no other.
+   shows it joins the sample. The conflict is saved along with the result that caused it.
+4. Testers are asked for each check that applies and has no result, and for no other. The guide
+   says that it's done just when the audit is complete.
 5. The report calls each page exactly one of tested, inferred and untested, and the counts add up.
    A page that nobody visited is never called tested.
-6. No failure on the site is left out of the findings, and those that affect more pages come first.
+6. No failure on the site is left out of the findings, made up or listed twice, and those that
+   affect more pages come first.
 7. Only an audit's own people can see it, and each changes only what their role allows.
 
 ## Other rules that a user would notice
@@ -30,7 +33,6 @@
   one page's variant twice. Names, versions and paths are compared exactly as they're spelled.
 - Each inventory gets a new sample, so the planned pages may change. Results and conflicts carry
   over, and apply again if an old version comes back. A result may be reused after its page is gone.
-- A visit lapses when its page is removed or shows something new, including a new version.
 - The guide asks for a check once, on the first page that needs it. So a conflict arises only when a
   tester records a result of their own in place of a reused one, or two testers do the same step.
 - Steps aren't assigned. Two testers who ask for the next one get the same, and both results count.
@@ -45,5 +47,7 @@
   of the checks.
 - A finding's example is the first page of the inventory where it was seen. It's a page that has gone
   or changed only if the failure was seen on no other.
+- A failure that was seen only on a page that has gone or changed is left out of the findings once
+  its variant has a conflict, since it then affects no page. `/findings/pages` still answers for it.
 - Anyone may sign up, and a lead may add any account to an audit without its consent. Someone who is
   removed loses access, and their results stay. Accounts and audits can't be deleted.

@@ -49,7 +49,6 @@ fn set_inventory(
 
 fn replace_site(edit state: State, viewer: Viewer, site: Frozen<Site>) {
   claim if succeeds and (old state).has_visited_pages() { state.has_visited_pages() }
-
   claim if succeeds and (old state).has_visited_pages() { visits_lapse(old state, state) }
 
   // A visit vouches only for what the page showed then.
