@@ -283,6 +283,19 @@ test "the client's report keeps tested, inferred and untested pages apart" with 
   })
 }
 
+test "a visited page doesn't become tested through a result from another page" with scenarios {
+  with_server(() => {
+    shop = underway(["/cart nav", "/pay nav"], journey: ["/cart", "/pay"])
+    expect shop.visit("/pay").status() == 204
+    expect shop.record("/cart", "nav", :failed).status() == 200
+
+    expect shop.pages_of_finding("nav").json_at("inferred") == `["/pay"]`
+    sent = shop.get("report")
+    expect sent.json_at("pages") == `{"tested":["/cart"],"inferred":["/pay"],"untested":[]}`
+    expect sent.json_at("is_complete") == "true"
+  })
+}
+
 test "the report names a variant that no check applies to" with scenarios {
   with_server(() => {
     shop = underway(["/a nav form"])
