@@ -32,6 +32,14 @@ pub spec fn has_check(progress: Survey, page: Page) -> Bool {
   }
 }
 
+// A tester ran one of the page's present checks on the page itself.
+pub spec fn was_checked(progress: Survey, page: Page) -> Bool {
+  any variant in page.shows {
+    progress.subjects.get(variant) is some(subject)
+      and any check_id in subject.check_ids { subject.evidence.was_tried_on(check_id, page.path) }
+  }
+}
+
 pub data Counts { total: Int, tested: Int, inferred: Int, untested: Int }
 pub data Paths { tested: List<Text> = [], inferred: List<Text> = [], untested: List<Text> = [] }
 pub data Coverage is Json { counts: Counts, pages: Paths }
@@ -55,7 +63,12 @@ pub fn of(progress: Survey) -> Coverage {
       == 1
   }
 
+  // Work on other pages is never enough to call a page tested.
   claim every path in result.pages.tested { progress.visited.has(path) }
+  claim every page in pages {
+    if result.pages.tested.has(page.path) { was_checked(progress, page) }
+  }
+
   claim every path in result.pages.inferred { not progress.visited.has(path) }
 
   var paths = Paths {}
