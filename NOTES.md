@@ -7,8 +7,9 @@
   even if a result is corrected. A new version starts afresh.
 - **How wide does the sample get?** To every page that shows the variant, since nothing else can
   answer for those pages. Until testers reach them, the report calls them untested.
-- **Is a page tested if some of its results are reused?** Here it is, once a tester has been on it
-  and none of its checks is open. Each finding still says where it was seen and where it's inferred.
+- **Is a page tested if some of its results are reused?** Here it is, if at least one is its own.
+  A page that a tester only walked through is inferred, even on a journey. The alternatives are to
+  count the walk, or to ask that every result be the page's own.
 
 ## Rules that must always hold
 
@@ -21,7 +22,7 @@
 4. Testers are asked for each check that applies and has no result, and for no other. The guide
    says that it's done just when the audit is complete.
 5. The report calls each page exactly one of tested, inferred and untested, and the counts add up.
-   A page that nobody visited is never called tested.
+   A page is never called tested unless a tester has visited it and run one of its checks there.
 6. No failure on the site is left out of the findings, made up or listed twice, and those that
    affect more pages come first.
 7. Only an audit's own people can see it, and each changes only what their role allows.

@@ -11,12 +11,33 @@ pub fn status(progress: Survey, page: Page) -> Status {
 
   if page.shows.all(variant => progress.subjects[variant].check_ids.is_empty()) { return :untested }
   if progress.open_task(page) is not none { return :untested }
-  if progress.visited.has(page.path) { :tested } else { :inferred }
+  if progress.visited.has(page.path) and has_own_result(progress, page) {
+    :tested
+  } else {
+    :inferred
+  }
+}
+
+fn has_own_result(progress: Survey, page: Page) -> Bool {
+  claim result == was_checked(progress, page)
+
+  for variant in page.shows {
+    subject = progress.subjects[variant]
+    for check_id in subject.check_ids {
+      if subject.evidence.answer(check_id, page.path) is :own(_) { return true }
+    }
+  }
+
+  false
 }
 
 pub spec fn true_status(progress: Survey, page: Page) -> Status {
   if has_check(progress, page) and progress.is_answered(page) {
-    if progress.visited.has(page.path) { :tested } else { :inferred }
+    if progress.visited.has(page.path) and was_checked(progress, page) {
+      :tested
+    } else {
+      :inferred
+    }
   } else {
     :untested
   }
@@ -69,7 +90,11 @@ pub fn of(progress: Survey) -> Coverage {
     if result.pages.tested.has(page.path) { was_checked(progress, page) }
   }
 
-  claim every path in result.pages.inferred { not progress.visited.has(path) }
+  claim every page in pages {
+    if result.pages.inferred.has(page.path) {
+      not (progress.visited.has(page.path) and was_checked(progress, page))
+    }
+  }
 
   var paths = Paths {}
   for page in progress.site.inventory.pages {

@@ -6,8 +6,8 @@ test "a page is tested, inferred or untested" {
   results = [("/own", "nav", "focus", Outcome.failed), ("/half", "form", "focus", Outcome.passed)]
   found = of(survey_of(site, results, visited: ["/walked"]))
   expect found.pages
-    == Paths { tested: ["/own", "/walked"], inferred: ["/alike"], untested: ["/half", "/newer"] }
-  expect found.counts == Counts { total: 5, tested: 2, inferred: 1, untested: 2 }
+    == Paths { tested: ["/own"], inferred: ["/walked", "/alike"], untested: ["/half", "/newer"] }
+  expect found.counts == Counts { total: 5, tested: 1, inferred: 2, untested: 2 }
 }
 
 test "a conflict takes back what was inferred, even on a visited page" {
@@ -18,6 +18,15 @@ test "a conflict takes back what was inferred, even on a visited page" {
     visited: ["/walked"],
   )
   expect of(progress).pages == Paths { tested: ["/a", "/b"], untested: ["/walked", "/alike"] }
+}
+
+test "a page isn't tested by its result for an old version or a retired check" {
+  (word, check_id) = each(("nav", "focus"), ("nav@2", "retired"))
+  progress = survey_of(inventory_of(["/a nav@2", "/b nav@2"]), [
+    ("/a", "nav@2", "focus", :passed),
+    ("/b", word, check_id, :passed),
+  ])
+  expect of(progress).pages == Paths { tested: ["/a"], inferred: ["/b"] }
 }
 
 test "a page with nothing to check is untested" {

@@ -376,6 +376,8 @@ test "nobody outside an audit can tell how it's set up, or where its testers hav
       "visit" => shop.visit("/b")
       else => shop.record("/b", "nav", :failed)
     })
+
+    worlds.also_get(["{shop.audit}/page?page=/b"])
   })
 }
 

@@ -110,7 +110,9 @@ pub fn Model.has_checks(self, place: Place) -> Bool {
 
 pub fn Model.status(self, place: Place) -> Str {
   if not @has_checks(place) or not @open_questions(place).is_empty() { return "untested" }
-  if @visited.has(place) { "tested" } else { "inferred" }
+  was_checked =
+    @questions().any(question => question.place == place and not @own(question).is_empty())
+  if @visited.has(place) and was_checked { "tested" } else { "inferred" }
 }
 
 // Returns the pages to test, in order. Any `planned` ones that cover the site would do.
