@@ -1,5 +1,5 @@
-// Runs the built server on the largest site that it accepts, with the most checks. The same 20
-// variants are on nearly every page, and fail every check, which is the most work for a report.
+// Runs the built server on the largest site that it accepts: once with the most checks, and once
+// with the most results.
 import exec
 import json { Json }
 import settings
@@ -10,6 +10,7 @@ const page_count = 10_000
 const variant_count = 2_000
 const variants_per_page = 20
 const check_count = 200
+const result_count = 100_000
 
 data Login is Json { name: Text, password: Text }
 data Joined is Json { token: Text }
@@ -43,53 +44,75 @@ fn largest_inventory() -> Text {
   "\{\"components\":[{components.join(",")}],\"pages\":[{pages.join(",")}]\}"
 }
 
+fn sign_up(name: Str) -> web.Client {
+  url = settings.url("URL") else panic("URL isn't set")
+  var api = web.Client { site: web.site(url), timeout: 60s }
+  login = Login { name, password: "a long password" }
+  token = api.post_json<Joined>("/join", json.encode(login)).token
+  api.auth = web.bearer_from_secret(copy token, url)
+  api
+}
+
+fn put(body: Str) -> web.Request {
+  web.Request { method: "PUT", body: :bytes("application/json", body) }
+}
+
 // Returns the new audit's id.
-fn fill_audit(api: web.Client) -> Text {
+fn new_audit(api: web.Client) -> Text {
   id = api.post_json<Made>("/audits", `{"name":"Shop"}`).id
-  site = largest_inventory()
-  _ = api.request("/audits/{id}/inventory", web.Request {
-    method: "PUT",
-    body: :bytes("application/json", site),
-  })
+  _ = api.request("/audits/{id}/inventory", put(largest_inventory()))
+  id
+}
 
-  check_ids = List.filled_by(check_count, i => {
-    wording = json.object()
-      .put("title", "Check {i}")
-      .put("method", "keyboard")
-      .put("instructions", "a".repeat(4_000))
-    api.post_json<Made>("/audits/{id}/checks", wording.finish()).id
-  })
+// Returns the new check's id.
+fn add_check(api: web.Client, id: Str) -> Text {
+  wording = json.object()
+    .put("title", "Focus")
+    .put("method", "keyboard")
+    .put("instructions", "a".repeat(4_000))
+  api.post_json<Made>("/audits/{id}/checks", wording.finish()).id
+}
 
+fn record(api: web.Client, id: Str, page: Int, number: Int, check_id: Str, outcome: Str) {
+  body = variant(number)
+    .put("page", "/{page}")
+    .put("check_id", check_id)
+    .put("outcome", outcome)
+    .put("note", `"`.repeat(2_000))
+  _ = api.post("/audits/{id}/results", :json(body.finish()))
+}
+
+// The same 20 variants are on nearly every page, and fail every check, which is the most work for
+// a report. Returns the new audit's id.
+fn fill_with_checks(api: web.Client) -> Text {
+  id = new_audit(api)
+  check_ids = List.filled_by(check_count, _ => add_check(api, id))
   _ = tasks.map_index(variants_per_page, i => {
-    for check_id in check_ids {
-      failure = variant(i)
-        .put("page", "/0")
-        .put("check_id", check_id)
-        .put("outcome", "failed")
-        .put("note", "a".repeat(2_000))
-      _ = api.post("/audits/{id}/results", :json(failure.finish()))
-    }
+    for check_id in check_ids { record(api, id, 0, i, check_id, "failed") }
   })
 
   id
+}
+
+// The lead passes the first two variants on one page. All the other results are failures of the
+// first, from 20 testers, so they make one finding.
+fn fill_with_results(api: web.Client, id: Str, check_id: Str) {
+  for number in 0..2 { record(api, id, 0, number, check_id, "passed") }
+  testers = List.filled_by(20, i => sign_up("tester-{i}"))
+  for i in 0..20 {
+    _ = api.request("/audits/{id}/people/tester-{i}", put(`{"role":"tester"}`))
+  }
+
+  _ = tasks.map_index(result_count - 2, max_tasks: 100, i => {
+    record(testers[i % 20], id, 100 + i / 20, 0, check_id, "failed")
+  })
 }
 
 fn check_equal(what: Literal, found: Int, wanted: Int) {
   if found != wanted { panic("{what} is {found}, and not {wanted}") }
 }
 
-fn main() {
-  url = settings.url("URL") else panic("URL isn't set")
-  var api = web.Client { site: web.site(url), timeout: 60s }, server = start()
-  login = Login { name: "ann", password: "a long password" }
-  token = api.post_json<Joined>("/join", json.encode(login)).token
-  api.auth = web.bearer_from_secret(copy token, url)
-  id = fill_audit(api)
-
-  // It's all really on the disk.
-  _ = exec.stop(server, :kill, 0s)
-  server = start()
-
+fn read_most_checks(api: web.Client, id: Str) {
   planned = api.get("/audits/{id}/sample").json()
   check_equal("the sample's size", planned.at("pages").items().count(), 100)
   if api.get("/audits/{id}/next").json().at("page").text() != "/1" { panic("/1 isn't next") }
@@ -106,6 +129,30 @@ fn main() {
     findings.at("findings").item(0).at("pages_affected").int(),
     9_901,
   )
+}
+
+fn try_most_results(api: web.Client) {
+  id = new_audit(api)
+  check_id = add_check(api, id)
+  fill_with_results(api, id, check_id)
+
+  // The audit is full, but a result that disagrees still has to stop the reuse of the first.
+  record(api, id, 100, 1, check_id, "failed")
+  report = api.get("/audits/{id}/report").json()
+  check_equal("the number of conflicts", report.at("conflicts").items().count(), 2)
+}
+
+fn main() {
+  var server = start()
+  api = sign_up("ann")
+  id = fill_with_checks(api)
+
+  // It's all really on the disk.
+  _ = exec.stop(server, :kill, 0s)
+  server = start()
+
+  read_most_checks(api, id)
+  try_most_results(api)
 
   if exec.stop(server, :term, 10s) is not :exited(0) { panic("the server didn't stop cleanly") }
 }
