@@ -2,9 +2,8 @@
 // would notice if a rule were weakened or removed.
 import ./fixtures { inventory_of, variant }
 
-// Returns whether the rules let `user_id` make this edit to a State that has the audit "a". Ann is
-// its lead, Dev its developer, Tess its tester and Cy its client.
-fn is_allowed(user_id: Str, make_edit: fn(edit State)) -> Bool {
+// It has the audit "a". Ann is its lead, Dev its developer, Tess its tester and Cy its client.
+fn first_state() -> State {
   var before = State {}
   add_audit(edit before, "a", "ann")
   before.seats.put(("a", "ann"), :lead)
@@ -15,6 +14,15 @@ fn is_allowed(user_id: Str, make_edit: fn(edit State)) -> Bool {
   add_result(edit before, "/", "tess")
   add_conflict(edit before, "nav", "/")
   add_visit(edit before, "/")
+  before
+}
+
+// Returns whether the rules let `user_id` make this edit to the first state.
+fn is_allowed(user_id: Str, make_edit: fn(edit State)) -> Bool {
+  is_allowed_in(first_state(), user_id, make_edit)
+}
+
+fn is_allowed_in(before: State, user_id: Str, make_edit: fn(edit State)) -> Bool {
   var after = copy before, tx = saved_state.fake_tx(user_id, Moment.epoch())
   make_edit(edit after)
   saved_state.run_rules(before, after, edit tx)
@@ -29,9 +37,15 @@ fn add_check(edit state: State, id: Str, title: Str) {
   state.checks.put(("a", id), Private("a", Check { title, method: :keyboard }))
 }
 
-fn add_result(edit state: State, page: Str, tester: Str, outcome: Outcome = :passed) {
+fn add_result(
+  edit state: State,
+  page: Str,
+  tester: Str,
+  outcome: Outcome = :passed,
+  word: Str = "nav",
+) {
   recorded = Recorded { outcome, note: "", at: Moment.epoch() }
-  state.results.put(("a", variant("nav"), "0", page, tester), Private("a", recorded))
+  state.results.put(("a", variant(word), "0", page, tester), Private("a", recorded))
 }
 
 fn add_conflict(edit state: State, word: Str, page: Str) {
@@ -127,6 +141,25 @@ test "an audit has at most 100,000 results" {
     "ann",
     state => for i in 1..100_001 { add_result(edit state, "/{i}", "ann") },
   )
+}
+
+test "the limit on results refuses just a new one that starts no conflict" {
+  set_time_limit(120s)
+  count = each(99_999, 100_000, 100_001)
+  var before = first_state()
+  for i in 1..count { add_result(edit before, "/{i}", "tess", word: "form") }
+
+  // Nav already has a conflict, and form has none.
+  for (page, word) in [("/", "nav"), ("/1", "form"), ("/new", "nav"), ("/new", "form")] {
+    for conflicted in ["", "form", "map"] {
+      is_saved = is_allowed_in(before, "tess", state => {
+        add_result(edit state, page, "tess", :failed, word)
+        if conflicted != "" { add_conflict(edit state, conflicted, page) }
+      })
+
+      expect is_saved == (count < 100_000 or page != "/new" or conflicted == word)
+    }
+  }
 }
 
 test "a conflict comes from testing, and never changes or ends" {
