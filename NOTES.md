@@ -39,6 +39,7 @@
 - Steps aren't assigned. Two testers who ask for the next one get the same, and both results count.
 - A tester's second result for the same check, variant and page replaces their first, and the two
   don't conflict. Two testers who disagree about one page do, and the page counts as failing.
+- An audit that has 100,000 results still takes a correction, or a result that starts a conflict.
 - A check can't be edited. Retiring it takes it out of the guide and the findings, but a conflict
   that it caused stays. Adding one reopens the pages that it applies to.
 - A page that no check applies to is untested, even after a visit. Neither it nor a variant without

@@ -147,12 +147,16 @@ pub State is saved_state.Stored {
       tx.keeps_rule("a result is written only by its own tester, and never removed", own_results)
     proved require kept_own_results
 
+    // Refusing the result that starts a conflict would leave the one that it contradicts in use.
+    results_fit = results.all_changes(before.results, ((audit, variant, _, _, _), old_row, _) => {
+      starts_conflict =
+        conflicts.has((audit, variant)) and not before.conflicts.has((audit, variant))
+      results.count_under(audit) <= max_results or old_row is not none or starts_conflict
+    })
+
     tx.guard_rule(
-      "an audit has at most 100,000 results",
-      results.all_changes(
-        before.results,
-        ((audit, _, _, _, _), _, _) => results.count_under(audit) <= max_results,
-      ),
+      "past 100,000 results, an audit gains only those that start a conflict",
+      results_fit,
       message: "This audit has too many results.",
     )
 
