@@ -140,6 +140,10 @@ fn try_most_results(api: web.Client) {
   record(api, id, 100, 1, check_id, "failed")
   report = api.get("/audits/{id}/report").json()
   check_equal("the number of conflicts", report.at("conflicts").items().count(), 2)
+
+  _ = api.get(
+    "/audits/{id}/findings/pages?component=component-0&version=1&variant=plain&check_id={check_id}"
+  )
 }
 
 fn main() {
