@@ -141,9 +141,22 @@ fn try_most_results(api: web.Client) {
   report = api.get("/audits/{id}/report").json()
   check_equal("the number of conflicts", report.at("conflicts").items().count(), 2)
 
-  _ = api.get(
-    "/audits/{id}/findings/pages?component=component-0&version=1&variant=plain&check_id={check_id}"
-  )
+  read_every_route(api, id, check_id)
+}
+
+// Each has to succeed, and to fit in the 16 MiB that a web.Client accepts.
+fn read_every_route(api: web.Client, id: Str, check_id: Str) {
+  for route in ["people", "inventory", "checks", "sample", "next", "report"] {
+    _ = api.get("/audits/{id}/{route}")
+  }
+
+  for route in ["results", "findings"] { _ = api.get("/audits/{id}/{route}?limit=200") }
+  for route in ["next", "page"] { _ = api.get("/audits/{id}/{route}?page=/100") }
+  _ = api.get(finding_url(id, check_id))
+}
+
+fn finding_url(id: Str, check_id: Str) -> Url {
+  "/audits/{id}/findings/pages?component=component-0&version=1&variant=plain&check_id={check_id}"
 }
 
 fn main() {
