@@ -89,8 +89,8 @@ fn Underway.next(self, query: Str = "") -> Text {
   }
 }
 
-fn Underway.pages_of_finding(self, component: Str) -> Reply {
-  @get("findings/pages?component={component}&version=1&variant=default&check_id={@check_id}")
+fn Underway.pages_of_finding(self, component: Str, more: Str = "") -> Reply {
+  @get("findings/pages?component={component}&version=1&variant=default&check_id={@check_id}{more}")
 }
 
 test "an audit is started once for each idempotency key, even across a crash" with scenarios {
@@ -322,6 +322,9 @@ test "the client receives findings in order, each with its pages and notes" with
 
     expect shop.pages_of_finding("nav").body
       == `{"observed":[{"page":"/b","notes":["No outline"]}],"inferred":["/a"],"untested":[]}`
+    expect shop.pages_of_finding("nav", "&from=/b").body
+      == `{"observed":[{"page":"/b","notes":["No outline"]}],"inferred":[],"untested":[]}`
+    expect shop.pages_of_finding("nav", "&from=/gone").status() == 404
     expect shop.pages_of_finding("form").status() == 404
   })
 }

@@ -15,6 +15,8 @@ const result_count = 100_000
 data Login is Json { name: Text, password: Text }
 data Joined is Json { token: Text }
 data Made is Json { id: Text }
+data Sighting { notes: List<Text> }
+data FindingPages is Json { observed: List<Sighting>, untested: List<Text>, next: Text? }
 
 // Starts the server, and waits until it says that it's ready.
 fn start() -> exec.Child {
@@ -152,11 +154,23 @@ fn read_every_route(api: web.Client, id: Str, check_id: Str) {
 
   for route in ["results", "findings"] { _ = api.get("/audits/{id}/{route}?limit=200") }
   for route in ["next", "page"] { _ = api.get("/audits/{id}/{route}?page=/100") }
-  _ = api.get(finding_url(id, check_id))
+  read_largest_finding(api, id, check_id)
 }
 
-fn finding_url(id: Str, check_id: Str) -> Url {
-  "/audits/{id}/findings/pages?component=component-0&version=1&variant=plain&check_id={check_id}"
+// Between them, its replies have each page and each note once.
+fn read_largest_finding(api: web.Client, id: Str, check_id: Str) {
+  var cursor = "", pages = 0, notes = 0
+  loop {
+    sent = api.get_json<FindingPages>(
+      "/audits/{id}/findings/pages?component=component-0&version=1&variant=plain&check_id={check_id}&from={cursor}"
+    )
+    pages += sent.observed.size + sent.untested.size
+    notes += sent.observed.sum(seen => seen.notes.size)
+    cursor = sent.next else break
+  }
+
+  check_equal("the finding's pages", pages, 9_900)  // It passed on the other that shows it.
+  check_equal("the finding's notes", notes, result_count - 2)
 }
 
 fn main() {

@@ -8,7 +8,7 @@ import /src/access
 import /src/coverage { Coverage }
 import /src/evidence { Conflict }
 import /src/findings { Reach }
-import /src/inventory { Name, Page, Variant }
+import /src/inventory { Name, Page, PagePath, Variant }
 import /src/state { database }
 import ./audits { PageSize }
 import ./setup { CheckView }
@@ -91,13 +91,24 @@ fn list_findings(
   })
 }
 
-data OneFinding is http.Query { component: Name, version: Name, variant: Name, check_id: Text }
+// A finding may have all of an audit's notes, so a reply takes no more pages once it has this many.
+const notes_per_reply = 1_000
+
+data OneFinding is http.Query {
+  component: Name,
+  version: Name,
+  variant: Name,
+  check_id: Text,
+  from: PagePath?,
+}
+
 data Sighting { page: Text, notes: List<Text> }
 
 data FindingPages is Json {
   observed: List<Sighting> = [],
   inferred: List<Text> = [],
   untested: List<Text> = [],
+  next: Text? = none,
 }
 
 fn list_pages(
@@ -106,7 +117,7 @@ fn list_pages(
   audit: Str,
   wanted: OneFinding,
 ) -> FindingPages {
-  OneFinding { component, version, variant: name, check_id } = wanted
+  OneFinding { component, version, variant: name, check_id, .. } = wanted
   variant = Variant { component, version, name }
   database.read(request, state => {
     viewer = access.admit(state, caller, audit, :read_report)
@@ -116,14 +127,26 @@ fn list_pages(
       fail error.not_found()
     }
 
-    var pages = FindingPages {}
-    for Page { path, shows } in progress.site.inventory.pages {
+    site_pages = progress.site.inventory.pages
+    start = match wanted.from {
+      some(path) => error.found(site_pages.find_where(page => page.path == path))
+      none => 0
+    }
+
+    var pages = FindingPages {}, note_count = 0
+    for Page { path, shows } in site_pages[start..] {
       if not shows.has(variant) { continue }
+      if note_count >= notes_per_reply {
+        pages.next = path
+        break
+      }
+
       match findings.standing(subject.evidence.answer(check_id, path)) {
-        :observed => pages.observed.push(Sighting {
-          page: path,
-          notes: viewer.failure_notes(state, variant, check_id, path),
-        })
+        :observed => {
+          notes = viewer.failure_notes(state, variant, check_id, path)
+          note_count += notes.size
+          pages.observed.push(Sighting { page: path, notes })
+        }
         :inferred => pages.inferred.push(path)
         :untested => pages.untested.push(path)
         :clear => {}
