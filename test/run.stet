@@ -173,10 +173,25 @@ fn read_largest_finding(api: web.Client, id: Str, check_id: Str) {
   check_equal("the finding's notes", notes, result_count - 2)
 }
 
+const small_inventory = """
+  \{"components": [\{"name":"a","version":"1","variants":[\{"name":"b"\}]\}],
+  "pages": [\{"path":"/","shows":[]\}]\}
+  """
+
+// One item of a list is repeated for as long as the body may be.
+fn send_too_many(api: web.Client, id: Str) {
+  for item in [`{"name":"b"}`] {
+    items = "{item},".repeat(((32 << 20) - 1_000) / (item.size + 1)) + item
+    reply = api.send("/audits/{id}/inventory", put(small_inventory.replace(item, items)))
+    check_equal("the status", reply.status() else panic("no reply came"), 400)
+  }
+}
+
 fn main() {
   var server = start()
   api = sign_up("ann")
   id = fill_with_checks(api)
+  send_too_many(api, id)
 
   // It's all really on the disk.
   _ = exec.stop(server, :kill, 0s)
