@@ -173,14 +173,27 @@ fn read_largest_finding(api: web.Client, id: Str, check_id: Str) {
   check_equal("the finding's notes", notes, result_count - 2)
 }
 
-const small_inventory = """
-  \{"components": [\{"name":"a","version":"1","variants":[\{"name":"b"\}]\}],
-  "pages": [\{"path":"/","shows":[]\}]\}
-  """
+// Each has its own place in `small_inventory`, and between them they're in each kind of list.
+const list_items: List<Text> = [
+  `{"name":"a","version":"1","variants":[{"name":"b"}]}`,
+  `{"name":"b"}`,
+  `{"name":"c","features":["d"]}`,
+  `"d"`,
+  `{"path":"/e","shows":[]}`,
+  `{"component":"a","version":"1","variant":"b"}`,
+  `{"name":"f","pages":["/"]}`,
+  `"/"`,
+]
+
+const small_inventory = `{"components":[{"name":"a","version":"1","variants":[{"name":"b"}]},`
+  + `{"name":"a","version":"2","variants":[{"name":"c","features":["d"]}]}],`
+  + `"pages":[{"path":"/e","shows":[]},`
+  + `{"path":"/g","shows":[{"component":"a","version":"1","variant":"b"}]}],`
+  + `"journeys":[{"name":"f","pages":["/"]}]}`
 
 // One item of a list is repeated for as long as the body may be.
 fn send_too_many(api: web.Client, id: Str) {
-  for item in [`{"name":"b"}`] {
+  for item in list_items {
     items = "{item},".repeat(((32 << 20) - 1_000) / (item.size + 1)) + item
     reply = api.send("/audits/{id}/inventory", put(small_inventory.replace(item, items)))
     check_equal("the status", reply.status() else panic("no reply came"), 400)
