@@ -173,11 +173,14 @@ fn read_largest_finding(api: web.Client, id: Str, check_id: Str) {
   check_equal("the finding's notes", notes, result_count - 2)
 }
 
+// Its list has just doubled, so it takes the most memory for its length.
+const costliest_item = `{"name":"c","features":["d"` + `,"x"`.repeat(16) + `]}`
+
 // Each has its own place in `small_inventory`, and between them they're in each kind of list.
 const list_items: List<Text> = [
   `{"name":"a","version":"1","variants":[{"name":"b"}]}`,
   `{"name":"b"}`,
-  `{"name":"c","features":["d"]}`,
+  costliest_item,
   `"d"`,
   `{"path":"/e","shows":[]}`,
   `{"component":"a","version":"1","variant":"b"}`,
@@ -186,7 +189,9 @@ const list_items: List<Text> = [
 ]
 
 const small_inventory = `{"components":[{"name":"a","version":"1","variants":[{"name":"b"}]},`
-  + `{"name":"a","version":"2","variants":[{"name":"c","features":["d"]}]}],`
+  + `{"name":"a","version":"2","variants":[`
+  + costliest_item
+  + `]}],`
   + `"pages":[{"path":"/e","shows":[]},`
   + `{"path":"/g","shows":[{"component":"a","version":"1","variant":"b"}]}],`
   + `"journeys":[{"name":"f","pages":["/"]}]}`

@@ -12,7 +12,8 @@ import /src/sample { Site }
 import /src/state { database, State, visits_lapse }
 
 pub fn add_routes(edit router: http.Router<Text>) {
-  router.with(http.Options { max_body: 32 << 20, cpu: 5s }, group => {
+  // A body of many small items can take 20 times its size once it's parsed.
+  router.with(http.Options { max_body: 32 << 20, memory: 1 << 30, cpu: 5s }, group => {
     group.write("PUT /audits/:audit/inventory", set_inventory)
     group.read("GET /audits/:audit/inventory", show_inventory)
   })
