@@ -1,5 +1,5 @@
-// Runs the built server on the largest site that it accepts: once with the most checks, and once
-// with the most results.
+// Runs the built server on the most pages that it accepts: once with the most variants and checks,
+// and once with the most results.
 import exec
 import json { Json }
 import settings
@@ -7,7 +7,6 @@ import tasks
 import web
 
 const page_count = 10_000
-const variant_count = 2_000
 const variants_per_page = 20
 const check_count = 200
 const result_count = 100_000
@@ -31,8 +30,8 @@ fn variant(number: Int) -> json.Writer {
   json.object().put("component", "component-{number}").put("version", "1").put("variant", "plain")
 }
 
-// The first 100 pages share out the variants. Each of the others shows what the first does.
-fn largest_inventory() -> Text {
+// The first pages share out the variants. Each of the others shows what the first does.
+fn largest_inventory(variant_count: Size) -> Text {
   components = List.filled_by(variant_count, i => {
     `{"name":"component-N","version":"1","variants":[{"name":"plain"}]}`.replace("N", "{i}")
   })
@@ -60,9 +59,9 @@ fn put(body: Str) -> web.Request {
 }
 
 // Returns the new audit's id.
-fn new_audit(api: web.Client) -> Text {
+fn new_audit(api: web.Client, variant_count: Size) -> Text {
   id = api.post_json<Made>("/audits", `{"name":"Shop"}`).id
-  _ = api.request("/audits/{id}/inventory", put(largest_inventory()))
+  _ = api.request("/audits/{id}/inventory", put(largest_inventory(variant_count)))
   id
 }
 
@@ -87,7 +86,7 @@ fn record(api: web.Client, id: Str, page: Int, number: Int, check_id: Str, outco
 // The same 20 variants are on nearly every page, and fail every check, which is the most work for
 // a report. Returns the new audit's id.
 fn fill_with_checks(api: web.Client) -> Text {
-  id = new_audit(api)
+  id = new_audit(api, variant_count: 2_000)
   check_ids = List.filled_by(check_count, _ => add_check(api, id))
   _ = tasks.map_index(variants_per_page, i => {
     for check_id in check_ids { record(api, id, 0, i, check_id, "failed") }
@@ -134,7 +133,7 @@ fn read_most_checks(api: web.Client, id: Str) {
 }
 
 fn try_most_results(api: web.Client) {
-  id = new_audit(api)
+  id = new_audit(api, variant_count: variants_per_page)
   check_id = add_check(api, id)
   fill_with_results(api, id, check_id)
 
@@ -169,7 +168,7 @@ fn read_largest_finding(api: web.Client, id: Str, check_id: Str) {
     cursor = sent.next else break
   }
 
-  check_equal("the finding's pages", pages, 9_900)  // It passed on the other that shows it.
+  check_equal("the finding's pages", pages, page_count - 1)  // It passed on the other.
   check_equal("the finding's notes", notes, result_count - 2)
 }
 
