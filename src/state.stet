@@ -101,6 +101,14 @@ pub State is saved_state.Stored {
     kept_seated_by_lead = tx.keeps_rule("only a lead changes who is in an audit", seated_by_lead)
     proved require kept_seated_by_lead
 
+    begins_with_lead = audits.all_changes(
+      before.audits,
+      (audit, _, _) => seats.get((audit, tx.user_id)) is some(:lead),
+    )
+
+    kept_begins_with_lead = tx.keeps_rule("whoever creates an audit leads it", begins_with_lead)
+    proved require kept_begins_with_lead
+
     has_lead = seats.all_changes(before.seats, ((audit, _), _, _) => {
       seats.all().under(audit).values().has(:lead)
     })

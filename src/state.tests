@@ -6,7 +6,6 @@ import ./fixtures { inventory_of, variant }
 fn first_state() -> State {
   var before = State {}
   add_audit(edit before, "a", "ann")
-  before.seats.put(("a", "ann"), :lead)
   before.seats.put(("a", "dev"), :developer)
   before.seats.put(("a", "tess"), :tester)
   before.seats.put(("a", "cy"), :client)
@@ -29,8 +28,9 @@ fn is_allowed_in(before: State, user_id: Str, make_edit: fn(edit State)) -> Bool
   tx.broken_rule is none
 }
 
-fn add_audit(edit state: State, id: Str, creator: Str) {
-  state.audits.put(id, Private(id, Audit { name: "Shop", creator }))
+fn add_audit(edit state: State, id: Str, creator: Str, owner: Str? = none) {
+  state.audits.put(id, Private(owner else id, Audit { name: "Shop", creator }))
+  state.seats.put((id, creator), :lead)
 }
 
 fn add_check(edit state: State, id: Str, title: Str) {
@@ -59,7 +59,13 @@ fn add_visit(edit state: State, page: Str) {
 
 test "an audit is never replaced or removed" {
   expect not is_allowed("ann", state => state.audits.remove("a"))
-  expect not is_allowed("bo", state => add_audit(edit state, "a", "bo"))
+  expect who_may(state => add_audit(edit state, "a", "bo")).is_empty()
+}
+
+test "whoever creates an audit leads it" {
+  expect who_may(state => add_audit(edit state, "new", "bo")) == ["bo"]
+  leaderless = Private("new", Audit { name: "Shop", creator: "bo" })
+  expect who_may(state => state.audits.put("new", leaderless)).is_empty()
 }
 
 test "a member creates at most 1,000 audits" {
@@ -84,10 +90,7 @@ test "a row is private to the audit that it's under" {
   conflict = Conflict { check_id: "0", passed_on: "/", failed_on: "/" }
   recorded = Recorded { outcome: :passed, note: "", at }
   is_saved = is_allowed("ann", state => match table_number {
-    0 => state.audits.put("new", Private(if owner == "a" { "new" } else { owner }, Audit {
-      name: "Shop",
-      creator: "ann",
-    }))
+    0 => add_audit(edit state, "new", "ann", owner: if owner == "a" { "new" } else { owner })
     1 => state.sites.put("a", Private(owner, site))
     2 => state.checks.put(("a", "1"), Private(owner, Check { title: "Name", method: :keyboard }))
     3 => state.results.put(("a", nav, "0", "/", "ann"), Private(owner, recorded))
