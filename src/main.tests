@@ -198,6 +198,41 @@ test "a tester may correct a result, but that doesn't end a conflict" with scena
   })
 }
 
+// Follows a list two items at a time, and returns these fields of each, joined by spaces.
+fn read_list(caller: TestClient, path: Str, name: Str, fields: [Str]) -> List<Text> {
+  var items = List<Text>(), cursor = ""
+  for _ in 0..10 {
+    sent = caller.get("{path}/{name}?limit=2&from={cursor.percent_encode()}")
+    expect sent.int_at("{name}.size") <= 2
+    for i in 0..sent.int_at("{name}.size") {
+      items.push(fields.map(field => sent.text_at("{name}.{i}.{field}")).join(" "))
+    }
+
+    if not sent.contains(`"next"`) { break }
+    cursor = sent.text_at("next")
+  }
+
+  items
+}
+
+test "the pages of a list have each audit or result once, as it was sent" with scenarios {
+  with_server(() => {
+    shop = underway(["/a form nav", "/b nav.small@2"])
+    for name in ["Bank", "Zoo"] { _ = new_audit(shop.lead, name) }
+    expect read_list(shop.lead, "", "audits", ["name"]) == ["Shop", "Bank", "Zoo"]
+
+    expect shop.record("/a", "form", :failed, "Unlabeled").status() == 200
+    expect shop.record("/a", "nav", :passed, "Fine").status() == 200
+    expect shop.record("/b", "nav.small@2", :failed, "Trapped").status() == 200
+    fields = ["page", "component", "version", "variant", "outcome", "note"]
+    expect read_list(shop.lead, shop.audit, "results", fields) == [
+      "/a form 1 default failed Unlabeled",
+      "/a nav 1 default passed Fine",
+      "/b nav 2 small failed Trapped",
+    ]
+  })
+}
+
 test "two testers who disagree at the same moment make a conflict" with scenarios {
   with_server(() => {
     shop = underway(["/a nav", "/b nav"])
