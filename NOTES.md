@@ -2,6 +2,24 @@
 
 ## Open questions about the spec
 
+- **Who may sign up?** Here anyone may, and may create 1,000 audits that nobody can delete. So a
+  stranger can fill a 2 GB server in 15 seconds, and everyone's writes then get 507. A quota wouldn't
+  help while accounts are free. The alternative is that only the agency's staff create audits.
+- **Does joining an audit need consent?** Here a lead may add any account, and only a lead can leave.
+  So a stranger can clutter someone's list, or make their retry of an earlier write get 409
+  `already_done` in place of its first reply. The alternative is invitations.
+- **What happens at 100,000 results?** Here the guide goes on asking for results that are refused,
+  and the work has to start again in a new audit. One conflict on 10,000 pages with 11 checks asks
+  for more, and old versions' results count too. The alternatives are a higher limit, or to drop those.
+- **Does a tester who changes their own result make a conflict?** Here not, so that a slip can be
+  mended. But if they pass what they had failed, at the same version, the finding is gone and the
+  pass is reused everywhere. The alternative is that every such change ends the reuse for good.
+- **Should the guide look for conflicts?** Here it asks for each check once, so a lone tester who only
+  follows it never finds one. The alternative is to ask again on a second page.
+- **Is an audit with no checks complete?** Here it is, once its sample has been visited, though every
+  page is untested. The alternative is that each variant needs a check.
+- **Should a visit say what the tester saw?** Here it names only the page. So one that's sent just
+  after a new inventory counts for what the page shows now, though the tester saw the old one.
 - **How far does a conflict reach?** Here it stops the reuse of every check's result for that
   variant at that version, since copies that behave differently aren't identical. It never ends,
   even if a result is corrected. A new version starts afresh.
@@ -34,14 +52,14 @@
   one page's variant twice. Names, versions and paths are compared exactly as they're spelled.
 - Each inventory gets a new sample, so the planned pages may change. Results and conflicts carry
   over, and apply again if an old version comes back. A result may be reused after its page is gone.
-- The guide asks for a check once, on the first page that needs it. So a conflict arises only when a
-  tester records a result of their own in place of a reused one, or two testers do the same step.
+- The guide asks for a check on the first page that needs it.
 - Steps aren't assigned. Two testers who ask for the next one get the same, and both results count.
 - A tester's second result for the same check, variant and page replaces their first, and the two
   don't conflict. Two testers who disagree about one page do, and the page counts as failing.
 - An audit that has 100,000 results still takes a correction, or a result that starts a conflict.
 - A check can't be edited. Retiring it takes it out of the guide and the findings, but a conflict
-  that it caused stays. Adding one reopens the pages that it applies to.
+  that it caused stays. Adding one reopens the pages that it applies to until it has a result, but
+  asks for no new visits.
 - A page that no check applies to is untested, even after a visit. Neither it nor a variant without
   checks stops an audit from being complete, and the report lists both.
 - A finding affects the pages where it was seen and those where it's inferred. A tie goes to the one
@@ -51,5 +69,5 @@
   or changed only if the failure was seen on no other.
 - A failure that was seen only on a page that has gone or changed is left out of the findings once
   its variant has a conflict, since it then affects no page. `/findings/pages` still answers for it.
-- Anyone may sign up, and a lead may add any account to an audit without its consent. Someone who is
-  removed loses access, and their results stay. Accounts and audits can't be deleted.
+- Someone who is removed loses access, and their results stay. Accounts can't be deleted.
+- `/findings/pages` gives 404 if the page that `from` names has left the inventory.
