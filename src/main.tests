@@ -527,6 +527,7 @@ fn set_up_customer(name: Str) -> Customer {
   expect shop.record("/{name}", "nav", :failed, "{name} lost the focus").status() == 200
   expect shop.record("/{name}/cart", "nav", :passed, "{name} kept the focus").status() == 200
   expect shop.pages_of_finding("nav").status() == 200
+  expect shop.pages_of_finding("nav", "&from=/{name}").status() == 200
   expect shop.visit("/{name}").status() == 204
   expect shop.get("page?page=/{name}").status() == 200
 
