@@ -340,6 +340,57 @@ test "the report names a variant that no check applies to" with scenarios {
   })
 }
 
+// The shop has a menu on three pages, and a form on /pay, which is its journey. It has no checks.
+fn payment_shop() -> Underway {
+  var site = inventory_of(["/ nav.wide", "/about nav.wide", "/pay nav.wide pay.card"], ["/pay"])
+  site.components[0].variants[0].features = ["menu"]
+  site.components[1].variants[0].features = ["form"]
+
+  lead = sign_up("ann")
+  audit = new_audit(lead, "Shop")
+  expect lead.put("{audit}/inventory", json.encode(site)).status() == 200
+  Underway { audit, check_id: "", lead, tester: join_as(lead, audit, "tom", "tester") }
+}
+
+// Returns the same audit, with the new check as the one that its tester records.
+fn Underway.with_check(self, title: Str, feature: Text) -> Underway {
+  Underway { ..self, check_id: add_check(@lead, @audit, title, [feature]) }
+}
+
+fn Underway.expect_needs_checks(self, words: [Str]) {
+  (variants, report) = (json.encode(words.map(word => variant(word))), @get("report"))
+  expect report.json_at("is_complete") == "false"
+  expect report.json_at("variants_without_checks") == variants
+  expect @get("next").body == "\{\"step\":\"add_checks\",\"variants\":{variants}\}"
+}
+
+test "an audit isn't complete until each variant has a check" with scenarios {
+  with_server(() => {
+    shop = payment_shop()
+    expect shop.next() == "visit /pay" and shop.visit("/pay").status() == 204
+    shop.expect_needs_checks(["nav.wide", "pay.card"])
+    expect shop.get("report").int_at("counts.untested") == 3
+    expect shop.next("?page=/pay") == "done"
+    expect shop.get("sample").json_at("pages")
+      == `[{"page":"/pay","reason":"planned","is_done":true}]`
+
+    escape = shop.with_check("Escape", "menu")
+    _ = shop.with_check("Labels", "forms")  // The variant's feature is "form".
+    expect shop.next() == "/pay nav@1" and shop.get("next").text_at("check.title") == "Escape"
+    expect escape.record("/pay", "nav.wide", :failed, "The menu stays open.").status() == 200
+    shop.expect_needs_checks(["pay.card"])
+    expect shop.get("report").json_at("counts")
+      == `{"total":3,"tested":1,"inferred":2,"untested":0}`
+
+    errors = shop.with_check("Errors", "form")
+    expect errors.record("/pay", "pay.card", :passed, note: "").status() == 200
+    expect shop.next() == "done" and shop.get("report").json_at("is_complete") == "true"
+
+    expect shop.lead.delete("{shop.audit}/checks/{errors.check_id}").status() == 204
+    shop.expect_needs_checks(["pay.card"])
+  })
+}
+
 test "the client receives findings in order, each with its pages and notes" with scenarios {
   with_server(() => {
     shop = underway(["/a map nav", "/b nav", "/c form"])
