@@ -125,6 +125,14 @@ pub fn Model.is_done(self, place: Place) -> Bool {
   @visited.has(place) and @open_questions(place).is_empty()
 }
 
+pub fn Model.unchecked(self) -> List<Thing> {
+  @things().filter(thing => @checks_for(thing).is_empty())
+}
+
+pub fn Model.is_complete(self, planned: [Place]) -> Bool {
+  @sample(planned).all(place => @is_done(place)) and @unchecked().is_empty()
+}
+
 pub data Fault {
   thing: Thing,
   check_id: Text,

@@ -6,7 +6,7 @@ pub type Step = run_check(path: Text, task: Task) | visit(path: Text) | done
 
 // Returns the next step on the first page of the sample that isn't done.
 pub fn next(progress: Survey) -> Step {
-  claim (result is :done) == progress.has_finished_sample()
+  claim (result is :done) == (progress.has_finished_sample() and progress.checks_every_variant())
   claim result is :done or any page in progress.site.inventory.pages {
     progress.is_in_sample(page) and is_due(progress, result, page)
   }

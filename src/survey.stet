@@ -164,7 +164,14 @@ pub fn Survey.stops(self) -> List<Stop> {
 }
 
 pub fn Survey.is_complete(self) -> Bool {
-  claim result == @has_finished_sample()
+  claim result == (@has_finished_sample() and @checks_every_variant())
+
+  // The client is never told that the work is over while a variant has had nothing run on it.
+  claim if result {
+    every component in @site.inventory.components {
+      every entry in component.variants { @has_result_for(component.variant(entry)) }
+    }
+  }
 
   @site.inventory.pages.all(page => @reason_to_visit(page) is none or @is_done(page))
 }
@@ -173,6 +180,22 @@ pub spec fn Survey.has_finished_sample(self) -> Bool {
   every page in @site.inventory.pages {
     if @is_in_sample(page) { @visited.has(page.path) and @is_answered(page) }
   }
+}
+
+pub spec fn Survey.checks_every_variant(self) -> Bool {
+  every component in @site.inventory.components {
+    every entry in component.variants { @has_check_for(component.variant(entry)) }
+  }
+}
+
+pub spec fn Survey.has_check_for(self, variant: Variant) -> Bool {
+  @subjects.get(variant) is some(subject) and subject.check_ids.size > 0
+}
+
+// A tester has run one of the checks that now apply to the variant.
+spec fn Survey.has_result_for(self, variant: Variant) -> Bool {
+  @subjects.get(variant) is some(subject)
+    and any seen in subject.evidence.observations { subject.check_ids.has(seen.check_id) }
 }
 
 // Finishing the sample leaves no check open anywhere on the site, no journey's page unvisited, and

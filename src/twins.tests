@@ -72,6 +72,9 @@ pub fn play(audit: Str, ann: TestClient, tess: TestClient, moves: [Move]) {
   expect model.journey.all(place => model.visited.has(place))
   expect model.pages.keys().all(place => model.open_questions(place).is_empty())
   expect model.things().all(thing => model.places_of(thing).any(place => model.visited.has(place)))
+  expect model.things().all(thing => {
+    model.checks_for(thing).any(check_id => not model.about(thing, check_id).is_empty())
+  })
 }
 
 fn Twins.make(edit self, move: Move) {
@@ -207,6 +210,10 @@ fn thing_at(reply: Reply, at: Str) -> Thing {
 fn Twins.follow_guide(edit self, is_failure: Bool) -> Bool {
   step = @get("next")
   if step.text_at("step") == "done" { return false }
+  if step.text_at("step") == "add_checks" {
+    @add_check(@model.tags.get(thing_at(step, "variants.0.")) else Set<Tag>())
+    return true
+  }
 
   place = place_at(step, "page")
   if step.text_at("step") == "visit" {
@@ -243,7 +250,13 @@ fn Twins.compare_sample(self) {
     expect sent.json_at("pages.{i}.is_done") == "{@model.is_done(place)}"
   }
 
-  @compare_step(@get("next"), sample.first_where(place => not @model.is_done(place)))
+  (step, unfinished) = (@get("next"), sample.first_where(place => not @model.is_done(place)))
+  if unfinished is none and not @model.unchecked().is_empty() {
+    variants = @model.unchecked().map(variant_of)
+    expect step.body == json.object().put("step", "add_checks").put("variants", variants).finish()
+  } else {
+    @compare_step(step, unfinished)
+  }
 }
 
 fn Twins.compare_step(self, step: Reply, on: Place?) {
@@ -312,11 +325,8 @@ fn Twins.compare_report(self) {
     expect sent.int_at("counts.{status}") == places.size
   }
 
-  is_complete = @model.sample(@planned).all(place => @model.is_done(place))
-  expect sent.json_at("is_complete") == "{is_complete}"
-
-  unchecked = @model.things().filter(thing => @model.checks_for(thing).is_empty())
-  expect sent.json_at("variants_without_checks") == json.encode(unchecked.map(variant_of))
+  expect sent.json_at("is_complete") == "{@model.is_complete(@planned)}"
+  expect sent.json_at("variants_without_checks") == json.encode(@model.unchecked().map(variant_of))
 
   conflicted = @model.things().filter(thing => @model.conflicts.has(thing))
   expect sent.int_at("conflicts.size") == conflicted.size

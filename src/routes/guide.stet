@@ -50,7 +50,10 @@ fn show_next(caller: SignedIn<Text>, request: Request, audit: Str, wanted: AnyPa
 
 fn next_step(progress: Survey, checks: Map<Text, Check>, wanted: AnyPage) -> StepView {
   claim succeeds == (wanted.page is not some(path) or progress.site.inventory.has_page(path))
-  claim if succeeds and wanted.page is none { (result is :done) == progress.has_finished_sample() }
+  claim if succeeds and wanted.page is none {
+    (result is :done) == (progress.has_finished_sample() and progress.checks_every_variant())
+  }
+
   claim if succeeds and (result is not :done or wanted.page is not none) {
     any page in progress.site.inventory.pages {
       (if wanted.page is some(path) { page.path == path } else { progress.is_in_sample(page) })
