@@ -16,8 +16,6 @@
   pass is reused everywhere. The alternative is that every such change ends the reuse for good.
 - **Should the guide look for conflicts?** Here it asks for each check once, so a lone tester who only
   follows it never finds one. The alternative is to ask again on a second page.
-- **Is an audit with no checks complete?** Here it is, once its sample has been visited, though every
-  page is untested. The alternative is that each variant needs a check.
 - **Should a visit say what the tester saw?** Here it names only the page. So one that's sent just
   after a new inventory counts for what the page shows now, though the tester saw the old one.
 - **How far does a conflict reach?** Here it stops the reuse of every check's result for that
@@ -37,8 +35,9 @@
 2. A result is reused only for the same check of the same variant, at the same version.
 3. Once two results for a variant disagree, none of its results is ever reused, and every page that
    shows it joins the sample. The conflict is saved along with the result that caused it.
-4. Testers are asked for each check that applies and has no result, and for no other. The guide
-   says that it's done just when the audit is complete.
+4. Testers are asked for each check that applies and has no result, and for no other. An audit
+   is never called complete while one of its variants has no check, and the guide says `done` just
+   when it's complete.
 5. The report calls each page exactly one of tested, inferred and untested, and the counts add up.
    A page is never called tested unless a tester has visited it and run one of its checks there.
 6. No failure on the site is left out of the findings, made up or listed twice, and those that
@@ -60,8 +59,8 @@
 - A check can't be edited. Retiring it takes it out of the guide and the findings, but a conflict
   that it caused stays. Adding one reopens the pages that it applies to until it has a result, but
   asks for no new visits.
-- A page that no check applies to is untested, even after a visit. Neither it nor a variant without
-  checks stops an audit from being complete, and the report lists both.
+- A page that no check applies to is untested, even after a visit. A page that shows no variant
+  doesn't stop an audit from being complete, even if all of the site's pages are like that.
 - A finding affects the pages where it was seen and those where it's inferred. A tie goes to the one
   with more pages left to test after a conflict, and then to the order of the inventory's pages and
   of the checks.

@@ -2,7 +2,7 @@
 import json { Json }
 import ./checks { Check }
 import ./evidence { Conflict, Evidence, Observation }
-import ./inventory { Features, Page, Variant }
+import ./inventory { declares, Features, Page, Variant }
 import ./sample { Site }
 
 // All that has been saved about the testing of a site.
@@ -24,6 +24,7 @@ pub type Survey {
   claim every page in @site.inventory.pages {
     every variant in page.shows { @subjects.has(variant) }
   }
+  claim every variant, _ in @subjects { declares(@site.inventory.components, variant) }
   claim every variant, subject in @subjects { subject.evidence.variant == variant }
   claim every _, subject in @subjects { subject.check_ids.all_distinct(id => id) }
 
@@ -173,7 +174,32 @@ pub fn Survey.is_complete(self) -> Bool {
     }
   }
 
+  prove every variant, subject in @subjects {
+    if subject.check_ids.size > 0 and @has_finished_sample() { @has_result_for(variant) }
+  } by {
+    prove any page in @site.inventory.pages {
+      @site.sample.has(page.path) and page.shows.has(variant)
+    }
+
+    prove if subject.check_ids.size > 0 { subject.check_ids.has(subject.check_ids[0]) }
+  }
+
   @site.inventory.pages.all(page => @reason_to_visit(page) is none or @is_done(page))
+    and @variants_without_checks().is_empty()
+}
+
+// They're in the order that the inventory's pages first show them.
+pub fn Survey.variants_without_checks(self) -> List<Variant> {
+  claim every variant: Variant {
+    result.has(variant)
+      == (declares(@site.inventory.components, variant) and not @has_check_for(variant))
+  }
+
+  claim result.is_empty() == @checks_every_variant()
+
+  @subjects.filter_map((variant, subject) => {
+    if subject.check_ids.is_empty() { variant } else { none }
+  })
 }
 
 pub spec fn Survey.has_finished_sample(self) -> Bool {

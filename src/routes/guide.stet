@@ -27,7 +27,7 @@ fn show_sample(caller: SignedIn<Text>, request: Request, audit: Str) -> SampleVi
   })
 }
 
-type StepView = run_check(CheckStep) | visit(VisitStep) | done
+type StepView = run_check(CheckStep) | visit(VisitStep) | add_checks(AddChecksStep) | done
 
 StepView is Json {
   tag = :member("step")
@@ -37,6 +37,7 @@ StepView is Json {
 data CheckStep { page: Text, subject: format.Flat<Variant>, to_run: CheckView }
 CheckStep is Json { to_run as "check" }
 data VisitStep { page: Text }
+data AddChecksStep { variants: List<Variant> }
 
 // Testers who work side by side each name a page of their own.
 data AnyPage is http.Query { page: PagePath? }
@@ -51,10 +52,15 @@ fn show_next(caller: SignedIn<Text>, request: Request, audit: Str, wanted: AnyPa
 fn next_step(progress: Survey, checks: Map<Text, Check>, wanted: AnyPage) -> StepView {
   claim succeeds == (wanted.page is not some(path) or progress.site.inventory.has_page(path))
   claim if succeeds and wanted.page is none {
-    (result is :done) == (progress.has_finished_sample() and progress.checks_every_variant())
+    (result is :done) == progress.is_complete()
+      and (result is :add_checks(_) | :done) == progress.has_finished_sample()
   }
 
-  claim if succeeds and (result is not :done or wanted.page is not none) {
+  claim if succeeds and result is :add_checks(it) {
+    it.variants == progress.variants_without_checks()
+  }
+
+  claim if succeeds and (result is not :add_checks(_) | :done or wanted.page is not none) {
     any page in progress.site.inventory.pages {
       (if wanted.page is some(path) { page.path == path } else { progress.is_in_sample(page) })
         and steps.is_due(progress, result.step(), page)
@@ -72,6 +78,7 @@ fn next_step(progress: Survey, checks: Map<Text, Check>, wanted: AnyPage) -> Ste
       :run_check(CheckStep { page, subject: format.Flat(variant), to_run })
     }
     :visit(page) => :visit(VisitStep { page })
+    :add_checks(variants) => :add_checks(AddChecksStep { variants })
     :done => :done
   }
 }
@@ -82,6 +89,7 @@ spec fn StepView.step(self) -> Step {
     :run_check(it) =>
       :run_check(it.page, Task { variant: it.subject.value, check_id: it.to_run.id })
     :visit(it) => :visit(it.page)
+    :add_checks(it) => :add_checks(it.variants)
     :done => :done
   }
 }

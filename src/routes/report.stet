@@ -40,9 +40,7 @@ fn show_report(caller: SignedIn<Text>, request: Request, audit: Str) -> Report {
           conflict: format.Flat(try subject.evidence.conflict),
         }
       }),
-      variants_without_checks: progress.subjects.filter_map((variant, subject) => {
-        if subject.check_ids.is_empty() { variant } else { none }
-      }),
+      variants_without_checks: progress.variants_without_checks(),
     }
   })
 }
