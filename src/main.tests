@@ -10,7 +10,11 @@ import ./evidence { Outcome }
 import ./fixtures { inventory_of, variant }
 import ./twins { Move }
 
-fn with_server(scenario: fn()) { scenarios.run(main, scenario) }
+const agency_key = "0123456789abcdef"
+
+fn with_server(scenario: fn()) {
+  scenarios.run(main, settings: ["AGENCY_KEY={agency_key}"], scenario)
+}
 
 fn sign_up(name: Str) -> TestClient {
   as_user(name).with_login(anonymous().post("/join", "name={name}&password={name}+password", :form))
@@ -21,9 +25,13 @@ fn log_in(name: Str) -> TestClient {
     .with_login(anonymous().post("/login", "name={name}&password={name}+password", :form))
 }
 
+fn create_audit(caller: TestClient, name: Str, key: Str = agency_key) -> Reply {
+  caller.with_header("agency-key", key).post("/audits", json.object().put("name", name).finish())
+}
+
 // Returns the new audit's path.
 fn new_audit(lead: TestClient, name: Str) -> Text {
-  "/audits/{lead.post("/audits", json.object().put("name", name).finish()).text_at("id")}"
+  "/audits/{create_audit(lead, name).text_at("id")}"
 }
 
 fn join_as(lead: TestClient, audit: Str, name: Str, role: Str) -> TestClient {
@@ -96,11 +104,31 @@ fn Underway.pages_of_finding(self, component: Str, more: Str = "") -> Reply {
 test "an audit is started once for each idempotency key, even across a crash" with scenarios {
   with_server(() => {
     ann = sign_up("ann").with_header("idempotency-key", "k")
-    id = ann.post("/audits", `{"name":"Shop"}`).text_at("id")
+    id = create_audit(ann, "Shop").text_at("id")
     kill()
     start([])
-    expect ann.post("/audits", `{"name":"Shop"}`).text_at("id") == id
+    expect create_audit(ann, "Shop").text_at("id") == id
     expect anonymous().post("/audits", `{"name":"Shop"}`).status() == 401
+  })
+}
+
+fn expect_not_staff(reply: Reply) {
+  expect reply.status() == 403 and reply.text_at("error") == "not_staff"
+}
+
+test "only someone with the agency's key creates an audit" with scenarios {
+  with_server(() => {
+    (ann, eve) = (sign_up("ann"), sign_up("eve"))
+    expect_not_staff(eve.post("/audits", `{"name":"Shop"}`))
+    expect_not_staff(create_audit(eve, "Shop", key: "0123456789abcdeF"))
+    expect eve.get("/audits").int_at("audits.size") == 0
+    expect create_audit(anonymous(), "Shop").status() == 401
+
+    made = create_audit(ann, "Shop")
+    expect made.status() == 201
+    for (name, role) in [("tom", "tester"), ("cleo", "client")] {
+      _ = join_as(ann, "/audits/{made.text_at("id")}", name, role)
+    }
   })
 }
 
@@ -474,11 +502,7 @@ test "nobody outside an audit can tell that it exists" with scenarios {
   set_time_limit(5m)
   two_worlds.run(with_server, worlds => {
     (ann, bo) = (sign_up("ann"), set_up_customer("bo").people[0])
-    _ = worlds.secretly(
-      owner: ann,
-      outsiders: [bo, anonymous()],
-      () => ann.post("/audits", `{"name":"Shop"}`),
-    )
+    _ = worlds.secretly(owner: ann, outsiders: [bo, anonymous()], () => create_audit(ann, "Shop"))
   })
 }
 
