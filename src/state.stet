@@ -2,6 +2,7 @@
 import server/private_rows { Private }
 import server/saved_state { Tx }
 import server/store
+import ./agency { Staff }
 import ./checks { Check }
 import ./evidence { Conflict, Outcome }
 import ./inventory { Variant }
@@ -14,7 +15,11 @@ const max_checks = 200
 const max_results = 100_000
 
 pub type AuditName = Text where 1 <= it.size <= 200 and not it.is_blank()
-pub data Audit { name: AuditName, creator: Text }
+pub type Audit { pub readonly name: AuditName, pub readonly creator: Text }
+pub Audit is store.Row
+
+// Every other row needs a role in an audit, so this is what keeps strangers from storing any.
+pub fn Audit.new(_by: Staff, name: AuditName, creator: Str) -> Audit { Audit { name, creator } }
 
 pub data AuditIndexes { creator: store.Index<Text> }
 
