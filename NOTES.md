@@ -2,9 +2,6 @@
 
 ## Open questions about the spec
 
-- **Who may sign up?** Here anyone may, and may create 1,000 audits that nobody can delete. So a
-  stranger can fill a 2 GB server in 15 seconds, and everyone's writes then get 507. A quota wouldn't
-  help while accounts are free. The alternative is that only the agency's staff create audits.
 - **Does joining an audit need consent?** Here a lead may add any account, and only a lead can leave.
   So a stranger can clutter someone's list, or make their retry of an earlier write get 409
   `already_done` in place of its first reply. The alternative is invitations.
@@ -43,9 +40,13 @@
 6. No failure on the site is left out of the findings, made up or listed twice, and those that
    affect more pages come first.
 7. Only an audit's own people can see it, and each changes only what their role allows.
+8. Nobody creates an audit without the agency's key, and the key never appears in a reply, a log or
+   the saved data.
 
 ## Other rules that a user would notice
 
+- `POST /audits` looks at the key before the body, and on a repeat of an `idempotency-key` too. The
+  key is compared byte for byte, so one that begins or ends with a space can never be sent.
 - Every journey in the inventory counts as important.
 - An inventory is refused if it declares a variant that no page shows, or lists a variant, a page or
   one page's variant twice. Names, versions and paths are compared exactly as they're spelled.

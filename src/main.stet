@@ -11,6 +11,7 @@ import server/members
 import server/private_rows
 import server/saved_state
 import ./access
+import ./agency { Agency }
 import ./routes/accounts
 import ./routes/audits
 import ./routes/guide
@@ -50,7 +51,8 @@ fn main() {
 
   // Check the settings first, since opening the data may upgrade it, and that can't be undone.
   http_config.validate(host)
-  with saved_state.Store = database.open() {
+  the_agency = Agency.from_settings()
+  with saved_state.Store = database.open(), settings.Given = settings.give(the_agency) {
     cores.each(config.core_count(port), _ => {
       http.serve(
         host,

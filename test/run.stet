@@ -10,6 +10,7 @@ const page_count = 10_000
 const variants_per_page = 20
 const check_count = 200
 const result_count = 100_000
+const agency_key: Literal = "0123456789abcdef"
 
 data Login is Json { name: Text, password: Text }
 data Joined is Json { token: Text }
@@ -20,7 +21,12 @@ data FindingPages is Json { observed: List<Sighting>, untested: List<Text>, next
 // Starts the server, and waits until it says that it's ready.
 fn start() -> exec.Child {
   program = settings.program("PROGRAM") else panic("PROGRAM isn't set")
-  options = exec.Start { output: :pipe, overrides: exec.any_environment() }
+  options = exec.Start {
+    output: :pipe,
+    settings: [exec.EnvVar { name: "AGENCY_KEY", value: "{agency_key}" }],
+    overrides: exec.any_environment(),
+  }
+
   :started(server) = exec.start(program, options) else panic("the server didn't start")
   if Exec.stream(server, :output)?.next() is none { panic("the server didn't start") }
   server
@@ -60,7 +66,8 @@ fn put(body: Str) -> web.Request {
 
 // Returns the new audit's id.
 fn new_audit(api: web.Client, variant_count: Size) -> Text {
-  id = api.post_json<Made>("/audits", `{"name":"Shop"}`).id
+  staff = web.Client { ..api, headers: [("agency-key", agency_key)] }
+  id = staff.post_json<Made>("/audits", `{"name":"Shop"}`).id
   _ = api.request("/audits/{id}/inventory", put(largest_inventory(variant_count)))
   id
 }

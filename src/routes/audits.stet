@@ -1,10 +1,12 @@
 // Starting an audit, and choosing its people.
 import error
 import json { Json }
-import server/http { Created, Reply, Request, Response, SignedIn }
+import settings
+import server/http { Created, Later, Reply, Request, Response, SignedIn }
 import server/private_rows { Private }
 import server/verbs { Verbs }
 import /src/access
+import /src/agency { Agency }
 import /src/roles { Role }
 import /src/state { Audit, AuditName, database }
 
@@ -19,10 +21,13 @@ pub fn add_routes(edit router: http.Router<Text>) {
 data NewAudit is Json { name: AuditName }
 data AuditView is Json { id: Text, name: Text, role: Role }
 
-fn create(caller: SignedIn<Text>, request: Request, new: NewAudit) -> Response {
+fn create(caller: SignedIn<Text>, request: Request, body: Later<NewAudit>) -> Response {
+  // This comes first, so that it applies to a repeat of an earlier request too.
+  staff = settings.Given<Agency>.get().admit(request)
+  new = body.read()
   database.write(request, caller, (state, tx) => {
     id = tx.new_id()
-    state.audits.insert(id, Private(id, Audit { name: new.name, creator: tx.user_id }))
+    state.audits.insert(id, Private(id, Audit(staff, new.name, tx.user_id)))
     state.seats.insert((id, tx.user_id), :lead)
     Created(AuditView { id, name: new.name, role: :lead }).respond()
   })
