@@ -506,6 +506,52 @@ test "an audit isn't complete until each variant has a check" with scenarios {
   })
 }
 
+fn expect_needs_note(reply: Reply) {
+  expect reply.status() == 400 and reply.text_at("field") == "note"
+}
+
+test "a pass that replaces the tester's failure needs a note, and keeps that failure"
+    with scenarios {
+  with_server(() => {
+    shop = payment_shop()
+    (escape, errors) = (shop.with_check("Escape", "menu"), shop.with_check("Errors", "form"))
+    expect escape.record("/pay", "nav.wide", :failed, "The menu stays open.").status() == 200
+    expect errors.record("/pay", "pay.card", :passed, note: "").status() == 200
+    failed = shop.get("results")
+    scenarios.wait(1m)
+
+    for note in ["", " "] {
+      expect_needs_note(escape.record("/pay", "nav.wide", :passed, note))
+      expect shop.get("findings").int_at("findings.0.pages_affected") == 3
+      expect shop.get("results").body == failed.body
+    }
+
+    expect escape.record("/pay", "nav.wide", :passed, "I had the wrong build.").body
+      == `{"is_conflicted":false}`
+    withdrawn = json.object()
+      .put("note", "The menu stays open.")
+      .put("at", failed.text_at("results.0.at"))
+      .finish()
+    passed = shop.get("results")
+    expect passed.json_at("results.0.withdrawn") == withdrawn
+    expect passed.text_at("results.0.at") != failed.text_at("results.0.at")
+    expect not passed.json_at("results.1").contains("withdrawn")
+    expect shop.get("findings").int_at("total") == 0
+
+    kill()
+    start([])
+    expect shop.get("results").body == passed.body and shop.get("findings").int_at("total") == 0
+
+    expect_needs_note(escape.record("/pay", "nav.wide", :passed, note: ""))
+    expect escape.record("/pay", "nav.wide", :passed, "Checked twice.").status() == 200
+    expect shop.get("results").json_at("results.0.withdrawn") == withdrawn
+
+    expect escape.record("/pay", "nav.wide", :failed, "It's back.").status() == 200
+    expect not shop.get("results").contains("withdrawn")
+    expect shop.get("findings").int_at("findings.0.pages_affected") == 3
+  })
+}
+
 test "the client receives findings in order, each with its pages and notes" with scenarios {
   with_server(() => {
     shop = underway(["/a map nav", "/b nav", "/c form"])
