@@ -659,6 +659,26 @@ test "a client can't tell who recorded a result, or what was noted about a pass"
   })
 }
 
+test "a client can't tell that a failure was withdrawn" with scenarios {
+  set_time_limit(5m)
+  two_worlds.run(with_server, worlds => {
+    shop = underway(["/a nav", "/b nav"])
+    client = join_as(shop.lead, shop.audit, "cy", "client")
+    _ = worlds.secretly_either(
+      owner: shop.lead,
+      outsiders: [client],
+      () => shop.record("/a", "nav", :passed),
+      () => {
+        expect shop.record("/a", "nav", :failed).status() == 200
+        shop.record("/a", "nav", :passed, "It was the wrong build")
+      },
+    )
+    worlds.also_get([
+      "{shop.audit}/findings/pages?component=nav&version=1&variant=default&check_id={shop.check_id}",
+    ])
+  })
+}
+
 test "each role may use just the routes that README.md gives it" with scenarios {
   role = each("lead", "developer", "tester", "client")
   with_server(() => {

@@ -26,6 +26,7 @@ pub data Model {
   journey: List<Place> = [],
   checks: Map<Text, Set<Tag>> = Map(),  // those that aren't retired, by id
   entries: List<Entry> = [],
+  history: List<Entry> = [],  // including those that were replaced
   conflicts: Map<Thing, Dispute> = Map(),
   visited: List<Place> = [],
 }
@@ -76,11 +77,18 @@ pub fn Model.record(edit self, entry: Entry) {
   Question { place, thing, check_id } = entry.question
   @entries.retain(other => (other.question, other.tester) != (entry.question, entry.tester))
   @entries.push(entry)
+  @history.push(entry)
   @visited.push(place)
   others = @about(thing, check_id).filter(other => other.is_failure != entry.is_failure)
   if not others.is_empty() and not @conflicts.has(thing) {
     @conflicts[thing] = Dispute { entry, others }
   }
+}
+
+// Returns the failure that this pass takes back, if its tester ever failed the same question.
+pub fn Model.withdrawn_by(self, entry: Entry) -> Entry? {
+  failure = Entry { ..entry, is_failure: true }
+  if not entry.is_failure and @history.has(failure) { failure } else { none }
 }
 
 pub fn Model.about(self, thing: Thing, check_id: Str) -> List<Entry> {

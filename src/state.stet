@@ -36,7 +36,11 @@ pub SeatIndexes is store.Indexes<(Text, Text), Role> {
 }
 
 pub type Note = Text where it.size <= 2_000, "must have at most 2,000 bytes"
-pub data Recorded { outcome: Outcome, note: Note, at: Moment }
+pub data Recorded { outcome: Outcome, note: Note, at: Moment, withdrawn: Withdrawn? = none }
+
+// A failure that its own tester has since replaced with a pass.
+pub data Withdrawn { note: Note, at: Moment }
+
 pub data Visit { tester: Text, at: Moment }
 
 // Every key begins with an audit's id, and that id is the owner of each `Private` row.
@@ -195,6 +199,7 @@ pub State is saved_state.Stored {
       proved require if before.has_visited_pages() { after.has_visited_pages() }
       proved require if before.has_visited_pages() { visits_lapse(before, after) }
       proved require results_are_current(before, after)
+      proved require failures_leave_a_trace(before, after)
     }
   }
 }
@@ -254,6 +259,29 @@ spec fn results_are_current(before: State, after: State) -> Bool {
       or (after.site(audit) is some(site)
         and site.inventory.shows(path, variant)
         and after.visits.row((audit, path)) is not none)
+  }
+}
+
+// A pass keeps the last failure that its tester saved in its place, and has a note to say why.
+// No other result has a withdrawn failure.
+spec fn failures_leave_a_trace(before: State, after: State) -> Bool {
+  every key, stored in after.results.contents() {
+    identical(before.results.row(key), some(stored))
+      or (inside(stored) is some(saved)
+        and if saved.outcome is :passed and last_failure(before.results.row(key)) is some(failure) {
+          saved.withdrawn == failure and not saved.note.is_blank()
+        } else {
+          saved.withdrawn is none
+        })
+  }
+}
+
+spec fn last_failure(row: Private<Recorded>?) -> Withdrawn? {
+  saved = try inside(try row)
+  if saved.outcome is :failed {
+    Withdrawn { note: saved.note, at: saved.at }
+  } else {
+    saved.withdrawn
   }
 }
 

@@ -9,6 +9,7 @@ import ./model { Entry, Fault, Model, Place, Question, Tag, Tester, Thing }
 pub type Move =
   | record(pick: u8, tester: Tester, is_failure: Bool)
   | try_to_record(Place, Thing, pick: u8, is_failure: Bool)  // whether or not the check applies
+  | correct(pick: u8, is_failure: Bool, has_note: Bool)
   | visit(Place)
   | follow_guide(is_failure: Bool)
   | change_page(Place, Set<Thing>)
@@ -24,7 +25,7 @@ pub fn random_move(edit rng: Rng) -> Move {
   (place, thing) = (Place.all[rng.below(4)], Thing.all[rng.below(4)])
   (pick, is_failure) = (u8(rng.below(256)), rng.chance(0.4))
   tags = Set.of(rng.sample(Tag.all, rng.below(3)))
-  match rng.below(20) {
+  match rng.below(24) {
     0 => :try_to_record(place, thing, pick, is_failure)
     1 => :visit(place)
     2..=4 => :follow_guide(is_failure)
@@ -35,6 +36,7 @@ pub fn random_move(edit rng: Rng) -> Move {
     11 => :add_check(tags)
     12 => :retire_check(pick)
     13 => :crash
+    14..=17 => :correct(pick, is_failure, rng.chance(0.5))
     else => :record(pick, Tester.all[rng.below(2)], is_failure)
   }
 }
@@ -87,6 +89,9 @@ fn Twins.make(edit self, move: Move) {
     :try_to_record(place, thing, pick, is_failure) => {
       question = Question { place, thing, check_id: @check_ids[pick % @check_ids.size] }
       @record(Entry { question, tester: :tess, is_failure })
+    }
+    :correct(pick, is_failure, has_note) => if not @model.entries.is_empty() {
+      @record(Entry { ..@model.entries[pick % @model.entries.size], is_failure }, has_note)
     }
     :visit(place) => @visit(place)
     :follow_guide(is_failure) => _ = @follow_guide(is_failure)
@@ -159,7 +164,7 @@ fn Twins.retire_check(edit self, id: Str) {
   @model.checks.retain((other, _) => other != id)
 }
 
-fn Twins.record(edit self, entry: Entry) {
+fn Twins.record(edit self, entry: Entry, has_note: Bool = true) {
   Question { place, thing, check_id } = entry.question
   body = json.object()
     .put("page", place.path())
@@ -168,11 +173,17 @@ fn Twins.record(edit self, entry: Entry) {
     .put("variant", thing.variant)
     .put("check_id", check_id)
     .put("outcome", if entry.is_failure { "failed" } else { "passed" })
-    .put("note", note_of(entry))
+    .put("note", if has_note { note_of(entry) } else { "" })
   tester = if entry.tester is :ann { @ann } else { @tess }
   reply = tester.post("{@audit}/results", body.finish())
 
   is_asked = @model.questions().has(entry.question)
+  needs_note = entry.is_failure or (is_asked and @model.withdrawn_by(entry) is not none)
+  if needs_note and not has_note {
+    expect reply.status() == 400 and reply.text_at("field") == "note"
+    return
+  }
+
   expect reply.status() == if is_asked { 200 } else { 409 }
   if is_asked {
     @model.record(entry)
@@ -234,6 +245,7 @@ fn Twins.compare(self) {
   @compare_sample()
   for place in Place.all { @compare_page(place) }
   @compare_report()
+  @compare_results()
   @compare_findings()
   for thing in Thing.all {
     for check_id in @check_ids { @compare_finding_pages(thing, check_id) }
@@ -342,6 +354,29 @@ fn Twins.compare_report(self) {
 
     expect named == dispute.entry.question
     expect dispute.others.any(other => other.question.place == earlier)
+  }
+}
+
+fn Twins.compare_results(self) {
+  sent = @get("results?limit=200")
+  expect sent.int_at("results.size") == @model.entries.size
+  for i in 0..@model.entries.size {
+    at = "results.{i}"
+    entry = Entry {
+      question: Question {
+        place: place_at(sent, "{at}.page"),
+        thing: thing_at(sent, "{at}."),
+        check_id: sent.text_at("{at}.check_id"),
+      },
+      tester: Tester.from_name(sent.text_at("{at}.tester")) else panic("an unknown tester"),
+      is_failure: sent.text_at("{at}.outcome") == "failed",
+    }
+
+    expect @model.entries.has(entry)
+    match @model.withdrawn_by(entry) {
+      some(failure) => expect sent.text_at("{at}.withdrawn.note") == note_of(failure)
+      none => expect not sent.json_at(at).contains("withdrawn")
+    }
   }
 }
 

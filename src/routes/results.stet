@@ -137,7 +137,7 @@ fn list(caller: SignedIn<Text>, request: Request, audit: Str, paging: Paging) ->
       paging.from,
       paging.limit,
       ((_, variant, check_id, path, tester), stored) => {
-        Recorded { outcome, note, at } = viewer.open(stored)
+        Recorded { outcome, note, at, .. } = viewer.open(stored)
         ResultView {
           page: path,
           subject: format.Flat(variant),
