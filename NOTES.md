@@ -8,9 +8,6 @@
 - **What happens at 100,000 results?** Here the guide goes on asking for results that are refused,
   and the work has to start again in a new audit. One conflict on 10,000 pages with 11 checks asks
   for more, and old versions' results count too. The alternatives are a higher limit, or to drop those.
-- **Does a tester who changes their own result make a conflict?** Here not, so that a slip can be
-  mended. But if they pass what they had failed, at the same version, the finding is gone and the
-  pass is reused everywhere. The alternative is that every such change ends the reuse for good.
 - **Should the guide look for conflicts?** Here it asks for each check once, so a lone tester who only
   follows it never finds one. The alternative is to ask again on a second page.
 - **Should a visit say what the tester saw?** Here it names only the page. So one that's sent just
@@ -42,6 +39,8 @@
 7. Only an audit's own people can see it, and each changes only what their role allows.
 8. Nobody creates an audit without the agency's key, and the key never appears in a reply, a log or
    the saved data.
+9. A tester's failure never vanishes without a trace. The pass that replaces it has a note, and keeps
+   the failure's note and time until that tester fails the check there again.
 
 ## Other rules that a user would notice
 
@@ -56,6 +55,7 @@
 - Steps aren't assigned. Two testers who ask for the next one get the same, and both results count.
 - A tester's second result for the same check, variant and page replaces their first, and the two
   don't conflict. Two testers who disagree about one page do, and the page counts as failing.
+- A pass whose check no longer applies to its page gets 409, even if it also lacks a note that it needs.
 - An audit that has 100,000 results still takes a correction, or a result that starts a conflict.
 - A check can't be edited. Retiring it takes it out of the guide and the findings, but a conflict
   that it caused stays. Adding one reopens the pages that it applies to until it has a result, but

@@ -1,4 +1,5 @@
 // The stored data, and the rules that every change to it has to pass.
+import json { Json }
 import server/private_rows { Private }
 import server/saved_state { Tx }
 import server/store
@@ -39,7 +40,7 @@ pub type Note = Text where it.size <= 2_000, "must have at most 2,000 bytes"
 pub data Recorded { outcome: Outcome, note: Note, at: Moment, withdrawn: Withdrawn? = none }
 
 // A failure that its own tester has since replaced with a pass.
-pub data Withdrawn { note: Note, at: Moment }
+pub data Withdrawn is Json { note: Note, at: Moment }
 
 pub data Visit { tester: Text, at: Moment }
 

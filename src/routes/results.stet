@@ -9,7 +9,7 @@ import server/verbs { Verbs }
 import /src/access { Viewer }
 import /src/evidence { Evidence, Outcome }
 import /src/inventory { PagePath, Variant }
-import /src/state { database, inside, Note, Recorded, State, Visit }
+import /src/state { database, inside, Note, Recorded, State, Visit, Withdrawn }
 import ./audits { name_of, Paging }
 
 pub fn add_routes(edit router: http.Router<Text>) {
@@ -41,13 +41,34 @@ fn record(caller: SignedIn<Text>, request: Request, audit: Str, new: NewResult) 
 
     variant = new.subject.value
     key = (copy viewer.audit(), variant, new.check_id, new.page, tx.user_id)
-    recorded = Recorded { outcome: new.outcome, note: new.note, at: tx.now }
-    state.results.put(key, Private(viewer.audit(), recorded))
+    withdrawn = if new.outcome is :passed and state.results.get(key) is some(earlier) {
+      withdraw(viewer.open(earlier))
+    } else {
+      none
+    }
+
+    if withdrawn is not none and new.note.is_blank() {
+      fail error.with_field(error.bad_request("must say why your failure is withdrawn"), "note")
+    }
+
+    recorded = Recorded { outcome: new.outcome, note: new.note, at: tx.now, withdrawn }
+    spec contents = recorded
+    row = Private(viewer.audit(), recorded)
+    prove identical(inside(row), some(contents))
+    state.results.put(key, row)
     save_any_conflict(edit state, viewer, variant, new.check_id)
     save_visit(edit state, tx, viewer, new.page)
 
     http.json_of(200, Receipt { is_conflicted: state.conflicts.has((viewer.audit(), variant)) })
   })
+}
+
+// Returns the failure that a pass keeps when it replaces `earlier`.
+fn withdraw(earlier: Recorded) -> Withdrawn? {
+  match earlier.outcome {
+    :failed => Withdrawn { note: earlier.note, at: earlier.at }
+    :passed => earlier.withdrawn
+  }
 }
 
 // These are 409s, since the inventory or the checks may have changed while the tester worked.
@@ -125,6 +146,7 @@ data ResultView is Json {
   note: Text,
   tester: Text,
   at: Moment,
+  withdrawn: Withdrawn? = none,
 }
 
 data ResultList is Json { results: List<ResultView>, next: Text? }
@@ -137,7 +159,7 @@ fn list(caller: SignedIn<Text>, request: Request, audit: Str, paging: Paging) ->
       paging.from,
       paging.limit,
       ((_, variant, check_id, path, tester), stored) => {
-        Recorded { outcome, note, at, .. } = viewer.open(stored)
+        Recorded { outcome, note, at, withdrawn } = viewer.open(stored)
         ResultView {
           page: path,
           subject: format.Flat(variant),
@@ -146,6 +168,7 @@ fn list(caller: SignedIn<Text>, request: Request, audit: Str, paging: Paging) ->
           note,
           tester,
           at,
+          withdrawn,
         }
       },
     )
