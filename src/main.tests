@@ -238,6 +238,33 @@ test "a lead adds and removes people, and outsiders can't tell that the audit ex
   })
 }
 
+test "people may remove themselves and nobody else, and their results stay" with scenarios {
+  with_server(() => {
+    shop = payment_shop().with_check("Escape", "menu")
+    (audit, ann, tom) = (shop.audit, shop.lead, shop.tester)
+    (cleo, eve) = (join_as(ann, audit, "cleo", "client"), sign_up("eve"))
+    expect shop.record("/pay", "nav.wide", :failed, "It's back.").status() == 200
+    (results, findings) = (shop.get("results"), shop.get("findings"))
+
+    refusal = cleo.delete("{audit}/people/tom")
+    expect refusal.status() == 403
+    for name in ["nobody", "eve"] {
+      reply = cleo.delete("{audit}/people/{name}")
+      expect reply.status() == 403 and reply.body == refusal.body
+    }
+
+    expect cleo.delete("{audit}/people/cleo").status() == 204
+    expect cleo.get("{audit}/report").status() == 404
+    expect cleo.get("/audits").int_at("audits.size") == 0
+    expect eve.delete("{audit}/people/eve").status() == 404
+
+    expect tom.delete("{audit}/people/tom").status() == 204
+    expect shop.get("results").body == results.body and shop.get("findings").body == findings.body
+    expect ann.delete("{audit}/people/ann").status() == 409
+    expect shop.get("people").json_at("people") == `[{"name":"ann","role":"lead"}]`
+  })
+}
+
 test "when two leads remove each other at once, one stays" with scenarios {
   with_server(() => {
     ann = sign_up("ann")
