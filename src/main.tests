@@ -265,6 +265,63 @@ test "people may remove themselves and nobody else, and their results stay" with
   })
 }
 
+test "a removal takes just that person's place, and needs a lead unless it's the caller's own"
+    with scenarios {
+  role = each("lead", "developer", "tester", "client", "outsider")
+  name = each("pat", "PAT", "ann", "tess", "eve", "nobody")
+  with_server(() => {
+    ann = sign_up("ann")
+    audit = new_audit(ann, "Shop")
+    _ = (join_as(ann, audit, "tess", "tester"), sign_up("eve"))
+    pat = if role == "outsider" { sign_up("pat") } else { join_as(ann, audit, "pat", role) }
+    earlier = people_in(ann.get("{audit}/people"))
+    named = name.replace("PAT", "pat")
+    wanted = if role == "outsider" {
+      404
+    } else if role != "lead" and named != "pat" {
+      403
+    } else if earlier.has(named) {
+      204
+    } else {
+      404
+    }
+
+    expect pat.delete("{audit}/people/{name}").status() == wanted
+    lead = if wanted == 204 and named == "ann" { pat } else { ann }
+    var left = copy earlier
+    if wanted == 204 { left.retain((other, _) => other != named) }
+    expect people_in(lead.get("{audit}/people")) == left
+  })
+}
+
+// Returns each person's role, by name.
+fn people_in(reply: Reply) -> Map<Text, Text> {
+  var people = Map<Text, Text>()
+  for i in 0..reply.int_at("people.size") {
+    people[reply.text_at("people.{i}.name")] = reply.text_at("people.{i}.role")
+  }
+
+  people
+}
+
+test "when everyone leaves at once, one lead stays" with scenarios {
+  with_server(() => {
+    ann = sign_up("ann")
+    audit = new_audit(ann, "Shop")
+    people = [
+      (join_as(ann, audit, "tess", "tester"), "tess"),
+      (join_as(ann, audit, "bo", "lead"), "bo"),
+      (ann, "ann"),
+    ]
+
+    statuses = simulate(only: [], () => tasks.map_index(3, i => {
+      people[i].0.delete("{audit}/people/{people[i].1}").status()
+    }))
+
+    expect statuses[0] == 204 and statuses.sorted() == [204, 204, 409]
+  })
+}
+
 test "when two leads remove each other at once, one stays" with scenarios {
   with_server(() => {
     ann = sign_up("ann")
