@@ -2,9 +2,6 @@
 
 ## Open questions about the spec
 
-- **Does joining an audit need consent?** Here a lead may add any account, and only a lead can leave.
-  So a stranger can clutter someone's list, or make their retry of an earlier write get 409
-  `already_done` in place of its first reply. The alternative is invitations.
 - **What happens at 100,000 results?** Here the guide goes on asking for results that are refused,
   and the work has to start again in a new audit. One conflict on 10,000 pages with 11 checks asks
   for more, and old versions' results count too. The alternatives are a higher limit, or to drop those.
@@ -36,7 +33,8 @@
    A page is never called tested unless a tester has visited it and run one of its checks there.
 6. No failure on the site is left out of the findings, made up or listed twice, and those that
    affect more pages come first.
-7. Only an audit's own people can see it, and each changes only what their role allows.
+7. Only an audit's own people can see it, and each changes only what their role allows. Only a
+   lead changes anyone else's place in an audit.
 8. Nobody creates an audit without the agency's key, and the key never appears in a reply, a log or
    the saved data.
 9. A tester's failure never vanishes without a trace. The pass that replaces it has a note, and keeps
@@ -69,5 +67,6 @@
   or changed only if the failure was seen on no other.
 - A failure that was seen only on a page that has gone or changed is left out of the findings once
   its variant has a conflict, since it then affects no page. `/findings/pages` still answers for it.
-- Someone who is removed loses access, and their results stay. Accounts can't be deleted.
+- A lead may add any account without asking, even one that has left.
+- Someone who leaves or is removed loses access, and their results stay. Accounts can't be deleted.
 - `/findings/pages` gives 404 if the page that `from` names has left the inventory.

@@ -103,12 +103,14 @@ pub State is saved_state.Stored {
       message: "You have created too many audits.",
     )
 
-    seated_by_lead = seats.all_changes(before.seats, ((audit, member), _, _) => {
+    seated_by_lead = seats.all_changes(before.seats, ((audit, member), _, new_row) => {
       is_creator = not before.audits.has(audit) and audits.has(audit) and member == tx.user_id
-      is_creator or before.allows(audit, tx.user_id, :set_people)
+      is_leaving = member == tx.user_id and new_row is none
+      is_creator or is_leaving or before.allows(audit, tx.user_id, :set_people)
     })
 
-    kept_seated_by_lead = tx.keeps_rule("only a lead changes who is in an audit", seated_by_lead)
+    kept_seated_by_lead =
+      tx.keeps_rule("only a lead changes who is in an audit, but anyone may leave", seated_by_lead)
     proved require kept_seated_by_lead
 
     begins_with_lead = audits.all_changes(

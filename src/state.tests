@@ -78,9 +78,14 @@ fn who_may(make_edit: fn(edit State)) -> List<Str> {
   ["ann", "dev", "tess", "cy", "bo"].filter(name => is_allowed(name, make_edit))
 }
 
-test "only a lead changes who is in an audit" {
+test "only a lead changes who is in an audit, but anyone may leave" {
   expect who_may(state => state.seats.put(("a", "bo"), :lead)) == ["ann"]
-  expect who_may(state => state.seats.remove(("a", "cy"))) == ["ann"]
+  for name in ["dev", "tess", "cy"] {
+    expect who_may(state => state.seats.remove(("a", name))) == ["ann", name]
+    expect who_may(state => state.seats.put(("a", name), :lead)) == ["ann"]
+  }
+
+  expect who_may(state => for name in ["tess", "cy"] { state.seats.remove(("a", name)) }) == ["ann"]
 }
 
 test "a row is private to the audit that it's under" {

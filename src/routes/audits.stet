@@ -87,8 +87,10 @@ fn set_role(
 
 fn remove_person(caller: SignedIn<Text>, request: Request, audit: Str, name: Str) -> Response {
   database.write(request, caller, (state, tx) => {
-    viewer = access.admit_writer(state, tx, audit, :set_people)
-    member = error.found(tx.members.by_name(name))
+    named = tx.members.by_name(name)
+    is_caller = named?.id == tx.user_id
+    viewer = access.admit_writer(state, tx, audit, if is_caller { :leave } else { :set_people })
+    member = error.found(named)
     if not state.seats.has((viewer.audit(), member.id)) { fail error.not_found() }
     state.seats.remove((viewer.audit(), member.id))
     tx.withhold_stored_responses(member.id)
