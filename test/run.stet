@@ -102,16 +102,16 @@ fn fill_with_checks(api: web.Client) -> Text {
   id
 }
 
-// The lead passes the first two variants on one page. All the other results are failures of the
-// first, from 20 testers, so they make one finding.
+// Leaves room for one more result. The lead passes every variant on one page. All the other results
+// are failures of the first, from 20 testers, so they make one finding.
 fn fill_with_results(api: web.Client, id: Str, check_id: Str) {
-  for number in 0..2 { record(api, id, 0, number, check_id, "passed") }
+  for number in 0..variants_per_page { record(api, id, 0, number, check_id, "passed") }
   testers = List.filled_by(20, i => sign_up("tester-{i}"))
   for i in 0..20 {
     _ = api.request("/audits/{id}/people/tester-{i}", put(`{"role":"tester"}`))
   }
 
-  _ = tasks.map_index(result_count - 2, max_tasks: 100, i => {
+  _ = tasks.map_index(result_count - variants_per_page - 1, max_tasks: 100, i => {
     record(testers[i % 20], id, 100 + i / 20, 0, check_id, "failed")
   })
 }
@@ -144,22 +144,45 @@ fn try_most_results(api: web.Client) {
   check_id = add_check(api, id)
   fill_with_results(api, id, check_id)
 
+  // The conflict has left a check open on each page that has no result of its own.
+  check_next(api, id, "", "check")
+  record(api, id, 1, 0, check_id, "failed")
+  check_next(api, id, "", "409 audit_full")
+  check_next(api, id, "?page=/2", "409 audit_full")
+  check_next(api, id, "?page=/0", "done")
+
   // The audit is full, but a result that disagrees still has to stop the reuse of the first.
   record(api, id, 100, 1, check_id, "failed")
+  check_next(api, id, "", "409 audit_full")
   report = api.get("/audits/{id}/report").json()
   check_equal("the number of conflicts", report.at("conflicts").items().count(), 2)
+  if report.at("is_complete").bool() { panic("a full audit is called complete") }
 
   read_every_route(api, id, check_id)
 }
 
+// `wanted` is the name of a step, or the status and code of an error.
+fn check_next(api: web.Client, id: Str, query: Literal, wanted: Literal) {
+  :response(reply) =
+    api.send("/audits/{id}/next{query}", web.Request {}) else panic("no reply came")
+  sent = reply.json()
+  found = if reply.ok() {
+    sent.at("step").text()
+  } else {
+    "{reply.status} {sent.at("error").text()}"
+  }
+
+  if found != wanted { panic("/next{query} gives {found}, and not {wanted}") }
+}
+
 // Each has to succeed, and to fit in the 16 MiB that a web.Client accepts.
 fn read_every_route(api: web.Client, id: Str, check_id: Str) {
-  for route in ["people", "inventory", "checks", "sample", "next", "report"] {
+  for route in ["people", "inventory", "checks", "sample", "report"] {
     _ = api.get("/audits/{id}/{route}")
   }
 
   for route in ["results", "findings"] { _ = api.get("/audits/{id}/{route}?limit=200") }
-  for route in ["next", "page"] { _ = api.get("/audits/{id}/{route}?page=/100") }
+  _ = api.get("/audits/{id}/page?page=/100")
   read_largest_finding(api, id, check_id)
 }
 
@@ -176,7 +199,7 @@ fn read_largest_finding(api: web.Client, id: Str, check_id: Str) {
   }
 
   check_equal("the finding's pages", pages, page_count - 1)  // It passed on the other.
-  check_equal("the finding's notes", notes, result_count - 2)
+  check_equal("the finding's notes", notes, result_count - variants_per_page)
 }
 
 // Its list has just doubled, so it takes the most memory for its length.
