@@ -7,7 +7,7 @@ import server/verbs { Verbs }
 import /src/access
 import /src/checks { Check }
 import /src/evidence { Outcome }
-import /src/inventory { PagePath, Variant }
+import /src/inventory { Page, PagePath, Variant }
 import /src/state { database }
 import /src/steps { Step }
 import /src/survey { Stop, Survey, Task }
@@ -45,12 +45,28 @@ data AnyPage is http.Query { page: PagePath? }
 fn show_next(caller: SignedIn<Text>, request: Request, audit: Str, wanted: AnyPage) -> StepView {
   database.read(request, state => {
     viewer = access.admit(state, caller, audit, :read_work)
-    next_step(viewer.survey(state), viewer.checks(state), wanted)
+    result_count = state.results.count_under(viewer.audit())
+    next_step(viewer.survey(state), viewer.checks(state), result_count, wanted)
   })
 }
 
-fn next_step(progress: Survey, checks: Map<Text, Check>, wanted: AnyPage) -> StepView {
-  claim succeeds == (wanted.page is not some(path) or progress.site.inventory.has_page(path))
+fn next_step(
+  progress: Survey,
+  checks: Map<Text, Check>,
+  result_count: Size,
+  wanted: AnyPage,
+) -> StepView {
+  spec is_on_site = wanted.page is not some(path) or progress.site.inventory.has_page(path)
+  claim if succeeds { is_on_site }
+
+  // It never asks for a result that there's no room to save, and refuses nothing else.
+  claim if succeeds and result is :run_check(_) { result_count < 100_000 }
+  claim if is_on_site and not succeeds {
+    result_count >= 100_000 and any page in progress.site.inventory.pages {
+      wanted.includes(progress, page) and not progress.is_answered(page)
+    }
+  }
+
   claim if succeeds and wanted.page is none {
     (result is :done) == progress.is_complete()
       and (result is :add_checks(_) | :done) == progress.has_finished_sample()
@@ -62,8 +78,7 @@ fn next_step(progress: Survey, checks: Map<Text, Check>, wanted: AnyPage) -> Ste
 
   claim if succeeds and (result is not :add_checks(_) | :done or wanted.page is not none) {
     any page in progress.site.inventory.pages {
-      (if wanted.page is some(path) { page.path == path } else { progress.is_in_sample(page) })
-        and steps.is_due(progress, result.step(), page)
+      wanted.includes(progress, page) and steps.is_due(progress, result.step(), page)
     }
   }
 
@@ -81,6 +96,10 @@ fn next_step(progress: Survey, checks: Map<Text, Check>, wanted: AnyPage) -> Ste
     :add_checks(variants) => :add_checks(AddChecksStep { variants })
     :done => :done
   }
+}
+
+spec fn AnyPage.includes(self, progress: Survey, page: Page) -> Bool {
+  if @page is some(path) { page.path == path } else { progress.is_in_sample(page) }
 }
 
 // What the reply tells a tester to do.
