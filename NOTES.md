@@ -2,9 +2,6 @@
 
 ## Open questions about the spec
 
-- **What happens at 100,000 results?** Here the guide goes on asking for results that are refused,
-  and the work has to start again in a new audit. One conflict on 10,000 pages with 11 checks asks
-  for more, and old versions' results count too. The alternatives are a higher limit, or to drop those.
 - **Should the guide look for conflicts?** Here it asks for each check once, so a lone tester who only
   follows it never finds one. The alternative is to ask again on a second page.
 - **Should a visit say what the tester saw?** Here it names only the page. So one that's sent just
@@ -26,9 +23,9 @@
 2. A result is reused only for the same check of the same variant, at the same version.
 3. Once two results for a variant disagree, none of its results is ever reused, and every page that
    shows it joins the sample. The conflict is saved along with the result that caused it.
-4. Testers are asked for each check that applies and has no result, and for no other. An audit
-   is never called complete while one of its variants has no check, and the guide says `done` just
-   when it's complete.
+4. Testers are asked for each check that applies and has no result, and for no other, but for none
+   once the audit is full. An audit is never called complete while one of its variants has no check,
+   and the guide says `done` just when it's complete.
 5. The report calls each page exactly one of tested, inferred and untested, and the counts add up.
    A page is never called tested unless a tester has visited it and run one of its checks there.
 6. No failure on the site is left out of the findings, made up or listed twice, and those that
@@ -54,7 +51,7 @@
 - A tester's second result for the same check, variant and page replaces their first, and the two
   don't conflict. Two testers who disagree about one page do, and the page counts as failing.
 - A pass whose check no longer applies to its page gets 409, even if it also lacks a note that it needs.
-- An audit that has 100,000 results still takes a correction, or a result that starts a conflict.
+- Results for old versions and retired checks count toward an audit's 100,000.
 - A check can't be edited. Retiring it takes it out of the guide and the findings, but a conflict
   that it caused stays. Adding one reopens the pages that it applies to until it has a result, but
   asks for no new visits.

@@ -13,7 +13,7 @@ import ./sample { Site }
 const max_audits_per_creator = 1_000
 const max_people = 200
 const max_checks = 200
-const max_results = 100_000
+pub const max_results = 100_000
 
 pub type AuditName = Text where 1 <= it.size <= 200 and not it.is_blank()
 pub type Audit { pub readonly name: AuditName, pub readonly creator: Text }

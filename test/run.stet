@@ -145,15 +145,15 @@ fn try_most_results(api: web.Client) {
   fill_with_results(api, id, check_id)
 
   // The conflict has left a check open on each page that has no result of its own.
-  check_next(api, id, "", "check")
+  check_next(api, id, "check")
   record(api, id, 1, 0, check_id, "failed")
-  check_next(api, id, "", "409 audit_full")
-  check_next(api, id, "?page=/2", "409 audit_full")
-  check_next(api, id, "?page=/0", "done")
+  check_next(api, id, "409 audit_full")
+  check_next(api, id, "409 audit_full", page: 2)
+  check_next(api, id, "done", page: 0)
 
   // The audit is full, but a result that disagrees still has to stop the reuse of the first.
   record(api, id, 100, 1, check_id, "failed")
-  check_next(api, id, "", "409 audit_full")
+  check_next(api, id, "409 audit_full")
   report = api.get("/audits/{id}/report").json()
   check_equal("the number of conflicts", report.at("conflicts").items().count(), 2)
   if report.at("is_complete").bool() { panic("a full audit is called complete") }
@@ -162,9 +162,13 @@ fn try_most_results(api: web.Client) {
 }
 
 // `wanted` is the name of a step, or the status and code of an error.
-fn check_next(api: web.Client, id: Str, query: Literal, wanted: Literal) {
-  :response(reply) =
-    api.send("/audits/{id}/next{query}", web.Request {}) else panic("no reply came")
+fn check_next(api: web.Client, id: Str, wanted: Literal, page: Int? = none) {
+  path: Url = match page {
+    some(number) => "/audits/{id}/next?page=/{number}"
+    none => "/audits/{id}/next"
+  }
+
+  :response(reply) = api.send(path, web.Request {}) else panic("no reply came")
   sent = reply.json()
   found = if reply.ok() {
     sent.at("step").text()
@@ -172,7 +176,7 @@ fn check_next(api: web.Client, id: Str, query: Literal, wanted: Literal) {
     "{reply.status} {sent.at("error").text()}"
   }
 
-  if found != wanted { panic("/next{query} gives {found}, and not {wanted}") }
+  if found != wanted { panic("/next gives {found}, and not {wanted}") }
 }
 
 // Each has to succeed, and to fit in the 16 MiB that a web.Client accepts.

@@ -8,7 +8,7 @@ import /src/access
 import /src/checks { Check }
 import /src/evidence { Outcome }
 import /src/inventory { Page, PagePath, Variant }
-import /src/state { database }
+import /src/state { database, max_results }
 import /src/steps { Step }
 import /src/survey { Stop, Survey, Task }
 import ./setup { CheckView }
@@ -89,6 +89,13 @@ fn next_step(
 
   match step {
     :run_check(page, Task { variant, check_id }) => {
+      if result_count >= max_results {
+        fail error.conflict(
+          "This audit is full of results. Go on in a new audit.",
+          code: "audit_full",
+        )
+      }
+
       to_run = CheckView(check_id, checks[check_id])
       :run_check(CheckStep { page, subject: format.Flat(variant), to_run })
     }
