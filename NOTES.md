@@ -1,20 +1,5 @@
 # Notes
 
-## Open questions about the spec
-
-- **Should the guide look for conflicts?** Here it asks for each check once, so a lone tester who only
-  follows it never finds one. The alternative is to ask again on a second page.
-- **Should a visit say what the tester saw?** Here it names only the page. So one that's sent just
-  after a new inventory counts for what the page shows now, though the tester saw the old one.
-- **How far does a conflict reach?** Here it stops the reuse of every check's result for that
-  variant at that version, since copies that behave differently aren't identical. It never ends,
-  even if a result is corrected. A new version starts afresh.
-- **How wide does the sample get?** To every page that shows the variant, since nothing else can
-  answer for those pages. Until testers reach them, the report calls them untested.
-- **Is a page tested if some of its results are reused?** Here it is, if at least one is its own.
-  A page that a tester only walked through is inferred, even on a journey. The alternatives are to
-  count the walk, or to ask that every result be the page's own.
-
 ## Rules that must always hold
 
 1. Every variant is on a page of the sample, and so is every page of an important journey. An audit
@@ -46,7 +31,16 @@
   one page's variant twice. Names, versions and paths are compared exactly as they're spelled.
 - Each inventory gets a new sample, so the planned pages may change. Results and conflicts carry
   over, and apply again if an old version comes back. A result may be reused after its page is gone.
-- The guide asks for a check on the first page that needs it.
+- The guide asks for each check once, on the first page that needs it. It doesn't look for conflicts,
+  so a lone tester who only follows it never finds one.
+- A visit names only its page, and counts for what the page shows when the visit is recorded, even if
+  the tester saw an earlier inventory's.
+- A page is tested if at least one of its results is its own, though the rest may be reused. A page
+  that a tester only walked through is inferred, even on a journey.
+- A conflict stops the reuse of every check's result for its variant at that version. It never ends,
+  even if a result is corrected. A new version starts afresh.
+- A conflict widens the sample to every page that shows its variant. Until testers reach those pages,
+  the report calls them untested.
 - Steps aren't assigned. Two testers who ask for the next one get the same, and both results count.
 - A tester's second result for the same check, variant and page replaces their first, and the two
   don't conflict. Two testers who disagree about one page do, and the page counts as failing.
