@@ -304,6 +304,19 @@ fn people_in(reply: Reply) -> Map<Text, Text> {
   people
 }
 
+test "someone who has left or was removed isn't sent an earlier reply again" with scenarios {
+  is_own_choice = each(true, false)
+  with_server(() => {
+    shop = underway(["/a nav"])
+    keyed = Underway { ..shop, tester: shop.tester.with_header("idempotency-key", "k") }
+    for _ in 0..2 { expect keyed.record("/a", "nav", :failed).status() == 200 }
+
+    remover = if is_own_choice { shop.tester } else { shop.lead }
+    expect remover.delete("{shop.audit}/people/tess").status() == 204
+    expect keyed.record("/a", "nav", :failed).text_at("error") == "already_done"
+  })
+}
+
 test "when everyone leaves at once, one lead stays" with scenarios {
   with_server(() => {
     ann = sign_up("ann")
