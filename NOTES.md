@@ -44,7 +44,7 @@
 - Steps aren't assigned. Two testers who ask for the next one get the same, and both results count.
 - A tester's second result for the same check, variant and page replaces their first, and the two
   don't conflict. Two testers who disagree about one page do, and the page counts as failing.
-- A pass whose check no longer applies to its page gets 409, even if it also lacks a note that it needs.
+- A pass whose check no longer applies to its page gets 409, even if it lacks a note that it needs.
 - Results for old versions and retired checks count toward an audit's 100,000.
 - A check can't be edited. Retiring it takes it out of the guide and the findings, but a conflict
   that it caused stays. Adding one reopens the pages that it applies to until it has a result, but
