@@ -5,7 +5,9 @@
 1. Every variant is on a page of the sample, and so is every page of an important journey. An audit
    isn't complete until a tester has visited each page of the sample. A visit lapses when its page
    is removed or shows something new, including a new version.
-2. A result is reused only for the same check of the same variant, at the same version.
+2. A result is reused only for the same check of the same variant, at the same version. A pass is
+   never reused on a page where that check of that variant has a saved failure, at any version. An
+   open check there is a retest, and its page is in the sample.
 3. Once two results for a variant disagree, none of its results is ever reused, and every page that
    shows it joins the sample. The conflict is saved along with the result that caused it.
 4. Testers are asked for each check that applies and has no result, and for no other, but for none
@@ -21,6 +23,12 @@
    the saved data.
 9. A tester's failure never vanishes without a trace. The pass that replaces it has a note, and keeps
    the failure's note and time until that tester fails the check there again.
+10. No barrier is called fixed unless a tester has passed it on every page where it failed and still
+    applies, at each version now shown there.
+11. An audit is never complete while a barrier is `to_retest`.
+12. Every barrier is listed once, with one status, and the counts add up. Withdrawn failures and
+    retired checks make no barrier.
+13. A client never sees a tester's name, a pass's note or a withdrawn failure.
 
 ## Other rules that a user would notice
 
@@ -31,8 +39,8 @@
   one page's variant twice. Names, versions and paths are compared exactly as they're spelled.
 - Each inventory gets a new sample, so the planned pages may change. Results and conflicts carry
   over, and apply again if an old version comes back. A result may be reused after its page is gone.
-- The guide asks for each check once, on the first page that needs it. It doesn't look for conflicts,
-  so a lone tester who only follows it never finds one.
+- The guide asks for each check once, on the first page that needs it, and again for each retest. It
+  doesn't look for conflicts, so a lone tester who only follows it finds one only by a retest.
 - A visit names only its page, and counts for what the page shows when the visit is recorded, even if
   the tester saw an earlier inventory's.
 - A page is tested if at least one of its results is its own, though the rest may be reused. A page
@@ -46,9 +54,9 @@
   don't conflict. Two testers who disagree about one page do, and the page counts as failing.
 - A pass whose check no longer applies to its page gets 409, even if it lacks a note that it needs.
 - Results for old versions and retired checks count toward an audit's 100,000.
-- A check can't be edited. Retiring it takes it out of the guide and the findings, but a conflict
-  that it caused stays. Adding one reopens the pages that it applies to until it has a result, but
-  asks for no new visits.
+- A check can't be edited. Retiring it takes it out of the guide, the findings and the barriers, but
+  a conflict that it caused stays. Adding one reopens the pages that it applies to until it has a
+  result, but asks for no new visits.
 - A page that no check applies to is untested, even after a visit. A page that shows no variant
   doesn't stop an audit from being complete, even if all of the site's pages are like that.
 - A finding affects the pages where it was seen and those where it's inferred. A tie goes to the one
@@ -61,3 +69,12 @@
 - A lead may add any account without asking, even one that has left.
 - Someone who leaves or is removed loses access, and their results stay. Accounts can't be deleted.
 - `/findings/pages` gives 404 if the page that `from` names has left the inventory.
+- Any open check on one of its barrier's pages is a retest, even if there's no pass to reuse yet, or a
+  conflict would have left it open anyway. The page's `reason` is then still `planned` or `conflict`,
+  if one of those fits.
+- The reply to `PUT /inventory` has only the planned pages, so it leaves out those added for a retest.
+- A page's own pass counts for its version whenever it was recorded, even before the failure at
+  another version.
+- A barrier follows names and paths. Once its component or variant is renamed it's `gone`, as is a
+  page whose path changes, and nobody is asked for a retest under the new name.
+- An empty `?status=` lists every barrier.
