@@ -1,6 +1,7 @@
 // What testers have found, and when that may stand in for a page that they haven't tested.
 import json { Json }
-import ./inventory { Variant }
+import ./history { History }
+import ./inventory { Family, Variant }
 
 pub type Outcome = passed | failed
 pub Outcome is Json
@@ -18,6 +19,7 @@ pub type Answer = own(Outcome) | reused(outcome: Outcome, source: Text) | open
 pub type Evidence {
   pub readonly variant: Variant,
   pub readonly conflict: Conflict?,
+  pub readonly failures: Frozen<History>,  // at this version and at every other
   pub readonly observations: List<Observation> = [],
   outcomes: Map<Text, Map<Text, Outcome>> = Map(),  // by check and page
 }
@@ -44,8 +46,12 @@ pub spec fn all_agree(observations: [Observation]) -> Bool {
 }
 
 // A conflict outlives the results that caused it, so an earlier one is passed in.
-pub fn Evidence.new(variant: Variant, earlier_conflict: Conflict?) -> Evidence {
-  Evidence { variant, conflict: earlier_conflict }
+pub fn Evidence.new(
+  variant: Variant,
+  earlier_conflict: Conflict?,
+  failures: Frozen<History>,
+) -> Evidence {
+  Evidence { variant, conflict: earlier_conflict, failures }
 }
 
 pub fn Evidence.add(edit self, seen: Observation) {
@@ -85,7 +91,16 @@ pub fn Evidence.answer(self, check_id: Str, page: Str) -> Answer {
   by_page = @outcomes.get(check_id) else return :open
   if by_page.get(page) is some(outcome) { return :own(outcome) }
   if @conflict is not none { return :open }
+
+  // A pass somewhere else doesn't show that this page's fault was fixed.
+  if by_page.value_at(0) is :passed and @failures.has(check_id, page) { return :open }
   :reused(by_page.value_at(0), by_page.key_at(0))
+}
+
+pub fn Evidence.needs_retest(self, check_id: Str, page: Str) -> Bool {
+  claim result == (@failures.has(check_id, page) and @is_open(check_id, page))
+
+  @failures.has(check_id, page) and @answer(check_id, page) is :open
 }
 
 // Returns the first page on which the check failed.
@@ -119,10 +134,12 @@ pub spec fn Evidence.was_tried_on(self, check_id: Str, page: Str) -> Bool {
 
 // The page has no result of its own for the check, and there's none that may be reused.
 pub spec fn Evidence.is_open(self, check_id: Str, page: Str) -> Bool {
-  if @conflict is none {
-    every seen in @observations { seen.check_id != check_id }
-  } else {
+  if @conflict is not none {
     not @was_tried_on(check_id, page)
+  } else if @failures.has(check_id, page) {
+    not @was_tried_on(check_id, page) and not @has_failed(check_id)
+  } else {
+    every seen in @observations { seen.check_id != check_id }
   }
 }
 
@@ -131,6 +148,7 @@ pub fn gather(
   variants: Set<Variant>,
   observations: [Observation],
   conflicts: Map<Variant, Conflict>,
+  histories: Map<Family, Frozen<History>>,
 ) -> Map<Variant, Evidence> {
   claim every variant in variants { result.has(variant) }
   claim every variant, found in result {
@@ -139,7 +157,8 @@ pub fn gather(
 
   var gathered = Map<Variant, Evidence>()
   for variant in variants {
-    gathered[variant] = Evidence(variant, conflicts.get(variant))
+    failures = histories.get(variant.family()) else history.empty()
+    gathered[variant] = Evidence(variant, conflicts.get(variant), failures)
   }
 
   for done, seen in observations {

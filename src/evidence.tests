@@ -2,7 +2,7 @@ import ./fixtures { variant }
 
 // Each result is a check, a page and an outcome.
 fn evidence_of(results: [(Str, Str, Outcome)], earlier: Conflict? = none) -> Evidence {
-  var evidence = Evidence(variant("nav"), earlier)
+  var evidence = Evidence(variant("nav"), earlier, history.empty())
   for (check_id, page, outcome) in results {
     evidence.add(Observation { variant: variant("nav"), check_id, page, outcome })
   }

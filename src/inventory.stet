@@ -22,6 +22,11 @@ pub data Variant { component: Name, version: Name, name: Name }
 pub Variant is Ordered
 pub Variant is Json { name as "variant" }
 
+// A variant, whatever its version.
+pub data Family { component: Name, name: Name }
+
+pub fn Variant.family(self) -> Family { Family { component: @component, name: @name } }
+
 pub data VariantEntry { name: Name, features: Features = [] }
 pub type VariantEntries = List<VariantEntry> where not it.is_empty(), "needs a variant"
 

@@ -837,6 +837,12 @@ test "the server agrees with the model through long audits" with scenarios {
   compare_with_model(List.filled_by(40, _ => twins.random_move(edit rng)))
 }
 
+test "the server agrees with the model through many releases" with scenarios {
+  set_time_limit(120s)
+  var rng = random.new(u64(each(0..12)))
+  compare_with_model(List.filled_by(40, _ => twins.random_release_move(edit rng)))
+}
+
 // The searches below find each route by themselves, and copy the requests that are sent here.
 fn set_up_customer(name: Str) -> Customer {
   (lead, spare) = (sign_up(name), log_in(name))

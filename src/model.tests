@@ -12,6 +12,12 @@ pub table Thing | component: Str | version: Str | variant: Str {
   small_nav     | "nav"          | "1"          | "small"
   new_nav       | "nav"          | "2"          | "wide"
   form          | "form"         | "1"          | "wide"
+  newest_nav    | "nav"          | "10"         | "wide"
+}
+
+// Returns every version of the same variant, including this one.
+pub fn Thing.versions(self) -> List<Thing> {
+  Thing.all.filter(other => other.component == @component and other.variant == @variant)
 }
 
 pub data Question { place: Place, thing: Thing, check_id: Text }
@@ -99,10 +105,19 @@ pub fn Model.own(self, question: Question) -> List<Entry> {
   @entries.filter(entry => entry.question == question)
 }
 
+// Returns the failures of the same check and variant on this page, at any version, oldest first.
+pub fn Model.failures(self, question: Question) -> List<Entry> {
+  @entries.filter(entry => {
+    entry.is_failure
+      and question.thing.versions().any(thing => entry.question == Question { ..question, thing })
+  })
+}
+
 // Returns the results that count for a page: its own, or else any that may be reused.
 pub fn Model.counted(self, question: Question) -> List<Entry> {
   if @own(question).is_empty() and not @conflicts.has(question.thing) {
     @about(question.thing, question.check_id)
+      .filter(entry => entry.is_failure or @failures(question).is_empty())
   } else {
     @own(question)
   }
@@ -125,8 +140,17 @@ pub fn Model.status(self, place: Place) -> Str {
 
 // Returns the pages to test, in order. Any `planned` ones that cover the site would do.
 pub fn Model.sample(self, planned: [Place]) -> List<Place> {
-  widened = @pages.keys().filter(place => @pages[place].any(thing => @conflicts.has(thing)))
-  Set.of(planned + widened).keys()
+  widened = @pages.keys().filter(place => @has_conflict(place))
+  retested = @pages.keys().filter(place => @has_retest(place))
+  Set.of(planned + widened + retested).keys()
+}
+
+pub fn Model.has_conflict(self, place: Place) -> Bool {
+  @pages[place].any(thing => @conflicts.has(thing))
+}
+
+fn Model.has_retest(self, place: Place) -> Bool {
+  @open_questions(place).any(question => not @failures(question).is_empty())
 }
 
 pub fn Model.is_done(self, place: Place) -> Bool {

@@ -2,6 +2,7 @@
 import json { Json }
 import ./checks { Check }
 import ./evidence { Conflict, Evidence, Observation }
+import ./history
 import ./inventory { declares, Features, Page, Variant }
 import ./sample { Site }
 
@@ -47,11 +48,13 @@ pub fn Survey.new(site: Frozen<Site>, checks: Map<Text, Check>, records: Records
 
   prove site.inventory.declares_variants_once() and site.inventory.shows_every_variant()
   features = site.inventory.features()
+  histories = history.gather(records.observations)
   var subjects = Map<Variant, Subject>()
   for variant, found in evidence.gather(
     site.inventory.shown_variants(),
     records.observations,
     records.conflicts,
+    histories,
   ) {
     subjects[variant] = Subject {
       check_ids: applicable(checks, features[variant]),
@@ -75,7 +78,7 @@ fn applicable(checks: Map<Text, Check>, features: Features) -> List<Text> {
 }
 
 // Why a page is in the sample.
-pub type Reason = planned | conflict
+pub type Reason = planned | conflict | retest
 pub Reason is Json
 
 pub fn Survey.reason_to_visit(self, page: Page) -> Reason? {
@@ -86,12 +89,26 @@ pub fn Survey.reason_to_visit(self, page: Page) -> Reason? {
     return :conflict
   }
 
-  none
+  if page.shows.any(variant => @subjects[variant].has_retest(page.path)) { :retest } else { none }
+}
+
+fn Subject.has_retest(self, path: Str) -> Bool {
+  claim result == @awaits_retest(path)
+
+  // Most pages have no failure, and `has_page` saves going through the checks for those.
+  @evidence.failures.has_page(path) and @check_ids.any(id => @evidence.needs_retest(id, path))
+}
+
+spec fn Subject.awaits_retest(self, path: Str) -> Bool {
+  any id in @check_ids {
+    @evidence.failures.has(id, path) and @evidence.is_open(id, path)
+  }
 }
 
 pub spec fn Survey.is_in_sample(self, page: Page) -> Bool {
   @site.sample.has(page.path) or any variant in page.shows {
-    @subjects.get(variant) is some(subject) and subject.evidence.conflict is not none
+    @subjects.get(variant) is some(subject)
+      and (subject.evidence.conflict is not none or subject.awaits_retest(page.path))
   }
 }
 
@@ -135,8 +152,8 @@ pub fn Survey.is_done(self, page: Page) -> Bool {
 
 pub data Stop is Json { page: Text, reason: Reason, is_done: Bool }
 
-// Returns the sample in the order to test it: journeys, the other planned pages, and then those
-// that a conflict has added.
+// Returns the sample in the order to test it: journeys, the other planned pages, those that a
+// conflict has added, and then those that are only there for a retest.
 pub fn Survey.stops(self) -> List<Stop> {
   claim every page in @site.inventory.pages {
     if @is_in_sample(page) {
@@ -160,7 +177,10 @@ pub fn Survey.stops(self) -> List<Stop> {
     stops.push(Stop { page: page.path, reason, is_done: @is_done(page) })
   }
 
-  stops.sort_by(stop => @site.sample.position(stop.page) else @site.sample.size)
+  stops.sort_by(stop => {
+    (@site.sample.position(stop.page) else @site.sample.size, stop.reason is :retest)
+  })
+
   stops
 }
 

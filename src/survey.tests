@@ -1,3 +1,4 @@
+import ./evidence { Outcome }
 import ./fixtures { inventory_of, survey_of, variant }
 
 fn Survey.task_on(self, path: Str) -> Task? {
@@ -36,5 +37,42 @@ test "a conflict adds the pages that show the variant, after the planned ones" {
     Stop { page: "/d", reason: :planned, is_done: true },
     Stop { page: "/a", reason: :conflict, is_done: false },
     Stop { page: "/b", reason: :conflict, is_done: true },
+  ]
+}
+
+test "a pass isn't reused where another version failed, until that page has its own result" {
+  site = inventory_of(["/a nav@2", "/b nav@2", "/c nav@2"])
+  results = [("/b", "nav", "focus", Outcome.failed), ("/a", "nav@2", "focus", Outcome.passed)]
+  survey = survey_of(site, results, visited: ["/b"])
+  expect survey.task_on("/b") == Task { variant: variant("nav@2"), check_id: "focus" }
+  expect survey.task_on("/c") is none and not survey.is_complete()
+
+  retested = survey_of(site, results + [("/b", "nav@2", "focus", Outcome.passed)])
+  expect retested.is_complete() and retested.stops().size == 1
+}
+
+test "a failure is reused where another version failed" {
+  site = inventory_of(["/a nav@2", "/b nav@2"])
+  survey = survey_of(site, [("/b", "nav", "focus", :failed), ("/a", "nav@2", "focus", :failed)])
+  expect survey.is_complete() and survey.stops().size == 1
+}
+
+test "a failure of another variant, or of a check that isn't asked now, makes no retest" {
+  (word, check_id) =
+    each(("nav.small", "focus"), ("map", "focus"), ("nav", "labels"), ("nav", "retired"))
+  site = inventory_of(["/a nav@2", "/b nav@2"])
+  survey = survey_of(site, [("/b", word, check_id, :failed), ("/a", "nav@2", "focus", :passed)])
+  expect survey.is_complete() and survey.stops().size == 1
+}
+
+test "pages that are only there for a retest come last, in the inventory's order" {
+  site = inventory_of(["/z nav@2", "/y nav@2", "/x nav@2 map", "/w nav@2 map"], journey: ["/w"])
+  failures = ["/w", "/x", "/y", "/z"].map(path => (path, "nav", "focus", Outcome.failed))
+  conflict = [("/w", "map", "focus", Outcome.passed), ("/x", "map", "focus", Outcome.failed)]
+  expect survey_of(site, failures + conflict).stops() == [
+    Stop { page: "/w", reason: :planned, is_done: false },
+    Stop { page: "/x", reason: :conflict, is_done: false },
+    Stop { page: "/z", reason: :retest, is_done: false },
+    Stop { page: "/y", reason: :retest, is_done: false },
   ]
 }

@@ -13,6 +13,7 @@ pub type Move =
   | visit(Place)
   | follow_guide(is_failure: Bool)
   | change_page(Place, Set<Thing>)
+  | release(Thing)  // in place of its other versions, on every page
   | remove_page(Place)
   | change_features(Thing, Set<Tag>)
   | change_journey(Set<Place>)
@@ -22,7 +23,7 @@ pub type Move =
 
 // Most of these are results, so that there's something for the other moves to disturb.
 pub fn random_move(edit rng: Rng) -> Move {
-  (place, thing) = (Place.all[rng.below(4)], Thing.all[rng.below(4)])
+  (place, thing) = (Place.all[rng.below(4)], Thing.all[rng.below(Thing.all.size)])
   (pick, is_failure) = (u8(rng.below(256)), rng.chance(0.4))
   tags = Set.of(rng.sample(Tag.all, rng.below(3)))
   match rng.below(24) {
@@ -38,6 +39,15 @@ pub fn random_move(edit rng: Rng) -> Move {
     13 => :crash
     14..=17 => :correct(pick, is_failure, rng.chance(0.5))
     else => :record(pick, Tester.all[rng.below(2)], is_failure)
+  }
+}
+
+// Here versions come and go, and testers mostly follow the guide, so retests are common.
+pub fn random_release_move(edit rng: Rng) -> Move {
+  match rng.below(10) {
+    0..=1 => :release(Thing.nav.versions()[rng.below(3)])
+    2..=6 => :follow_guide(rng.chance(0.2))
+    else => random_move(edit rng)
   }
 }
 
@@ -97,6 +107,14 @@ fn Twins.make(edit self, move: Move) {
     :follow_guide(is_failure) => _ = @follow_guide(is_failure)
     :change_page(place, things) => {
       @model.change_page(place, things.keys())
+      @submit()
+    }
+    :release(thing) => {
+      for place, things in copy @model.pages {
+        released = things.map(shown => if thing.versions().has(shown) { thing } else { shown })
+        @model.change_page(place, Set.of(released).keys())
+      }
+
       @submit()
     }
     :remove_page(place) => if @model.pages.size > 1 {
@@ -258,7 +276,14 @@ fn Twins.compare_sample(self) {
   for i, place in sample {
     expect place_at(sent, "pages.{i}.page") == place
     expect sent.text_at("pages.{i}.reason")
-      == if i < @planned.size { "planned" } else { "conflict" }
+      == if i < @planned.size {
+        "planned"
+      } else if @model.has_conflict(place) {
+        "conflict"
+      } else {
+        "retest"
+      }
+
     expect sent.json_at("pages.{i}.is_done") == "{@model.is_done(place)}"
   }
 

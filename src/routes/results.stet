@@ -8,6 +8,7 @@ import server/saved_state { Tx }
 import server/verbs { Verbs }
 import /src/access { Viewer }
 import /src/evidence { Evidence, Outcome }
+import /src/history
 import /src/inventory { PagePath, Variant }
 import /src/state { database, inside, Note, Recorded, State, Visit, Withdrawn }
 import ./audits { name_of, Paging }
@@ -94,7 +95,7 @@ fn save_any_conflict(edit state: State, viewer: Viewer, variant: Variant, check_
 
   if state.conflicts.has((viewer.audit(), variant)) { return }
 
-  var found = Evidence(variant, none)
+  var found = Evidence(variant, none, history.empty())
   for row in state.results.all().under((viewer.audit(), variant, check_id)) {
     invariant found.variant == variant
       and every seen in found.observations { seen.check_id == check_id }

@@ -1,0 +1,32 @@
+// Where each variant has failed, at any of its versions.
+import ./evidence { Observation }
+import ./inventory { Family }
+
+// The saved failures of one family. It has those of retired checks and of removed pages too.
+pub type History {
+  failed: Map<Text, Set<Text>> = Map(),  // the checks' ids, by page
+}
+
+pub fn empty() -> Frozen<History> { Frozen.of(History {}) }
+
+pub fn History.has(self, check_id: Str, page: Str) -> Bool {
+  @failed.get(page) is some(check_ids) and check_ids.has(check_id)
+}
+
+pub fn History.has_page(self, page: Str) -> Bool { @failed.has(page) }
+
+fn History.add(edit self, check_id: Str, page: Str) {
+  @failed.get_or_insert(page, Set()).add(check_id)
+}
+
+// A site may run thousands of versions of one variant, so they share its history.
+pub fn gather(observations: [Observation]) -> Map<Family, Frozen<History>> {
+  var histories = Map<Family, Frozen<History>>()
+  for seen in observations {
+    if seen.outcome is :passed { continue }
+    edit found = histories.get_or_insert_by(seen.variant.family(), () => empty())
+    found.edit_value(it => it.add(seen.check_id, seen.page))
+  }
+
+  histories
+}
