@@ -5,6 +5,7 @@ import server/private_rows { Private, Reader }
 import server/saved_state { Tx }
 import ./checks { Check }
 import ./evidence { Conflict, Observation }
+import ./history { BarrierPage }
 import ./inventory { Variant }
 import ./roles { Action }
 import ./sample { Site }
@@ -90,6 +91,30 @@ pub fn Viewer.failure_notes(
   }
 
   notes
+}
+
+pub data Failure { version: Text, note: Text, at: Moment }
+
+// Returns the latest failure in each of these places, at any version. A survey leaves the notes
+// out, since an audit may have 200 MB of them.
+pub fn Viewer.latest_failures(
+  self,
+  state: State,
+  wanted: Set<BarrierPage>,
+) -> Map<BarrierPage, Failure> {
+  var latest = Map<BarrierPage, Failure>()
+  if wanted.is_empty() { return latest }
+
+  for row in state.results.all().under(@audit()) {
+    (_, variant, check_id, page, _) = row.key()
+    place = BarrierPage(variant, check_id, page)
+    saved = @open(row.value())
+    if saved.outcome is :passed or not wanted.has(place) { continue }
+    if latest.get(place) is some(other) and other.at >= saved.at { continue }
+    latest[place] = Failure { version: variant.version, note: saved.note, at: saved.at }
+  }
+
+  latest
 }
 
 pub fn Viewer.survey(self, state: State) -> Survey {

@@ -1,6 +1,15 @@
 // Where each variant has failed, at any of its versions.
 import ./evidence { Observation }
-import ./inventory { Family }
+import ./inventory { Family, Variant }
+
+// A check of a variant, which is followed through its versions once it has failed.
+pub data Barrier { family: Family, check_id: Text }
+
+pub data BarrierPage { barrier: Barrier, page: Text }
+
+pub fn BarrierPage.new(variant: Variant, check_id: Str, page: Str) -> BarrierPage {
+  BarrierPage { barrier: Barrier { family: variant.family(), check_id }, page }
+}
 
 // The saved failures of one family. It has those of retired checks and of removed pages too.
 pub type History {

@@ -2,7 +2,7 @@
 import json { Json }
 import ./checks { Check }
 import ./evidence { Conflict, Evidence, Observation }
-import ./history
+import ./history { BarrierPage }
 import ./inventory { declares, Features, Page, Variant }
 import ./sample { Site }
 
@@ -128,6 +128,21 @@ pub fn Survey.open_task(self, page: Page) -> Task? {
   }
 
   none
+}
+
+// Returns the barriers that this page has to be retested for.
+pub fn Survey.retests(self, page: Page) -> Set<BarrierPage> {
+  var retests = Set<BarrierPage>()
+  for variant in page.shows {
+    subject = @subjects[variant]
+    for id in subject.check_ids {
+      if subject.evidence.needs_retest(id, page.path) {
+        retests.add(BarrierPage(variant, id, page.path))
+      }
+    }
+  }
+
+  retests
 }
 
 pub spec fn Survey.is_open_on(self, task: Task, page: Page) -> Bool {

@@ -193,6 +193,7 @@ fn Twins.record(edit self, entry: Entry, has_note: Bool = true) {
     .put("outcome", if entry.is_failure { "failed" } else { "passed" })
     .put("note", if has_note { note_of(entry) } else { "" })
   tester = if entry.tester is :ann { @ann } else { @tess }
+  scenarios.wait(1ms)  // so that no two results have the same time
   reply = tester.post("{@audit}/results", body.finish())
 
   is_asked = @model.questions().has(entry.question)
@@ -302,12 +303,22 @@ fn Twins.compare_step(self, step: Reply, on: Place?) {
     if @model.open_questions(place).first() is some(question) {
       expect step.text_at("step") == "check" and thing_at(step, "") == question.thing
       @compare_check(step, "check.", question.check_id)
+      match @retest(question) {
+        some(retest) => expect step.json_at("retest") == retest.finish()
+        none => expect not step.contains("retest")
+      }
     } else {
-      expect step.text_at("step") == "visit"
+      expect step.text_at("step") == "visit" and not step.contains("retest")
     }
   } else {
     expect step.body == `{"step":"done"}`
   }
+}
+
+// Returns the `retest` field that an open check should have.
+fn Twins.retest(self, question: Question) -> json.Writer? {
+  latest = try @model.failures(question).last()
+  json.object().put("version", latest.question.thing.version).put("note", note_of(latest))
 }
 
 fn Twins.compare_check(self, sent: Reply, at: Str, check_id: Str) {
@@ -342,6 +353,7 @@ fn Twins.compare_answer(self, sent: Reply, at: Str, question: Question) {
   var line = json.object().put("check_id", question.check_id)
   if counted.is_empty() {
     line = line.put("basis", "open")
+    if @retest(question) is some(retest) { line = line.object("retest", retest) }
   } else if not @model.own(question).is_empty() {
     line = line.put("basis", "own").put("outcome", outcome)
   } else {

@@ -4,9 +4,10 @@ import format
 import json { Json }
 import server/http { Request, SignedIn }
 import server/verbs { Verbs }
-import /src/access
+import /src/access { Failure }
 import /src/checks { Check }
 import /src/evidence { Outcome }
+import /src/history { BarrierPage }
 import /src/inventory { Page, PagePath, Variant }
 import /src/state { database, max_results }
 import /src/steps { Step }
@@ -34,7 +35,20 @@ StepView is Json {
   run_check as "check"
 }
 
-data CheckStep { page: Text, subject: format.Flat<Variant>, to_run: CheckView }
+// What went wrong when the check last failed on the same page.
+data Retest { version: Text, note: Text }
+
+fn Retest.new(failure: Failure) -> Retest {
+  Retest { version: failure.version, note: failure.note }
+}
+
+data CheckStep {
+  page: Text,
+  subject: format.Flat<Variant>,
+  to_run: CheckView,
+  retest: Retest? = none,
+}
+
 CheckStep is Json { to_run as "check" }
 data VisitStep { page: Text }
 data AddChecksStep { variants: List<Variant> }
@@ -46,7 +60,17 @@ fn show_next(caller: SignedIn<Text>, request: Request, audit: Str, wanted: AnyPa
   database.read(request, state => {
     viewer = access.admit(state, caller, audit, :read_work)
     result_count = state.results.count_under(viewer.audit())
-    next_step(viewer.survey(state), viewer.checks(state), result_count, wanted)
+    progress = viewer.survey(state)
+    var step = next_step(progress, viewer.checks(state), result_count, wanted)
+    if edit step is :run_check(asked) {
+      variant = asked.subject.value
+      if progress.subjects[variant].evidence.needs_retest(asked.to_run.id, asked.page) {
+        place = BarrierPage(variant, asked.to_run.id, asked.page)
+        asked.retest = Retest(viewer.latest_failures(state, Set.of([place]))[place])
+      }
+    }
+
+    step
   })
 }
 
@@ -122,7 +146,14 @@ spec fn StepView.step(self) -> Step {
 
 type Basis = own | reused | open
 
-data CheckLine { check_id: Text, basis: Basis, outcome: Outcome? = none, reused_from: Text? = none }
+data CheckLine {
+  check_id: Text,
+  basis: Basis,
+  outcome: Outcome? = none,
+  reused_from: Text? = none,
+  retest: Retest? = none,
+}
+
 data VariantLines { subject: format.Flat<Variant>, is_conflicted: Bool, checks: List<CheckLine> }
 data PageView is Json { page: Text, is_visited: Bool, shows: List<VariantLines> }
 data OnePage is http.Query { page: PagePath }
@@ -130,14 +161,19 @@ data OnePage is http.Query { page: PagePath }
 // Shows the reused results too, so that a tester can notice where this page behaves differently.
 fn show_page(caller: SignedIn<Text>, request: Request, audit: Str, wanted: OnePage) -> PageView {
   database.read(request, state => {
-    progress = access.admit(state, caller, audit, :read_work).survey(state)
+    viewer = access.admit(state, caller, audit, :read_work)
+    progress = viewer.survey(state)
     page = error.found(progress.site.inventory.page(wanted.page))
+    failures = viewer.latest_failures(state, progress.retests(page))
     shows = page.shows.map(variant => {
       subject = progress.subjects[variant]
       VariantLines {
         subject: format.Flat(variant),
         is_conflicted: subject.evidence.conflict is not none,
-        checks: subject.check_ids.map(id => check_line(id, subject.evidence.answer(id, page.path))),
+        checks: subject.check_ids.map(id => {
+          failure = failures.get(BarrierPage(variant, id, page.path))
+          check_line(id, subject.evidence.answer(id, page.path), failure)
+        }),
       }
     })
 
@@ -145,10 +181,10 @@ fn show_page(caller: SignedIn<Text>, request: Request, audit: Str, wanted: OnePa
   })
 }
 
-fn check_line(check_id: Str, answer: evidence.Answer) -> CheckLine {
+fn check_line(check_id: Str, answer: evidence.Answer, failure: Failure?) -> CheckLine {
   match answer {
     :own(outcome) => CheckLine { check_id, basis: :own, outcome }
     :reused(outcome, source) => CheckLine { check_id, basis: :reused, outcome, reused_from: source }
-    :open => CheckLine { check_id, basis: :open }
+    :open => CheckLine { check_id, basis: :open, retest: failure.map(Retest.new) }
   }
 }
