@@ -154,7 +154,7 @@ fn finding_of(found: Evidence, check_id: Str, paths: [Text]) -> Finding? {
   Finding { variant: found.variant, check_id, reach, example }
 }
 
-fn pages_by_variant(pages: [Page]) -> Map<Variant, List<Text>> {
+pub fn pages_by_variant(pages: [Page]) -> Map<Variant, List<Text>> {
   proved require every page in pages { page.shows.all_distinct(variant => variant) }
   claim every variant, paths in result { paths == paths_showing(pages, variant) }
   claim every page in pages {

@@ -40,21 +40,27 @@ pub fn inventory_of(lines: [Str], journey: [Str] = []) -> Inventory {
   Inventory { components, pages, journeys }
 }
 
-// Each result is a page, a variant, a check and an outcome. "focus" is a check for every variant,
-// and "labels" is for forms. The pages that have results count as visited, along with `visited`.
+// "focus" is a check for every variant, and "labels" is for forms.
+pub fn usual_checks() -> Map<Text, Check> {
+  Map.of_pairs([
+    ("focus", Check { title: "Focus", method: :keyboard }),
+    ("labels", Check { title: "Labels", method: :screen_reader, applies_to: ["form"] }),
+  ])
+}
+
+// Each result is a page, a variant, one of the usual checks and an outcome. The pages that have
+// results count as visited, along with `visited`.
 pub fn survey_of(
   site: Inventory,
   results: [(Str, Str, Str, Outcome)],
   visited: [Str] = [],
 ) -> Survey {
-  var records = Records {}, checks = Map<Text, Check>()
-  checks["focus"] = Check { title: "Focus", method: :keyboard }
-  checks["labels"] = Check { title: "Labels", method: :screen_reader, applies_to: ["form"] }
+  var records = Records {}
   for page in visited { records.visited.add(page) }
   for (page, word, check_id, outcome) in results {
     records.observations.push(Observation { variant: variant(word), check_id, page, outcome })
     records.visited.add(page)
   }
 
-  Survey(Frozen.of(Site(site)), checks, records)
+  Survey(Frozen.of(Site(site)), usual_checks(), records)
 }

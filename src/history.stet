@@ -24,6 +24,12 @@ pub fn History.has(self, check_id: Str, page: Str) -> Bool {
 
 pub fn History.has_page(self, page: Str) -> Bool { @failed.has(page) }
 
+pub fn History.check_ids(self) -> Set<Text> {
+  var all_ids = Set<Text>()
+  for _, check_ids in @failed { all_ids.add_all(check_ids) }
+  all_ids
+}
+
 fn History.add(edit self, check_id: Str, page: Str) {
   @failed.get_or_insert(page, Set()).add(check_id)
 }

@@ -788,6 +788,7 @@ test "each role may use just the routes that README.md gives it" with scenarios 
       (own.get("report"), everyone),
       (own.get("findings"), everyone),
       (own.pages_of_finding("nav"), everyone),
+      (own.get("barriers"), everyone),
       (own.get("people"), workers),
       (own.get("inventory"), workers),
       (own.get("checks"), workers),
@@ -865,7 +866,10 @@ fn set_up_customer(name: Str) -> Customer {
   Customer {
     people: [lead, tester, developer, client],
     refused: [
-      (client, "/audits/:audit/* except /audits/:audit/report /audits/:audit/findings/*"),
+      (
+        client,
+        "/audits/:audit/* except /audits/:audit/report /audits/:audit/findings/* /audits/:audit/barriers/*",
+      ),
       (tester, "PUT /audits/:audit/inventory"),
       (tester, "POST DELETE /audits/:audit/checks/*"),
       (developer, "POST /audits/:audit/results"),

@@ -212,3 +212,62 @@ fn Fault.outranks(self, other: Fault) -> Bool {
   @affected() > other.affected()
     or (@affected() == other.affected() and @untested.size > other.untested.size)
 }
+
+pub const statuses: List<Text> = ["failing", "to_retest", "fixed", "gone"]
+
+// `thing` stands for all of its versions.
+pub data Barrier { thing: Thing, check_id: Text }
+
+// These are in the order of their paths.
+pub fn Model.barrier_pages(self, barrier: Barrier) -> List<Place> {
+  Barrier { thing, check_id } = barrier
+  if not @checks.has(check_id) { return [] }
+  Place.all.filter(place => not @failures(Question { place, thing, check_id }).is_empty())
+}
+
+// Returns the barrier's check for each version on each page, wherever it applies now.
+fn Model.questions_about(self, barrier: Barrier) -> List<Question> {
+  @questions()
+    .filter(it => barrier.thing.versions().has(it.thing) and it.check_id == barrier.check_id)
+}
+
+pub fn Model.page_status(self, barrier: Barrier, place: Place) -> Str {
+  questions = @questions_about(barrier).filter(question => question.place == place)
+  if questions.any(question => @counted(question).any(entry => entry.is_failure)) {
+    return "failing"
+  }
+
+  if questions.any(question => @counted(question).is_empty()) { return "to_retest" }
+  if questions.is_empty() { "gone" } else { "fixed" }
+}
+
+fn Model.findings_of(self, barrier: Barrier) -> List<Fault> {
+  @findings()
+    .filter(it => barrier.thing.versions().has(it.thing) and it.check_id == barrier.check_id)
+}
+
+pub fn Model.barrier_status(self, barrier: Barrier) -> Str {
+  if not @findings_of(barrier).is_empty() { return "failing" }
+  if @questions_about(barrier).any(question => @counted(question).is_empty()) { return "to_retest" }
+  if @barrier_pages(barrier).any(place => @page_status(barrier, place) == "fixed") {
+    return "fixed"
+  }
+
+  "gone"
+}
+
+pub fn Model.pages_affected(self, barrier: Barrier) -> Int {
+  Set.of(@findings_of(barrier).flat_map(fault => fault.observed + fault.inferred)).size
+}
+
+// One version of each variant, in the order of their names.
+pub const first_versions: List<Thing> = [:form, :small_nav, :nav]
+
+pub fn Model.barriers(self) -> List<Barrier> {
+  first_versions
+    .flat_map(thing => @checks.keys().map(check_id => Barrier { thing, check_id }))
+    .filter(barrier => not @barrier_pages(barrier).is_empty())
+    .sorted_by(
+      it => (statuses.find(@barrier_status(it)) else panic("no such status"), -@pages_affected(it))
+    )
+}

@@ -2,8 +2,8 @@
 import json { Json }
 import ./checks { Check }
 import ./evidence { Conflict, Evidence, Observation }
-import ./history { BarrierPage }
-import ./inventory { declares, Features, Page, Variant }
+import ./history { BarrierPage, History }
+import ./inventory { declares, Family, Features, Page, Variant }
 import ./sample { Site }
 
 // All that has been saved about the testing of a site.
@@ -20,6 +20,7 @@ pub data Subject { check_ids: List<Text>, evidence: Evidence }
 pub type Survey {
   pub readonly site: Frozen<Site>,
   pub readonly subjects: Map<Variant, Subject>,
+  pub readonly histories: Map<Family, Frozen<History>>,  // including those that have left the site
   pub readonly visited: Set<Text>,
 }
   claim every page in @site.inventory.pages {
@@ -66,7 +67,7 @@ pub fn Survey.new(site: Frozen<Site>, checks: Map<Text, Check>, records: Records
     every entry in component.variants { subjects.has(component.variant(entry)) }
   }
 
-  Survey { site, subjects, visited: records.visited }
+  Survey { site, subjects, histories, visited: records.visited }
 }
 
 fn applicable(checks: Map<Text, Check>, features: Features) -> List<Text> {

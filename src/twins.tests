@@ -3,7 +3,7 @@ import json
 import random { Rng }
 import server/scenarios { Reply, TestClient, kill, start }
 import ./inventory { Component, Feature, Inventory, Journey, Page, PagePath, Variant, VariantEntry }
-import ./model { Entry, Fault, Model, Place, Question, Tag, Tester, Thing }
+import ./model { Entry, Fault, Model, Place, Question, Tag, Tester, Thing, statuses }
 
 // A `pick` counts round a list of what there is to choose from.
 pub type Move =
@@ -266,6 +266,7 @@ fn Twins.compare(self) {
   @compare_report()
   @compare_results()
   @compare_findings()
+  @compare_barriers()
   for thing in Thing.all {
     for check_id in @check_ids { @compare_finding_pages(thing, check_id) }
   }
@@ -456,5 +457,23 @@ fn Twins.compare_finding_pages(self, thing: Thing, check_id: Str) {
     notes = List.filled_by(sent.int_at("{at}notes.size"), j => sent.text_at("{at}notes.{j}"))
     expect place_at(sent, "{at}page") == place
     expect notes.sorted() == @failure_notes(place, fault).sorted()
+  }
+}
+
+fn Twins.compare_barriers(self) {
+  (sent, barriers) = (@get("barriers?limit=200"), @model.barriers())
+  expect sent.int_at("total") == barriers.size and sent.int_at("barriers.size") == barriers.size
+  for status in statuses {
+    expect sent.int_at("counts.{status}")
+      == barriers.count(it => @model.barrier_status(it) == status)
+  }
+
+  for i, barrier in barriers {
+    at = "barriers.{i}."
+    expect sent.text_at("{at}component") == barrier.thing.component
+    expect sent.text_at("{at}variant") == barrier.thing.variant
+    @compare_check(sent, "{at}check.", barrier.check_id)
+    expect sent.text_at("{at}status") == @model.barrier_status(barrier)
+    expect sent.int_at("{at}pages_affected") == @model.pages_affected(barrier)
   }
 }

@@ -5,6 +5,7 @@ import json { Json }
 import server/http { Request, SignedIn }
 import server/verbs { Verbs }
 import /src/access
+import /src/barriers { Status }
 import /src/coverage { Coverage }
 import /src/evidence { Conflict }
 import /src/findings { Reach }
@@ -17,6 +18,7 @@ pub fn add_routes(edit router: http.Router<Text>) {
   router.read("GET /audits/:audit/report", show_report)
   router.read("GET /audits/:audit/findings", list_findings)
   router.read("GET /audits/:audit/findings/pages", list_pages)
+  router.read("GET /audits/:audit/barriers", list_barriers)
 }
 
 data ConflictView { subject: format.Flat<Variant>, conflict: format.Flat<Conflict> }
@@ -60,6 +62,8 @@ FindingView is Json { failed_check as "check" }
 
 data FindingList is Json { total: Int, findings: List<FindingView> }
 data Window is http.Query { offset: Size = 0, limit: PageSize = 50 }
+
+fn Window.of<T>(self, items: [T]) -> [T] { items[min(@offset, items.size)..].first_items(@limit) }
 
 fn list_findings(
   caller: SignedIn<Text>,
@@ -152,5 +156,42 @@ fn list_pages(
     }
 
     pages
+  })
+}
+
+data BarrierView {
+  component: Text,
+  variant: Text,
+  failed_check: CheckView,
+  status: Status,
+  pages_affected: Int,
+}
+
+BarrierView is Json { failed_check as "check" }
+
+data BarrierList is Json { total: Int, counts: barriers.Counts, barriers: List<BarrierView> }
+data SomeBarriers is http.Query { status: Status? }
+
+fn list_barriers(
+  caller: SignedIn<Text>,
+  request: Request,
+  audit: Str,
+  wanted: SomeBarriers,
+  window: Window,
+) -> BarrierList {
+  database.read(request, state => {
+    viewer = access.admit(state, caller, audit, :read_report)
+    checks = viewer.checks(state)
+    all_barriers = barriers.ranked(viewer.survey(state), checks)
+    matching = all_barriers.filter(it => wanted.status is none or wanted.status == it.status)
+    views = window.of(matching).map(it => BarrierView {
+      component: it.barrier.family.component,
+      variant: it.barrier.family.name,
+      failed_check: CheckView(it.barrier.check_id, checks[it.barrier.check_id]),
+      status: it.status,
+      pages_affected: it.pages_affected,
+    })
+
+    BarrierList { total: matching.size, counts: barriers.count(all_barriers), barriers: views }
   })
 }
