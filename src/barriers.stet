@@ -73,6 +73,19 @@ pub fn ranked(progress: Survey, checks: Map<Text, Check>) -> List<Summary> {
   summaries
 }
 
+// Returns the status of one of the barrier's pages.
+pub fn page_status(progress: Survey, barrier: Barrier, path: Text) -> Status {
+  page = progress.site.inventory.page(path) else return :gone
+  var tally = Tally {}
+  for variant in page.shows {
+    if variant.family() == barrier.family {
+      tally.add(progress.subjects[variant], barrier.check_id, [path])
+    }
+  }
+
+  tally.status()
+}
+
 pub data Counts is Json { failing: Int, to_retest: Int, fixed: Int, gone: Int }
 
 pub fn count(summaries: [Summary]) -> Counts {

@@ -30,6 +30,11 @@ pub fn History.check_ids(self) -> Set<Text> {
   all_ids
 }
 
+// Returns the pages where the check has failed, in the order of their paths' bytes.
+pub fn History.pages(self, check_id: Str) -> List<Text> {
+  @failed.keys().filter(page => @has(check_id, page)).sorted()
+}
+
 fn History.add(edit self, check_id: Str, page: Str) {
   @failed.get_or_insert(page, Set()).add(check_id)
 }

@@ -101,6 +101,15 @@ fn Underway.pages_of_finding(self, component: Str, more: Str = "") -> Reply {
   @get("findings/pages?component={component}&version=1&variant=default&check_id={@check_id}{more}")
 }
 
+fn Underway.barrier_route(self, word: Str) -> Text {
+  subject = variant(word)
+  "barriers/pages?component={subject.component}&variant={subject.name}&check_id={@check_id}"
+}
+
+fn Underway.pages_of_barrier(self, word: Str, more: Str = "") -> Reply {
+  @get(@barrier_route(word) + more)
+}
+
 test "an audit is started once for each idempotency key, even across a crash" with scenarios {
   with_server(() => {
     ann = sign_up("ann").with_header("idempotency-key", "k")
@@ -673,6 +682,48 @@ test "the client receives findings in order, each with its pages and notes" with
   })
 }
 
+test "the barriers' routes treat a window, and a missing inventory, as the findings do"
+    with scenarios {
+  with_server(() => {
+    shop = underway(["/é nav map", "/b nav form", "/B nav"])
+    for (page, word) in [
+      ("/é", "nav"),
+      ("/é", "map"),
+      ("/b", "nav"),
+      ("/b", "form"),
+      ("/B", "nav"),
+    ] {
+      expect shop.record(page, word, :failed).status() == 200
+    }
+
+    for i, (component, page) in [("nav", "/B"), ("form", "/b"), ("map", "/é")] {
+      barriers = shop.get("barriers?status=&offset={i}&limit=1")
+      expect barriers.int_at("total") == 3 and barriers.int_at("barriers.size") == 1
+      expect barriers.text_at("barriers.0.component") == component
+
+      pages = shop.pages_of_barrier("nav", "&offset={i}&limit=1")
+      expect pages.int_at("total") == 3 and pages.int_at("pages.size") == 1
+      expect pages.text_at("pages.0.page") == page
+    }
+
+    expect shop.get("barriers?offset=9").json_at("barriers") == "[]"
+    expect shop.pages_of_barrier("nav", "&offset=9").body == `{"total":3,"pages":[]}`
+
+    empty = Underway { ..shop, audit: new_audit(shop.lead, "Bank") }
+    for (asked, query) in [
+      (shop, "limit=0"),
+      (shop, "limit=201"),
+      (shop, "offset=-1"),
+      (empty, "limit=1"),
+    ] {
+      refusal = asked.get("findings?{query}")
+      for reply in [asked.get("barriers?{query}"), asked.pages_of_barrier("nav", "&{query}")] {
+        expect reply.status() == refusal.status() and reply.body == refusal.body
+      }
+    }
+  })
+}
+
 // This runs many times, with a crash, a power loss, a full disk or a failed sync at each write.
 test "whatever fails, a result is saved along with its visit and its conflict, or not at all"
     with scenarios {
@@ -752,6 +803,7 @@ test "a client can't tell who recorded a result, or what was noted about a pass"
     )
     worlds.also_get([
       "{shop.audit}/findings/pages?component=nav&version=1&variant=default&check_id={shop.check_id}",
+      "{shop.audit}/{shop.barrier_route("nav")}",
     ])
   })
 }
@@ -772,6 +824,7 @@ test "a client can't tell that a failure was withdrawn" with scenarios {
     )
     worlds.also_get([
       "{shop.audit}/findings/pages?component=nav&version=1&variant=default&check_id={shop.check_id}",
+      "{shop.audit}/{shop.barrier_route("nav")}",
     ])
   })
 }
@@ -789,6 +842,7 @@ test "each role may use just the routes that README.md gives it" with scenarios 
       (own.get("findings"), everyone),
       (own.pages_of_finding("nav"), everyone),
       (own.get("barriers"), everyone),
+      (own.pages_of_barrier("nav"), everyone),
       (own.get("people"), workers),
       (own.get("inventory"), workers),
       (own.get("checks"), workers),
@@ -860,6 +914,7 @@ fn set_up_customer(name: Str) -> Customer {
   expect shop.record("/{name}/cart", "nav", :passed, "{name} kept the focus").status() == 200
   expect shop.pages_of_finding("nav").status() == 200
   expect shop.pages_of_finding("nav", "&from=/{name}").status() == 200
+  expect shop.pages_of_barrier("nav").status() == 200
   expect shop.visit("/{name}").status() == 204
   expect shop.get("page?page=/{name}").status() == 200
 

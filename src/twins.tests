@@ -3,7 +3,9 @@ import json
 import random { Rng }
 import server/scenarios { Reply, TestClient, kill, start }
 import ./inventory { Component, Feature, Inventory, Journey, Page, PagePath, Variant, VariantEntry }
-import ./model { Entry, Fault, Model, Place, Question, Tag, Tester, Thing, statuses }
+import ./model {
+  Barrier, Entry, Fault, Model, Place, Question, Tag, Tester, Thing, first_versions, statuses,
+}
 
 // A `pick` counts round a list of what there is to choose from.
 pub type Move =
@@ -268,7 +270,10 @@ fn Twins.compare(self) {
   @compare_findings()
   @compare_barriers()
   for thing in Thing.all {
-    for check_id in @check_ids { @compare_finding_pages(thing, check_id) }
+    for check_id in @check_ids {
+      @compare_finding_pages(thing, check_id)
+      if first_versions.has(thing) { @compare_barrier_pages(Barrier { thing, check_id }) }
+    }
   }
 }
 
@@ -475,5 +480,29 @@ fn Twins.compare_barriers(self) {
     @compare_check(sent, "{at}check.", barrier.check_id)
     expect sent.text_at("{at}status") == @model.barrier_status(barrier)
     expect sent.int_at("{at}pages_affected") == @model.pages_affected(barrier)
+  }
+}
+
+fn Twins.compare_barrier_pages(self, barrier: Barrier) {
+  Barrier { thing, check_id } = barrier
+  sent =
+    @get("barriers/pages?component={thing.component}&variant={thing.variant}&check_id={check_id}")
+  places = @model.barrier_pages(barrier)
+  if places.is_empty() {
+    expect sent.status() == 404
+    return
+  }
+
+  expect sent.int_at("total") == places.size and sent.int_at("pages.size") == places.size
+  for i, place in places {
+    latest =
+      @model.failures(Question { place, thing, check_id }).last() else panic("it never failed")
+    expect sent.json_at("pages.{i}")
+      == json.object()
+        .put("page", place.path())
+        .put("status", @model.page_status(barrier, place))
+        .put("version", latest.question.thing.version)
+        .put("note", note_of(latest))
+        .finish()
   }
 }

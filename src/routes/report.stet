@@ -9,7 +9,8 @@ import /src/barriers { Status }
 import /src/coverage { Coverage }
 import /src/evidence { Conflict }
 import /src/findings { Reach }
-import /src/inventory { Name, Page, PagePath, Variant }
+import /src/history { Barrier, BarrierPage }
+import /src/inventory { Family, Name, Page, PagePath, Variant }
 import /src/state { database }
 import ./audits { PageSize }
 import ./setup { CheckView }
@@ -19,6 +20,7 @@ pub fn add_routes(edit router: http.Router<Text>) {
   router.read("GET /audits/:audit/findings", list_findings)
   router.read("GET /audits/:audit/findings/pages", list_pages)
   router.read("GET /audits/:audit/barriers", list_barriers)
+  router.read("GET /audits/:audit/barriers/pages", list_barrier_pages)
 }
 
 data ConflictView { subject: format.Flat<Variant>, conflict: format.Flat<Conflict> }
@@ -193,5 +195,37 @@ fn list_barriers(
     })
 
     BarrierList { total: matching.size, counts: barriers.count(all_barriers), barriers: views }
+  })
+}
+
+data OneBarrier is http.Query { component: Name, variant: Name, check_id: Text }
+data BarrierPageView { page: Text, status: Status, version: Text, note: Text }
+data BarrierPages is Json { total: Int, pages: List<BarrierPageView> }
+
+fn list_barrier_pages(
+  caller: SignedIn<Text>,
+  request: Request,
+  audit: Str,
+  wanted: OneBarrier,
+  window: Window,
+) -> BarrierPages {
+  OneBarrier { component, variant: name, check_id } = wanted
+  barrier = Barrier { family: Family { component, name }, check_id }
+  database.read(request, state => {
+    viewer = access.admit(state, caller, audit, :read_report)
+    progress = viewer.survey(state)
+    paths = error.found(progress.histories.get(barrier.family)).pages(check_id)
+    if paths.is_empty() or not viewer.checks(state).has(check_id) { fail error.not_found() }
+
+    places = window.of(paths).map(page => BarrierPage { barrier, page })
+    latest = viewer.latest_failures(state, Set.of(places))
+    pages = places.map(place => BarrierPageView {
+      page: place.page,
+      status: barriers.page_status(progress, barrier, place.page),
+      version: latest[place].version,
+      note: latest[place].note,
+    })
+
+    BarrierPages { total: paths.size, pages }
   })
 }
