@@ -22,7 +22,7 @@ pub fn History.has(self, check_id: Str, page: Str) -> Bool {
   @failed.get(page) is some(check_ids) and check_ids.has(check_id)
 }
 
-pub fn History.has_page(self, page: Str) -> Bool { @failed.has(page) }
+pub fn History.check_ids_on(self, page: Str) -> read Set<Text>? { @failed.get(page) }
 
 pub fn History.check_ids(self) -> Set<Text> {
   var all_ids = Set<Text>()
@@ -41,12 +41,15 @@ fn History.add(edit self, check_id: Str, page: Str) {
 
 // A site may run thousands of versions of one variant, so they share its history.
 pub fn gather(observations: [Observation]) -> Map<Family, Frozen<History>> {
-  var histories = Map<Family, Frozen<History>>()
+  var histories = Map<Family, History>()
   for seen in observations {
-    if seen.outcome is :passed { continue }
-    edit found = histories.get_or_insert_by(seen.variant.family(), () => empty())
-    found.edit_value(it => it.add(seen.check_id, seen.page))
+    if seen.outcome is :failed {
+      histories.get_or_insert(seen.variant.family(), History {}).add(seen.check_id, seen.page)
+    }
   }
 
-  histories
+  // They're frozen last, since each edit of a frozen value copies it.
+  var finished = Map<Family, Frozen<History>>()
+  for family, failures in histories { finished[family] = Frozen.of(failures) }
+  finished
 }

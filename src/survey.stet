@@ -96,8 +96,9 @@ pub fn Survey.reason_to_visit(self, page: Page) -> Reason? {
 fn Subject.has_retest(self, path: Str) -> Bool {
   claim result == @awaits_retest(path)
 
-  // Most pages have no failure, and `has_page` saves going through the checks for those.
-  @evidence.failures.has_page(path) and @check_ids.any(id => @evidence.needs_retest(id, path))
+  // This runs for every page of the site, and most have far fewer failures than checks.
+  failed_ids = @evidence.failures.check_ids_on(path) else return false
+  failed_ids.any(id => @evidence.needs_retest(id, path) and @check_ids.has(id))
 }
 
 spec fn Subject.awaits_retest(self, path: Str) -> Bool {
