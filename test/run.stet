@@ -2,93 +2,15 @@
 // and once with the most results.
 import exec
 import json { Json }
-import settings
 import tasks
 import web
+import ./support/large {
+  add_check, check_count, check_equal, check_next, new_audit, page_count, put, record, result_count,
+  sign_up, start, variants_per_page,
+}
 
-const page_count = 10_000
-const variants_per_page = 20
-const check_count = 200
-const result_count = 100_000
-const agency_key: Literal = "0123456789abcdef"
-
-data Login is Json { name: Text, password: Text }
-data Joined is Json { token: Text }
-data Made is Json { id: Text }
 data Sighting { notes: List<Text> }
 data FindingPages is Json { observed: List<Sighting>, untested: List<Text>, next: Text? }
-
-// Starts the server, and waits until it says that it's ready.
-fn start() -> exec.Child {
-  program = settings.program("PROGRAM") else panic("PROGRAM isn't set")
-  options = exec.Start {
-    output: :pipe,
-    settings: [exec.EnvVar { name: "AGENCY_KEY", value: "{agency_key}" }],
-    overrides: exec.any_environment(),
-  }
-
-  :started(server) = exec.start(program, options) else panic("the server didn't start")
-  if Exec.stream(server, :output)?.next() is none { panic("the server didn't start") }
-  server
-}
-
-fn variant(number: Int) -> json.Writer {
-  json.object().put("component", "component-{number}").put("version", "1").put("variant", "plain")
-}
-
-// The first pages share out the variants. Each of the others shows what the first does.
-fn largest_inventory(variant_count: Size) -> Text {
-  components = List.filled_by(variant_count, i => {
-    `{"name":"component-N","version":"1","variants":[{"name":"plain"}]}`.replace("N", "{i}")
-  })
-
-  pages = List.filled_by(page_count, i => {
-    first = if i * variants_per_page < variant_count { i * variants_per_page } else { 0 }
-    shows = List.filled_by(variants_per_page, j => variant(first + j).finish())
-    "\{\"path\":\"/{i}\",\"shows\":[{shows.join(",")}]\}"
-  })
-
-  "\{\"components\":[{components.join(",")}],\"pages\":[{pages.join(",")}]\}"
-}
-
-fn sign_up(name: Str) -> web.Client {
-  url = settings.url("URL") else panic("URL isn't set")
-  var api = web.Client { site: web.site(url), timeout: 60s }
-  login = Login { name, password: "a long password" }
-  token = api.post_json<Joined>("/join", json.encode(login)).token
-  api.auth = web.bearer_from_secret(copy token, url)
-  api
-}
-
-fn put(body: Str) -> web.Request {
-  web.Request { method: "PUT", body: :bytes("application/json", body) }
-}
-
-// Returns the new audit's id.
-fn new_audit(api: web.Client, variant_count: Size) -> Text {
-  staff = web.Client { ..api, headers: [("agency-key", agency_key)] }
-  id = staff.post_json<Made>("/audits", `{"name":"Shop"}`).id
-  _ = api.request("/audits/{id}/inventory", put(largest_inventory(variant_count)))
-  id
-}
-
-// Returns the new check's id.
-fn add_check(api: web.Client, id: Str) -> Text {
-  wording = json.object()
-    .put("title", "Focus")
-    .put("method", "keyboard")
-    .put("instructions", "a".repeat(4_000))
-  api.post_json<Made>("/audits/{id}/checks", wording.finish()).id
-}
-
-fn record(api: web.Client, id: Str, page: Int, number: Int, check_id: Str, outcome: Str) {
-  body = variant(number)
-    .put("page", "/{page}")
-    .put("check_id", check_id)
-    .put("outcome", outcome)
-    .put("note", `"`.repeat(2_000))
-  _ = api.post("/audits/{id}/results", :json(body.finish()))
-}
 
 // The same 20 variants are on nearly every page, and fail every check, which is the most work for
 // a report. Returns the new audit's id.
@@ -114,10 +36,6 @@ fn fill_with_results(api: web.Client, id: Str, check_id: Str) {
   _ = tasks.map_index(result_count - variants_per_page - 1, max_tasks: 100, i => {
     record(testers[i % 20], id, 100 + i / 20, 0, check_id, "failed")
   })
-}
-
-fn check_equal(what: Literal, found: Int, wanted: Int) {
-  if found != wanted { panic("{what} is {found}, and not {wanted}") }
 }
 
 fn read_most_checks(api: web.Client, id: Str) {
@@ -159,24 +77,6 @@ fn try_most_results(api: web.Client) {
   if report.at("is_complete").bool() { panic("a full audit is called complete") }
 
   read_every_route(api, id, check_id)
-}
-
-// `wanted` is the name of a step, or the status and code of an error.
-fn check_next(api: web.Client, id: Str, wanted: Literal, page: Int? = none) {
-  path: Url = match page {
-    some(number) => "/audits/{id}/next?page=/{number}"
-    none => "/audits/{id}/next"
-  }
-
-  :response(reply) = api.send(path, web.Request {}) else panic("no reply came")
-  sent = reply.json()
-  found = if reply.ok() {
-    sent.at("step").text()
-  } else {
-    "{reply.status} {sent.at("error").text()}"
-  }
-
-  if found != wanted { panic("/next gives {found}, and not {wanted}") }
 }
 
 // Each has to succeed, and to fit in the 16 MiB that a web.Client accepts.
