@@ -28,19 +28,24 @@ pub fn start() -> exec.Child {
   server
 }
 
-fn variant(number: Int) -> json.Writer {
-  json.object().put("component", "component-{number}").put("version", "1").put("variant", "plain")
+fn variant(number: Int, version: Str) -> json.Writer {
+  json.object()
+    .put("component", "component-{number}")
+    .put("version", version)
+    .put("variant", "plain")
 }
 
 // The first pages share out the variants. Each of the others shows what the first does.
-pub fn largest_inventory(variant_count: Size) -> Text {
+pub fn largest_inventory(variant_count: Size, version: Str = "1") -> Text {
   components = List.filled_by(variant_count, i => {
-    `{"name":"component-N","version":"1","variants":[{"name":"plain"}]}`.replace("N", "{i}")
+    `{"name":"component-N","version":"V","variants":[{"name":"plain"}]}`
+      .replace("N", "{i}")
+      .replace("V", version)
   })
 
   pages = List.filled_by(page_count, i => {
     first = if i * variants_per_page < variant_count { i * variants_per_page } else { 0 }
-    shows = List.filled_by(variants_per_page, j => variant(first + j).finish())
+    shows = List.filled_by(variants_per_page, j => variant(first + j, version).finish())
     "\{\"path\":\"/{i}\",\"shows\":[{shows.join(",")}]\}"
   })
 
@@ -78,7 +83,7 @@ pub fn add_check(api: web.Client, id: Str) -> Text {
 }
 
 pub fn record(api: web.Client, id: Str, page: Int, number: Int, check_id: Str, outcome: Str) {
-  body = variant(number)
+  body = variant(number, "1")
     .put("page", "/{page}")
     .put("check_id", check_id)
     .put("outcome", outcome)
