@@ -5,8 +5,9 @@ import json
 import tasks
 import web
 import ./support/large {
-  add_check, check_count, check_equal, check_next, largest_inventory, new_audit, page_count, put,
-  record, result_count, sign_up, start, variants_per_page,
+  add_check, check_count, check_equal, check_next, component, inventory, largest_inventory,
+  new_audit, page_count, page_showing, put, record, result_count, sign_up, start, variant,
+  variants_per_page,
 }
 
 const variant_count = 2_000
@@ -56,6 +57,21 @@ fn read_after_release(api: web.Client, id: Str, first_check: Str) {
   check_next(api, id, "409 audit_full")
 }
 
+// One page shows 100 versions of a variant that failed every check there, so its reply has 20,000
+// of the longest notes.
+fn read_most_retests(api: web.Client) {
+  id = new_audit(api, variants_per_page)
+  for _ in 0..check_count { record(api, id, 0, 0, add_check(api, id), "failed") }
+
+  components = List.filled_by(100, i => component(0, "2.{i}"))
+  shows = List.filled_by(100, i => variant(0, "2.{i}").finish())
+  _ = api.request("/audits/{id}/inventory", put(inventory(components, [page_showing(0, shows)])))
+
+  sent = api.request("/audits/{id}/page?page=/0", web.Request { max_body: 100 << 20 }).json()
+  last_line = sent.at("shows").item(99).at("checks").item(check_count - 1)
+  check_equal("the last note's size", last_line.at("retest").at("note").text().size, 2_000)
+}
+
 fn main() {
   server = start()
   api = sign_up("ann")
@@ -65,6 +81,7 @@ fn main() {
 
   _ = api.request("/audits/{id}/inventory", put(largest_inventory(variant_count, version: "2")))
   read_after_release(api, id, check_ids[0])
+  read_most_retests(api)
 
   if exec.stop(server, :term, 10s) is not :exited(0) { panic("the server didn't stop cleanly") }
 }

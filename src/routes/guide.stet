@@ -2,7 +2,7 @@
 import error
 import format
 import json { Json }
-import server/http { Request, SignedIn }
+import server/http { Request, Response, SignedIn }
 import server/verbs { Verbs }
 import /src/access { Failure }
 import /src/checks { Check }
@@ -159,7 +159,7 @@ data PageView is Json { page: Text, is_visited: Bool, shows: List<VariantLines> 
 data OnePage is http.Query { page: PagePath }
 
 // Shows the reused results too, so that a tester can notice where this page behaves differently.
-fn show_page(caller: SignedIn<Text>, request: Request, audit: Str, wanted: OnePage) -> PageView {
+fn show_page(caller: SignedIn<Text>, request: Request, audit: Str, wanted: OnePage) -> Response {
   database.read(request, state => {
     viewer = access.admit(state, caller, audit, :read_work)
     progress = viewer.survey(state)
@@ -177,7 +177,9 @@ fn show_page(caller: SignedIn<Text>, request: Request, audit: Str, wanted: OnePa
       }
     })
 
-    PageView { page: page.path, is_visited: progress.visited.has(page.path), shows }
+    // With its retests' notes, this may take longer to encode than a request gets outside a read.
+    view = PageView { page: page.path, is_visited: progress.visited.has(page.path), shows }
+    http.json_of(200, view)
   })
 }
 

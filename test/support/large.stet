@@ -28,28 +28,35 @@ pub fn start() -> exec.Child {
   server
 }
 
-fn variant(number: Int, version: Str) -> json.Writer {
+pub fn variant(number: Int, version: Str) -> json.Writer {
   json.object()
     .put("component", "component-{number}")
     .put("version", version)
     .put("variant", "plain")
 }
 
+pub fn component(number: Int, version: Str) -> Text {
+  `{"name":"component-N","version":"V","variants":[{"name":"plain"}]}`
+    .replace("N", "{number}")
+    .replace("V", version)
+}
+
+pub fn page_showing(number: Int, shows: [Text]) -> Text {
+  "\{\"path\":\"/{number}\",\"shows\":[{shows.join(",")}]\}"
+}
+
+pub fn inventory(components: [Text], pages: [Text]) -> Text {
+  "\{\"components\":[{components.join(",")}],\"pages\":[{pages.join(",")}]\}"
+}
+
 // The first pages share out the variants. Each of the others shows what the first does.
 pub fn largest_inventory(variant_count: Size, version: Str = "1") -> Text {
-  components = List.filled_by(variant_count, i => {
-    `{"name":"component-N","version":"V","variants":[{"name":"plain"}]}`
-      .replace("N", "{i}")
-      .replace("V", version)
-  })
-
   pages = List.filled_by(page_count, i => {
     first = if i * variants_per_page < variant_count { i * variants_per_page } else { 0 }
-    shows = List.filled_by(variants_per_page, j => variant(first + j, version).finish())
-    "\{\"path\":\"/{i}\",\"shows\":[{shows.join(",")}]\}"
+    page_showing(i, List.filled_by(variants_per_page, j => variant(first + j, version).finish()))
   })
 
-  "\{\"components\":[{components.join(",")}],\"pages\":[{pages.join(",")}]\}"
+  inventory(List.filled_by(variant_count, i => component(i, version)), pages)
 }
 
 pub fn sign_up(name: Str) -> web.Client {
