@@ -172,6 +172,17 @@ pub fn Viewer.survey(self, state: State) -> Survey {
     }
   }
 
+  // A barrier's pages are just those with a saved failure, at any version.
+  claim if succeeds {
+    every place: BarrierPage {
+      place.is_in(result.histories) == any key, stored in state.results.contents() {
+        key.0 == @audit()
+          and place.matches(key.1, key.2, key.3)
+          and inside(stored)?.outcome is some(:failed)
+      }
+    }
+  }
+
   site = @site(state)
   records = Records {
     observations: @observations(state),

@@ -1,8 +1,12 @@
 // What has become of each check that ever failed, as the site's versions change.
+part proofs/barriers
+
 import json { Json }
 import ./checks { Check }
-import ./findings
-import ./history { Barrier }
+import ./evidence { Evidence }
+import ./findings { affects, Finding }
+import ./history { Barrier, BarrierPage }
+import ./inventory { Family, Page, Variant }
 import ./survey { Subject, Survey }
 
 // Barriers are listed in this order.
@@ -17,15 +21,42 @@ data Tally {
 }
 
 fn Tally.add(edit self, subject: Subject, check_id: Str, paths: [Text]) {
+  spec found = subject.evidence
+  spec is_asked = subject.check_ids.has(check_id)
+  claim every path: Text {
+    @affected.has(path)
+      == ((old @affected).has(path)
+        or (is_asked and paths.has(path) and affects(found, check_id, path)))
+  }
+
+  claim @is_open
+    == (old @is_open or (is_asked and any path in paths { found.is_open(check_id, path) }))
+  claim @has_fix
+    == (old @has_fix or (is_asked and any path in paths { is_fix(found, check_id, path) }))
+
   if not subject.check_ids.has(check_id) { return }
 
-  for path in paths {
+  for done, path in paths {
+    invariant every it: Text {
+      @affected.has(it)
+        == ((old @affected).has(it) or (paths[..done].has(it) and affects(found, check_id, it)))
+    }
+
+    invariant @is_open == (old @is_open or any it in paths[..done] { found.is_open(check_id, it) })
+    invariant @has_fix == (old @has_fix or any it in paths[..done] { is_fix(found, check_id, it) })
+
     match findings.standing(subject.evidence.answer(check_id, path)) {
       :observed | :inferred => @affected.add(path)
       :untested => @is_open = true
       :clear => if subject.evidence.failures.has(check_id, path) { @has_fix = true }
     }
   }
+}
+
+spec fn is_fix(found: Evidence, check_id: Str, path: Str) -> Bool {
+  found.failures.has(check_id, path)
+    and not found.is_open(check_id, path)
+    and not affects(found, check_id, path)
 }
 
 fn Tally.status(self) -> Status {
@@ -38,46 +69,110 @@ pub data Summary { barrier: Barrier, status: Status, pages_affected: Size }
 
 // They're in order of status, of most pages affected, of component and variant, and of the checks.
 pub fn ranked(progress: Survey, checks: Map<Text, Check>) -> List<Summary> {
+  claim every summary in result { summary.is_true_of(progress) }
+  claim every summary in result { is_barrier(summary.barrier, progress, checks) }
+  claim every barrier: Barrier {
+    if is_barrier(barrier, progress, checks) { lists(result, barrier) }
+  }
+
+  claim result.all_distinct(summary => summary.barrier)
+  claim every i in 1..result.size { not result[i].outranks(result[i - 1]) }
+
   paths = findings.pages_by_variant(progress.site.inventory.pages)
   versions = paths.keys().group_by(variant => variant.family())
 
   var summaries = List<Summary>()
-  for family, failures in progress.histories {
-    failed_ids = failures.check_ids()
-    for check_id, _ in checks {
-      if not failed_ids.has(check_id) { continue }
-
-      var tally = Tally {}
-      for variant in versions.get(family) else [] {
-        tally.add(progress.subjects[variant], check_id, paths[variant])
-      }
-
-      barrier = Barrier { family, check_id }
-      summaries.push(Summary {
-        barrier,
-        status: tally.status(),
-        pages_affected: tally.affected.size,
-      })
-    }
+  for barrier in all_barriers(progress, checks) {
+    summaries.push(summarize(progress, barrier, versions.get(barrier.family) else [], paths))
   }
 
   summaries.sort_by(it => {
-    (
-      Int(it.status),
-      -it.pages_affected,
-      it.barrier.family.component[..],
-      it.barrier.family.name[..],
-    )
+    family = it.barrier.family
+    (Int(it.status), -it.pages_affected, family.component[..], family.name[..])
   })
 
   summaries
 }
 
+// Each family's are in the checks' order.
+fn all_barriers(progress: Survey, checks: Map<Text, Check>) -> List<Barrier> {
+  claim every barrier: Barrier { result.has(barrier) == is_barrier(barrier, progress, checks) }
+  claim result.all_distinct(barrier => barrier)
+
+  var found = List<Barrier>()
+  for family, failures in progress.histories {
+    invariant found.all_distinct(barrier => barrier)
+    invariant every barrier: Barrier {
+      found.has(barrier)
+        == (not _rest.has(barrier.family) and is_barrier(barrier, progress, checks))
+    }
+
+    found.append(barriers_of(family, failures.check_ids(), checks))
+  }
+
+  found
+}
+
+fn barriers_of(family: Family, failed_ids: Set<Text>, checks: Map<Text, Check>) -> List<Barrier> {
+  claim every barrier: Barrier {
+    result.has(barrier)
+      == (barrier.family == family
+        and failed_ids.has(barrier.check_id)
+        and checks.has(barrier.check_id))
+  }
+
+  claim result.all_distinct(barrier => barrier)
+
+  checks.filter_map((check_id, _) => if failed_ids.has(check_id) {
+    Barrier { family, check_id }
+  } else {
+    none
+  })
+}
+
+// `versions` are those of the barrier's variant that are on the site, and `paths` has their pages.
+fn summarize(
+  progress: Survey,
+  barrier: Barrier,
+  versions: [Variant],
+  paths: Map<Variant, List<Text>>,
+) -> Summary {
+  proved require locates(barrier.family, versions, paths, progress.site.inventory.pages)
+  claim result.barrier == barrier and result.is_true_of(progress)
+
+  var tally = Tally {}
+  for done, variant in versions {
+    invariant tally.sums_up(progress, barrier, versions[..done], paths)
+
+    tally.add(progress.subjects[variant], barrier.check_id, paths[variant])
+  }
+
+  proof a_full_tally_is_true(tally, progress, barrier, versions, paths)
+  Summary { barrier, status: tally.status(), pages_affected: tally.affected.size }
+}
+
 // Returns the status of one of the barrier's pages.
 pub fn page_status(progress: Survey, barrier: Barrier, path: Text) -> Status {
+  claim progress.site.inventory.has_page(path) or result is :gone
+  claim if BarrierPage { barrier, page: path }.is_in(progress.histories) {
+    every page in progress.site.inventory.pages {
+      page.path != path or result == true_page_status(progress, barrier, page)
+    }
+  }
+
   page = progress.site.inventory.page(path) else return :gone
   var tally = Tally {}
-  for variant in page.shows {
+  for done, variant in page.shows {
+    invariant every other: Text {
+      tally.affected.has(other)
+        == (other == path
+          and any it in page.shows[..done] { is_failing(progress, barrier, it, path) })
+    }
+
+    invariant tally.is_open == any it in page.shows[..done] { is_open(progress, barrier, it, path) }
+    invariant tally.has_fix
+      == any it in page.shows[..done] { is_fixed(progress, barrier, it, path) }
+
     if variant.family() == barrier.family {
       tally.add(progress.subjects[variant], barrier.check_id, [path])
     }
@@ -89,10 +184,144 @@ pub fn page_status(progress: Survey, barrier: Barrier, path: Text) -> Status {
 pub data Counts is Json { failing: Int, to_retest: Int, fixed: Int, gone: Int }
 
 pub fn count(summaries: [Summary]) -> Counts {
+  claim result.failing + result.to_retest + result.fixed + result.gone == summaries.size
+
   Counts {
     failing: summaries.count(it => it.status is :failing),
     to_retest: summaries.count(it => it.status is :to_retest),
     fixed: summaries.count(it => it.status is :fixed),
     gone: summaries.count(it => it.status is :gone),
+  }
+}
+
+pub spec fn is_barrier(barrier: Barrier, progress: Survey, checks: Map<Text, Check>) -> Bool {
+  checks.has(barrier.check_id)
+    and progress.histories.get(barrier.family) is some(failures)
+    and any page: Text { failures.has(barrier.check_id, page) }
+}
+
+pub spec fn lists(summaries: [Summary], barrier: Barrier) -> Bool {
+  any summary in summaries { summary.barrier == barrier }
+}
+
+pub spec fn Summary.outranks(self, other: Summary) -> Bool {
+  Int(@status) < Int(other.status)
+    or (@status == other.status and @pages_affected > other.pages_affected)
+}
+
+pub spec fn Summary.is_true_of(self, progress: Survey) -> Bool {
+  @status == true_status(progress, @barrier)
+    and @pages_affected == progress.site.inventory.pages.count(
+      page => true_page_status(progress, @barrier, page) is :failing
+    )
+}
+
+pub spec fn true_status(progress: Survey, barrier: Barrier) -> Status {
+  pages = progress.site.inventory.pages
+  if pages.any(page => true_page_status(progress, barrier, page) is :failing) { return :failing }
+  if pages.any(page => true_page_status(progress, barrier, page) is :to_retest) {
+    return :to_retest
+  }
+
+  has_fixed_page = any page in pages {
+    BarrierPage { barrier, page: page.path }.is_in(progress.histories)
+      and true_page_status(progress, barrier, page) is :fixed
+  }
+
+  if has_fixed_page { :fixed } else { :gone }
+}
+
+pub spec fn true_page_status(progress: Survey, barrier: Barrier, page: Page) -> Status {
+  if page.shows.any(it => is_failing(progress, barrier, it, page.path)) { return :failing }
+  if page.shows.any(it => is_open(progress, barrier, it, page.path)) { return :to_retest }
+  if page.shows.any(it => applies(progress, barrier, it)) { :fixed } else { :gone }
+}
+
+// The variant is a version of the barrier's that is on the site, and the check applies to it.
+pub spec fn applies(progress: Survey, barrier: Barrier, variant: Variant) -> Bool {
+  variant.component == barrier.family.component
+    and variant.name == barrier.family.name
+    and progress.subjects.get(variant) is some(subject)
+    and subject.check_ids.has(barrier.check_id)
+}
+
+pub spec fn is_failing(progress: Survey, barrier: Barrier, variant: Variant, path: Str) -> Bool {
+  applies(progress, barrier, variant)
+    and progress.subjects.get(variant) is some(subject)
+    and affects(subject.evidence, barrier.check_id, path)
+}
+
+pub spec fn is_open(progress: Survey, barrier: Barrier, variant: Variant, path: Str) -> Bool {
+  applies(progress, barrier, variant)
+    and progress.subjects.get(variant) is some(subject)
+    and subject.evidence.is_open(barrier.check_id, path)
+}
+
+spec fn is_fixed(progress: Survey, barrier: Barrier, variant: Variant, path: Str) -> Bool {
+  applies(progress, barrier, variant)
+    and progress.subjects.get(variant) is some(subject)
+    and is_fix(subject.evidence, barrier.check_id, path)
+}
+
+// The client is never told that a barrier is fixed on the word of another page or another version.
+pub proof fn a_fix_was_seen_wherever_it_failed(progress: Survey, summary: Summary) {
+  require summary.is_true_of(progress) and summary.status is :fixed
+
+  spec barrier = summary.barrier
+  claim every page in progress.site.inventory.pages {
+    every variant in page.shows {
+      if BarrierPage { barrier, page: page.path }.is_in(progress.histories)
+          and applies(progress, barrier, variant) {
+        progress.subjects[variant].evidence.has_seen(barrier.check_id, page.path, :passed)
+      }
+    }
+  }
+}
+
+pub proof fn a_retest_keeps_the_audit_open(progress: Survey, summary: Summary) {
+  require summary.is_true_of(progress) and summary.status is :to_retest
+  claim not progress.is_complete()
+
+  if progress.has_finished_sample() { survey.the_sample_is_enough(progress) }
+}
+
+// It requires of the findings only what `findings.ranked` claims.
+pub proof fn it_fails_just_while_the_findings_have_it(
+  progress: Survey,
+  summary: Summary,
+  all_findings: [Finding],
+) {
+  spec barrier = summary.barrier
+  spec pages = progress.site.inventory.pages
+
+  require summary.is_true_of(progress)
+  require every finding in all_findings { finding.is_true_of(progress) }
+  require every page in pages {
+    every variant in page.shows {
+      progress.subjects.get(variant) is some(subject)
+        and findings.reports(all_findings, subject, page.path)
+    }
+  }
+
+  claim (summary.status is :failing) == any finding in all_findings {
+    finding.variant.family() == barrier.family and finding.check_id == barrier.check_id
+  }
+
+  prove every page in pages {
+    every variant in page.shows {
+      if is_failing(progress, barrier, variant, page.path) {
+        any finding in all_findings {
+          finding.variant == variant and finding.check_id == barrier.check_id
+        }
+      }
+    }
+  }
+
+  prove every finding in all_findings {
+    if finding.variant.family() == barrier.family and finding.check_id == barrier.check_id {
+      any page in pages { true_page_status(progress, barrier, page) is :failing }
+    }
+  } by {
+    a_finding_has_a_page(progress, finding)
   }
 }

@@ -88,6 +88,8 @@ pub fn Evidence.answer(self, check_id: Str, page: Str) -> Answer {
     @has_seen(check_id, source, outcome) and @conflict is none and all_agree(@observations)
   }
 
+  claim if result is :reused(:passed, _) { not @failures.has(check_id, page) }
+
   by_page = @outcomes.get(check_id) else return :open
   if by_page.get(page) is some(outcome) { return :own(outcome) }
   if @conflict is not none { return :open }
@@ -154,6 +156,8 @@ pub fn gather(
   claim every variant, found in result {
     found.variant == variant and found.is_drawn_from(observations, conflicts)
   }
+
+  claim every variant, found in result { found.failures.is_of(variant.family(), histories) }
 
   var gathered = Map<Variant, Evidence>()
   for variant in variants {

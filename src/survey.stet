@@ -29,12 +29,19 @@ pub type Survey {
   claim every variant, _ in @subjects { declares(@site.inventory.components, variant) }
   claim every variant, subject in @subjects { subject.evidence.variant == variant }
   claim every _, subject in @subjects { subject.check_ids.all_distinct(id => id) }
+  claim every variant, subject in @subjects {
+    subject.evidence.failures.is_of(variant.family(), @histories)
+  }
 
 pub fn Survey.new(site: Frozen<Site>, checks: Map<Text, Check>, records: Records) -> Survey {
   claim identical(result.site, site) and identical(result.visited, records.visited)
   claim every variant, subject in result.subjects {
     subject.evidence.is_drawn_from(records.observations, records.conflicts)
       and subject.check_ids == applicable(checks, site.inventory.features()[variant])
+  }
+
+  claim every place: BarrierPage {
+    place.is_in(result.histories) == place.failed_in(records.observations)
   }
 
   // A variant is asked just the checks that match the features which its developers gave it.
