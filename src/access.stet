@@ -102,10 +102,22 @@ pub fn Viewer.latest_failures(
   state: State,
   wanted: Set<BarrierPage>,
 ) -> Map<BarrierPage, Failure> {
+  // Clients are sent these, so none may be a pass's note or a withdrawn failure's.
+  claim every place, failure in result { failure.is_saved(state, @audit(), place) }
+  claim every key, stored in state.results.contents() {
+    key.0 != @audit() or accounts_for(result, wanted, key, stored)
+  }
+
   var latest = Map<BarrierPage, Failure>()
   if wanted.is_empty() { return latest }
 
   for row in state.results.all().under(@audit()) {
+    invariant every key, _ in _rest.rows_left() { key.0 == @audit() }
+    invariant every it, failure in latest { failure.is_saved(state, @audit(), it) }
+    invariant every key, stored in state.results.contents() {
+      key.0 != @audit() or _rest.rows_left().has(key) or accounts_for(latest, wanted, key, stored)
+    }
+
     (_, variant, check_id, page, _) = row.key()
     place = BarrierPage(variant, check_id, page)
     saved = @open(row.value())
@@ -115,6 +127,32 @@ pub fn Viewer.latest_failures(
   }
 
   latest
+}
+
+spec fn Failure.is_saved(self, state: State, audit: Str, place: BarrierPage) -> Bool {
+  any key, stored in state.results.contents() {
+    key.0 == audit
+      and place.matches(key.1, key.2, key.3)
+      and key.1.version == @version
+      and inside(stored) is some(saved)
+      and saved.outcome is :failed
+      and saved.note == @note
+      and saved.at == @at
+  }
+}
+
+// If this row is a failure in a wanted place, `latest` has one there that's no older.
+spec fn accounts_for(
+  latest: Map<BarrierPage, Failure>,
+  wanted: Set<BarrierPage>,
+  key: (Text, Variant, Text, Text, Text),
+  stored: Private<Recorded>,
+) -> Bool {
+  place = BarrierPage(key.1, key.2, key.3)
+  saved = inside(stored) else return true
+  saved.outcome is :passed
+    or not wanted.has(place)
+    or (latest.get(place) is some(failure) and failure.at >= saved.at)
 }
 
 pub fn Viewer.survey(self, state: State) -> Survey {
