@@ -42,7 +42,6 @@ fn Tally.add(edit self, subject: Subject, check_id: Str, paths: [Text]) {
         == ((old @affected).has(it) or (paths[..done].has(it) and affects(found, check_id, it)))
     }
 
-    invariant @is_open == (old @is_open or any it in paths[..done] { found.is_open(check_id, it) })
     invariant @has_fix == (old @has_fix or any it in paths[..done] { is_fix(found, check_id, it) })
 
     match findings.standing(subject.evidence.answer(check_id, path)) {
@@ -101,7 +100,6 @@ fn all_barriers(progress: Survey, checks: Map<Text, Check>) -> List<Barrier> {
 
   var found = List<Barrier>()
   for family, failures in progress.histories {
-    invariant found.all_distinct(barrier => barrier)
     invariant every barrier: Barrier {
       found.has(barrier)
         == (not _rest.has(barrier.family) and is_barrier(barrier, progress, checks))
@@ -305,16 +303,6 @@ pub proof fn it_fails_just_while_the_findings_have_it(
 
   claim (summary.status is :failing) == any finding in all_findings {
     finding.variant.family() == barrier.family and finding.check_id == barrier.check_id
-  }
-
-  prove every page in pages {
-    every variant in page.shows {
-      if is_failing(progress, barrier, variant, page.path) {
-        any finding in all_findings {
-          finding.variant == variant and finding.check_id == barrier.check_id
-        }
-      }
-    }
   }
 
   prove every finding in all_findings {

@@ -159,8 +159,4 @@ proof fn a_finding_has_a_page(progress: Survey, finding: Finding) {
   claim any page in progress.site.inventory.pages {
     page.shows.has(finding.variant) and affects(found, finding.check_id, page.path)
   }
-
-  prove any path in findings.paths_showing(progress.site.inventory.pages, finding.variant) {
-    affects(found, finding.check_id, path)
-  }
 }
