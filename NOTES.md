@@ -1,5 +1,12 @@
 # Notes
 
+## Open question
+
+Should `skip` ever keep a page out of the sample when rules 1 to 3 need it there? The ticket says that
+marked pages are passed over, but doesn't mention a marked page that's on a journey, that shows a
+variant which only marked pages show, or that has a conflict or a retest. For now the rules win: the
+inventory is accepted, testers are sent to that page, and the audit isn't complete until they've been.
+
 ## Rules that must always hold
 
 1. Every variant is on a page of the sample, and so is every page of an important journey. An audit
@@ -29,6 +36,11 @@
 12. Every barrier is listed once, with one status, and the counts add up. Withdrawn failures and
     retired checks make no barrier.
 13. A client never sees a tester's name, a pass's note or a withdrawn failure.
+14. A page marked `skip` is planned only if it's on a journey, or shows a variant that's on no unmarked
+    page and on no page of a journey.
+15. An inventory with no marked page gets the same sample as it did before pages could be marked.
+16. A marked page counts in the report, the findings and the barriers like any other page. Adding or
+    removing a mark undoes no result and no visit.
 
 ## Other rules that a user would notice
 
@@ -39,6 +51,9 @@
   one page's variant twice. Names, versions and paths are compared exactly as they're spelled.
 - Each inventory gets a new sample, so the planned pages may change. Results and conflicts carry
   over, and apply again if an old version comes back. A result may be reused after its page is gone.
+- A marked page that has to be planned stands in for all that it shows, so no other page is planned
+  for those variants. It comes after the unmarked planned pages, unless it's on a journey.
+- `"skip": null` gets 400, as a string or a number does.
 - The guide asks for each check once, on the first page that needs it, and again for each retest. It
   doesn't look for conflicts, so a lone tester who only follows it finds one only by a retest.
 - A visit names only its page, and counts for what the page shows when the visit is recorded, even if
