@@ -1,3 +1,4 @@
+import random { Rng }
 import ./fixtures { inventory_of }
 
 fn sample_of(lines: [Str], journey: [Str] = []) -> List<Text> {
@@ -38,5 +39,51 @@ test "a sample covers the site, and has no page to spare" (first: Drawn, rest: L
   for i in chosen {
     is_needed = drawn[i].shows.any(word => chosen.all(j => j == i or not drawn[j].shows.has(word)))
     expect is_needed or drawn[i].is_on_journey
+  }
+}
+
+// Takes the first page that adds the most, until none adds any. Then drops each one that the rest
+// make needless.
+fn plain_picks(pages: [Page], covered: [Variant]) -> List<Page> {
+  var picked = List<Page>()
+  loop {
+    seen = covered + shown_on(picked)
+    most = pages.map(page => gain(page, seen)).max() else break
+    if most == 0 { break }
+    picked.push(pages.filter(page => gain(page, seen) == most)[0])
+  }
+
+  for page in copy picked {
+    rest = picked.filter(other => other != page)
+    if gain(page, covered + shown_on(rest)) == 0 { picked = rest }
+  }
+
+  picked
+}
+
+fn gain(page: Page, seen: [Variant]) -> Int { page.shows.count(variant => not seen.has(variant)) }
+fn shown_on(pages: [Page]) -> List<Variant> { pages.flat_map(page => page.shows) }
+
+fn plain_journey(site: Inventory) -> List<Page> {
+  stops = site.journeys.flat_map(journey => journey.pages)
+  stops.flat_map(path => site.pages.filter(page => page.path == path))
+}
+
+// Its pages have so few variants to choose from that ties and spare pages are common.
+fn random_site(edit rng: Rng) -> Inventory {
+  words = "a b c d e f g h i j".words().list()
+  paths = List.filled_by(1 + rng.below(10), i => "/{i}")
+  lines = paths.map(path => "{path} {rng.sample(words, rng.below(5)).join(" ")}")
+  journey = paths.reversed().filter(_ => rng.chance(0.1))
+  inventory_of(lines.map(line => line[..]), journey.map(path => path[..]))
+}
+
+test "a site gets the sample that a plain search gives" {
+  var rng = random.new(1)
+  for _ in 0..2_000 {
+    site = random_site(edit rng)
+    journey = plain_journey(site)
+    planned = journey + plain_picks(site.pages, shown_on(journey))
+    expect Site(site).sample.keys() == planned.map<Text>(page => page.path)
   }
 }
