@@ -13,14 +13,14 @@ pub fn variant(word: Str) -> Variant {
 }
 
 // Each line is a path and the variants that it shows, as in "/cart nav form@2". Each variant has
-// one feature, which is its component's name.
+// one feature, which is its component's name. A line that begins with "skip " is a marked page.
 pub fn inventory_of(lines: [Str], journey: [Str] = []) -> Inventory {
   var pages = List<Page>(), variants = Set<Variant>()
   for line in lines {
-    words = line.words().list()
+    words = line.trim_prefix("skip ").words().list()
     shows = words[1..].map(word => variant(word))
     variants.extend(shows)
-    pages.push(Page { path: words[0], shows })
+    pages.push(Page { path: words[0], shows, skip: line.starts_with("skip ") })
   }
 
   components = variants.map(each_variant => Component {

@@ -34,7 +34,11 @@ pub type VariantEntries = List<VariantEntry> where not it.is_empty(), "needs a v
 pub data Component { name: Name, version: Name, variants: VariantEntries }
 
 pub type Shown = List<Variant> where it.size <= 100, "must have at most 100 variants"
-pub data Page { path: PagePath, shows: Shown }
+
+// `skip` marks a page that's hard to reach, so that the sample is planned around it.
+pub data Page { path: PagePath, shows: Shown, skip: Bool = false }
+pub Page is Json { omits_defaults = true }
+
 pub type Pages = List<Page> where 1 <= it.size <= 10_000, "must have 1 to 10,000 pages"
 
 pub type Stops = List<PagePath> where 1 <= it.size <= 100, "must have 1 to 100 pages"

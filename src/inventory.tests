@@ -68,3 +68,8 @@ test "a page has changed if it's gone or shows something new" {
   later = inventory_of(["/newer nav@2", "/more nav form", "/less nav", "/same form nav", "/added"])
   expect later.pages_changed_since(earlier) == ["/more", "/newer", "/gone"]
 }
+
+test "a page hasn't changed if it only gains or loses a mark" {
+  earlier = inventory_of(["/a nav", "skip /b nav"])
+  expect inventory_of(["skip /a nav", "/b nav"]).pages_changed_since(earlier).is_empty()
+}

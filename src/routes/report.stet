@@ -138,7 +138,7 @@ fn list_pages(
     }
 
     var pages = FindingPages {}, note_count = 0
-    for Page { path, shows } in site_pages[start..] {
+    for Page { path, shows, skip: _ } in site_pages[start..] {
       if not shows.has(variant) { continue }
       if note_count >= notes_per_reply {
         pages.next = path
