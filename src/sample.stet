@@ -55,30 +55,57 @@ fn choose(site: Inventory) -> Set<Text> {
   claim covers(result, site)
 
   var sample = site.journey_pages()
-  for page in propose(site.pages, sample) { sample.add(page.path) }
-  complete(edit sample, site.pages)
+  var covered = variants_on(sample, site.pages)
+  within_reach = covered.union(variants_on_unmarked(site.pages))
+
+  // Every variant needs a page, even if only marked ones show it. Testers have to go to those pages
+  // anyway, so they're chosen first, and stand in for all that they show.
+  unavoidable = propose(site.pages, within_reach, from_marked: true)
+  for page in unavoidable { covered.extend(page.shows) }
+  unmarked = propose(site.pages, covered, from_marked: false)
+
+  // They're tested last, so that a page that's hard to reach doesn't hold up the rest.
+  for page in unmarked + unavoidable { sample.add(page.path) }
+  complete(edit sample, site.pages, within_reach)
   sample
 }
 
 // Adds pages until every variant is on one. `propose` leaves nothing for this to add, but with it
 // the coverage doesn't depend on that search, which is free to change.
-fn complete(edit sample: Set<Text>, pages: [Page]) {
+fn complete(edit sample: Set<Text>, pages: [Page], within_reach: Set<Variant>) {
   claim every path in old sample { sample.has(path) }
   claim every page in pages {
-    every variant in page.shows { is_on_sample(variant, sample, pages) }
+    is_passed_over(page, within_reach)
+      or every variant in page.shows { is_on_sample(variant, sample, pages) }
   }
 
   var covered = variants_on(sample, pages)
   for done, page in pages {
     invariant every variant in covered { is_on_sample(variant, sample, pages) }
     invariant every earlier in pages[..done] {
-      every variant in earlier.shows { covered.has(variant) }
+      is_passed_over(earlier, within_reach)
+        or every variant in earlier.shows { covered.has(variant) }
     }
 
+    if is_passed_over(page, within_reach) { continue }
     if page.shows.all(variant => covered.has(variant)) { continue }
     sample.add(page.path)
     covered.extend(page.shows)
   }
+}
+
+// `within_reach` has what's on the unmarked pages and those of journeys.
+fn is_passed_over(page: Page, within_reach: Set<Variant>) -> Bool {
+  page.skip and page.shows.all(variant => within_reach.has(variant))
+}
+
+fn variants_on_unmarked(pages: [Page]) -> Set<Variant> {
+  var variants = Set<Variant>()
+  for page in pages {
+    if not page.skip { variants.extend(page.shows) }
+  }
+
+  variants
 }
 
 fn variants_on(sample: Set<Text>, pages: [Page]) -> Set<Variant> {
@@ -97,14 +124,14 @@ fn variants_on(sample: Set<Text>, pages: [Page]) -> Set<Variant> {
   variants
 }
 
-// Returns a few pages that show whatever the required ones don't. Finding the very fewest is
-// NP-hard, so this keeps taking the page that adds the most, and the first of those in a tie.
-fn propose(pages: [Page], required: Set<Text>) -> List<Page> {
-  already_covered = variants_on(required, pages)
+// Returns a few of the marked pages, or of the unmarked ones, that add as much as all of those
+// would. Finding the very fewest is NP-hard, so this keeps taking the page that adds the most, and
+// the first of those in a tie.
+fn propose(pages: [Page], already_covered: Set<Variant>, from_marked: Bool) -> List<Page> {
   var covered = copy already_covered, picked = List<Page>()
 
   // What a page would add only ever falls, so it needn't be counted again until it might be best.
-  var gains = pages.map(page => Int(page.shows.size))
+  var gains = pages.map(page => if page.skip == from_marked { Int(page.shows.size) } else { 0 })
   for best_gain in reverse 1..=(gains.max() else 0) {
     for i, page in pages {
       if gains[i] < best_gain { continue }

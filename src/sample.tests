@@ -23,12 +23,43 @@ test "the fullest page is dropped if the others that are needed cover it" {
   expect sample_of(["/full a b c d", "/left a b e", "/right c d f"]) == ["/left", "/right"]
 }
 
+test "a marked page is passed over, and others are chosen in its place" {
+  expect sample_of(["skip /all nav form", "/a nav", "/b form", "/c nav"]) == ["/a", "/b"]
+  expect sample_of(["skip /empty"]).is_empty()
+}
+
+test "a marked page stays on its journey, and counts toward the coverage" {
+  lines = ["/ nav", "skip /orders card", "skip /pay nav card", "/done"]
+  expect sample_of(lines, journey: ["/pay", "/done"]) == ["/pay", "/done"]
+}
+
+test "a marked page is planned, last, for a variant that no unmarked page shows" {
+  expect sample_of(["skip /orders nav history", "/ nav", "/find map"]) == ["/find", "/orders"]
+  expect sample_of(["skip /a nav", "skip /b nav form", "skip /c form"]) == ["/b"]
+}
+
+test "a marked page isn't favored for what unmarked pages show too" {
+  lines = ["skip /x a b c x", "skip /y d e f y", "skip /both x y", "/ a b c d e f"]
+  expect sample_of(lines) == ["/", "/both"]
+}
+
+test "completing a sample passes over the marked pages that it can" {
+  pages = inventory_of(["skip /a nav", "/b nav", "skip /c nav form"]).pages
+  var sample = Set<Text>()
+  complete(edit sample, pages, variants_on_unmarked(pages))
+  expect sample.keys() == ["/b", "/c"]
+}
+
 type Word = a | b | c | d | e | f
-data Drawn { shows: Set<Word>, is_on_journey: Bool }
+data Drawn { shows: Set<Word>, is_on_journey: Bool, is_marked: Bool }
 
 test "a sample covers the site, and has no page to spare" (first: Drawn, rest: List<Drawn>) {
   drawn = [first] + rest
-  lines = List.filled_by(drawn.size, i => "/{i} {drawn[i].shows.map(word => word.name).join(" ")}")
+  lines = List.filled_by(drawn.size, i => {
+    mark = if drawn[i].is_marked { "skip " } else { "" }
+    "{mark}/{i} {drawn[i].shows.map(word => word.name).join(" ")}"
+  })
+
   indexes = List.filled_by(drawn.size, i => i)
   stops = indexes.filter(i => drawn[i].is_on_journey).map(i => "/{i}")
   sample = sample_of(lines.map(line => line[..]), stops.first_items(100).map(path => path[..]))
@@ -78,12 +109,24 @@ fn random_site(edit rng: Rng) -> Inventory {
   inventory_of(lines.map(line => line[..]), journey.map(path => path[..]))
 }
 
-test "a site gets the sample that a plain search gives" {
+test "a site with no marked page gets the sample that a plain search gives" {
   var rng = random.new(1)
   for _ in 0..2_000 {
     site = random_site(edit rng)
     journey = plain_journey(site)
     planned = journey + plain_picks(site.pages, shown_on(journey))
+    expect Site(site).sample.keys() == planned.map<Text>(page => page.path)
+  }
+}
+
+test "marked pages are chosen only for what's on no others, and the rest as if they weren't there" {
+  var rng = random.new(2)
+  for _ in 0..2_000 {
+    var site = random_site(edit rng)
+    for edit page in site.pages { page.skip = rng.chance(0.4) }
+    (journey, unmarked) = (plain_journey(site), site.pages.filter(page => not page.skip))
+    unavoidable = plain_picks(site.pages, shown_on(journey + unmarked))
+    planned = journey + plain_picks(unmarked, shown_on(journey + unavoidable)) + unavoidable
     expect Site(site).sample.keys() == planned.map<Text>(page => page.path)
   }
 }

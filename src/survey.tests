@@ -76,3 +76,19 @@ test "pages that are only there for a retest come last, in the inventory's order
     Stop { page: "/y", reason: :retest, is_done: false },
   ]
 }
+
+test "a conflict or a retest adds a marked page, as it would any other" {
+  site = inventory_of(["skip /a nav@2", "skip /b map", "/c nav@2 map"])
+  survey = survey_of(site, [
+    ("/a", "nav", "focus", :failed),
+    ("/c", "nav@2", "focus", :passed),
+    ("/c", "map", "focus", :passed),
+    ("/c", "map", "focus", :failed),
+  ])
+  expect not survey.is_complete()
+  expect survey.stops() == [
+    Stop { page: "/c", reason: :planned, is_done: true },
+    Stop { page: "/b", reason: :conflict, is_done: false },
+    Stop { page: "/a", reason: :retest, is_done: false },
+  ]
+}
