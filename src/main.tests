@@ -938,6 +938,71 @@ test "a retest that races a release never fixes the version that it didn't test"
   })
 }
 
+// Submits a site whose /orders shows all that its other pages do, and returns the reply's sample.
+fn Underway.submit_orders(self, developer: TestClient, skip: Bool, journey: [Str] = []) -> Text {
+  lines = ["/orders nav.wide table.plain", "/ nav.wide", "/prices table.plain", "/help nav.wide"]
+  var site = inventory_of(lines, journey)
+  site.pages[0].skip = skip
+  developer.put("{@audit}/inventory", json.encode(site)).json_at("sample")
+}
+
+fn Underway.expect_orders_skipped(self) {
+  expect @sample() == ["/ planned", "/prices planned"]
+  saved = @get("inventory")
+  expect saved.json_at("pages.0.skip") == "true" and saved.body.count("skip") == 1
+}
+
+fn Underway.expect_orders_inferred(self) {
+  report = @get("report")
+  expect @next() == "done" and report.int_at("counts.total") == 4
+  expect report.json_at("pages")
+    == `{"tested":["/","/prices"],"inferred":["/orders","/help"],"untested":[]}`
+  expect rows(@get("findings"), "findings", ["component", "pages_affected"]) == ["nav 3"]
+  expect @barriers() == ["nav failing 3"]
+}
+
+test "testers aren't sent to a marked page, but it's still part of the site" with scenarios {
+  with_server(() => {
+    lead = sign_up("ann")
+    audit = new_audit(lead, "Shop")
+    (dev, tester) =
+      (join_as(lead, audit, "dev", "developer"), join_as(lead, audit, "tom", "tester"))
+    shop = Underway { audit, check_id: add_check(lead, audit, "Focus"), lead, tester }
+
+    expect shop.submit_orders(dev, skip: false) == `["/orders"]`
+    unmarked = shop.get("inventory").body.replace(`"/orders"`, `"/orders","skip":false`)
+    expect dev.put("{audit}/inventory", unmarked).json_at("sample") == `["/orders"]`
+    expect not shop.get("inventory").contains("skip")
+
+    expect shop.submit_orders(dev, skip: true) == `["/","/prices"]`
+    shop.expect_orders_skipped()
+    marked = shop.get("inventory").body
+    expect dev.put("{audit}/inventory", marked).json_at("sample") == `["/","/prices"]`
+
+    expect shop.next() == "/ nav@1"
+    expect shop.record("/", "nav.wide", :failed, "No outline.").status() == 200
+    expect shop.next() == "/prices table@1"
+    expect shop.record("/prices", "table.plain", :passed, note: "").status() == 200
+    before_and_after_restart(() => {
+      shop.expect_orders_inferred()
+      shop.expect_orders_skipped()
+    })
+
+    tested = `["/orders","/","/prices"]`
+    expect shop.next("?page=/orders") == "visit /orders"
+    expect shop.record("/orders", "table.plain", :passed, note: "").status() == 200
+    expect shop.get("report").json_at("pages.tested") == tested
+    shop.expect_orders_skipped()
+
+    expect shop.submit_orders(dev, skip: false) == `["/orders"]`
+    expect rows(shop.get("sample"), "pages", ["page", "is_done"]) == ["/orders true"]
+    expect shop.is_complete()
+
+    expect shop.submit_orders(dev, skip: true, journey: ["/help"]) == `["/help","/prices"]`
+    expect shop.get("report").json_at("pages.tested") == tested and shop.next() == "visit /help"
+  })
+}
+
 // This runs many times, with a crash, a power loss, a full disk or a failed sync at each write.
 test "whatever fails, a result is saved along with its visit and its conflict, or not at all"
     with scenarios {
