@@ -30,6 +30,7 @@ pub data Model {
   pages: Map<Place, List<Thing>> = Map(),
   tags: Map<Thing, Set<Tag>> = Map(),
   journey: List<Place> = [],
+  marked: Set<Place> = Set(),
   checks: Map<Text, Set<Tag>> = Map(),  // those that aren't retired, by id
   entries: List<Entry> = [],
   history: List<Entry> = [],  // including those that were replaced
@@ -136,6 +137,13 @@ pub fn Model.status(self, place: Place) -> Str {
   was_checked =
     @questions().any(question => question.place == place and not @own(question).is_empty())
   if @visited.has(place) and was_checked { "tested" } else { "inferred" }
+}
+
+// This is all that a mark affects.
+pub fn Model.may_plan(self, place: Place) -> Bool {
+  avoided = @marked.difference(Set.of(@journey))
+  not avoided.has(place)
+    or @pages[place].any(thing => @places_of(thing).all(other => avoided.has(other)))
 }
 
 // Returns the pages to test, in order. Any `planned` ones that cover the site would do.

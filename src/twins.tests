@@ -19,6 +19,7 @@ pub type Move =
   | remove_page(Place)
   | change_features(Thing, Set<Tag>)
   | change_journey(Set<Place>)
+  | change_marks(Set<Place>)
   | add_check(Set<Tag>)
   | retire_check(pick: u8)
   | crash
@@ -28,7 +29,7 @@ pub fn random_move(edit rng: Rng) -> Move {
   (place, thing) = (Place.all[rng.below(4)], Thing.all[rng.below(Thing.all.size)])
   (pick, is_failure) = (u8(rng.below(256)), rng.chance(0.4))
   tags = Set.of(rng.sample(Tag.all, rng.below(3)))
-  match rng.below(24) {
+  match rng.below(26) {
     0 => :try_to_record(place, thing, pick, is_failure)
     1 => :visit(place)
     2..=4 => :follow_guide(is_failure)
@@ -40,6 +41,7 @@ pub fn random_move(edit rng: Rng) -> Move {
     12 => :retire_check(pick)
     13 => :crash
     14..=17 => :correct(pick, is_failure, rng.chance(0.5))
+    24..=25 => :change_marks(Set.of(rng.sample(Place.all, rng.below(5))))
     else => :record(pick, Tester.all[rng.below(2)], is_failure)
   }
 }
@@ -131,6 +133,10 @@ fn Twins.make(edit self, move: Move) {
       @model.journey = places.keys().filter(place => @model.pages.has(place))
       @submit()
     }
+    :change_marks(places) => {
+      @model.marked = places
+      @submit()
+    }
     :add_check(tags) => @add_check(tags)
     :retire_check(pick) => @retire_check(copy @check_ids[pick % @check_ids.size])
     :crash => {
@@ -155,8 +161,10 @@ fn Twins.submit(edit self) {
     components.push(Component { name: things[0].component, version: things[0].version, variants })
   }
 
-  pages =
-    @model.pages.map((place, things) => Page { path: place.path(), shows: things.map(variant_of) })
+  pages = @model.pages.map((place, things) => {
+    Page { path: place.path(), shows: things.map(variant_of), skip: @model.marked.has(place) }
+  })
+
   var site = Inventory { components, pages }
   if not @model.journey.is_empty() {
     site.journeys.push(Journey { name: "Buy", pages: @model.journey.map<PagePath>(Place.path) })
@@ -166,6 +174,7 @@ fn Twins.submit(edit self) {
   @planned = List.filled_by(chosen.int_at("sample.size"), i => place_at(chosen, "sample.{i}"))
   expect @planned.first_items(@model.journey.size) == @model.journey
   expect @model.things().all(thing => @planned.any(place => @model.shows(place, thing)))
+  expect @planned.all(place => @model.may_plan(place))
 }
 
 fn Twins.add_check(edit self, tags: Set<Tag>) {
