@@ -14,6 +14,7 @@ pub Site is Equal
 pub fn Site.new(take submitted: Inventory) -> Site {
   claim succeeds == ((old submitted).is_within_limits() and (old submitted).is_consistent())
   claim if succeeds { result.inventory == old submitted }
+  claim if succeeds { respects_marks(result.sample, result.inventory) }
 
   submitted.validate()
   sample = choose(submitted)
@@ -51,12 +52,33 @@ pub spec fn is_on_sample(variant: Variant, sample: Set<Text>, pages: [Page]) -> 
   any page in pages { sample.has(page.path) and page.shows.has(variant) }
 }
 
+// Outside the journeys, a marked page is in the sample only if it shows a variant that testers
+// couldn't meet without going to such a page.
+spec fn respects_marks(sample: Set<Text>, site: Inventory) -> Bool {
+  every page in site.pages {
+    if sample.has(page.path) and is_to_avoid(page, site) {
+      any variant in page.shows { not is_within_reach(variant, site) }
+    }
+  }
+}
+
+spec fn is_to_avoid(page: Page, site: Inventory) -> Bool {
+  page.skip and not any journey in site.journeys { journey.pages.has(page.path) }
+}
+
+spec fn is_within_reach(variant: Variant, site: Inventory) -> Bool {
+  any page in site.pages { page.shows.has(variant) and not is_to_avoid(page, site) }
+}
+
 fn choose(site: Inventory) -> Set<Text> {
+  proved require site.lists_pages_once()
   claim covers(result, site)
+  claim respects_marks(result, site)
 
   var sample = site.journey_pages()
   var covered = variants_on(sample, site.pages)
   within_reach = covered.union(variants_on_unmarked(site.pages))
+  prove every variant: Variant { within_reach.has(variant) == is_within_reach(variant, site) }
 
   // Every variant needs a page, even if only marked ones show it. Testers have to go to those pages
   // anyway, so they're chosen first, and stand in for all that they show.
@@ -74,6 +96,11 @@ fn choose(site: Inventory) -> Set<Text> {
 // the coverage doesn't depend on that search, which is free to change.
 fn complete(edit sample: Set<Text>, pages: [Page], within_reach: Set<Variant>) {
   claim every path in old sample { sample.has(path) }
+  claim every path in sample {
+    (old sample).has(path)
+      or any page in pages { page.path == path and not is_passed_over(page, within_reach) }
+  }
+
   claim every page in pages {
     is_passed_over(page, within_reach)
       or every variant in page.shows { is_on_sample(variant, sample, pages) }
@@ -100,6 +127,10 @@ fn is_passed_over(page: Page, within_reach: Set<Variant>) -> Bool {
 }
 
 fn variants_on_unmarked(pages: [Page]) -> Set<Variant> {
+  claim every variant: Variant {
+    result.has(variant) == any page in pages { not page.skip and page.shows.has(variant) }
+  }
+
   var variants = Set<Variant>()
   for page in pages {
     if not page.skip { variants.extend(page.shows) }
@@ -128,12 +159,26 @@ fn variants_on(sample: Set<Text>, pages: [Page]) -> Set<Variant> {
 // would. Finding the very fewest is NP-hard, so this keeps taking the page that adds the most, and
 // the first of those in a tie.
 fn propose(pages: [Page], already_covered: Set<Variant>, from_marked: Bool) -> List<Page> {
+  claim every page in result {
+    pages.has(page)
+      and page.skip == from_marked
+      and any variant in page.shows { not already_covered.has(variant) }
+  }
+
   var covered = copy already_covered, picked = List<Page>()
 
   // What a page would add only ever falls, so it needn't be counted again until it might be best.
   var gains = pages.map(page => if page.skip == from_marked { Int(page.shows.size) } else { 0 })
   for best_gain in reverse 1..=(gains.max() else 0) {
+    invariant gains.size == pages.size
+    invariant every j, other in pages { other.skip == from_marked or gains[j] == 0 }
+    invariant every pick in picked { pages.has(pick) and pick.skip == from_marked }
+
     for i, page in pages {
+      invariant gains.size == pages.size
+      invariant every j, other in pages { other.skip == from_marked or gains[j] == 0 }
+      invariant every pick in picked { pages.has(pick) and pick.skip == from_marked }
+
       if gains[i] < best_gain { continue }
       gains[i] = page.shows.count(variant => not covered.has(variant))
       if gains[i] == best_gain {
@@ -148,6 +193,10 @@ fn propose(pages: [Page], already_covered: Set<Variant>, from_marked: Bool) -> L
 
 // Later picks may, between them, show all that an earlier one did.
 fn without_spares(picked: [Page], already_covered: Set<Variant>) -> List<Page> {
+  claim every page in result {
+    picked.has(page) and any variant in page.shows { not already_covered.has(variant) }
+  }
+
   var showings = Map<Variant, Int>(), needed = List<Page>()
   for page in picked {
     for variant in page.shows { showings.increment(variant) }
