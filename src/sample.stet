@@ -89,11 +89,17 @@ fn choose(site: Inventory) -> Set<Text> {
   // They're tested last, so that a page that's hard to reach doesn't hold up the rest.
   for page in unmarked + unavoidable { sample.add(page.path) }
   complete(edit sample, site.pages, within_reach)
+
+  // No two pages share a path, so nothing but a journey has added one that's passed over.
+  prove every page in site.pages {
+    if sample.has(page.path) and is_to_avoid(page, site) { not is_passed_over(page, within_reach) }
+  }
+
   sample
 }
 
-// Adds pages until every variant is on one. `propose` leaves nothing for this to add, but with it
-// the coverage doesn't depend on that search, which is free to change.
+// Adds each page that shows something new, unless it's passed over. `propose` leaves nothing for
+// this to add, but with it the coverage doesn't depend on that search, which is free to change.
 fn complete(edit sample: Set<Text>, pages: [Page], within_reach: Set<Variant>) {
   claim every path in old sample { sample.has(path) }
   claim every path in sample {
