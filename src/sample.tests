@@ -1,3 +1,5 @@
+import bytes
+import codec
 import random { Rng }
 import ./fixtures { inventory_of }
 
@@ -129,4 +131,18 @@ test "marked pages are chosen only for what's on no others, and the rest as if t
     planned = journey + plain_picks(unmarked, shown_on(journey + unavoidable)) + unavoidable
     expect Site(site).sample.keys() == planned.map<Text>(page => page.path)
   }
+}
+
+// The last build without marks wrote this row, which is in base64.
+const site_before_marks =
+  "gkQUwjhhRy9vcmRlcnODnAovPj+cogPfMA3n5uhDbmF2oQLfMEncRHdpZGVhQ25hdkExRXRhYmxloQLf"
+    + "MEncRXBsYWluYUV0YWJsZUExpAJ0ibHJogMdMN8w5uhDbmF2RHdpZGVBMUV0YWJsZUVwbGFpbkExRy9v"
+    + "cmRlcnOhAx0w3zDm6ENuYXZEd2lkZUExQS+hAx0w3zDm6EV0YWJsZUVwbGFpbkExRy9wcmljZXOhAx0w"
+    + "3zDm6ENuYXZEd2lkZUExRS9oZWxwYA=="
+
+test "a site that was saved before there were marks has none, and keeps its sample" {
+  row = codec.from_base64(site_before_marks) else panic("it isn't base64")
+  site = bytes.read_row<Site>(row) else panic("the old row can't be read")
+  lines = ["/orders nav.wide table.plain", "/ nav.wide", "/prices table.plain", "/help nav.wide"]
+  expect site.inventory == inventory_of(lines) and site.sample.keys() == ["/orders"]
 }
