@@ -90,6 +90,4 @@ inventory is accepted, testers are sent to that page, and the audit isn't comple
 - The reply to `PUT /inventory` has only the planned pages, so it leaves out those added for a retest.
 - A page's own pass counts for its version whenever it was recorded, even before the failure at
   another version.
-- A barrier follows names and paths. Once its component or variant is renamed it's `gone`, as is a
-  page whose path changes, and nobody is asked for a retest under the new name.
 - An empty `?status=` lists every barrier.
