@@ -90,6 +90,9 @@ fn choose(site: Inventory) -> Set<Text> {
   for page in unmarked + unavoidable { sample.add(page.path) }
   complete(edit sample, site.pages, within_reach)
 
+  // What a page that's passed over shows is covered by the others.
+  prove every variant in within_reach { is_on_sample(variant, sample, site.pages) }
+
   // No two pages share a path, so nothing but a journey has added one that's passed over.
   prove every page in site.pages {
     if sample.has(page.path) and is_to_avoid(page, site) { not is_passed_over(page, within_reach) }
