@@ -91,7 +91,12 @@ fn choose(site: Inventory) -> Set<Text> {
   complete(edit sample, site.pages, within_reach)
 
   // What a page that's passed over shows is covered by the others.
-  prove every variant in within_reach { is_on_sample(variant, sample, site.pages) }
+  prove every variant in within_reach { is_on_sample(variant, sample, site.pages) } by {
+    // The journeys' pages are still in the sample.
+    prove every page in site.pages {
+      if page.skip and not is_to_avoid(page, site) { sample.has(page.path) }
+    }
+  }
 
   // No two pages share a path, so nothing but a journey has added one that's passed over.
   prove every page in site.pages {
