@@ -64,3 +64,49 @@ Each of these follows README.md or NOTES.md, but could hurt a user. I saw each o
 - **A conflict about another check can hide a finding.** A check fails on `/pay`, which is then
   renamed, and the finding stays. Once two results for a different check of that variant disagree,
   the finding goes, though the version is the same. Its barrier becomes `to_retest`.
+
+## 2027-01-08, a second review, at 390c3dc
+
+**I found no new bug.** The code hasn't changed, so the two above are still open. I read it, and
+tried on the built server what the first review doesn't list:
+
+- Two audits filled to 100,000 results. One had 2,000 versions of a variant, the most features and
+  the longest notes. Its `/results` gave each result once, and it restarted in 2 s. Its `/barriers`
+  took 11 s, and the other reads under 3 s, before a release and after.
+- A 31 MB inventory sent 40 times, and then by 8 callers at once, which took the server to 1.3 GB.
+- 300 races between a release, a result, the check's retirement and the developer's removal.
+- Data from the first version that recorded its layout (96e9163), with 40 audits. Only the guide or
+  the report changed, in four that now have retests. That version then refuses the newer data.
+- A data file that can't grow, and the data folder replaced while in use. Writes get 507 and 503, and
+  none that was acknowledged was lost. `/healthz` still gives 200 in both cases.
+- 29 odd account names, logging out, and README.md's example. Bodies that are cut short, doubled or
+  wrongly encoded are refused, and so are fields that are misspelled or repeated.
+
+Recording one check of one variant on 10,000 pages took 46 s while the results agreed, or 2 minutes
+with the longest notes and long paths, but 6 s after a conflict. Testers who work by hand wouldn't
+notice, so I don't count it. I didn't go past about 22,000 results that agree.
+
+### For the owner to decide
+
+These also follow README.md or NOTES.md, and I saw each one happen.
+
+- **A typo in a feature hides a finding, and the audit stays complete.** nav 1 has the feature `menu`.
+  It passes a check that's for every variant, and fails one that's for `menu`. The developer submits
+  the same version with `menus`. The client gets `is_complete: true`, no findings, and a barrier
+  that's `gone`. Nobody is asked to add a check, since the general one still applies.
+- **A second failure erases the first one's note.** tom fails a check with "Trap", and then the same
+  check on the same page with "Also no outline". "Trap" is gone, even from `/results`. NOTES.md says
+  that a second result replaces the first, but rule 9 says that a failure never vanishes without a
+  trace.
+- **A conflict about another check can sink the worst finding.** The nav is on 100 pages and the
+  footer on 2, and each fails a check. Two results for a different check of the nav then disagree. The
+  nav's finding drops from 100 pages affected to 1, with 99 untested, and ranks below the footer's.
+- **Two mistaken failures can't be withdrawn without a conflict.** tom, on the wrong build, fails a
+  check on `/` and `/a`, and then withdraws both. The first withdrawal conflicts with the failure
+  that's left, so `/b` goes untested and the audit reopens, though the pages never behaved differently.
+- **A mistaken failure can't be withdrawn after a release.** Once nav 2 replaces nav 1, the pass for
+  nav 1 gets 409. The client keeps seeing the note, and after the retest is told that a fault which
+  never existed is `fixed`.
+- **One conflict can make a large audit impossible to finish.** With a nav on 10,000 pages and 11
+  checks, it needs 110,000 results. The audit filled with 910 pages untested. A second tester's
+  failure on a page that had passed then got 409, so the pass stands.
