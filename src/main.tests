@@ -313,6 +313,34 @@ fn people_in(reply: Reply) -> Map<Text, Text> {
   people
 }
 
+// `route` is /join or /login.
+fn send_name(route: Str, name: Str) -> Reply {
+  body = json.object().put("name", name).put("password", "a long password")
+  anonymous().post(route, body.finish())
+}
+
+fn expect_bad_name(reply: Reply) {
+  expect reply.status() == 400 and reply.text_at("error") == "bad_name"
+}
+
+test "a new name may have accents and spaces, but no @" with scenarios {
+  with_server(() => {
+    for name in ["kim@example.com", "cleo@acme", "Tom @ Acme"] {
+      refusal = send_name("/join", name)
+      expect_bad_name(refusal)
+      expect refusal.text_at("message").contains("can't confirm")
+      expect send_name("/login", name).status() == 401
+    }
+
+    expect_bad_name(anonymous().post("/join", "name=kim%40acme&password=a+long+password", :form))
+
+    ann = sign_up("ann")
+    seat = "{new_audit(ann, "Shop")}/people/Zo%C3%AB%20O'Neil"
+    zoe = as_user("zoe").with_login(send_name("/join", "Zoë O'Neil"))
+    expect ann.put(seat, `{"role":"client"}`).status() == 204 and zoe.delete(seat).status() == 204
+  })
+}
+
 test "someone who has left or was removed isn't sent an earlier reply again" with scenarios {
   is_own_choice = each(true, false)
   with_server(() => {

@@ -59,11 +59,14 @@ pub fn largest_inventory(variant_count: Size, version: Str = "1") -> Text {
   inventory(List.filled_by(variant_count, i => component(i, version)), pages)
 }
 
-pub fn sign_up(name: Str) -> web.Client {
+pub fn sign_up(name: Str) -> web.Client { signed_in("/join", name) }
+pub fn log_in(name: Str) -> web.Client { signed_in("/login", name) }
+
+fn signed_in(route: Url, name: Str) -> web.Client {
   url = settings.url("URL") else panic("URL isn't set")
   var api = web.Client { site: web.site(url), timeout: 60s }
   login = Login { name, password: "a long password" }
-  token = api.post_json<Joined>("/join", json.encode(login)).token
+  token = api.post_json<Joined>(route, json.encode(login)).token
   api.auth = web.bearer_from_secret(copy token, url)
   api
 }

@@ -1,0 +1,2 @@
+
+178276589 16260 47 2 4580
