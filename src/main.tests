@@ -341,6 +341,64 @@ test "a new name may have accents and spaces, but no @" with scenarios {
   })
 }
 
+// Each of these means something in an address or a path, or when names are compared.
+const name_parts: List<Text> = [
+  "kim",
+  "Zoë",
+  "İ",
+  "ß",
+  "e\u{301}",
+  "@",
+  "＠",
+  "@example.com",
+  ".",
+  "..",
+  " ",
+  "/",
+  "\\",
+  "%",
+  "%2F",
+  "%40",
+  "?",
+  "#",
+  ";",
+  ":",
+  "+",
+  "*",
+  "'",
+]
+
+test "anyone who can sign up can be given each role, be removed and leave" with scenarios {
+  var rng = random.new(u64(each(0..4)))
+  names = List.filled_by(50, _ => rng.sample(name_parts, 1 + rng.below(4)).join(""))
+  with_server(() => {
+    ann = sign_up("ann")
+    audit = new_audit(ann, "Shop")
+    var joined = 0
+    for name in Set.of(names) {
+      reply = send_name("/join", name)
+      if reply.status() != 200 {
+        expect_bad_name(reply)
+        continue
+      }
+
+      joined += 1
+      (person, seat) = (as_user("pat").with_login(reply), "{audit}/people/{name.percent_encode()}")
+      for remover in [ann, person] {
+        for role in ["lead", "developer", "tester", "client"] {
+          expect ann.put(seat, json.object().put("role", role).finish()).status() == 204
+          expect person.get("/audits").text_at("audits.0.role") == role
+        }
+
+        expect remover.delete(seat).status() == 204
+        expect person.get("/audits").int_at("audits.size") == 0
+      }
+    }
+
+    expect joined >= 15
+  })
+}
+
 test "someone who has left or was removed isn't sent an earlier reply again" with scenarios {
   is_own_choice = each(true, false)
   with_server(() => {
