@@ -41,9 +41,12 @@ inventory is accepted, testers are sent to that page, and the audit isn't comple
 15. An inventory with no marked page gets the same sample as it did before pages could be marked.
 16. A marked page counts in the report, the findings and the barriers like any other page. Adding or
     removing a mark undoes no result and no visit.
+17. Anyone who can sign up can be given a role, and anyone in an audit, except its last lead, can be
+    removed or leave.
 
 ## Other rules that a user would notice
 
+- `POST /join` looks for an `@` before it judges the password, or asks whether the name is taken.
 - `POST /audits` looks at the key before the body, and on a repeat of an `idempotency-key` too. The
   key is compared byte for byte, so one that begins or ends with a space can never be sent.
 - Every journey in the inventory counts as important.

@@ -7,5 +7,6 @@ limits src/main.stet
   // `including` lets an operator link a subfolder to another disk, which they name in MORE_DATA.
   may edit ($DATA or data) including $MORE_DATA
   only src/agency may use settings.Secret.expose
+  only src/routes/audits may use members.Members.any_by_name
   // The rules that are proved hold for every change.
   nobody may use saved_state.Tx.skip_proof

@@ -1,4 +1,5 @@
 // Signing up, logging in and logging out.
+import error
 import server/http { Anyone, NoLimit, Request, Response, SignedIn }
 import server/members
 import server/verbs { Verbs }
@@ -16,6 +17,13 @@ pub fn add_routes(edit router: http.Router<Text>) {
 
 // server/members limits the rate of these two itself.
 fn join(_: Anyone<NoLimit>, request: Request) -> Response {
+  if members.login_in(request, "name").name.has('@') {
+    fail error.bad_request(
+      "A name can't have an @, since we can't confirm whose an email address is.",
+      code: "bad_name",
+    )
+  }
+
   members.sign_up_by_name(request, database)
 }
 

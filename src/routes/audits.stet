@@ -3,12 +3,14 @@ import error
 import json { Json }
 import settings
 import server/http { Created, Later, Reply, Request, Response, SignedIn }
+import server/members { Member }
 import server/private_rows { Private }
+import server/saved_state { Tx }
 import server/verbs { Verbs }
 import /src/access
 import /src/agency { Agency }
 import /src/roles { Role }
-import /src/state { Audit, AuditName, database }
+import /src/state { Audit, AuditName, database, State }
 
 pub fn add_routes(edit router: http.Router<Text>) {
   router.write("POST /audits", create)
@@ -67,6 +69,13 @@ pub fn name_of(member: Str) -> Text {
   (database.members().get(member) else panic("accounts are never removed")).name
 }
 
+// An older account may be named by an email address that isn't its owner's. So it's found only in
+// the audits that it's already in, and nobody gives a stranger a place that's meant for that owner.
+fn find_account(state: State, tx: Tx, audit: Str, name: Str) -> Member? {
+  member = try tx.members.any_by_name(name)
+  if member.unconfirmed and not state.seats.has((audit, member.id)) { none } else { member }
+}
+
 data NewRole is Json { role: Role }
 
 fn set_role(
@@ -78,7 +87,7 @@ fn set_role(
 ) -> Response {
   database.write(request, caller, (state, tx) => {
     viewer = access.admit_writer(state, tx, audit, :set_people)
-    member = tx.members.by_name(name) else fail error.not_found("Nobody has that name.")
+    member = find_account(state, tx, audit, name) else fail error.not_found("Nobody has that name.")
     state.seats.put((viewer.audit(), member.id), new.role)
     tx.withhold_stored_responses(member.id)
     http.empty(204)
@@ -87,7 +96,7 @@ fn set_role(
 
 fn remove_person(caller: SignedIn<Text>, request: Request, audit: Str, name: Str) -> Response {
   database.write(request, caller, (state, tx) => {
-    named = tx.members.by_name(name)
+    named = find_account(state, tx, audit, name)
     is_caller = named?.id == tx.user_id
     viewer = access.admit_writer(state, tx, audit, if is_caller { :leave } else { :set_people })
     member = error.found(named)
