@@ -8,6 +8,7 @@ import server/scenarios { Reply, TestClient, anonymous, as_user, checkpoint, kil
 import server/two_worlds
 import ./evidence { Outcome }
 import ./fixtures { inventory_of, variant }
+import ./inventory { Features, Inventory }
 import ./twins { Move }
 
 const agency_key = "0123456789abcdef"
@@ -1086,6 +1087,73 @@ test "testers aren't sent to a marked page, but it's still part of the site" wit
 
     expect shop.submit_orders(dev, skip: true, journey: ["/help"]) == `["/help","/prices"]`
     expect shop.get("report").json_at("pages.tested") == tested and shop.next() == "visit /help"
+  })
+}
+
+// Both pages show one version of the nav, which has these features.
+fn menu_site(features: Features, word: Str = "nav.wide") -> Inventory {
+  var site = inventory_of(["/ {word}", "/pay {word}"])
+  site.components[0].variants[0].features = features
+  site
+}
+
+// One audit of that site, where Tom records either check. Focus is for every variant, and Escape is
+// for a menu.
+data MenuShop { focus: Underway, escape: Underway, dev: TestClient }
+
+fn MenuShop.new() -> MenuShop {
+  lead = sign_up("ann")
+  audit = new_audit(lead, "Shop")
+  tester = join_as(lead, audit, "tom", "tester")
+  focus = Underway { audit, check_id: add_check(lead, audit, "Focus"), lead, tester }
+  dev = join_as(lead, audit, "dev", "developer")
+  shop = MenuShop { focus, escape: focus.with_check("Escape", "menu"), dev }
+  expect shop.submit(menu_site(["menu"])).status() == 200
+  shop
+}
+
+fn MenuShop.submit(self, site: Inventory) -> Reply {
+  @dev.put("{@focus.audit}/inventory", json.encode(site))
+}
+
+fn expect_hides_failure(reply: Reply, place: Str = "components[0].variants[0]") {
+  expect reply.status() == 409 and reply.text_at("error") == "hides_failure"
+  expect reply.text_at("field") == "{place}.features"
+  expect reply.text_at("message").contains("Restore the feature, or give a new version.")
+}
+
+fn MenuShop.misspell_feature(self) {
+  shop = @escape
+  expect @focus.record("/", "nav.wide", :passed, note: "").status() == 200
+  expect shop.record("/", "nav.wide", :failed, "Trap").status() == 200
+
+  expect_hides_failure(@submit(menu_site(["menus"])))
+  expect_hides_failure(@submit(menu_site([])))
+  expect shop.get("inventory").body == json.encode(menu_site(["menu"]))
+  expect shop.is_complete() and shop.get("findings").int_at("findings.0.pages_affected") == 2
+
+  expect @submit(menu_site(["menu", "sticky"])).status() == 200
+  expect @submit(menu_site(["menus"], "nav.wide@2")).status() == 200
+  expect shop.barriers() == ["nav gone 0"]
+
+  expect_hides_failure(@submit(menu_site(["menus"])))
+  expect @submit(menu_site(["menu"])).status() == 200
+  expect shop.get("findings").int_at("findings.0.pages_affected") == 2
+}
+
+test "a finding outlasts the mistakes that would lose it" with scenarios {
+  with_server(() => {
+    shop = MenuShop()
+    shop.misspell_feature()
+  })
+}
+
+test "a withdrawn failure doesn't stop its variant from losing the check" with scenarios {
+  with_server(() => {
+    shop = MenuShop()
+    expect shop.escape.record("/", "nav.wide", :failed, "Trap").status() == 200
+    expect shop.escape.record("/", "nav.wide", :passed, "Wrong build.").status() == 200
+    expect shop.submit(menu_site(["menus"])).status() == 200
   })
 }
 
