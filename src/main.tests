@@ -8,7 +8,7 @@ import server/scenarios { Reply, TestClient, anonymous, as_user, checkpoint, kil
 import server/two_worlds
 import ./evidence { Outcome }
 import ./fixtures { inventory_of, variant }
-import ./inventory { Features, Inventory }
+import ./inventory { Features, Inventory, VariantEntry }
 import ./twins { Move }
 
 const agency_key = "0123456789abcdef"
@@ -1157,6 +1157,42 @@ test "a withdrawn failure doesn't stop its variant from losing the check" with s
   })
 }
 
+test "an inventory's own faults come first, and then the first failure that it hides"
+    with scenarios {
+  with_server(() => {
+    shop = underway(["/a map nav.z nav.y nav.x"]).with_check("Escape", "nav")
+    for word in ["nav.x", "nav.y"] { expect shop.record("/a", word, :failed).status() == 200 }
+
+    // The failures count even though their page has been renamed.
+    var site = inventory_of(["/b map nav.z nav.y nav.x"], journey: ["/a"])
+    site.components.truncate(2)
+    site.components[1].variants = ["z", "y", "x"].map(name => VariantEntry { name })
+    route = "{shop.audit}/inventory"
+    expect shop.lead.put(route, json.encode(site)).text_at("field") == "journeys[0].pages[0]"
+
+    site.journeys = []
+    expect shop.tester.put(route, json.encode(site)).status() == 403
+    expect_hides_failure(shop.lead.put(route, json.encode(site)), "components[1].variants[1]")
+    expect shop.lead.put("{new_audit(shop.lead, "Bank")}/inventory", json.encode(site)).status()
+      == 200
+  })
+}
+
+test "when a failure races an inventory that would hide it, just one is saved" with scenarios {
+  with_server(() => {
+    shop = MenuShop()
+    statuses = simulate(only: [], () => tasks.map_index(2, i => {
+      if i == 0 {
+        shop.submit(menu_site(["menus"])).status()
+      } else {
+        shop.escape.record("/", "nav.wide", :failed).status()
+      }
+    }))
+
+    expect statuses.sorted() == [200, 409]
+  })
+}
+
 // This runs many times, with a crash, a power loss, a full disk or a failed sync at each write.
 test "whatever fails, a result is saved along with its visit and its conflict, or not at all"
     with scenarios {
@@ -1329,6 +1365,12 @@ test "the server agrees with the model through many releases" with scenarios {
   set_time_limit(120s)
   var rng = random.new(u64(each(0..12)))
   compare_with_model(List.filled_by(40, _ => twins.random_release_move(edit rng)))
+}
+
+test "the server agrees with the model as features come and go" with scenarios {
+  set_time_limit(120s)
+  var rng = random.new(u64(each(0..8)))
+  compare_with_model(List.filled_by(40, _ => twins.random_feature_move(edit rng)))
 }
 
 // The searches below find each route by themselves, and copy the requests that are sent here.

@@ -98,6 +98,13 @@ pub fn Model.withdrawn_by(self, entry: Entry) -> Entry? {
   if not entry.is_failure and @history.has(failure) { failure } else { none }
 }
 
+// It has failed a check that isn't retired, and that doesn't apply to it.
+pub fn Model.has_hidden_failure(self, thing: Thing) -> Bool {
+  @checks.keys().any(id => {
+    @about(thing, id).any(entry => entry.is_failure) and not @checks_for(thing).has(id)
+  })
+}
+
 pub fn Model.about(self, thing: Thing, check_id: Str) -> List<Entry> {
   @entries.filter(entry => entry.question.thing == thing and entry.question.check_id == check_id)
 }

@@ -6,7 +6,7 @@ import server/store
 import ./agency { Staff }
 import ./checks { Check }
 import ./evidence { Conflict, Outcome }
-import ./inventory { Variant }
+import ./inventory { Features, Inventory, Variant }
 import ./roles { Action, Role }
 import ./sample { Site }
 
@@ -203,6 +203,7 @@ pub State is saved_state.Stored {
       proved require if before.has_visited_pages() { visits_lapse(before, after) }
       proved require results_are_current(before, after)
       proved require failures_leave_a_trace(before, after)
+      proved require new_sites_hide_no_failure(before, after)
     }
   }
 }
@@ -285,6 +286,40 @@ spec fn last_failure(row: Private<Recorded>?) -> Withdrawn? {
     Withdrawn { note: saved.note, at: saved.at }
   } else {
     saved.withdrawn
+  }
+}
+
+spec fn new_sites_hide_no_failure(before: State, after: State) -> Bool {
+  every audit, stored in after.sites.contents() {
+    identical(before.sites.row(audit), some(stored))
+      or (inside(stored) is some(site) and after.fits_failures(audit, site.inventory))
+  }
+}
+
+// Each check that one of the inventory's variants has failed, at that version, applies to it.
+pub spec fn State.fits_failures(self, audit: Str, site: Inventory) -> Bool {
+  every component in site.components {
+    every entry in component.variants {
+      @failed_checks_apply(audit, component.variant(entry), entry.features)
+    }
+  }
+}
+
+// A withdrawn failure is saved as a pass, and a retired check has no row, so neither counts.
+pub spec fn State.failed_checks_apply(
+  self,
+  audit: Str,
+  variant: Variant,
+  features: Features,
+) -> Bool {
+  every key, stored in @results.contents() {
+    if key.0 == audit
+        and key.1 == variant
+        and inside(stored)?.outcome is some(:failed)
+        and @checks.row((audit, key.2)) is some(row)
+        and inside(row) is some(wording) {
+      wording.applies(features)
+    }
   }
 }
 

@@ -55,6 +55,16 @@ pub fn random_release_move(edit rng: Rng) -> Move {
   }
 }
 
+// Here features keep changing, and the checks that need them often fail.
+pub fn random_feature_move(edit rng: Rng) -> Move {
+  thing = Thing.all[rng.below(Thing.all.size)]
+  match rng.below(10) {
+    0..=3 => :change_features(thing, Set.of(rng.sample(Tag.all, rng.below(3))))
+    4..=7 => :record(u8(rng.below(256)), Tester.all[rng.below(2)], rng.chance(0.8))
+    else => random_release_move(edit rng)
+  }
+}
+
 type Twins {
   audit: Text,
   ann: TestClient,
@@ -67,12 +77,14 @@ type Twins {
 // Ann has to be the lead of a new audit, and Tess its tester.
 pub fn play(audit: Str, ann: TestClient, tess: TestClient, moves: [Move]) {
   var twins = Twins { audit, ann, tess, model: Model { journey: [:d, :a] } }
-  twins.model.change_page(:a, [:nav])
-  twins.model.change_page(:b, [:nav, :form])
-  twins.model.change_page(:c, [:form, :small_nav])
-  twins.model.change_page(:d, [:new_nav, :nav])
-  twins.model.tags[:form] = Set.of([Tag.form])
-  twins.submit()
+  twins.submit(site => {
+    site.change_page(:a, [:nav])
+    site.change_page(:b, [:nav, :form])
+    site.change_page(:c, [:form, :small_nav])
+    site.change_page(:d, [:new_nav, :nav])
+    site.tags[:form] = Set.of([Tag.form])
+  })
+
   twins.add_check(Set())
   twins.add_check(Set.of([Tag.form]))
   for move in moves {
@@ -109,34 +121,19 @@ fn Twins.make(edit self, move: Move) {
     }
     :visit(place) => @visit(place)
     :follow_guide(is_failure) => _ = @follow_guide(is_failure)
-    :change_page(place, things) => {
-      @model.change_page(place, things.keys())
-      @submit()
-    }
-    :release(thing) => {
-      for place, things in copy @model.pages {
+    :change_page(place, things) => @submit(site => site.change_page(place, things.keys()))
+    :release(thing) => @submit(
+      site => for place, things in copy site.pages {
         released = things.map(shown => if thing.versions().has(shown) { thing } else { shown })
-        @model.change_page(place, Set.of(released).keys())
+        site.change_page(place, Set.of(released).keys())
       }
-
-      @submit()
-    }
-    :remove_page(place) => if @model.pages.size > 1 {
-      @model.remove_page(place)
-      @submit()
-    }
-    :change_features(thing, tags) => {
-      @model.tags[thing] = tags
-      @submit()
-    }
-    :change_journey(places) => {
-      @model.journey = places.keys().filter(place => @model.pages.has(place))
-      @submit()
-    }
-    :change_marks(places) => {
-      @model.marked = places
-      @submit()
-    }
+    )
+    :remove_page(place) => if @model.pages.size > 1 { @submit(site => site.remove_page(place)) }
+    :change_features(thing, tags) => @submit(site => { site.tags[thing] = tags })
+    :change_journey(places) => @submit(site => {
+      site.journey = places.keys().filter(place => site.pages.has(place))
+    })
+    :change_marks(places) => @submit(site => { site.marked = places })
     :add_check(tags) => @add_check(tags)
     :retire_check(pick) => @retire_check(copy @check_ids[pick % @check_ids.size])
     :crash => {
@@ -150,27 +147,45 @@ fn variant_of(thing: Thing) -> Variant {
   Variant { component: thing.component, version: thing.version, name: thing.variant }
 }
 
-fn Twins.submit(edit self) {
+fn inventory_of(model: Model) -> Inventory {
   var components = List<Component>()
-  for _, things in @model.things().group_by(thing => "{thing.component}@{thing.version}") {
+  for _, things in model.things().group_by(thing => "{thing.component}@{thing.version}") {
     variants = things.map(thing => VariantEntry {
       name: thing.variant,
-      features: (@model.tags.get(thing) else Set<Tag>()).map<Feature>(tag => copy tag.name),
+      features: (model.tags.get(thing) else Set<Tag>()).map<Feature>(tag => copy tag.name),
     })
 
     components.push(Component { name: things[0].component, version: things[0].version, variants })
   }
 
-  pages = @model.pages.map((place, things) => {
-    Page { path: place.path(), shows: things.map(variant_of), skip: @model.marked.has(place) }
+  pages = model.pages.map((place, things) => {
+    Page { path: place.path(), shows: things.map(variant_of), skip: model.marked.has(place) }
   })
 
   var site = Inventory { components, pages }
-  if not @model.journey.is_empty() {
-    site.journeys.push(Journey { name: "Buy", pages: @model.journey.map<PagePath>(Place.path) })
+  if not model.journey.is_empty() {
+    site.journeys.push(Journey { name: "Buy", pages: model.journey.map<PagePath>(Place.path) })
   }
 
+  site
+}
+
+// Sends the inventory that this change would give. The model takes it unless it should be refused.
+fn Twins.submit(edit self, change: fn(edit Model)) {
+  var wanted = copy @model
+  change(edit wanted)
+  site = inventory_of(wanted)
   chosen = @ann.put("{@audit}/inventory", json.encode(site))
+
+  hidden = wanted.things().filter(thing => wanted.has_hidden_failure(thing)).map(variant_of)
+  for i, component in site.components {
+    j = component.variants.find_where(entry => hidden.has(component.variant(entry))) else continue
+    expect chosen.status() == 409 and chosen.text_at("error") == "hides_failure"
+    expect chosen.text_at("field") == "components[{i}].variants[{j}].features"
+    return
+  }
+
+  @model = wanted
   @planned = List.filled_by(chosen.int_at("sample.size"), i => place_at(chosen, "sample.{i}"))
   expect @planned.first_items(@model.journey.size) == @model.journey
   expect @model.things().all(thing => @planned.any(place => @model.shows(place, thing)))
