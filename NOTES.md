@@ -43,6 +43,7 @@ inventory is accepted, testers are sent to that page, and the audit isn't comple
     removing a mark undoes no result and no visit.
 17. Anyone who can sign up can be given a role, and anyone in an audit, except its last lead, can be
     removed or leave.
+18. No inventory is accepted that takes a check away from a version that has failed it.
 
 ## Other rules that a user would notice
 
@@ -54,6 +55,8 @@ inventory is accepted, testers are sent to that page, and the audit isn't comple
   one page's variant twice. Names, versions and paths are compared exactly as they're spelled.
 - Each inventory gets a new sample, so the planned pages may change. Results and conflicts carry
   over, and apply again if an old version comes back. A result may be reused after its page is gone.
+- `hides_failure` counts a failure on any page, even one that has gone. An inventory may still leave
+  out or rename a variant that has failed.
 - A marked page that has to be planned stands in for all that it shows, so no other page is planned
   for those variants. It comes after the unmarked planned pages, unless it's on a journey.
 - `"skip": null` gets 400, as a string or a number does.

@@ -93,6 +93,38 @@ pub fn Viewer.failure_notes(
   notes
 }
 
+// Returns the checks that this version has failed on any page, including those that are retired.
+pub fn Viewer.failed_check_ids(self, state: State, variant: Variant) -> Set<Text> {
+  claim every key, stored in state.results.contents() {
+    if key.0 == @audit() and key.1 == variant and inside(stored)?.outcome is some(:failed) {
+      result.has(key.2)
+    }
+  }
+
+  claim every id in result {
+    any key, stored in state.results.contents() {
+      key.0 == @audit()
+        and key.1 == variant
+        and key.2 == id
+        and inside(stored)?.outcome is some(:failed)
+    }
+  }
+
+  var ids = Set<Text>()
+  for row in state.results.all().under((@audit(), variant)) {
+    invariant every key, _ in _rest.rows_left() { key.0 == @audit() and key.1 == variant }
+    invariant every key, stored in state.results.contents() {
+      if key.0 == @audit() and key.1 == variant and inside(stored)?.outcome is some(:failed) {
+        _rest.rows_left().has(key) or ids.has(key.2)
+      }
+    }
+
+    if @open(row.value()).outcome is :failed { ids.add(row.key().2) }
+  }
+
+  ids
+}
+
 pub data Failure { version: Text, note: Text, at: Moment }
 
 // Returns the latest failure in each of these places, at any version. A survey leaves the notes

@@ -79,6 +79,9 @@ fn main() {
   check_ids = List.filled_by(check_count, _ => add_check(api, id))
   fill_with_failures(api, id, check_ids)
 
+  // An inventory of the same versions has to be checked against every one of those failures.
+  _ = api.request("/audits/{id}/inventory", put(largest_inventory(variant_count)))
+
   _ = api.request("/audits/{id}/inventory", put(largest_inventory(variant_count, version: "2")))
   read_after_release(api, id, check_ids[0])
   read_most_retests(api)

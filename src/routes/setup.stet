@@ -43,9 +43,30 @@ fn set_inventory(
 
   database.write(request, caller, (state, tx) => {
     viewer = access.admit_writer(state, tx, audit, :set_inventory)
+    refuse_hidden_failures(state, viewer, site.inventory)
     replace_site(edit state, viewer, site)
     http.json_of(200, Chosen { sample: site.sample.keys() })
   })
+}
+
+// A check that stopped applying would take its finding with it, though nothing had been fixed.
+fn refuse_hidden_failures(state: State, viewer: Viewer, submitted: Inventory) {
+  claim succeeds == state.fits_failures(viewer.audit(), submitted)
+
+  checks = viewer.checks(state)
+  for i, component in submitted.components {
+    for j, entry in component.variants {
+      failed_ids = viewer.failed_check_ids(state, component.variant(entry))
+      if failed_ids.any(id => checks.get(id) is some(it) and not it.applies(entry.features)) {
+        refusal = error.conflict(
+          "would hide a check that this version has failed. Restore the feature, or give a new version.",
+          code: "hides_failure",
+        )
+
+        fail error.with_field(refusal, "components[{i}].variants[{j}].features")
+      }
+    }
+  }
 }
 
 fn replace_site(edit state: State, viewer: Viewer, site: Frozen<Site>) {
