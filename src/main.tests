@@ -65,12 +65,14 @@ fn Underway.submit(self, lines: [Str], journey: [Str] = []) {
 
 fn Underway.get(self, route: Str) -> Reply { @lead.get("{@audit}/{route}") }
 
+// `more` is added to the body's fields.
 fn Underway.record(
   self,
   page: Str,
   word: Str,
   outcome: Outcome,
   note: Str = "Focus is lost",
+  more: Str = "",
 ) -> Reply {
   subject = variant(word)
   body = json.object()
@@ -78,10 +80,10 @@ fn Underway.record(
     .put("component", subject.component)
     .put("version", subject.version)
     .put("variant", subject.name)
-  @tester.post(
-    "{@audit}/results",
-    body.put("check_id", @check_id).put("outcome", outcome).put("note", note).finish(),
-  )
+    .put("check_id", @check_id)
+    .put("outcome", outcome)
+    .put("note", note)
+  @tester.post("{@audit}/results", body.finish().trim_suffix(`}`) + more + `}`)
 }
 
 fn Underway.visit(self, page: Str) -> Reply {
@@ -1141,10 +1143,41 @@ fn MenuShop.misspell_feature(self) {
   expect shop.get("findings").int_at("findings.0.pages_affected") == 2
 }
 
+fn expect_already_failed(reply: Reply) {
+  expect reply.status() == 409 and reply.text_at("error") == "already_failed"
+  expect reply.text_at("message").contains(`in one note, and send it with "replace": true`)
+}
+
+fn MenuShop.fail_again(self) {
+  shop = @escape
+  first = shop.get("results")
+  scenarios.wait(1m)
+  for more in ["", `,"replace":false`] {
+    expect_already_failed(shop.record("/", "nav.wide", :failed, "Also no outline", more))
+  }
+
+  expect shop.get("results").body == first.body and shop.next() == "visit /"
+
+  refusal = shop.record("/", "nav.wide", :failed, "Also no outline", `,"replace":"yes"`)
+  expect refusal.status() == 400 and refusal.text_at("field") == "replace"
+  expect shop.record("/", "nav.wide", :failed, "Trap").status() == 200
+
+  both = "Trap. Also no outline."
+  expect shop.record("/", "nav.wide", :failed, both, `,"replace":true`).status() == 200
+  expect shop.get("findings").text_at("findings.0.example.note") == both
+  expect not shop.get("results").contains("replace")
+
+  tess = Underway { ..shop, tester: join_as(shop.lead, shop.audit, "tess", "tester") }
+  expect tess.record("/", "nav.wide", :failed, "Stuck").status() == 200
+  pages = shop.get("findings/pages?component=nav&version=1&variant=wide&check_id={shop.check_id}")
+  expect pages.json_at("observed.0.notes") == `["Trap. Also no outline.","Stuck"]`
+}
+
 test "a finding outlasts the mistakes that would lose it" with scenarios {
   with_server(() => {
     shop = MenuShop()
     shop.misspell_feature()
+    shop.fail_again()
   })
 }
 
