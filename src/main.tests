@@ -1226,6 +1226,38 @@ test "when a failure races an inventory that would hide it, just one is saved" w
   })
 }
 
+test "`replace` is true or false, and a second failure's other faults come first" with scenarios {
+  with_server(() => {
+    shop = underway(["/a nav"])
+    expect shop.record("/a", "nav", :failed, "Trap", `,"replace":true`).status() == 200
+    for value in [`"true"`, `""`, "1", "0", "null", "[]"] {
+      for outcome in Outcome.all {
+        refusal = shop.record("/a", "nav", outcome, "Other", `,"replace":` + value)
+        expect refusal.status() == 400 and refusal.text_at("field") == "replace"
+      }
+    }
+
+    expect_needs_note(shop.record("/a", "nav", :failed, note: ""))
+    expect_needs_note(shop.record("/a", "nav", :passed, "", `,"replace":true`))
+    expect shop.lead.delete("{shop.audit}/checks/{shop.check_id}").status() == 204
+    expect shop.record("/a", "nav", :failed, "Other").text_at("error") == "does_not_apply"
+    shop.submit(["/a nav@2"])
+    expect shop.record("/a", "nav", :failed, "Other").text_at("error") == "not_on_page"
+  })
+}
+
+test "when a tester sends two failures at once, the one that's accepted is kept" with scenarios {
+  with_server(() => {
+    (shop, notes) = (underway(["/a nav"]), ["Trap", "No outline"])
+    replies =
+      simulate(only: [], () => tasks.map_index(2, i => shop.record("/a", "nav", :failed, notes[i])))
+    kept = shop.get("results").text_at("results.0.note")
+    for i, reply in replies {
+      if notes[i] == kept { expect reply.status() == 200 } else { expect_already_failed(reply) }
+    }
+  })
+}
+
 // This runs many times, with a crash, a power loss, a full disk or a failed sync at each write.
 test "whatever fails, a result is saved along with its visit and its conflict, or not at all"
     with scenarios {

@@ -4,6 +4,7 @@
 pub type Place = a | b | c | d
 pub type Tester = ann | tess
 pub type Tag = form | menu
+pub type Wording = usual | longer | shouted  // of a result's note
 
 pub fn Place.path(self) -> Text { "/{@name}" }
 
@@ -21,7 +22,11 @@ pub fn Thing.versions(self) -> List<Thing> {
 }
 
 pub data Question { place: Place, thing: Thing, check_id: Text }
-pub data Entry { question: Question, tester: Tester, is_failure: Bool }
+pub data Entry { question: Question, tester: Tester, is_failure: Bool, wording: Wording = :usual }
+
+fn Entry.replaces(self, other: Entry) -> Bool {
+  (@question, @tester) == (other.question, other.tester)
+}
 
 // The result that began a conflict, and those that it contradicted.
 pub data Dispute { entry: Entry, others: List<Entry> }
@@ -82,7 +87,7 @@ pub fn Model.remove_page(edit self, place: Place) {
 
 pub fn Model.record(edit self, entry: Entry) {
   Question { place, thing, check_id } = entry.question
-  @entries.retain(other => (other.question, other.tester) != (entry.question, entry.tester))
+  @entries.retain(other => not entry.replaces(other))
   @entries.push(entry)
   @history.push(entry)
   @visited.push(place)
@@ -94,8 +99,13 @@ pub fn Model.record(edit self, entry: Entry) {
 
 // Returns the failure that this pass takes back, if its tester ever failed the same question.
 pub fn Model.withdrawn_by(self, entry: Entry) -> Entry? {
-  failure = Entry { ..entry, is_failure: true }
-  if not entry.is_failure and @history.has(failure) { failure } else { none }
+  if entry.is_failure { return none }
+  @history.last_where(other => other.is_failure and entry.replaces(other))
+}
+
+pub fn Model.would_erase_note(self, entry: Entry) -> Bool {
+  entry.is_failure
+    and @entries.any(other => other.is_failure and entry.replaces(other) and other != entry)
 }
 
 // It has failed a check that isn't retired, and that doesn't apply to it.

@@ -280,7 +280,7 @@ spec fn failures_leave_a_trace(before: State, after: State) -> Bool {
   }
 }
 
-spec fn last_failure(row: Private<Recorded>?) -> Withdrawn? {
+pub spec fn last_failure(row: Private<Recorded>?) -> Withdrawn? {
   saved = try inside(try row)
   if saved.outcome is :failed {
     Withdrawn { note: saved.note, at: saved.at }

@@ -4,7 +4,8 @@ import random { Rng }
 import server/scenarios { Reply, TestClient, kill, start }
 import ./inventory { Component, Feature, Inventory, Journey, Page, PagePath, Variant, VariantEntry }
 import ./model {
-  Barrier, Entry, Fault, Model, Place, Question, Tag, Tester, Thing, first_versions, statuses,
+  Barrier, Entry, Fault, Model, Place, Question, Tag, Tester, Thing, Wording, first_versions,
+  statuses,
 }
 
 // A `pick` counts round a list of what there is to choose from.
@@ -12,6 +13,7 @@ pub type Move =
   | record(pick: u8, tester: Tester, is_failure: Bool)
   | try_to_record(Place, Thing, pick: u8, is_failure: Bool)  // whether or not the check applies
   | correct(pick: u8, is_failure: Bool, has_note: Bool)
+  | reword(pick: u8, is_failure: Bool, Wording, replace: Bool)
   | visit(Place)
   | follow_guide(is_failure: Bool)
   | change_page(Place, Set<Thing>)
@@ -29,7 +31,7 @@ pub fn random_move(edit rng: Rng) -> Move {
   (place, thing) = (Place.all[rng.below(4)], Thing.all[rng.below(Thing.all.size)])
   (pick, is_failure) = (u8(rng.below(256)), rng.chance(0.4))
   tags = Set.of(rng.sample(Tag.all, rng.below(3)))
-  match rng.below(26) {
+  match rng.below(30) {
     0 => :try_to_record(place, thing, pick, is_failure)
     1 => :visit(place)
     2..=4 => :follow_guide(is_failure)
@@ -42,6 +44,7 @@ pub fn random_move(edit rng: Rng) -> Move {
     13 => :crash
     14..=17 => :correct(pick, is_failure, rng.chance(0.5))
     24..=25 => :change_marks(Set.of(rng.sample(Place.all, rng.below(5))))
+    26..=29 => :reword(pick, rng.chance(0.8), Wording.all[rng.below(3)], rng.chance(0.4))
     else => :record(pick, Tester.all[rng.below(2)], is_failure)
   }
 }
@@ -118,6 +121,10 @@ fn Twins.make(edit self, move: Move) {
     }
     :correct(pick, is_failure, has_note) => if not @model.entries.is_empty() {
       @record(Entry { ..@model.entries[pick % @model.entries.size], is_failure }, has_note)
+    }
+    :reword(pick, is_failure, wording, replace) => if not @model.entries.is_empty() {
+      entry = Entry { ..@model.entries[pick % @model.entries.size], is_failure, wording }
+      @record(entry, replace: replace)
     }
     :visit(place) => @visit(place)
     :follow_guide(is_failure) => _ = @follow_guide(is_failure)
@@ -208,9 +215,9 @@ fn Twins.retire_check(edit self, id: Str) {
   @model.checks.retain((other, _) => other != id)
 }
 
-fn Twins.record(edit self, entry: Entry, has_note: Bool = true) {
+fn Twins.record(edit self, entry: Entry, has_note: Bool = true, replace: Bool = false) {
   Question { place, thing, check_id } = entry.question
-  body = json.object()
+  var body = json.object()
     .put("page", place.path())
     .put("component", thing.component)
     .put("version", thing.version)
@@ -218,6 +225,7 @@ fn Twins.record(edit self, entry: Entry, has_note: Bool = true) {
     .put("check_id", check_id)
     .put("outcome", if entry.is_failure { "failed" } else { "passed" })
     .put("note", if has_note { note_of(entry) } else { "" })
+  if replace { body = body.put("replace", true) }
   tester = if entry.tester is :ann { @ann } else { @tess }
   scenarios.wait(1ms)  // so that no two results have the same time
   reply = tester.post("{@audit}/results", body.finish())
@@ -229,6 +237,11 @@ fn Twins.record(edit self, entry: Entry, has_note: Bool = true) {
     return
   }
 
+  if is_asked and @model.would_erase_note(entry) and not replace {
+    expect reply.status() == 409 and reply.text_at("error") == "already_failed"
+    return
+  }
+
   expect reply.status() == if is_asked { 200 } else { 409 }
   if is_asked {
     @model.record(entry)
@@ -237,7 +250,14 @@ fn Twins.record(edit self, entry: Entry, has_note: Bool = true) {
 }
 
 // No two results have the same note.
-fn note_of(entry: Entry) -> Text { "{entry}" }
+fn note_of(entry: Entry) -> Text {
+  note = "{entry.question} {entry.tester} {entry.is_failure}"
+  match entry.wording {
+    :usual => note
+    :longer => note + " "
+    :shouted => note.upper_ascii()
+  }
+}
 
 fn Twins.visit(edit self, place: Place) {
   reply = @tess.post("{@audit}/visits", json.object().put("page", place.path()).finish())
@@ -429,17 +449,17 @@ fn Twins.compare_results(self) {
   expect sent.int_at("results.size") == @model.entries.size
   for i in 0..@model.entries.size {
     at = "results.{i}"
-    entry = Entry {
-      question: Question {
-        place: place_at(sent, "{at}.page"),
-        thing: thing_at(sent, "{at}."),
-        check_id: sent.text_at("{at}.check_id"),
-      },
-      tester: Tester.from_name(sent.text_at("{at}.tester")) else panic("an unknown tester"),
-      is_failure: sent.text_at("{at}.outcome") == "failed",
+    question = Question {
+      place: place_at(sent, "{at}.page"),
+      thing: thing_at(sent, "{at}."),
+      check_id: sent.text_at("{at}.check_id"),
     }
 
-    expect @model.entries.has(entry)
+    tester = sent.text_at("{at}.tester")
+    entry = @model.own(question).first_where(it => it.tester.name == tester)
+      else panic("an unknown result")
+    expect entry.is_failure == (sent.text_at("{at}.outcome") == "failed")
+    if entry.is_failure { expect sent.text_at("{at}.note") == note_of(entry) }
     match @model.withdrawn_by(entry) {
       some(failure) => expect sent.text_at("{at}.withdrawn.note") == note_of(failure)
       none => expect not sent.json_at(at).contains("withdrawn")

@@ -10,7 +10,7 @@ import /src/access { Viewer }
 import /src/evidence { Evidence, Outcome }
 import /src/history
 import /src/inventory { PagePath, Variant }
-import /src/state { database, inside, Note, Recorded, State, Visit, Withdrawn }
+import /src/state { database, inside, last_failure, Note, Recorded, State, Visit, Withdrawn }
 import ./audits { name_of, Paging }
 
 pub fn add_routes(edit router: http.Router<Text>) {
@@ -27,6 +27,7 @@ data NewResult is Json {
   check_id: Text,
   outcome: Outcome,
   note: Note = "",
+  replace: Bool = false,
 }
 
 data Receipt is Json { is_conflicted: Bool }
@@ -41,27 +42,38 @@ fn record(caller: SignedIn<Text>, request: Request, audit: Str, new: NewResult) 
     refuse_unless_it_applies(state, viewer, new)
 
     variant = new.subject.value
-    key = (copy viewer.audit(), variant, new.check_id, new.page, tx.user_id)
-    withdrawn = if new.outcome is :passed and state.results.get(key) is some(earlier) {
-      withdraw(viewer.open(earlier))
-    } else {
-      none
-    }
-
-    if withdrawn is not none and new.note.is_blank() {
-      fail error.with_field(error.bad_request("must say why your failure is withdrawn"), "note")
-    }
-
-    recorded = Recorded { outcome: new.outcome, note: new.note, at: tx.now, withdrawn }
-    spec contents = recorded
-    row = Private(viewer.audit(), recorded)
-    prove identical(inside(row), some(contents))
-    state.results.put(key, row)
+    save_result(edit state, tx, viewer, new)
     save_any_conflict(edit state, viewer, variant, new.check_id)
     save_visit(edit state, tx, viewer, new.page)
 
     http.json_of(200, Receipt { is_conflicted: state.conflicts.has((viewer.audit(), variant)) })
   })
+}
+
+fn save_result(edit state: State, tx: Tx, viewer: Viewer, new: NewResult) {
+  // No failure's note is lost unless its tester asks for that.
+  claim new.replace or every key, stored in (old state).results.contents() {
+    if inside(stored) is some(was) and was.outcome is :failed {
+      last_failure(state.results.row(key))?.note == was.note
+    }
+  }
+
+  key = (copy viewer.audit(), new.subject.value, new.check_id, new.page, tx.user_id)
+  withdrawn = if new.outcome is :passed and state.results.get(key) is some(earlier) {
+    withdraw(viewer.open(earlier))
+  } else {
+    none
+  }
+
+  if withdrawn is not none and new.note.is_blank() {
+    fail error.with_field(error.bad_request("must say why your failure is withdrawn"), "note")
+  }
+
+  recorded = Recorded { outcome: new.outcome, note: new.note, at: tx.now, withdrawn }
+  spec contents = recorded
+  row = Private(viewer.audit(), recorded)
+  prove identical(inside(row), some(contents))
+  state.results.put(key, row)
 }
 
 // Returns the failure that a pass keeps when it replaces `earlier`.
