@@ -29,7 +29,8 @@ inventory is accepted, testers are sent to that page, and the audit isn't comple
 8. Nobody creates an audit without the agency's key, and the key never appears in a reply, a log or
    the saved data.
 9. A tester's failure never vanishes without a trace. The pass that replaces it has a note, and keeps
-   the failure's note and time until that tester fails the check there again.
+   the failure's note and time until that tester fails the check there again. A failure replaces one
+   with a different note only if it has `"replace": true`.
 10. No barrier is called fixed unless a tester has passed it on every page where it failed and still
     applies, at each version now shown there.
 11. An audit is never complete while a barrier is `to_retest`.
@@ -59,7 +60,7 @@ inventory is accepted, testers are sent to that page, and the audit isn't comple
   out or rename a variant that has failed.
 - A marked page that has to be planned stands in for all that it shows, so no other page is planned
   for those variants. It comes after the unmarked planned pages, unless it's on a journey.
-- `"skip": null` gets 400, as a string or a number does.
+- `"skip": null` and `"replace": null` get 400, as a string or a number does, the latter on a pass too.
 - The guide asks for each check once, on the first page that needs it, and again for each retest. It
   doesn't look for conflicts, so a lone tester who only follows it finds one only by a retest.
 - A visit names only its page, and counts for what the page shows when the visit is recorded, even if
@@ -71,8 +72,10 @@ inventory is accepted, testers are sent to that page, and the audit isn't comple
 - A conflict widens the sample to every page that shows its variant. Until testers reach those pages,
   the report calls them untested.
 - Steps aren't assigned. Two testers who ask for the next one get the same, and both results count.
-- A tester's second result for the same check, variant and page replaces their first, and the two
-  don't conflict. Two testers who disagree about one page do, and the page counts as failing.
+- A tester's second result for the same check, variant and page replaces their first, as far as rule 9
+  allows, and the two don't conflict. Two testers who disagree about one page do, and the page counts
+  as failing.
+- Two failures' notes are compared byte for byte. Sending the same one again gives it a new time.
 - A pass whose check no longer applies to its page gets 409, even if it lacks a note that it needs.
 - Results for old versions and retired checks count toward an audit's 100,000.
 - A check can't be edited. Retiring it takes it out of the guide, the findings and the barriers, but

@@ -59,10 +59,17 @@ fn save_result(edit state: State, tx: Tx, viewer: Viewer, new: NewResult) {
   }
 
   key = (copy viewer.audit(), new.subject.value, new.check_id, new.page, tx.user_id)
-  withdrawn = if new.outcome is :passed and state.results.get(key) is some(earlier) {
-    withdraw(viewer.open(earlier))
-  } else {
-    none
+  var withdrawn: Withdrawn? = none
+  if state.results.get(key) is some(stored) {
+    earlier = viewer.open(stored)
+    if new.outcome is :passed {
+      withdrawn = withdraw(earlier)
+    } else if earlier.outcome is :failed and earlier.note != new.note and not new.replace {
+      fail error.conflict(
+        `You have already failed this check here. Put everything in one note, and send it with "replace": true.`,
+        code: "already_failed",
+      )
+    }
   }
 
   if withdrawn is not none and new.note.is_blank() {
