@@ -8,7 +8,7 @@ import server/scenarios { Reply, TestClient, anonymous, as_user, checkpoint, kil
 import server/two_worlds
 import ./evidence { Outcome }
 import ./fixtures { inventory_of, variant }
-import ./inventory { Features, Inventory, VariantEntry }
+import ./inventory { Features, Inventory, Page, VariantEntry }
 import ./twins { Move }
 
 const agency_key = "0123456789abcdef"
@@ -1173,11 +1173,28 @@ fn MenuShop.fail_again(self) {
   expect pages.json_at("observed.0.notes") == `["Trap. Also no outline.","Stuck"]`
 }
 
+fn MenuShop.lose_components(self) {
+  shop = @escape
+  refusal = @submit(inventory_of(["/", "/pay"]))
+  expect refusal.status() == 400 and refusal.text_at("field") == "components"
+  expect shop.is_complete()
+  expect shop.get("report").json_at("pages") == `{"tested":["/"],"inferred":["/pay"],"untested":[]}`
+
+  var with_blank = menu_site(["menu"])
+  with_blank.pages.push(Page { path: "/blank", shows: [] })
+  expect @submit(with_blank).status() == 200
+}
+
 test "a finding outlasts the mistakes that would lose it" with scenarios {
   with_server(() => {
     shop = MenuShop()
     shop.misspell_feature()
     shop.fail_again()
+    shop.lose_components()
+
+    escape = shop.escape
+    expect escape.lead.delete("{escape.audit}/checks/{escape.check_id}").status() == 204
+    expect shop.submit(menu_site(["menus"])).status() == 200
   })
 }
 
