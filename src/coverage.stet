@@ -96,6 +96,9 @@ pub fn of(progress: Survey) -> Coverage {
     }
   }
 
+  // The client is never told that the work is over while nothing is known about any page.
+  claim if progress.is_complete() { result.counts.untested < result.counts.total }
+
   var paths = Paths {}
   for page in progress.site.inventory.pages {
     match status(progress, page) {
