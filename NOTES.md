@@ -45,6 +45,7 @@ inventory is accepted, testers are sent to that page, and the audit isn't comple
 17. Anyone who can sign up can be given a role, and anyone in an audit, except its last lead, can be
     removed or leave.
 18. No inventory is accepted that takes a check away from a version that has failed it.
+19. No audit is complete with every page untested.
 
 ## Other rules that a user would notice
 
@@ -54,6 +55,8 @@ inventory is accepted, testers are sent to that page, and the audit isn't comple
 - Every journey in the inventory counts as important.
 - An inventory is refused if it declares a variant that no page shows, or lists a variant, a page or
   one page's variant twice. Names, versions and paths are compared exactly as they're spelled.
+- If an inventory with no components has another fault too, such as a page that shows a variant, its
+  400 names that other one.
 - Each inventory gets a new sample, so the planned pages may change. Results and conflicts carry
   over, and apply again if an old version comes back. A result may be reused after its page is gone.
 - `hides_failure` counts a failure on any page, even one that has gone. An inventory may still leave
@@ -82,7 +85,7 @@ inventory is accepted, testers are sent to that page, and the audit isn't comple
   a conflict that it caused stays. Adding one reopens the pages that it applies to until it has a
   result, but asks for no new visits.
 - A page that no check applies to is untested, even after a visit. A page that shows no variant
-  doesn't stop an audit from being complete, even if all of the site's pages are like that.
+  doesn't stop an audit from being complete.
 - A finding affects the pages where it was seen and those where it's inferred. A tie goes to the one
   with more pages left to test after a conflict, and then to the order of the inventory's pages and
   of the checks.

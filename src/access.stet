@@ -47,10 +47,14 @@ pub fn Viewer.open<T>(self, stored: Private<T>) -> read T {
   stored.read(@reader) else panic("a row is under the key of another audit")
 }
 
+// Older data may have a site with no components, which counts as no site.
 pub fn Viewer.site(self, state: State) -> Frozen<Site> {
-  stored = state.sites.get(@audit())
-    else fail error.conflict("No inventory has been submitted yet.", code: "no_inventory")
-  @open(stored)
+  if state.sites.get(@audit()) is some(stored) {
+    site = @open(stored)
+    if not site.inventory.components.is_empty() { return site }
+  }
+
+  fail error.conflict("No inventory has been submitted yet.", code: "no_inventory")
 }
 
 // Returns the audit's checks by id, in the order that they were added.
@@ -188,7 +192,7 @@ spec fn accounts_for(
 }
 
 pub fn Viewer.survey(self, state: State) -> Survey {
-  claim succeeds == (state.site(@audit()) is not none)
+  claim succeeds == (state.site(@audit()) is some(saved) and saved.inventory.components.size > 0)
   claim if succeeds { identical(state.site(@audit()), some(result.site)) }
   claim if succeeds {
     every path: Text {

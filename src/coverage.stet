@@ -99,6 +99,12 @@ pub fn of(progress: Survey) -> Coverage {
   // The client is never told that the work is over while nothing is known about any page.
   claim if progress.is_complete() { result.counts.untested < result.counts.total }
 
+  prove if progress.is_complete() {
+    any page in pages { true_status(progress, page) is not :untested }
+  } by {
+    a_finished_audit_knows_a_page(progress)
+  }
+
   var paths = Paths {}
   for page in progress.site.inventory.pages {
     match status(progress, page) {
@@ -116,4 +122,18 @@ pub fn of(progress: Survey) -> Coverage {
   }
 
   Coverage { counts, pages: paths }
+}
+
+// There's a variant, so there's a page of the sample that shows it and has its checks.
+proof fn a_finished_audit_knows_a_page(progress: Survey) {
+  require progress.has_finished_sample() and progress.checks_every_variant()
+
+  spec site = progress.site.inventory
+  claim any page in site.pages { true_status(progress, page) is not :untested }
+
+  spec first = site.components[0].variant(site.components[0].variants[0])
+  prove progress.has_check_for(first)
+  prove any page in site.pages {
+    progress.site.sample.has(page.path) and page.shows.has(first)
+  }
 }

@@ -30,6 +30,10 @@ test "a page isn't tested by its result for an old version or a retired check" {
 }
 
 test "a page with nothing to check is untested" {
-  progress = survey_of(inventory_of(["/blank", "/walked"]), [], visited: ["/walked"])
-  expect of(progress).pages == Paths { untested: ["/blank", "/walked"] }
+  progress = survey_of(
+    inventory_of(["/blank", "/walked", "/a nav"]),
+    [("/a", "nav", "focus", :passed)],
+    visited: ["/walked"],
+  )
+  expect of(progress).pages == Paths { tested: ["/a"], untested: ["/blank", "/walked"] }
 }

@@ -63,6 +63,7 @@ pub table Fault     | sentence: error.Sentence {
   unknown_variant   | "isn't among the components"
   unknown_page      | "isn't among the pages"
   unused_variant    | "isn't on any page, so it couldn't be tested"
+  no_components     | "must have a component, or there would be nothing to test"
   too_many_variants | "must have at most 2,000 variants in all"
   too_many_shown    | "must show at most 200,000 variants in all"
 }

@@ -466,28 +466,25 @@ test "an inventory is kept as it was sent, and a bad one says where it's wrong" 
 }
 
 // `more` is added to the fields of the first page.
-fn two_bare_pages(more: Str) -> Text {
-  `{"components":[],"pages":[{"path":"/a","shows":[]MORE},{"path":"/b","shows":[]}],"journeys":[]}`.replace(
-    "MORE",
-    more,
-  )
+fn two_pages(more: Str) -> Text {
+  json.encode(inventory_of(["/a", "/b nav"])).replace(`"shows":[]`, `"shows":[]` + more)
 }
 
 test "a mark is kept until the next inventory, and only true or false is accepted" with scenarios {
   with_server(() => {
     ann = sign_up("ann")
     route = "{new_audit(ann, "Shop")}/inventory"
-    marked = two_bare_pages(`,"skip":true`)
+    marked = two_pages(`,"skip":true`)
     expect ann.put(route, marked).status() == 200
     for value in [`"yes"`, `"true"`, `""`, "1", "0", "null", "[]"] {
-      refusal = ann.put(route, two_bare_pages(`,"skip":` + value))
+      refusal = ann.put(route, two_pages(`,"skip":` + value))
       expect refusal.status() == 400 and refusal.text_at("field") == "pages[0].skip"
     }
 
     before_and_after_restart(() => { expect ann.get(route).body == marked })
 
-    expect ann.put(route, two_bare_pages(each("", `,"skip":false`))).status() == 200
-    expect ann.get(route).body == two_bare_pages("")
+    expect ann.put(route, two_pages(each("", `,"skip":false`))).status() == 200
+    expect ann.get(route).body == two_pages("") and not two_pages("").contains("skip")
   })
 }
 

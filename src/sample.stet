@@ -1,6 +1,6 @@
 // Choosing a small set of pages that covers a site.
 import server/store
-import ./inventory { Inventory, Page, Variant }
+import ./inventory { Invalid, Inventory, Page, Variant }
 
 // A valid inventory, and the pages that were chosen for it. Those of journeys come first.
 pub type Site { pub readonly inventory: Inventory, pub readonly sample: Set<Text> }
@@ -12,11 +12,18 @@ pub Site is store.Row
 pub Site is Equal
 
 pub fn Site.new(take submitted: Inventory) -> Site {
-  claim succeeds == ((old submitted).is_within_limits() and (old submitted).is_consistent())
+  claim succeeds
+    == ((old submitted).is_within_limits()
+      and (old submitted).is_consistent()
+      and (old submitted).components.size > 0)
   claim if succeeds { result.inventory == old submitted }
   claim if succeeds { respects_marks(result.sample, result.inventory) }
 
   submitted.validate()
+
+  // This isn't part of `validate`, since a site that was saved without any still has to open.
+  if submitted.components.is_empty() { fail Invalid { field: "components", fault: :no_components } }
+
   sample = choose(submitted)
   Site { inventory: submitted, sample }
 }

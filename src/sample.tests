@@ -3,8 +3,26 @@ import codec
 import random { Rng }
 import ./fixtures { inventory_of }
 
+// Unlike `Site.new`, this takes a site whose pages all show nothing.
+fn planned_for(site: Inventory) -> List<Text> {
+  site.validate()
+  choose(site).keys()
+}
+
 fn sample_of(lines: [Str], journey: [Str] = []) -> List<Text> {
-  Site(inventory_of(lines, journey)).sample.keys()
+  planned_for(inventory_of(lines, journey))
+}
+
+test "a new site needs a component, though some of its pages may show nothing" {
+  expect Site(inventory_of(["/a", "/b"])) fails Invalid {
+    field: "components",
+    fault: :no_components,
+  }
+
+  expect Site(inventory_of(["/a", "/b nav"])).sample.keys() == ["/b"]
+
+  undeclared = Inventory { ..inventory_of(["/a nav"]), components: [] }
+  expect Site(undeclared) fails Invalid { field: "pages[0].shows[0]", fault: :unknown_variant }
 }
 
 test "one page stands in for those that show no more than it does" {
@@ -117,7 +135,7 @@ test "a site with no marked page gets the sample that a plain search gives" {
     site = random_site(edit rng)
     journey = plain_journey(site)
     planned = journey + plain_picks(site.pages, shown_on(journey))
-    expect Site(site).sample.keys() == planned.map<Text>(page => page.path)
+    expect planned_for(site) == planned.map<Text>(page => page.path)
   }
 }
 
@@ -129,7 +147,7 @@ test "marked pages are chosen only for what's on no others, and the rest as if t
     (journey, unmarked) = (plain_journey(site), site.pages.filter(page => not page.skip))
     unavoidable = plain_picks(site.pages, shown_on(journey + unmarked))
     planned = journey + plain_picks(unmarked, shown_on(journey + unavoidable)) + unavoidable
-    expect Site(site).sample.keys() == planned.map<Text>(page => page.path)
+    expect planned_for(site) == planned.map<Text>(page => page.path)
   }
 }
 

@@ -23,6 +23,7 @@ pub type Survey {
   pub readonly histories: Map<Family, Frozen<History>>,  // including those that have left the site
   pub readonly visited: Set<Text>,
 }
+  claim @site.inventory.components.size > 0
   claim every page in @site.inventory.pages {
     every variant in page.shows { @subjects.has(variant) }
   }
@@ -34,6 +35,7 @@ pub type Survey {
   }
 
 pub fn Survey.new(site: Frozen<Site>, checks: Map<Text, Check>, records: Records) -> Survey {
+  proved require site.inventory.components.size > 0
   claim identical(result.site, site) and identical(result.visited, records.visited)
   claim every variant, subject in result.subjects {
     subject.evidence.is_drawn_from(records.observations, records.conflicts)

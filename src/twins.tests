@@ -184,6 +184,11 @@ fn Twins.submit(edit self, change: fn(edit Model)) {
   site = inventory_of(wanted)
   chosen = @ann.put("{@audit}/inventory", json.encode(site))
 
+  if wanted.things().is_empty() {
+    expect chosen.status() == 400 and chosen.text_at("field") == "components"
+    return
+  }
+
   hidden = wanted.things().filter(thing => wanted.has_hidden_failure(thing)).map(variant_of)
   for i, component in site.components {
     j = component.variants.find_where(entry => hidden.has(component.variant(entry))) else continue

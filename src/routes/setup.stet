@@ -74,8 +74,8 @@ fn replace_site(edit state: State, viewer: Viewer, site: Frozen<Site>) {
   claim if succeeds and (old state).has_visited_pages() { visits_lapse(old state, state) }
 
   // A visit vouches only for what the page showed then.
-  if state.sites.has(viewer.audit()) {
-    earlier = viewer.site(state)
+  if state.sites.get(viewer.audit()) is some(stored) {
+    earlier = viewer.open(stored)
     changed = site.inventory.pages_changed_since(earlier.inventory)
     for done, path in changed {
       invariant every key: (Text, Text) {
