@@ -1272,6 +1272,26 @@ test "when a tester sends two failures at once, the one that's accepted is kept"
   })
 }
 
+test "a client's report names a conflict's variant, but not its check or pages" with scenarios {
+  with_server(() => {
+    MenuShop { focus: shop, dev, .. } = MenuShop()
+    (cleo, route) = (join_as(shop.lead, shop.audit, "cleo", "client"), "{shop.audit}/report")
+    subject = json.object().put("component", "nav").put("version", "1").put("variant", "wide")
+    whole = subject.put("check_id", shop.check_id).put("passed_on", "/").put("failed_on", "/pay")
+
+    expect shop.record("/", "nav.wide", :passed).status() == 200
+    for outcome in [Outcome.failed, Outcome.passed] {
+      expect shop.record("/pay", "nav.wide", outcome).status() == 200
+      before_and_after_restart(() => {
+        expect cleo.get(route).json_at("conflicts") == "[{subject.finish()}]"
+        for worker in [shop.lead, dev, shop.tester] {
+          expect worker.get(route).json_at("conflicts") == "[{whole.finish()}]"
+        }
+      })
+    }
+  })
+}
+
 // This runs many times, with a crash, a power loss, a full disk or a failed sync at each write.
 test "whatever fails, a result is saved along with its visit and its conflict, or not at all"
     with scenarios {
