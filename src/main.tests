@@ -1397,6 +1397,37 @@ test "a client can't tell that a failure was withdrawn" with scenarios {
   })
 }
 
+// Tom makes a conflict by failing a check that has passed everywhere, and then takes that back.
+fn Underway.slip_on(self, page: Str) -> Reply {
+  expect @record(page, "nav.wide", :failed, "Stuck on {page}").body == `{"is_conflicted":true}`
+  @record(page, "nav.wide", :passed, "It was the wrong build")
+}
+
+test "a client can't tell which withdrawn failure caused a conflict" with scenarios {
+  set_time_limit(5m)
+  two_worlds.run(with_server, worlds => {
+    MenuShop { focus, escape, .. } = MenuShop()
+    client = join_as(focus.lead, focus.audit, "cleo", "client")
+    for shop in [focus, escape] {
+      for page in ["/", "/pay"] {
+        expect shop.record(page, "nav.wide", :passed).status() == 200
+      }
+
+      worlds.also_get([
+        "{shop.audit}/findings/pages?component=nav&version=1&variant=wide&check_id={shop.check_id}",
+        "{shop.audit}/{shop.barrier_route("nav.wide")}",
+      ])
+    }
+
+    _ = worlds.secretly_either(
+      owner: focus.lead,
+      outsiders: [client],
+      () => focus.slip_on("/pay"),
+      () => escape.slip_on("/"),
+    )
+  })
+}
+
 test "each role may use just the routes that README.md gives it" with scenarios {
   role = each("lead", "developer", "tester", "client")
   with_server(() => {
@@ -1441,7 +1472,8 @@ fn compare_with_model(moves: [Move]) {
   with_server(() => {
     ann = sign_up("ann")
     audit = new_audit(ann, "Shop")
-    twins.play(audit, ann, join_as(ann, audit, "tess", "tester"), moves)
+    (tess, cy) = (join_as(ann, audit, "tess", "tester"), join_as(ann, audit, "cy", "client"))
+    twins.play(audit, ann, tess, cy, moves)
   })
 }
 

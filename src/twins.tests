@@ -72,14 +72,15 @@ type Twins {
   audit: Text,
   ann: TestClient,
   tess: TestClient,
+  cy: TestClient,
   model: Model,
   check_ids: List<Text> = [],  // including the retired ones
   planned: List<Place> = [],
 }
 
-// Ann has to be the lead of a new audit, and Tess its tester.
-pub fn play(audit: Str, ann: TestClient, tess: TestClient, moves: [Move]) {
-  var twins = Twins { audit, ann, tess, model: Model { journey: [:d, :a] } }
+// Ann has to be the lead of a new audit, Tess its tester and Cy its client.
+pub fn play(audit: Str, ann: TestClient, tess: TestClient, cy: TestClient, moves: [Move]) {
+  var twins = Twins { audit, ann, tess, cy, model: Model { journey: [:d, :a] } }
   twins.submit(site => {
     site.change_page(:a, [:nav])
     site.change_page(:b, [:nav, :form])
@@ -447,6 +448,10 @@ fn Twins.compare_report(self) {
     expect named == dispute.entry.question
     expect dispute.others.any(other => other.question.place == earlier)
   }
+
+  // A client's report differs only in that its conflicts are bare variants.
+  expect @cy.get("{@audit}/report").body
+    == sent.body.replace(sent.json_at("conflicts"), json.encode(conflicted.map(variant_of)))
 }
 
 fn Twins.compare_results(self) {
