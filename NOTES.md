@@ -36,7 +36,8 @@ inventory is accepted, testers are sent to that page, and the audit isn't comple
 11. An audit is never complete while a barrier is `to_retest`.
 12. Every barrier is listed once, with one status, and the counts add up. Withdrawn failures and
     retired checks make no barrier.
-13. A client never sees a tester's name, a pass's note or a withdrawn failure.
+13. A client never sees a tester's name, a pass's note or a withdrawn failure, even one that caused a
+    conflict.
 14. A page marked `skip` is planned only if it's on a journey, or shows a variant that's on no unmarked
     page and on no page of a journey.
 15. An inventory with no marked page gets the same sample as it did before pages could be marked.

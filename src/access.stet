@@ -7,13 +7,13 @@ import ./checks { Check }
 import ./evidence { Conflict, Observation }
 import ./history { BarrierPage }
 import ./inventory { Variant }
-import ./roles { Action }
+import ./roles { Action, Role }
 import ./sample { Site }
 import ./state { inside, Recorded, State }
 import ./survey { Records, Survey }
 
 // Someone who was let in to one audit. The reader is private, so a handler can't make its own.
-pub check Viewer { reader: Reader }
+pub check Viewer { reader: Reader, role: Role }
 
 pub fn admit(state: State, caller: http.SignedIn<Text>, audit: Str, action: Action) -> Viewer {
   claim succeeds == state.allows(audit, caller.id, action)
@@ -36,10 +36,11 @@ pub fn admit_writer(state: State, tx: Tx, audit: Str, action: Action) -> Viewer 
 fn let_in(state: State, member: Str, audit: Str, action: Action) -> Viewer {
   role = error.found(state.seats.get((audit, member)))
   if not roles.may(role, action) { fail error.forbidden(code: "not_allowed") }
-  Viewer { reader: private_rows.read_as(audit) }
+  Viewer { reader: private_rows.read_as(audit), role }
 }
 
 pub fn Viewer.audit(self) -> Str { @reader.owner }
+pub fn Viewer.may(self, action: Action) -> Bool { roles.may(@role, action) }
 
 pub fn Viewer.open<T>(self, stored: Private<T>) -> read T {
   from stored

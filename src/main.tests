@@ -647,7 +647,8 @@ test "the client's report keeps tested, inferred and untested pages apart" with 
     widened = client.get("{shop.audit}/report")
     expect widened.json_at("is_complete") == "false"
     expect widened.json_at("counts") == `{"total":4,"tested":2,"inferred":0,"untested":2}`
-    expect widened.text_at("conflicts.0.failed_on") == "/b"
+    expect widened.json_at("conflicts") == json.encode([variant("nav")])
+    expect shop.get("report").text_at("conflicts.0.failed_on") == "/b"
   })
 }
 

@@ -4,7 +4,7 @@ import format
 import json { Json }
 import server/http { Request, SignedIn }
 import server/verbs { Verbs }
-import /src/access
+import /src/access { Viewer }
 import /src/barriers { Status }
 import /src/coverage { Coverage }
 import /src/evidence { Conflict }
@@ -23,7 +23,20 @@ pub fn add_routes(edit router: http.Router<Text>) {
   router.read("GET /audits/:audit/barriers/pages", list_barrier_pages)
 }
 
-data ConflictView { subject: format.Flat<Variant>, conflict: format.Flat<Conflict> }
+data ConflictView {
+  subject: format.Flat<Variant>,
+  check_id: Text? = none,
+  passed_on: Text? = none,
+  failed_on: Text? = none,
+}
+
+// A conflict outlasts a failure that's withdrawn, so a client is told only its variant.
+fn ConflictView.new(viewer: Viewer, variant: Variant, conflict: Conflict) -> ConflictView {
+  subject = format.Flat(variant)
+  if not viewer.may(:read_work) { return ConflictView { subject } }
+  Conflict { check_id, passed_on, failed_on } = conflict
+  ConflictView { subject, check_id, passed_on, failed_on }
+}
 
 data Report is Json {
   is_complete: Bool,
@@ -34,15 +47,13 @@ data Report is Json {
 
 fn show_report(caller: SignedIn<Text>, request: Request, audit: Str) -> Report {
   database.read(request, state => {
-    progress = access.admit(state, caller, audit, :read_report).survey(state)
+    viewer = access.admit(state, caller, audit, :read_report)
+    progress = viewer.survey(state)
     Report {
       is_complete: progress.is_complete(),
       extent: format.Flat(coverage.of(progress)),
       conflicts: progress.subjects.filter_map((variant, subject) => {
-        ConflictView {
-          subject: format.Flat(variant),
-          conflict: format.Flat(try subject.evidence.conflict),
-        }
+        ConflictView(viewer, variant, try subject.evidence.conflict)
       }),
       variants_without_checks: progress.variants_without_checks(),
     }
