@@ -1,12 +1,5 @@
 # Notes
 
-## Open question
-
-Should `skip` ever keep a page out of the sample when rules 1 to 3 need it there? The ticket says that
-marked pages are passed over, but doesn't mention a marked page that's on a journey, that shows a
-variant which only marked pages show, or that has a conflict or a retest. For now the rules win: the
-inventory is accepted, testers are sent to that page, and the audit isn't complete until they've been.
-
 ## Rules that must always hold
 
 1. Every variant is on a page of the sample, and so is every page of an important journey. An audit
@@ -39,7 +32,7 @@ inventory is accepted, testers are sent to that page, and the audit isn't comple
 13. A client never sees a tester's name, a pass's note or a withdrawn failure, even one that caused a
     conflict.
 14. A page marked `skip` is planned only if it's on a journey, or shows a variant that's on no unmarked
-    page and on no page of a journey.
+    page and on no page of a journey. Rules 1 to 3 outrank a mark.
 15. An inventory with no marked page gets the same sample as it did before pages could be marked.
 16. A marked page counts in the report, the findings and the barriers like any other page. Adding or
     removing a mark undoes no result and no visit.
@@ -50,7 +43,7 @@ inventory is accepted, testers are sent to that page, and the audit isn't comple
 
 ## Other rules that a user would notice
 
-- `POST /join` looks for an `@` before it judges the password, or asks whether the name is taken.
+- A name with an `@` gets `bad_name` even if it's taken, or its password is too short.
 - `POST /audits` looks at the key before the body, and on a repeat of an `idempotency-key` too. The
   key is compared byte for byte, so one that begins or ends with a space can never be sent.
 - Every journey in the inventory counts as important.

@@ -1,5 +1,9 @@
 # Reviews
 
+Both bugs below have since been mended, and so have three of the cases: the inventory with no
+components, the typo in a feature, and the second failure. The owner has kept the other cases, which
+README.md lists under "Known limits".
+
 ## 2027-01-08, at aea0acb
 
 I read the code, and tried these on the built server:
