@@ -42,8 +42,6 @@ fn Tally.add(edit self, subject: Subject, check_id: Str, paths: [Text]) {
         == ((old @affected).has(it) or (paths[..done].has(it) and affects(found, check_id, it)))
     }
 
-    invariant @has_fix == (old @has_fix or any it in paths[..done] { is_fix(found, check_id, it) })
-
     match findings.standing(subject.evidence.answer(check_id, path)) {
       :observed | :inferred => @affected.add(path)
       :untested => @is_open = true

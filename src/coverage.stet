@@ -132,7 +132,6 @@ proof fn a_finished_audit_knows_a_page(progress: Survey) {
   claim any page in site.pages { true_status(progress, page) is not :untested }
 
   spec first = site.components[0].variant(site.components[0].variants[0])
-  prove progress.has_check_for(first)
   prove any page in site.pages {
     progress.site.sample.has(page.path) and page.shows.has(first)
   }

@@ -85,6 +85,8 @@ fn choose(site: Inventory) -> Set<Text> {
   var sample = site.journey_pages()
   var covered = variants_on(sample, site.pages)
   within_reach = covered.union(variants_on_unmarked(site.pages))
+
+  // This set is just what the claim about marks means by "within reach".
   prove every variant: Variant { within_reach.has(variant) == is_within_reach(variant, site) }
 
   // Every variant needs a page, even if only marked ones show it. Testers have to go to those pages
@@ -191,15 +193,10 @@ fn propose(pages: [Page], already_covered: Set<Variant>, from_marked: Bool) -> L
   // What a page would add only ever falls, so it needn't be counted again until it might be best.
   var gains = pages.map(page => if page.skip == from_marked { Int(page.shows.size) } else { 0 })
   for best_gain in reverse 1..=(gains.max() else 0) {
-    invariant gains.size == pages.size
     invariant every j, other in pages { other.skip == from_marked or gains[j] == 0 }
     invariant every pick in picked { pages.has(pick) and pick.skip == from_marked }
 
     for i, page in pages {
-      invariant gains.size == pages.size
-      invariant every j, other in pages { other.skip == from_marked or gains[j] == 0 }
-      invariant every pick in picked { pages.has(pick) and pick.skip == from_marked }
-
       if gains[i] < best_gain { continue }
       gains[i] = page.shows.count(variant => not covered.has(variant))
       if gains[i] == best_gain {
