@@ -174,6 +174,22 @@ pub fn page_status(progress: Survey, barrier: Barrier, path: Text) -> Status {
     }
   }
 
+  // The check has failed on this page, so a version that's neither failing nor open is fixed.
+  prove if BarrierPage { barrier, page: path }.is_in(progress.histories) {
+    every it in page.shows {
+      if applies(progress, barrier, it) {
+        is_failing(progress, barrier, it, path)
+          or is_open(progress, barrier, it, path)
+          or is_fixed(progress, barrier, it, path)
+      }
+    }
+  }
+
+  // No two pages share a path.
+  prove every other in progress.site.inventory.pages {
+    other.path != path or identical(other, page)
+  }
+
   tally.status()
 }
 
