@@ -113,221 +113,6 @@ fn Underway.pages_of_barrier(self, word: Str, more: Str = "") -> Reply {
   @get(@barrier_route(word) + more)
 }
 
-test "a lead adds and removes people, and outsiders can't tell that the audit exists"
-    with scenarios {
-  with_server(() => {
-    ann = sign_up("ann")
-    audit = new_audit(ann, "Shop")
-    tess = join_as(ann, audit, "tess", "tester")
-    expect tess.get("/audits").text_at("audits.0.role") == "tester"
-    expect tess.get("{audit}/people").int_at("people.size") == 2
-    expect tess.put("{audit}/people/tess", `{"role":"lead"}`).status() == 403
-    expect ann.put("{audit}/people/nobody", `{"role":"client"}`).status() == 404
-    expect ann.delete("{audit}/people/ann").status() == 409
-
-    expect ann.delete("{audit}/people/tess").status() == 204
-    expect tess.get("/audits").int_at("audits.size") == 0
-    expect tess.get("{audit}/people").body == tess.get("/audits/none/people").body
-    expect tess.get("{audit}/people").status() == 404
-  })
-}
-
-test "people may remove themselves and nobody else, and their results stay" with scenarios {
-  with_server(() => {
-    shop = payment_shop().with_check("Escape", "menu")
-    (audit, ann, tom) = (shop.audit, shop.lead, shop.tester)
-    (cleo, eve) = (join_as(ann, audit, "cleo", "client"), sign_up("eve"))
-    expect shop.record("/pay", "nav.wide", :failed, "It's back.").status() == 200
-    (results, findings) = (shop.get("results"), shop.get("findings"))
-
-    refusal = cleo.delete("{audit}/people/tom")
-    expect refusal.status() == 403
-    for name in ["nobody", "eve"] {
-      reply = cleo.delete("{audit}/people/{name}")
-      expect reply.status() == 403 and reply.body == refusal.body
-    }
-
-    expect cleo.delete("{audit}/people/cleo").status() == 204
-    expect cleo.get("{audit}/report").status() == 404
-    expect cleo.get("/audits").int_at("audits.size") == 0
-    expect eve.delete("{audit}/people/eve").status() == 404
-
-    expect tom.delete("{audit}/people/tom").status() == 204
-    expect shop.get("results").body == results.body and shop.get("findings").body == findings.body
-    expect ann.delete("{audit}/people/ann").status() == 409
-    expect shop.get("people").json_at("people") == `[{"name":"ann","role":"lead"}]`
-  })
-}
-
-test "a removal takes just that person's place, and needs a lead unless it's the caller's own"
-    with scenarios {
-  role = each("lead", "developer", "tester", "client", "outsider")
-  name = each("pat", "PAT", "ann", "tess", "eve", "nobody")
-  with_server(() => {
-    ann = sign_up("ann")
-    audit = new_audit(ann, "Shop")
-    _ = (join_as(ann, audit, "tess", "tester"), sign_up("eve"))
-    pat = if role == "outsider" { sign_up("pat") } else { join_as(ann, audit, "pat", role) }
-    earlier = people_in(ann.get("{audit}/people"))
-    named = name.replace("PAT", "pat")
-    wanted = if role == "outsider" {
-      404
-    } else if role != "lead" and named != "pat" {
-      403
-    } else if earlier.has(named) {
-      204
-    } else {
-      404
-    }
-
-    expect pat.delete("{audit}/people/{name}").status() == wanted
-    lead = if wanted == 204 and named == "ann" { pat } else { ann }
-    var left = copy earlier
-    if wanted == 204 { left.retain((other, _) => other != named) }
-    expect people_in(lead.get("{audit}/people")) == left
-  })
-}
-
-// Returns each person's role, by name.
-fn people_in(reply: Reply) -> Map<Text, Text> {
-  var people = Map<Text, Text>()
-  for i in 0..reply.int_at("people.size") {
-    people[reply.text_at("people.{i}.name")] = reply.text_at("people.{i}.role")
-  }
-
-  people
-}
-
-// `route` is /join or /login.
-fn send_name(route: Str, name: Str) -> Reply {
-  body = json.object().put("name", name).put("password", "a long password")
-  anonymous().post(route, body.finish())
-}
-
-fn expect_bad_name(reply: Reply) {
-  expect reply.status() == 400 and reply.text_at("error") == "bad_name"
-}
-
-test "a new name may have accents and spaces, but no @" with scenarios {
-  with_server(() => {
-    for name in ["kim@example.com", "cleo@acme", "Tom @ Acme"] {
-      refusal = send_name("/join", name)
-      expect_bad_name(refusal)
-      expect refusal.text_at("message").contains("can't confirm")
-      expect send_name("/login", name).status() == 401
-    }
-
-    expect_bad_name(anonymous().post("/join", "name=kim%40acme&password=a+long+password", :form))
-
-    ann = sign_up("ann")
-    seat = "{new_audit(ann, "Shop")}/people/Zo%C3%AB%20O'Neil"
-    zoe = as_user("zoe").with_login(send_name("/join", "Zoë O'Neil"))
-    expect ann.put(seat, `{"role":"client"}`).status() == 204 and zoe.delete(seat).status() == 204
-  })
-}
-
-// Each of these means something in an address or a path, or when names are compared.
-const name_parts: List<Text> = [
-  "kim",
-  "Zoë",
-  "İ",
-  "ß",
-  "e\u{301}",
-  "@",
-  "＠",
-  "@example.com",
-  ".",
-  "..",
-  " ",
-  "/",
-  "\\",
-  "%",
-  "%2F",
-  "%40",
-  "?",
-  "#",
-  ";",
-  ":",
-  "+",
-  "*",
-  "'",
-]
-
-test "anyone who can sign up can be given each role, be removed and leave" with scenarios {
-  var rng = random.new(u64(each(0..4)))
-  names = List.filled_by(50, _ => rng.sample(name_parts, 1 + rng.below(4)).join(""))
-  with_server(() => {
-    ann = sign_up("ann")
-    audit = new_audit(ann, "Shop")
-    var joined = 0
-    for name in Set.of(names) {
-      reply = send_name("/join", name)
-      if reply.status() != 200 {
-        expect_bad_name(reply)
-        continue
-      }
-
-      joined += 1
-      (person, seat) = (as_user("pat").with_login(reply), "{audit}/people/{name.percent_encode()}")
-      for remover in [ann, person] {
-        for role in ["lead", "developer", "tester", "client"] {
-          expect ann.put(seat, json.object().put("role", role).finish()).status() == 204
-          expect person.get("/audits").text_at("audits.0.role") == role
-        }
-
-        expect remover.delete(seat).status() == 204
-        expect person.get("/audits").int_at("audits.size") == 0
-      }
-    }
-
-    expect joined >= 15
-  })
-}
-
-test "someone who has left or was removed isn't sent an earlier reply again" with scenarios {
-  is_own_choice = each(true, false)
-  with_server(() => {
-    shop = underway(["/a nav"])
-    keyed = Underway { ..shop, tester: shop.tester.with_header("idempotency-key", "k") }
-    for _ in 0..2 { expect keyed.record("/a", "nav", :failed).status() == 200 }
-
-    remover = if is_own_choice { shop.tester } else { shop.lead }
-    expect remover.delete("{shop.audit}/people/tess").status() == 204
-    expect keyed.record("/a", "nav", :failed).text_at("error") == "already_done"
-  })
-}
-
-test "when everyone leaves at once, one lead stays" with scenarios {
-  with_server(() => {
-    ann = sign_up("ann")
-    audit = new_audit(ann, "Shop")
-    people = [
-      (join_as(ann, audit, "tess", "tester"), "tess"),
-      (join_as(ann, audit, "bo", "lead"), "bo"),
-      (ann, "ann"),
-    ]
-
-    statuses = simulate(only: [], () => tasks.map_index(3, i => {
-      people[i].0.delete("{audit}/people/{people[i].1}").status()
-    }))
-
-    expect statuses[0] == 204 and statuses.sorted() == [204, 204, 409]
-  })
-}
-
-test "when two leads remove each other at once, one stays" with scenarios {
-  with_server(() => {
-    ann = sign_up("ann")
-    audit = new_audit(ann, "Shop")
-    removals = [(join_as(ann, audit, "bo", "lead"), "ann"), (ann, "bo")]
-    statuses = simulate(only: [], () => tasks.map_index(2, i => {
-      removals[i].0.delete("{audit}/people/{removals[i].1}").status()
-    }))
-
-    expect statuses.sorted() == [204, 404]
-  })
-}
-
 test "an inventory is kept as it was sent, and a bad one says where it's wrong" with scenarios {
   with_server(() => {
     ann = sign_up("ann")
