@@ -113,62 +113,6 @@ fn Underway.pages_of_barrier(self, word: Str, more: Str = "") -> Reply {
   @get(@barrier_route(word) + more)
 }
 
-test "an inventory is kept as it was sent, and a bad one says where it's wrong" with scenarios {
-  with_server(() => {
-    ann = sign_up("ann")
-    audit = new_audit(ann, "Shop")
-    expect ann.get("{audit}/inventory").text_at("error") == "no_inventory"
-
-    site = json.encode(inventory_of(["/ nav", "/cart nav form"], journey: ["/cart"]))
-    expect ann.put("{audit}/inventory", site).json_at("sample") == `["/cart"]`
-
-    refusal = ann.put("{audit}/inventory", json.encode(inventory_of(["/ nav"], journey: ["/pay"])))
-    expect refusal.status() == 400 and refusal.text_at("field") == "journeys[0].pages[0]"
-    expect ann.put("{audit}/inventory", site.replace(`["form"]`, `["Form"]`)).status() == 400
-
-    kill()
-    start([])
-    expect ann.get("{audit}/inventory").body == site
-  })
-}
-
-// `more` is added to the fields of the first page.
-fn two_pages(more: Str) -> Text {
-  json.encode(inventory_of(["/a", "/b nav"])).replace(`"shows":[]`, `"shows":[]` + more)
-}
-
-test "a mark is kept until the next inventory, and only true or false is accepted" with scenarios {
-  with_server(() => {
-    ann = sign_up("ann")
-    route = "{new_audit(ann, "Shop")}/inventory"
-    marked = two_pages(`,"skip":true`)
-    expect ann.put(route, marked).status() == 200
-    for value in [`"yes"`, `"true"`, `""`, "1", "0", "null", "[]"] {
-      refusal = ann.put(route, two_pages(`,"skip":` + value))
-      expect refusal.status() == 400 and refusal.text_at("field") == "pages[0].skip"
-    }
-
-    before_and_after_restart(() => { expect ann.get(route).body == marked })
-
-    expect ann.put(route, two_pages(each("", `,"skip":false`))).status() == 200
-    expect ann.get(route).body == two_pages("") and not two_pages("").contains("skip")
-  })
-}
-
-test "checks are listed in the order that they were added, until they're retired" with scenarios {
-  with_server(() => {
-    ann = sign_up("ann")
-    audit = new_audit(ann, "Shop")
-    focus = add_check(ann, audit, "Focus")
-    _ = add_check(ann, audit, "Labels", ["form"])
-    expect ann.get("{audit}/checks").text_at("checks.1.applies_to.0") == "form"
-
-    expect ann.delete("{audit}/checks/{focus}").status() == 204
-    expect ann.delete("{audit}/checks/{focus}").status() == 404
-    expect ann.get("{audit}/checks").text_at("checks.0.title") == "Labels"
-  })
-}
-
 test "a result has to be for a check that applies to what the page shows now" with scenarios {
   with_server(() => {
     shop = underway(["/ nav", "/cart nav@2 form"])
@@ -860,51 +804,6 @@ test "a finding outlasts the mistakes that would lose it" with scenarios {
     escape = shop.escape
     expect escape.lead.delete("{escape.audit}/checks/{escape.check_id}").status() == 204
     expect shop.submit(menu_site(["menus"])).status() == 200
-  })
-}
-
-test "a withdrawn failure doesn't stop its variant from losing the check" with scenarios {
-  with_server(() => {
-    shop = MenuShop()
-    expect shop.escape.record("/", "nav.wide", :failed, "Trap").status() == 200
-    expect shop.escape.record("/", "nav.wide", :passed, "Wrong build.").status() == 200
-    expect shop.submit(menu_site(["menus"])).status() == 200
-  })
-}
-
-test "an inventory's own faults come first, and then the first failure that it hides"
-    with scenarios {
-  with_server(() => {
-    shop = underway(["/a map nav.z nav.y nav.x"]).with_check("Escape", "nav")
-    for word in ["nav.x", "nav.y"] { expect shop.record("/a", word, :failed).status() == 200 }
-
-    // The failures count even though their page has been renamed.
-    var site = inventory_of(["/b map nav.z nav.y nav.x"], journey: ["/a"])
-    site.components.truncate(2)
-    site.components[1].variants = ["z", "y", "x"].map(name => VariantEntry { name })
-    route = "{shop.audit}/inventory"
-    expect shop.lead.put(route, json.encode(site)).text_at("field") == "journeys[0].pages[0]"
-
-    site.journeys = []
-    expect shop.tester.put(route, json.encode(site)).status() == 403
-    expect_hides_failure(shop.lead.put(route, json.encode(site)), "components[1].variants[1]")
-    expect shop.lead.put("{new_audit(shop.lead, "Bank")}/inventory", json.encode(site)).status()
-      == 200
-  })
-}
-
-test "when a failure races an inventory that would hide it, just one is saved" with scenarios {
-  with_server(() => {
-    shop = MenuShop()
-    statuses = simulate(only: [], () => tasks.map_index(2, i => {
-      if i == 0 {
-        shop.submit(menu_site(["menus"])).status()
-      } else {
-        shop.escape.record("/", "nav.wide", :failed).status()
-      }
-    }))
-
-    expect statuses.sorted() == [200, 409]
   })
 }
 

@@ -18,6 +18,12 @@ pub fn crash_and_restart() {
   start([])
 }
 
+pub fn before_and_after_restart(expectations: fn()) {
+  expectations()
+  crash_and_restart()
+  expectations()
+}
+
 pub fn sign_up(name: Str) -> TestClient { signed_in("/join", name) }
 pub fn log_in(name: Str) -> TestClient { signed_in("/login", name) }
 
@@ -88,6 +94,10 @@ pub fn Caller.add_check(self, title: Str, applies_to: List<Text> = []) -> Text {
   @post("checks", body.finish()).text_at("id")
 }
 
+pub fn Caller.retire_check(self, check_id: Str) {
+  expect @delete("checks/{check_id}").status() == 204
+}
+
 // Results and visits
 
 const usual_note = "Trap"
@@ -138,6 +148,13 @@ pub fn Caller.next(self, query: Str = "") -> Text {
     "visit" => "visit {step.text_at("page")}"
     else => step.text_at("step")
   }
+}
+
+pub fn Caller.is_complete(self) -> Bool { @get("report").json_at("is_complete") == "true" }
+
+// Each is in a few words, such as "nav failing 4".
+pub fn Caller.barriers(self, query: Str = "") -> List<Text> {
+  rows(@get("barriers{query}"), "barriers", ["component", "status", "pages_affected"])
 }
 
 // Replies
