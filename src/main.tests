@@ -113,35 +113,6 @@ fn Underway.pages_of_barrier(self, word: Str, more: Str = "") -> Reply {
   @get(@barrier_route(word) + more)
 }
 
-test "a result has to be for a check that applies to what the page shows now" with scenarios {
-  with_server(() => {
-    shop = underway(["/ nav", "/cart nav@2 form"])
-    expect shop.record("/", "nav@2", :passed).text_at("error") == "not_on_page"
-    expect shop.record("/gone", "nav", :passed).text_at("error") == "not_on_page"
-    expect shop.record("/", "nav", :failed, note: " ").text_at("field") == "note"
-
-    labels = Underway { ..shop, check_id: add_check(shop.lead, shop.audit, "Labels", ["form"]) }
-    expect labels.record("/", "nav", :passed).text_at("error") == "does_not_apply"
-    expect labels.record("/cart", "form", :passed).status() == 200
-    expect shop.lead.delete("{shop.audit}/checks/{labels.check_id}").status() == 204
-    expect labels.record("/cart", "form", :passed).text_at("error") == "does_not_apply"
-
-    listed = shop.get("results")
-    expect listed.int_at("results.size") == 1 and listed.text_at("results.0.tester") == "tess"
-  })
-}
-
-test "a tester may correct a result, but that doesn't end a conflict" with scenarios {
-  with_server(() => {
-    shop = underway(["/a nav", "/b nav"])
-    expect shop.record("/a", "nav", :failed).json_at("is_conflicted") == "false"
-    expect shop.record("/a", "nav", :passed).json_at("is_conflicted") == "false"
-    expect shop.record("/b", "nav", :failed).json_at("is_conflicted") == "true"
-    expect shop.record("/b", "nav", :passed).json_at("is_conflicted") == "true"
-    expect shop.get("results").int_at("results.size") == 2
-  })
-}
-
 // Follows a list two items at a time, and returns these fields of each, joined by spaces.
 fn read_list(caller: TestClient, path: Str, name: Str, fields: [Str]) -> List<Text> {
   var items = List<Text>(), cursor = ""
@@ -174,18 +145,6 @@ test "the pages of a list have each audit or result once, as it was sent" with s
       "/a nav 1 default passed Fine",
       "/b nav 2 small failed Trapped",
     ]
-  })
-}
-
-test "two testers who disagree at the same moment make a conflict" with scenarios {
-  with_server(() => {
-    shop = underway(["/a nav", "/b nav"])
-    other = Underway { ..shop, tester: shop.lead }
-    replies = simulate(only: [], () => tasks.map_index(2, i => {
-      if i == 0 { shop.record("/a", "nav", :passed) } else { other.record("/b", "nav", :failed) }
-    }))
-
-    expect replies.map(reply => reply.json_at("is_conflicted")).sorted() == ["false", "true"]
   })
 }
 
@@ -333,52 +292,6 @@ test "an audit isn't complete until each variant has a check" with scenarios {
 
     expect shop.lead.delete("{shop.audit}/checks/{errors.check_id}").status() == 204
     shop.expect_needs_checks(["pay.card"])
-  })
-}
-
-fn expect_needs_note(reply: Reply) {
-  expect reply.status() == 400 and reply.text_at("field") == "note"
-}
-
-test "a pass that replaces the tester's failure needs a note, and keeps that failure"
-    with scenarios {
-  with_server(() => {
-    shop = payment_shop()
-    (escape, errors) = (shop.with_check("Escape", "menu"), shop.with_check("Errors", "form"))
-    expect escape.record("/pay", "nav.wide", :failed, "The menu stays open.").status() == 200
-    expect errors.record("/pay", "pay.card", :passed, note: "").status() == 200
-    failed = shop.get("results")
-    scenarios.wait(1m)
-
-    for note in ["", " "] {
-      expect_needs_note(escape.record("/pay", "nav.wide", :passed, note))
-      expect shop.get("findings").int_at("findings.0.pages_affected") == 3
-      expect shop.get("results").body == failed.body
-    }
-
-    expect escape.record("/pay", "nav.wide", :passed, "I had the wrong build.").body
-      == `{"is_conflicted":false}`
-    withdrawn = json.object()
-      .put("note", "The menu stays open.")
-      .put("at", failed.text_at("results.0.at"))
-      .finish()
-    passed = shop.get("results")
-    expect passed.json_at("results.0.withdrawn") == withdrawn
-    expect passed.text_at("results.0.at") != failed.text_at("results.0.at")
-    expect not passed.json_at("results.1").contains("withdrawn")
-    expect shop.get("findings").int_at("total") == 0
-
-    kill()
-    start([])
-    expect shop.get("results").body == passed.body and shop.get("findings").int_at("total") == 0
-
-    expect_needs_note(escape.record("/pay", "nav.wide", :passed, note: ""))
-    expect escape.record("/pay", "nav.wide", :passed, "Checked twice.").status() == 200
-    expect shop.get("results").json_at("results.0.withdrawn") == withdrawn
-
-    expect escape.record("/pay", "nav.wide", :failed, "It's back.").status() == 200
-    expect not shop.get("results").contains("withdrawn")
-    expect shop.get("findings").int_at("findings.0.pages_affected") == 3
   })
 }
 
@@ -727,118 +640,6 @@ fn MenuShop.submit(self, site: Inventory) -> Reply {
   @dev.put("{@focus.audit}/inventory", json.encode(site))
 }
 
-fn expect_hides_failure(reply: Reply, place: Str = "components[0].variants[0]") {
-  expect reply.status() == 409 and reply.text_at("error") == "hides_failure"
-  expect reply.text_at("field") == "{place}.features"
-  expect reply.text_at("message").contains("Restore the feature, or give a new version.")
-}
-
-fn MenuShop.misspell_feature(self) {
-  shop = @escape
-  expect @focus.record("/", "nav.wide", :passed, note: "").status() == 200
-  expect shop.record("/", "nav.wide", :failed, "Trap").status() == 200
-
-  expect_hides_failure(@submit(menu_site(["menus"])))
-  expect_hides_failure(@submit(menu_site([])))
-  expect shop.get("inventory").body == json.encode(menu_site(["menu"]))
-  expect shop.is_complete() and shop.get("findings").int_at("findings.0.pages_affected") == 2
-
-  expect @submit(menu_site(["menu", "sticky"])).status() == 200
-  expect @submit(menu_site(["menus"], "nav.wide@2")).status() == 200
-  expect shop.barriers() == ["nav gone 0"]
-
-  expect_hides_failure(@submit(menu_site(["menus"])))
-  expect @submit(menu_site(["menu"])).status() == 200
-  expect shop.get("findings").int_at("findings.0.pages_affected") == 2
-}
-
-fn expect_already_failed(reply: Reply) {
-  expect reply.status() == 409 and reply.text_at("error") == "already_failed"
-  expect reply.text_at("message").contains(`in one note, and send it with "replace": true`)
-}
-
-fn MenuShop.fail_again(self) {
-  shop = @escape
-  first = shop.get("results")
-  scenarios.wait(1m)
-  for more in ["", `,"replace":false`] {
-    expect_already_failed(shop.record("/", "nav.wide", :failed, "Also no outline", more))
-  }
-
-  expect shop.get("results").body == first.body and shop.next() == "visit /"
-
-  refusal = shop.record("/", "nav.wide", :failed, "Also no outline", `,"replace":"yes"`)
-  expect refusal.status() == 400 and refusal.text_at("field") == "replace"
-  expect shop.record("/", "nav.wide", :failed, "Trap").status() == 200
-
-  both = "Trap. Also no outline."
-  expect shop.record("/", "nav.wide", :failed, both, `,"replace":true`).status() == 200
-  expect shop.get("findings").text_at("findings.0.example.note") == both
-  expect not shop.get("results").contains("replace")
-
-  tess = Underway { ..shop, tester: join_as(shop.lead, shop.audit, "tess", "tester") }
-  expect tess.record("/", "nav.wide", :failed, "Stuck").status() == 200
-  pages = shop.get("findings/pages?component=nav&version=1&variant=wide&check_id={shop.check_id}")
-  expect pages.json_at("observed.0.notes") == `["Trap. Also no outline.","Stuck"]`
-}
-
-fn MenuShop.lose_components(self) {
-  shop = @escape
-  refusal = @submit(inventory_of(["/", "/pay"]))
-  expect refusal.status() == 400 and refusal.text_at("field") == "components"
-  expect shop.is_complete()
-  expect shop.get("report").json_at("pages") == `{"tested":["/"],"inferred":["/pay"],"untested":[]}`
-
-  var with_blank = menu_site(["menu"])
-  with_blank.pages.push(Page { path: "/blank", shows: [] })
-  expect @submit(with_blank).status() == 200
-}
-
-test "a finding outlasts the mistakes that would lose it" with scenarios {
-  with_server(() => {
-    shop = MenuShop()
-    shop.misspell_feature()
-    shop.fail_again()
-    shop.lose_components()
-
-    escape = shop.escape
-    expect escape.lead.delete("{escape.audit}/checks/{escape.check_id}").status() == 204
-    expect shop.submit(menu_site(["menus"])).status() == 200
-  })
-}
-
-test "`replace` is true or false, and a second failure's other faults come first" with scenarios {
-  with_server(() => {
-    shop = underway(["/a nav"])
-    expect shop.record("/a", "nav", :failed, "Trap", `,"replace":true`).status() == 200
-    for value in [`"true"`, `""`, "1", "0", "null", "[]"] {
-      for outcome in Outcome.all {
-        refusal = shop.record("/a", "nav", outcome, "Other", `,"replace":` + value)
-        expect refusal.status() == 400 and refusal.text_at("field") == "replace"
-      }
-    }
-
-    expect_needs_note(shop.record("/a", "nav", :failed, note: ""))
-    expect_needs_note(shop.record("/a", "nav", :passed, "", `,"replace":true`))
-    expect shop.lead.delete("{shop.audit}/checks/{shop.check_id}").status() == 204
-    expect shop.record("/a", "nav", :failed, "Other").text_at("error") == "does_not_apply"
-    shop.submit(["/a nav@2"])
-    expect shop.record("/a", "nav", :failed, "Other").text_at("error") == "not_on_page"
-  })
-}
-
-test "when a tester sends two failures at once, the one that's accepted is kept" with scenarios {
-  with_server(() => {
-    (shop, notes) = (underway(["/a nav"]), ["Trap", "No outline"])
-    replies =
-      simulate(only: [], () => tasks.map_index(2, i => shop.record("/a", "nav", :failed, notes[i])))
-    kept = shop.get("results").text_at("results.0.note")
-    for i, reply in replies {
-      if notes[i] == kept { expect reply.status() == 200 } else { expect_already_failed(reply) }
-    }
-  })
-}
-
 test "a client's report names a conflict's variant, but not its check or pages" with scenarios {
   with_server(() => {
     MenuShop { focus: shop, dev, .. } = MenuShop()
@@ -856,29 +657,6 @@ test "a client's report names a conflict's variant, but not its check or pages" 
         }
       })
     }
-  })
-}
-
-// This runs many times, with a crash, a power loss, a full disk or a failed sync at each write.
-test "whatever fails, a result is saved along with its visit and its conflict, or not at all"
-    with scenarios {
-  with_server(() => {
-    shop = underway(["/0 nav", "/1 nav", "/2 nav"])
-    replies = simulate(() => tasks.map_index(2, i => shop.record("/{i}", "nav", Outcome.all[i])))
-
-    saved = shop.get("results")
-    for i, reply in replies {
-      if reply.end is :status(200) { expect saved.contains("\"page\":\"/{i}\"") }
-    }
-
-    count = saved.int_at("results.size")
-    expect shop.get("report").int_at("counts.tested") == count
-
-    // The failure on /1 is corrected first, so that this can't start a conflict. Only one that was
-    // saved with the two results can then stop their reuse.
-    for i in [1, 0] { expect shop.record("/{i}", "nav", :passed).status() == 200 }
-    expect shop.get("results").int_at("results.size") == 2
-    expect shop.next() == if count == 2 { "/2 nav@1" } else { "done" }
   })
 }
 

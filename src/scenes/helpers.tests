@@ -4,7 +4,7 @@ import json
 import server/scenarios { Reply, TestClient, anonymous, as_user, kill, start }
 import /src/evidence { Outcome }
 import /src/fixtures { variant }
-import /src/inventory { Inventory }
+import /src/inventory { Inventory, Variant }
 import /src/main
 
 pub const agency_key = "0123456789abcdef"
@@ -155,6 +155,11 @@ pub fn Caller.is_complete(self) -> Bool { @get("report").json_at("is_complete") 
 // Each is in a few words, such as "nav failing 4".
 pub fn Caller.barriers(self, query: Str = "") -> List<Text> {
   rows(@get("barriers{query}"), "barriers", ["component", "status", "pages_affected"])
+}
+
+pub fn finding_pages_route(check_id: Str, word: Str) -> Text {
+  Variant { component, version, name } = variant(word)
+  "findings/pages?component={component}&version={version}&variant={name}&check_id={check_id}"
 }
 
 // Replies
