@@ -172,10 +172,12 @@ test "when a tester sends two failures at once, the one that's accepted is kept"
 
 // This runs many times, with a crash, a power loss, a full disk or a failed sync at each write.
 test "whatever fails, a result is saved along with its visit and its conflict, or not at all" {
+  gap = each(0ms, 1ms)  // How the two requests overlap decides where a fault can come.
   with_server(() => {
     Shop { ann, tom, .. } = Shop(inventory_of(["/0 nav", "/1 nav", "/2 nav"]))
     focus = ann.add_check("Focus")
     replies = simulate(() => tasks.map_index(2, i => {
+      if i == 1 { scenarios.wait(gap) }
       tom.send_result(focus, "/{i}", "nav", Outcome.all[i])
     }))
 
