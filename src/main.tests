@@ -148,59 +148,6 @@ test "the pages of a list have each audit or result once, as it was sent" with s
   })
 }
 
-test "a tester is led through the journey and then the rest, with results reused" with scenarios {
-  with_server(() => {
-    shop =
-      underway(["/find nav map", "/about nav", "/cart nav", "/pay nav"], journey: ["/cart", "/pay"])
-    expect shop.get("next").text_at("check.title") == "Focus"
-    expect shop.next() == "/cart nav@1" and shop.next("?page=/find") == "/find nav@1"
-    expect shop.record("/cart", "nav", :passed).status() == 200
-
-    expect shop.next() == "visit /pay"
-    expect shop.get("page?page=/pay").text_at("shows.0.checks.0.reused_from") == "/cart"
-    expect shop.visit("/pay").status() == 204 and shop.visit("/gone").status() == 409
-
-    expect shop.next() == "/find map@1"
-    expect shop.record("/find", "map", :passed).status() == 200
-    expect shop.next() == "done" and shop.get("sample").int_at("pages.size") == 3
-    expect shop.get("next?page=/gone").status() == 404
-  })
-}
-
-test "a conflict widens the sample, and only a new version narrows it again" with scenarios {
-  with_server(() => {
-    shop = underway(["/a nav", "/b nav", "/c nav"])
-    expect shop.record("/a", "nav", :passed).status() == 200 and shop.next() == "done"
-    expect shop.record("/b", "nav", :failed).status() == 200 and shop.next() == "/c nav@1"
-    expect shop.get("sample").text_at("pages.2.reason") == "conflict"
-
-    // Correcting the result, dropping its page and restarting don't bring reuse back.
-    expect shop.record("/b", "nav", :passed).status() == 200
-    shop.submit(["/a nav", "/c nav"])
-    kill()
-    start([])
-    expect shop.next() == "/c nav@1"
-
-    shop.submit(["/a nav@2", "/c nav@2"])
-    expect shop.next() == "/a nav@2"
-    expect shop.record("/a", "nav@2", :passed).status() == 200 and shop.next() == "done"
-
-    shop.submit(["/a nav@2", "/c nav", "/d nav"])
-    expect shop.record("/c", "nav", :passed).status() == 200 and shop.next() == "/d nav@1"
-  })
-}
-
-test "a journey's page needs another visit once it shows something new" with scenarios {
-  with_server(() => {
-    shop = underway(["/a nav", "/b nav@2"], journey: ["/a", "/b"])
-    expect shop.record("/a", "nav", :passed).status() == 200
-    expect shop.record("/b", "nav@2", :passed).status() == 200
-    shop.submit(["/a nav@2", "/b nav@2"], journey: ["/a", "/b"])
-    expect shop.next() == "visit /a"
-    expect shop.visit("/a").status() == 204 and shop.next() == "done"
-  })
-}
-
 test "the client's report keeps tested, inferred and untested pages apart" with scenarios {
   with_server(() => {
     shop = underway(["/a nav", "/b nav", "/c nav", "/blank"])
@@ -259,40 +206,6 @@ fn payment_shop() -> Underway {
 // Returns the same audit, with the new check as the one that its tester records.
 fn Underway.with_check(self, title: Str, feature: Text) -> Underway {
   Underway { ..self, check_id: add_check(@lead, @audit, title, [feature]) }
-}
-
-fn Underway.expect_needs_checks(self, words: [Str]) {
-  (variants, report) = (json.encode(words.map(word => variant(word))), @get("report"))
-  expect report.json_at("is_complete") == "false"
-  expect report.json_at("variants_without_checks") == variants
-  expect @get("next").body == "\{\"step\":\"add_checks\",\"variants\":{variants}\}"
-}
-
-test "an audit isn't complete until each variant has a check" with scenarios {
-  with_server(() => {
-    shop = payment_shop()
-    expect shop.next() == "visit /pay" and shop.visit("/pay").status() == 204
-    shop.expect_needs_checks(["nav.wide", "pay.card"])
-    expect shop.get("report").int_at("counts.untested") == 3
-    expect shop.next("?page=/pay") == "done"
-    expect shop.get("sample").json_at("pages")
-      == `[{"page":"/pay","reason":"planned","is_done":true}]`
-
-    escape = shop.with_check("Escape", "menu")
-    _ = shop.with_check("Labels", "forms")  // The variant's feature is "form".
-    expect shop.next() == "/pay nav@1" and shop.get("next").text_at("check.title") == "Escape"
-    expect escape.record("/pay", "nav.wide", :failed, "The menu stays open.").status() == 200
-    shop.expect_needs_checks(["pay.card"])
-    expect shop.get("report").json_at("counts")
-      == `{"total":3,"tested":1,"inferred":2,"untested":0}`
-
-    errors = shop.with_check("Errors", "form")
-    expect errors.record("/pay", "pay.card", :passed, note: "").status() == 200
-    expect shop.next() == "done" and shop.get("report").json_at("is_complete") == "true"
-
-    expect shop.lead.delete("{shop.audit}/checks/{errors.check_id}").status() == 204
-    shop.expect_needs_checks(["pay.card"])
-  })
 }
 
 test "the client receives findings in order, each with its pages and notes" with scenarios {
@@ -546,71 +459,6 @@ test "a retest that races a release never fixes the version that it didn't test"
     }))
 
     expect shop.barriers() == ["nav to_retest 0"] and not shop.is_complete()
-  })
-}
-
-// Submits a site whose /orders shows all that its other pages do, and returns the reply's sample.
-fn Underway.submit_orders(self, developer: TestClient, skip: Bool, journey: [Str] = []) -> Text {
-  lines = ["/orders nav.wide table.plain", "/ nav.wide", "/prices table.plain", "/help nav.wide"]
-  var site = inventory_of(lines, journey)
-  site.pages[0].skip = skip
-  developer.put("{@audit}/inventory", json.encode(site)).json_at("sample")
-}
-
-fn Underway.expect_orders_skipped(self) {
-  expect @sample() == ["/ planned", "/prices planned"]
-  saved = @get("inventory")
-  expect saved.json_at("pages.0.skip") == "true" and saved.body.count("skip") == 1
-}
-
-fn Underway.expect_orders_inferred(self) {
-  report = @get("report")
-  expect @next() == "done" and report.int_at("counts.total") == 4
-  expect report.json_at("pages")
-    == `{"tested":["/","/prices"],"inferred":["/orders","/help"],"untested":[]}`
-  expect rows(@get("findings"), "findings", ["component", "pages_affected"]) == ["nav 3"]
-  expect @barriers() == ["nav failing 3"]
-}
-
-test "testers aren't sent to a marked page, but it's still part of the site" with scenarios {
-  with_server(() => {
-    lead = sign_up("ann")
-    audit = new_audit(lead, "Shop")
-    (dev, tester) =
-      (join_as(lead, audit, "dev", "developer"), join_as(lead, audit, "tom", "tester"))
-    shop = Underway { audit, check_id: add_check(lead, audit, "Focus"), lead, tester }
-
-    expect shop.submit_orders(dev, skip: false) == `["/orders"]`
-    unmarked = shop.get("inventory").body.replace(`"/orders"`, `"/orders","skip":false`)
-    expect dev.put("{audit}/inventory", unmarked).json_at("sample") == `["/orders"]`
-    expect not shop.get("inventory").contains("skip")
-
-    expect shop.submit_orders(dev, skip: true) == `["/","/prices"]`
-    shop.expect_orders_skipped()
-    marked = shop.get("inventory").body
-    expect dev.put("{audit}/inventory", marked).json_at("sample") == `["/","/prices"]`
-
-    expect shop.next() == "/ nav@1"
-    expect shop.record("/", "nav.wide", :failed, "No outline.").status() == 200
-    expect shop.next() == "/prices table@1"
-    expect shop.record("/prices", "table.plain", :passed, note: "").status() == 200
-    before_and_after_restart(() => {
-      shop.expect_orders_inferred()
-      shop.expect_orders_skipped()
-    })
-
-    tested = `["/orders","/","/prices"]`
-    expect shop.next("?page=/orders") == "visit /orders"
-    expect shop.record("/orders", "table.plain", :passed, note: "").status() == 200
-    expect shop.get("report").json_at("pages.tested") == tested
-    shop.expect_orders_skipped()
-
-    expect shop.submit_orders(dev, skip: false) == `["/orders"]`
-    expect rows(shop.get("sample"), "pages", ["page", "is_done"]) == ["/orders true"]
-    expect shop.is_complete()
-
-    expect shop.submit_orders(dev, skip: true, journey: ["/help"]) == `["/help","/prices"]`
-    expect shop.get("report").json_at("pages.tested") == tested and shop.next() == "visit /help"
   })
 }
 

@@ -138,6 +138,12 @@ pub fn Caller.record(
   expect @send_result(check_id, page, word, outcome, note).status() == 200
 }
 
+pub fn Caller.send_visit(self, page: Str) -> Reply {
+  @post("visits", json.object().put("page", page).finish())
+}
+
+pub fn Caller.visit(self, page: Str) { expect @send_visit(page).status() == 204 }
+
 // Reading the audit
 
 // Returns the next step in a few words, such as "/cart form@1" or "visit /pay".
@@ -149,6 +155,9 @@ pub fn Caller.next(self, query: Str = "") -> Text {
     else => step.text_at("step")
   }
 }
+
+// Each is in a few words, such as "/pay planned".
+pub fn Caller.sample(self) -> List<Text> { rows(@get("sample"), "pages", ["page", "reason"]) }
 
 pub fn Caller.is_complete(self) -> Bool { @get("report").json_at("is_complete") == "true" }
 
