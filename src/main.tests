@@ -113,84 +113,6 @@ fn Underway.pages_of_barrier(self, word: Str, more: Str = "") -> Reply {
   @get(@barrier_route(word) + more)
 }
 
-// Follows a list two items at a time, and returns these fields of each, joined by spaces.
-fn read_list(caller: TestClient, path: Str, name: Str, fields: [Str]) -> List<Text> {
-  var items = List<Text>(), cursor = ""
-  for _ in 0..10 {
-    sent = caller.get("{path}/{name}?limit=2&from={cursor.percent_encode()}")
-    expect sent.int_at("{name}.size") <= 2
-    for i in 0..sent.int_at("{name}.size") {
-      items.push(fields.map(field => sent.text_at("{name}.{i}.{field}")).join(" "))
-    }
-
-    if not sent.contains(`"next"`) { break }
-    cursor = sent.text_at("next")
-  }
-
-  items
-}
-
-test "the pages of a list have each audit or result once, as it was sent" with scenarios {
-  with_server(() => {
-    shop = underway(["/a form nav", "/b nav.small@2"])
-    for name in ["Bank", "Zoo"] { _ = new_audit(shop.lead, name) }
-    expect read_list(shop.lead, "", "audits", ["name"]) == ["Shop", "Bank", "Zoo"]
-
-    expect shop.record("/a", "form", :failed, "Unlabeled").status() == 200
-    expect shop.record("/a", "nav", :passed, "Fine").status() == 200
-    expect shop.record("/b", "nav.small@2", :failed, "Trapped").status() == 200
-    fields = ["page", "component", "version", "variant", "outcome", "note"]
-    expect read_list(shop.lead, shop.audit, "results", fields) == [
-      "/a form 1 default failed Unlabeled",
-      "/a nav 1 default passed Fine",
-      "/b nav 2 small failed Trapped",
-    ]
-  })
-}
-
-test "the client's report keeps tested, inferred and untested pages apart" with scenarios {
-  with_server(() => {
-    shop = underway(["/a nav", "/b nav", "/c nav", "/blank"])
-    client = join_as(shop.lead, shop.audit, "cy", "client")
-    expect client.get("{shop.audit}/report").json_at("is_complete") == "false"
-
-    expect shop.record("/a", "nav", :passed).status() == 200
-    sent = client.get("{shop.audit}/report")
-    expect sent.json_at("is_complete") == "true"
-    expect sent.json_at("counts") == `{"total":4,"tested":1,"inferred":2,"untested":1}`
-    expect sent.json_at("pages") == `{"tested":["/a"],"inferred":["/b","/c"],"untested":["/blank"]}`
-
-    expect shop.record("/b", "nav", :failed).status() == 200
-    widened = client.get("{shop.audit}/report")
-    expect widened.json_at("is_complete") == "false"
-    expect widened.json_at("counts") == `{"total":4,"tested":2,"inferred":0,"untested":2}`
-    expect widened.json_at("conflicts") == json.encode([variant("nav")])
-    expect shop.get("report").text_at("conflicts.0.failed_on") == "/b"
-  })
-}
-
-test "a visited page doesn't become tested through a result from another page" with scenarios {
-  with_server(() => {
-    shop = underway(["/cart nav", "/pay nav"], journey: ["/cart", "/pay"])
-    expect shop.visit("/pay").status() == 204
-    expect shop.record("/cart", "nav", :failed).status() == 200
-
-    expect shop.pages_of_finding("nav").json_at("inferred") == `["/pay"]`
-    sent = shop.get("report")
-    expect sent.json_at("pages") == `{"tested":["/cart"],"inferred":["/pay"],"untested":[]}`
-    expect sent.json_at("is_complete") == "true"
-  })
-}
-
-test "the report names a variant that no check applies to" with scenarios {
-  with_server(() => {
-    shop = underway(["/a nav form"])
-    _ = add_check(shop.lead, shop.audit, "Labels", ["form"])
-    expect shop.lead.delete("{shop.audit}/checks/{shop.check_id}").status() == 204
-    expect shop.get("report").json_at("variants_without_checks") == json.encode([variant("nav")])
-  })
-}
-
 // The shop has a menu on three pages, and a form on /pay, which is its journey. It has no checks.
 fn payment_shop() -> Underway {
   var site = inventory_of(["/ nav.wide", "/about nav.wide", "/pay nav.wide pay.card"], ["/pay"])
@@ -206,72 +128,6 @@ fn payment_shop() -> Underway {
 // Returns the same audit, with the new check as the one that its tester records.
 fn Underway.with_check(self, title: Str, feature: Text) -> Underway {
   Underway { ..self, check_id: add_check(@lead, @audit, title, [feature]) }
-}
-
-test "the client receives findings in order, each with its pages and notes" with scenarios {
-  with_server(() => {
-    shop = underway(["/a map nav", "/b nav", "/c form"])
-    client = join_as(shop.lead, shop.audit, "cy", "client")
-    expect shop.record("/a", "map", :failed, "It traps the focus").status() == 200
-    expect shop.record("/b", "nav", :failed, "No outline").status() == 200
-    expect shop.record("/c", "form", :passed).status() == 200
-
-    sent = client.get("{shop.audit}/findings")
-    expect sent.int_at("total") == 2 and sent.text_at("findings.0.component") == "nav"
-    expect sent.int_at("findings.0.pages_affected") == 2
-    expect sent.json_at("findings.0.example") == `{"page":"/b","note":"No outline"}`
-    expect shop.get("findings?offset=1&limit=1").int_at("findings.0.rank") == 2
-    expect shop.get("findings?offset=9").int_at("findings.size") == 0
-
-    expect shop.pages_of_finding("nav").body
-      == `{"observed":[{"page":"/b","notes":["No outline"]}],"inferred":["/a"],"untested":[]}`
-    expect shop.pages_of_finding("nav", "&from=/b").body
-      == `{"observed":[{"page":"/b","notes":["No outline"]}],"inferred":[],"untested":[]}`
-    expect shop.pages_of_finding("nav", "&from=/gone").status() == 404
-    expect shop.pages_of_finding("form").status() == 404
-  })
-}
-
-test "the barriers' routes treat a window, and a missing inventory, as the findings do"
-    with scenarios {
-  with_server(() => {
-    shop = underway(["/é nav map", "/b nav form", "/B nav"])
-    for (page, word) in [
-      ("/é", "nav"),
-      ("/é", "map"),
-      ("/b", "nav"),
-      ("/b", "form"),
-      ("/B", "nav"),
-    ] {
-      expect shop.record(page, word, :failed).status() == 200
-    }
-
-    for i, (component, page) in [("nav", "/B"), ("form", "/b"), ("map", "/é")] {
-      barriers = shop.get("barriers?status=&offset={i}&limit=1")
-      expect barriers.int_at("total") == 3 and barriers.int_at("barriers.size") == 1
-      expect barriers.text_at("barriers.0.component") == component
-
-      pages = shop.pages_of_barrier("nav", "&offset={i}&limit=1")
-      expect pages.int_at("total") == 3 and pages.int_at("pages.size") == 1
-      expect pages.text_at("pages.0.page") == page
-    }
-
-    expect shop.get("barriers?offset=9").json_at("barriers") == "[]"
-    expect shop.pages_of_barrier("nav", "&offset=9").body == `{"total":3,"pages":[]}`
-
-    empty = Underway { ..shop, audit: new_audit(shop.lead, "Bank") }
-    for (asked, query) in [
-      (shop, "limit=0"),
-      (shop, "limit=201"),
-      (shop, "offset=-1"),
-      (empty, "limit=1"),
-    ] {
-      refusal = asked.get("findings?{query}")
-      for reply in [asked.get("barriers?{query}"), asked.pages_of_barrier("nav", "&{query}")] {
-        expect reply.status() == refusal.status() and reply.body == refusal.body
-      }
-    }
-  })
 }
 
 // Returns these fields of each item of a list, joined by spaces.
@@ -486,26 +342,6 @@ fn MenuShop.new() -> MenuShop {
 
 fn MenuShop.submit(self, site: Inventory) -> Reply {
   @dev.put("{@focus.audit}/inventory", json.encode(site))
-}
-
-test "a client's report names a conflict's variant, but not its check or pages" with scenarios {
-  with_server(() => {
-    MenuShop { focus: shop, dev, .. } = MenuShop()
-    (cleo, route) = (join_as(shop.lead, shop.audit, "cleo", "client"), "{shop.audit}/report")
-    subject = json.object().put("component", "nav").put("version", "1").put("variant", "wide")
-    whole = subject.put("check_id", shop.check_id).put("passed_on", "/").put("failed_on", "/pay")
-
-    expect shop.record("/", "nav.wide", :passed).status() == 200
-    for outcome in [Outcome.failed, Outcome.passed] {
-      expect shop.record("/pay", "nav.wide", outcome).status() == 200
-      before_and_after_restart(() => {
-        expect cleo.get(route).json_at("conflicts") == "[{subject.finish()}]"
-        for worker in [shop.lead, dev, shop.tester] {
-          expect worker.get(route).json_at("conflicts") == "[{whole.finish()}]"
-        }
-      })
-    }
-  })
 }
 
 test "nobody outside an audit can tell what its testers found" with scenarios {

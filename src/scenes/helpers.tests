@@ -171,6 +171,11 @@ pub fn finding_pages_route(check_id: Str, word: Str) -> Text {
   "findings/pages?component={component}&version={version}&variant={name}&check_id={check_id}"
 }
 
+pub fn barrier_pages_route(check_id: Str, word: Str) -> Text {
+  Variant { component, name, .. } = variant(word)
+  "barriers/pages?component={component}&variant={name}&check_id={check_id}"
+}
+
 // Replies
 
 // Returns these fields of each item of a list, joined by spaces.
