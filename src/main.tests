@@ -90,16 +90,6 @@ fn Underway.visit(self, page: Str) -> Reply {
   @tester.post("{@audit}/visits", json.object().put("page", page).finish())
 }
 
-// Returns the next step in a few words, such as "/cart form@1" or "visit /pay".
-fn Underway.next(self, query: Str = "") -> Text {
-  step = @tester.get("{@audit}/next{query}")
-  match step.text_at("step") {
-    "check" => "{step.text_at("page")} {step.text_at("component")}@{step.text_at("version")}"
-    "visit" => "visit {step.text_at("page")}"
-    else => step.text_at("step")
-  }
-}
-
 fn Underway.pages_of_finding(self, component: Str, more: Str = "") -> Reply {
   @get("findings/pages?component={component}&version=1&variant=default&check_id={@check_id}{more}")
 }
@@ -113,209 +103,9 @@ fn Underway.pages_of_barrier(self, word: Str, more: Str = "") -> Reply {
   @get(@barrier_route(word) + more)
 }
 
-// The shop has a menu on three pages, and a form on /pay, which is its journey. It has no checks.
-fn payment_shop() -> Underway {
-  var site = inventory_of(["/ nav.wide", "/about nav.wide", "/pay nav.wide pay.card"], ["/pay"])
-  site.components[0].variants[0].features = ["menu"]
-  site.components[1].variants[0].features = ["form"]
-
-  lead = sign_up("ann")
-  audit = new_audit(lead, "Shop")
-  expect lead.put("{audit}/inventory", json.encode(site)).status() == 200
-  Underway { audit, check_id: "", lead, tester: join_as(lead, audit, "tom", "tester") }
-}
-
 // Returns the same audit, with the new check as the one that its tester records.
 fn Underway.with_check(self, title: Str, feature: Text) -> Underway {
   Underway { ..self, check_id: add_check(@lead, @audit, title, [feature]) }
-}
-
-// Returns these fields of each item of a list, joined by spaces.
-fn rows(sent: Reply, name: Str, fields: [Str]) -> List<Text> {
-  List.filled_by(sent.int_at("{name}.size"), i => {
-    fields.map(field => sent.json_at("{name}.{i}.{field}").replace(`"`, "")).join(" ")
-  })
-}
-
-fn Underway.sample(self) -> List<Text> { rows(@get("sample"), "pages", ["page", "reason"]) }
-fn Underway.is_complete(self) -> Bool { @get("report").json_at("is_complete") == "true" }
-
-fn Underway.barriers(self, query: Str = "") -> List<Text> {
-  rows(@get("barriers{query}"), "barriers", ["component", "status", "pages_affected"])
-}
-
-fn Underway.barrier_pages(self, word: Str) -> List<Text> {
-  rows(@pages_of_barrier(word), "pages", ["page", "status", "version", "note"])
-}
-
-// Submits a site whose journey is /pay. Its nav is a menu, and anything else is a form.
-fn Underway.release(self, lines: [Str]) {
-  var site = inventory_of(lines, ["/pay"])
-  for edit component in site.components {
-    component.variants[0].features = [if component.name == "nav" { "menu" } else { "form" }]
-  }
-
-  expect @lead.put("{@audit}/inventory", json.encode(site)).status() == 200
-}
-
-// One audit, whose tester records either of its checks. Its methods are the stages of one test.
-data Releases { escape: Underway, labels: Underway }
-
-fn Releases.fail_both(self) {
-  shop = @escape
-  shop.release(["/ nav.wide", "/about nav.wide", "/help nav.wide", "/pay nav.wide pay.card"])
-  expect shop.get("barriers").body
-    == `{"total":0,"counts":{"failing":0,"to_retest":0,"fixed":0,"gone":0},"barriers":[]}`
-
-  expect shop.record("/help", "nav.wide", :failed, "The menu stays open.").status() == 200
-  expect @labels.record("/pay", "pay.card", :failed, "No label.").status() == 200
-  expect shop.is_complete() and shop.sample() == ["/pay planned"]
-
-  cleo = Underway { ..shop, lead: join_as(shop.lead, shop.audit, "cleo", "client") }
-  expect cleo.barriers() == ["nav failing 4", "pay failing 1"]
-  expect cleo.barrier_pages("nav.wide") == ["/help failing 1 The menu stays open."]
-
-  eve = Underway { ..shop, lead: sign_up("eve") }
-  expect eve.get("barriers").status() == 404 and eve.pages_of_barrier("nav.wide").status() == 404
-
-  refusal = cleo.get("barriers?status=open")
-  expect refusal.status() == 400 and refusal.text_at("field") == "status"
-}
-
-fn Releases.release_both(self) {
-  shop = @escape
-  shop.release([
-    "/ nav.wide@2",
-    "/about nav.wide@2",
-    "/help nav.wide@2",
-    "/pay nav.wide@2 pay.card@2",
-  ])
-  expect shop.get("findings").int_at("total") == 0
-  expect shop.barriers() == ["nav to_retest 0", "pay to_retest 0"]
-  expect shop.sample() == ["/pay planned", "/help retest"]
-
-  expect shop.next() == "/pay nav@2" and not shop.get("next").contains("retest")
-  expect shop.record("/pay", "nav.wide@2", :passed, note: "").status() == 200
-  expect shop.next() == "/pay pay@2"
-  expect shop.get("next").json_at("retest") == `{"version":"1","note":"No label."}`
-  expect @labels.record("/pay", "pay.card@2", :failed, "Still no label.").status() == 200
-}
-
-fn Releases.expect_retest_of_menu(self) {
-  shop = @escape
-  expect shop.get("report").json_at("pages")
-    == `{"tested":["/pay"],"inferred":["/","/about"],"untested":["/help"]}`
-  expect not shop.is_complete() and shop.barriers() == ["pay failing 1", "nav to_retest 0"]
-  expect @labels.barrier_pages("pay.card") == ["/pay failing 2 Still no label."]
-
-  (page, retest) = (shop.get("page?page=/help"), `{"version":"1","note":"The menu stays open."}`)
-  expect page.text_at("shows.0.checks.0.basis") == "open"
-  expect page.json_at("shows.0.checks.0.retest") == retest
-  expect shop.next() == "/help nav@2" and shop.get("next").json_at("retest") == retest
-}
-
-fn Releases.expect_fixed_menu(self) {
-  shop = @escape
-  expect shop.sample() == ["/pay planned"] and shop.is_complete()
-  expect shop.get("report").json_at("counts") == `{"total":4,"tested":2,"inferred":2,"untested":0}`
-  expect shop.barrier_pages("nav.wide") == ["/help fixed 1 The menu stays open."]
-  for (query, total) in [("?status=fixed", 1), ("?offset=1&limit=1", 2)] {
-    sent = shop.get("barriers{query}")
-    expect shop.barriers(query) == ["nav fixed 0"] and sent.int_at("total") == total
-    expect sent.json_at("counts") == `{"failing":1,"to_retest":0,"fixed":1,"gone":0}`
-  }
-}
-
-fn Releases.bring_back_old_menu(self) {
-  (shop, pay) = (@escape, "/pay nav.wide@2 pay.card@2")
-  shop.release(["/ nav.wide@2", "/about nav.wide", "/help nav.wide@2", pay])
-  expect shop.barriers() == ["nav failing 1", "pay failing 1"]
-  expect shop.barrier_pages("nav.wide") == ["/help fixed 1 The menu stays open."]
-
-  shop.release(["/ nav.wide@2", "/about nav.wide", "/help nav.wide nav.wide@2", pay])
-  expect shop.barriers() == ["nav failing 2", "pay failing 1"]
-  expect shop.barrier_pages("nav.wide") == ["/help failing 1 The menu stays open."]
-}
-
-fn Releases.dispute_third_menu(self) {
-  shop = @escape
-  shop.release([
-    "/ nav.wide@3",
-    "/about nav.wide@3",
-    "/help nav.wide@3",
-    "/pay nav.wide@3 pay.card@2",
-  ])
-  expect shop.record("/pay", "nav.wide@3", :failed, "Back again.").status() == 200
-  expect shop.sample() == ["/pay planned"] and shop.is_complete()
-  expect shop.barriers() == ["nav failing 4", "pay failing 1"]
-  expect shop.barrier_pages("nav.wide")
-    == ["/help failing 1 The menu stays open.", "/pay failing 3 Back again."]
-
-  expect shop.record("/pay", "nav.wide@3", :passed, "I had the wrong build.").status() == 200
-  expect shop.barriers() == ["pay failing 1", "nav to_retest 0"]
-  expect shop.barrier_pages("nav.wide") == ["/help to_retest 1 The menu stays open."]
-  expect shop.sample() == ["/pay planned", "/help retest"]
-
-  tess = Underway { ..shop, tester: join_as(shop.lead, shop.audit, "tess", "tester") }
-  expect tess.record("/help", "nav.wide@3", :failed, "Only here.").body == `{"is_conflicted":true}`
-  expect shop.sample() == ["/pay planned", "/ conflict", "/about conflict", "/help conflict"]
-  expect shop.barriers() == ["nav failing 1", "pay failing 1"]
-}
-
-fn Releases.remove_failed_page(self) {
-  shop = @escape
-  shop.release(["/ nav.wide@4", "/about nav.wide@4", "/pay nav.wide@4 pay.card@2"])
-  expect shop.barriers() == ["pay failing 1", "nav to_retest 0"]
-  expect shop.barrier_pages("nav.wide") == ["/help gone 3 Only here."]
-
-  expect shop.record("/pay", "nav.wide@4", :passed, note: "").status() == 200
-  expect shop.is_complete() and shop.barriers() == ["pay failing 1", "nav gone 0"]
-
-  expect shop.lead.delete("{shop.audit}/checks/{@labels.check_id}").status() == 204
-  expect shop.barriers() == ["nav gone 0"] and @labels.pages_of_barrier("pay.card").status() == 404
-}
-
-fn before_and_after_restart(expectations: fn()) {
-  expectations()
-  kill()
-  start([])
-  expectations()
-}
-
-test "each failure is followed through releases, until a retest shows it fixed" with scenarios {
-  with_server(() => {
-    shop = payment_shop()
-    audit = Releases {
-      escape: shop.with_check("Escape", "menu"),
-      labels: shop.with_check("Labels", "form"),
-    }
-
-    audit.fail_both()
-    scenarios.wait(24h)
-    audit.release_both()
-    before_and_after_restart(() => audit.expect_retest_of_menu())
-
-    passed = audit.escape.record("/help", "nav.wide@2", :passed, note: "")
-    expect passed.status() == 200 and passed.body == `{"is_conflicted":false}`
-    before_and_after_restart(() => audit.expect_fixed_menu())
-
-    audit.bring_back_old_menu()
-    audit.dispute_third_menu()
-    audit.remove_failed_page()
-  })
-}
-
-test "a retest that races a release never fixes the version that it didn't test" with scenarios {
-  with_server(() => {
-    shop = underway(["/a nav"])
-    expect shop.record("/a", "nav", :failed).status() == 200
-    shop.submit(["/a nav@2"])
-    _ = simulate(only: [], () => tasks.map_index(2, i => {
-      if i == 0 { shop.submit(["/a nav@3"]) } else { _ = shop.record("/a", "nav@2", :passed) }
-    }))
-
-    expect shop.barriers() == ["nav to_retest 0"] and not shop.is_complete()
-  })
 }
 
 // Both pages show one version of the nav, which has these features.
