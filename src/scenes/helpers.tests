@@ -39,11 +39,15 @@ pub fn create_audit(account: TestClient, name: Str, key: Str = agency_key) -> Re
 // client.
 pub data Shop { ann: Caller, dev: Caller, tom: Caller, cleo: Caller }
 
-pub fn Shop.new(inventory: Inventory? = none) -> Shop {
-  ann = lead_of_new_audit(sign_up("ann"), "Shop")
-  dev = ann.invite("dev", "developer")
+// `prefix` begins the name of the audit and of each account, so that a server can have several
+// shops.
+pub fn Shop.new(inventory: Inventory? = none, prefix: Str = "") -> Shop {
+  ann = lead_of_new_audit(sign_up("{prefix}ann"), "{prefix}Shop")
+  dev = ann.invite("{prefix}dev", "developer")
+  tom = ann.invite("{prefix}tom", "tester")
+  cleo = ann.invite("{prefix}cleo", "client")
   if inventory is some(first) { dev.submit(first) }
-  Shop { ann, dev, tom: ann.invite("tom", "tester"), cleo: ann.invite("cleo", "client") }
+  Shop { ann, dev, tom, cleo }
 }
 
 // Someone who calls one audit's routes, whether or not they're in it. A method that returns a Reply
