@@ -1,15 +1,23 @@
 // Makes the same moves on the running server and on the model, and compares them after each one.
 import json
 import random { Rng }
-import server/scenarios { Reply, TestClient, kill, start }
-import ./inventory { Component, Feature, Inventory, Journey, Page, PagePath, Variant, VariantEntry }
+import server/scenarios { Reply }
+import /src/inventory {
+  Component, Feature, Inventory, Journey, Page, PagePath, Variant, VariantEntry,
+}
+import ./helpers {
+  Shop, barrier_pages_route, crash_and_restart, expect_bad_field, expect_error, finding_pages_route,
+  with_server,
+}
 import ./model {
   Barrier, Entry, Fault, Model, Place, Question, Tag, Tester, Thing, Wording, first_versions,
   statuses,
 }
 
+with scenarios
+
 // A `pick` counts round a list of what there is to choose from.
-pub type Move =
+type Move =
   | record(pick: u8, tester: Tester, is_failure: Bool)
   | try_to_record(Place, Thing, pick: u8, is_failure: Bool)  // whether or not the check applies
   | correct(pick: u8, is_failure: Bool, has_note: Bool)
@@ -27,7 +35,7 @@ pub type Move =
   | crash
 
 // Most of these are results, so that there's something for the other moves to disturb.
-pub fn random_move(edit rng: Rng) -> Move {
+fn random_move(edit rng: Rng) -> Move {
   (place, thing) = (Place.all[rng.below(4)], Thing.all[rng.below(Thing.all.size)])
   (pick, is_failure) = (u8(rng.below(256)), rng.chance(0.4))
   tags = Set.of(rng.sample(Tag.all, rng.below(3)))
@@ -50,7 +58,7 @@ pub fn random_move(edit rng: Rng) -> Move {
 }
 
 // Here versions come and go, and testers mostly follow the guide, so retests are common.
-pub fn random_release_move(edit rng: Rng) -> Move {
+fn random_release_move(edit rng: Rng) -> Move {
   match rng.below(10) {
     0..=1 => :release(Thing.nav.versions()[rng.below(3)])
     2..=6 => :follow_guide(rng.chance(0.2))
@@ -59,7 +67,7 @@ pub fn random_release_move(edit rng: Rng) -> Move {
 }
 
 // Here features keep changing, and the checks that need them often fail.
-pub fn random_feature_move(edit rng: Rng) -> Move {
+fn random_feature_move(edit rng: Rng) -> Move {
   thing = Thing.all[rng.below(Thing.all.size)]
   match rng.below(10) {
     0..=3 => :change_features(thing, Set.of(rng.sample(Tag.all, rng.below(3))))
@@ -69,18 +77,14 @@ pub fn random_feature_move(edit rng: Rng) -> Move {
 }
 
 type Twins {
-  audit: Text,
-  ann: TestClient,
-  tess: TestClient,
-  cy: TestClient,
+  shop: Shop,
   model: Model,
   check_ids: List<Text> = [],  // including the retired ones
   planned: List<Place> = [],
 }
 
-// Ann has to be the lead of a new audit, Tess its tester and Cy its client.
-pub fn play(audit: Str, ann: TestClient, tess: TestClient, cy: TestClient, moves: [Move]) {
-  var twins = Twins { audit, ann, tess, cy, model: Model { journey: [:d, :a] } }
+fn play(moves: [Move]) {
+  var twins = Twins { shop: Shop(), model: Model { journey: [:d, :a] } }
   twins.submit(site => {
     site.change_page(:a, [:nav])
     site.change_page(:b, [:nav, :form])
@@ -118,7 +122,7 @@ fn Twins.make(edit self, move: Move) {
     }
     :try_to_record(place, thing, pick, is_failure) => {
       question = Question { place, thing, check_id: @check_ids[pick % @check_ids.size] }
-      @record(Entry { question, tester: :tess, is_failure })
+      @record(Entry { question, tester: :tom, is_failure })
     }
     :correct(pick, is_failure, has_note) => if not @model.entries.is_empty() {
       @record(Entry { ..@model.entries[pick % @model.entries.size], is_failure }, has_note)
@@ -144,16 +148,16 @@ fn Twins.make(edit self, move: Move) {
     :change_marks(places) => @submit(site => { site.marked = places })
     :add_check(tags) => @add_check(tags)
     :retire_check(pick) => @retire_check(copy @check_ids[pick % @check_ids.size])
-    :crash => {
-      kill()
-      start([])
-    }
+    :crash => crash_and_restart()
   }
 }
 
 fn variant_of(thing: Thing) -> Variant {
   Variant { component: thing.component, version: thing.version, name: thing.variant }
 }
+
+// Returns it in the form that the helpers take.
+fn word_of(thing: Thing) -> Text { "{thing.component}.{thing.variant}@{thing.version}" }
 
 fn inventory_of(model: Model) -> Inventory {
   var components = List<Component>()
@@ -183,17 +187,17 @@ fn Twins.submit(edit self, change: fn(edit Model)) {
   var wanted = copy @model
   change(edit wanted)
   site = inventory_of(wanted)
-  chosen = @ann.put("{@audit}/inventory", json.encode(site))
+  chosen = @shop.ann.send_inventory(site)
 
   if wanted.things().is_empty() {
-    expect chosen.status() == 400 and chosen.text_at("field") == "components"
+    expect_bad_field(chosen, "components")
     return
   }
 
   hidden = wanted.things().filter(thing => wanted.has_hidden_failure(thing)).map(variant_of)
   for i, component in site.components {
     j = component.variants.find_where(entry => hidden.has(component.variant(entry))) else continue
-    expect chosen.status() == 409 and chosen.text_at("error") == "hides_failure"
+    expect_error(chosen, 409, "hides_failure")
     expect chosen.text_at("field") == "components[{i}].variants[{j}].features"
     return
   }
@@ -206,45 +210,38 @@ fn Twins.submit(edit self, change: fn(edit Model)) {
 }
 
 fn Twins.add_check(edit self, tags: Set<Tag>) {
-  body = json.object()
-    .put("title", "Check {@check_ids.size}")
-    .put("method", "keyboard")
-    .put("applies_to", tags.map<Text>(tag => copy tag.name))
-  id = @ann.post("{@audit}/checks", body.finish()).text_at("id")
+  id = @shop.ann.add_check("Check {@check_ids.size}", tags.map<Text>(tag => copy tag.name))
   @model.checks[id] = tags
   @check_ids.push(id)
 }
 
 fn Twins.retire_check(edit self, id: Str) {
-  expect @ann.delete("{@audit}/checks/{id}").status()
-    == if @model.checks.has(id) { 204 } else { 404 }
+  expect @shop.ann.delete("checks/{id}").status() == if @model.checks.has(id) { 204 } else { 404 }
   @model.checks.retain((other, _) => other != id)
 }
 
 fn Twins.record(edit self, entry: Entry, has_note: Bool = true, replace: Bool = false) {
   Question { place, thing, check_id } = entry.question
-  var body = json.object()
-    .put("page", place.path())
-    .put("component", thing.component)
-    .put("version", thing.version)
-    .put("variant", thing.variant)
-    .put("check_id", check_id)
-    .put("outcome", if entry.is_failure { "failed" } else { "passed" })
-    .put("note", if has_note { note_of(entry) } else { "" })
-  if replace { body = body.put("replace", true) }
-  tester = if entry.tester is :ann { @ann } else { @tess }
+  tester = if entry.tester is :ann { @shop.ann } else { @shop.tom }
   scenarios.wait(1ms)  // so that no two results have the same time
-  reply = tester.post("{@audit}/results", body.finish())
+  reply = tester.send_result(
+    check_id,
+    place.path(),
+    word_of(thing),
+    outcome: if entry.is_failure { :failed } else { :passed },
+    note: if has_note { note_of(entry) } else { "" },
+    replace: if replace { "true" } else { none },
+  )
 
   is_asked = @model.questions().has(entry.question)
   needs_note = entry.is_failure or (is_asked and @model.withdrawn_by(entry) is not none)
   if needs_note and not has_note {
-    expect reply.status() == 400 and reply.text_at("field") == "note"
+    expect_bad_field(reply, "note")
     return
   }
 
   if is_asked and @model.would_erase_note(entry) and not replace {
-    expect reply.status() == 409 and reply.text_at("error") == "already_failed"
+    expect_error(reply, 409, "already_failed")
     return
   }
 
@@ -266,12 +263,12 @@ fn note_of(entry: Entry) -> Text {
 }
 
 fn Twins.visit(edit self, place: Place) {
-  reply = @tess.post("{@audit}/visits", json.object().put("page", place.path()).finish())
+  reply = @shop.tom.send_visit(place.path())
   expect reply.status() == if @model.pages.has(place) { 204 } else { 409 }
   if @model.pages.has(place) { @model.visited.push(place) }
 }
 
-fn Twins.get(self, route: Str) -> Reply { @tess.get("{@audit}/{route}") }
+fn Twins.get(self, route: Str) -> Reply { @shop.tom.get(route) }
 
 fn place_at(reply: Reply, at: Str) -> Place {
   Place.from_name(reply.text_at(at)[1..]) else panic("an unknown page")
@@ -304,7 +301,7 @@ fn Twins.follow_guide(edit self, is_failure: Bool) -> Bool {
   } else {
     question = Question { place, thing: thing_at(step, ""), check_id: step.text_at("check.id") }
     expect @model.open_questions(place).has(question)
-    @record(Entry { question, tester: :tess, is_failure })
+    @record(Entry { question, tester: :tom, is_failure })
   }
 
   true
@@ -450,7 +447,7 @@ fn Twins.compare_report(self) {
   }
 
   // A client's report differs only in that its conflicts are bare variants.
-  expect @cy.get("{@audit}/report").body
+  expect @shop.cleo.get("report").body
     == sent.body.replace(sent.json_at("conflicts"), json.encode(conflicted.map(variant_of)))
 }
 
@@ -501,8 +498,7 @@ fn Twins.compare_findings(self) {
 }
 
 fn Twins.compare_finding_pages(self, thing: Thing, check_id: Str) {
-  subject = "component={thing.component}&version={thing.version}&variant={thing.variant}"
-  sent = @get("findings/pages?{subject}&check_id={check_id}")
+  sent = @get(finding_pages_route(check_id, word_of(thing)))
   fault = @model.fault(thing, check_id) else {
     expect sent.status() == 404
     return
@@ -539,8 +535,7 @@ fn Twins.compare_barriers(self) {
 
 fn Twins.compare_barrier_pages(self, barrier: Barrier) {
   Barrier { thing, check_id } = barrier
-  sent =
-    @get("barriers/pages?component={thing.component}&variant={thing.variant}&check_id={check_id}")
+  sent = @get(barrier_pages_route(check_id, word_of(thing)))
   places = @model.barrier_pages(barrier)
   if places.is_empty() {
     expect sent.status() == 404
@@ -559,4 +554,33 @@ fn Twins.compare_barrier_pages(self, barrier: Barrier) {
         .put("note", note_of(latest))
         .finish()
   }
+}
+
+type Moves = List<Move> where it.size <= 24
+
+test "the server agrees with a plain model, and its guide leaves nothing untested" (moves: Moves) {
+  set_time_limit(120s)
+  with_server(() => play(moves))
+}
+
+// Generated lists of moves are mostly short, and a slow test gets few of them.
+test "the server agrees with the model through long audits" {
+  set_time_limit(120s)
+  var rng = random.new(u64(each(0..12)))
+  moves = List.filled_by(40, _ => random_move(edit rng))
+  with_server(() => play(moves))
+}
+
+test "the server agrees with the model through many releases" {
+  set_time_limit(120s)
+  var rng = random.new(u64(each(0..12)))
+  moves = List.filled_by(40, _ => random_release_move(edit rng))
+  with_server(() => play(moves))
+}
+
+test "the server agrees with the model as features come and go" {
+  set_time_limit(120s)
+  var rng = random.new(u64(each(0..8)))
+  moves = List.filled_by(40, _ => random_feature_move(edit rng))
+  with_server(() => play(moves))
 }

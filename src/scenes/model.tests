@@ -2,7 +2,7 @@
 
 // With so few of each, random steps often meet.
 pub type Place = a | b | c | d
-pub type Tester = ann | tess
+pub type Tester = ann | tom
 pub type Tag = form | menu
 pub type Wording = usual | longer | shouted  // of a result's note
 
