@@ -1,27 +1,33 @@
-// A slow, plain model of an audit, written from SPEC.md and NOTES.md. It calls none of the code.
+// A slow, plain model of an audit, written from SPEC.md, README.md and NOTES.md. It calls none of
+// the code, and shares none of its types.
 
-// With so few of each, random steps often meet.
-pub type Place = a | b | c | d
+// These stand for the server's pages, testers, features and notes. With so few of each, random
+// steps often meet.
+pub type Page = a | b | c | d
 pub type Tester = ann | tom
-pub type Tag = form | menu
-pub type Wording = usual | longer | shouted  // of a result's note
+pub type Feature = form | menu
+pub type Wording = usual | longer | shouted
 
-pub fn Place.path(self) -> Text { "/{@name}" }
+pub fn Page.path(self) -> Text { "/{@name}" }
 
-pub table Thing | component: Str | version: Str | variant: Str {
-  nav           | "nav"          | "1"          | "wide"
-  small_nav     | "nav"          | "1"          | "small"
-  new_nav       | "nav"          | "2"          | "wide"
-  form          | "form"         | "1"          | "wide"
-  newest_nav    | "nav"          | "10"         | "wide"
+// Each is one variant of a component, at one version.
+pub table Variant | component: Str | version: Str | name: Str {
+  nav             | "nav"          | "1"          | "wide"
+  small_nav       | "nav"          | "1"          | "small"
+  new_nav         | "nav"          | "2"          | "wide"
+  form            | "form"         | "1"          | "wide"
+  newest_nav      | "nav"          | "10"         | "wide"
 }
 
 // Returns every version of the same variant, including this one.
-pub fn Thing.versions(self) -> List<Thing> {
-  Thing.all.filter(other => other.component == @component and other.variant == @variant)
+pub fn Variant.versions(self) -> List<Variant> {
+  Variant.all.filter(other => other.component == @component and other.name == @name)
 }
 
-pub data Question { place: Place, thing: Thing, check_id: Text }
+// One check of one variant on one page.
+pub data Question { page: Page, variant: Variant, check_id: Text }
+
+// A tester's result for a question.
 pub data Entry { question: Question, tester: Tester, is_failure: Bool, wording: Wording = :usual }
 
 fn Entry.replaces(self, other: Entry) -> Bool {
@@ -32,41 +38,41 @@ fn Entry.replaces(self, other: Entry) -> Bool {
 pub data Dispute { entry: Entry, others: List<Entry> }
 
 pub data Model {
-  pages: Map<Place, List<Thing>> = Map(),
-  tags: Map<Thing, Set<Tag>> = Map(),
-  journey: List<Place> = [],
-  marked: Set<Place> = Set(),
-  checks: Map<Text, Set<Tag>> = Map(),  // those that aren't retired, by id
+  pages: Map<Page, List<Variant>> = Map(),
+  features: Map<Variant, Set<Feature>> = Map(),
+  journey: List<Page> = [],
+  marked: Set<Page> = Set(),
+  checks: Map<Text, Set<Feature>> = Map(),  // those that aren't retired, by id
   entries: List<Entry> = [],
   history: List<Entry> = [],  // including those that were replaced
-  conflicts: Map<Thing, Dispute> = Map(),
-  visited: List<Place> = [],
+  conflicts: Map<Variant, Dispute> = Map(),
+  visited: List<Page> = [],
 }
 
-pub fn Model.shows(self, place: Place, thing: Thing) -> Bool {
-  @pages.get(place) is some(things) and things.has(thing)
+pub fn Model.shows(self, page: Page, variant: Variant) -> Bool {
+  @pages.get(page) is some(variants) and variants.has(variant)
 }
 
-pub fn Model.places_of(self, thing: Thing) -> List<Place> {
-  @pages.keys().filter(place => @shows(place, thing))
+pub fn Model.pages_of(self, variant: Variant) -> List<Page> {
+  @pages.keys().filter(page => @shows(page, variant))
 }
 
 // Returns what's on the site, in the order that its pages first show it.
-pub fn Model.things(self) -> List<Thing> {
-  Set.of(@pages.values().flat_map(things => things)).keys()
+pub fn Model.variants(self) -> List<Variant> {
+  Set.of(@pages.values().flat_map(variants => variants)).keys()
 }
 
-pub fn Model.checks_for(self, thing: Thing) -> List<Text> {
-  tags = @tags.get(thing) else Set<Tag>()
-  @checks.keys().filter(id => @checks[id].is_empty() or @checks[id].has_any(tags))
+pub fn Model.checks_for(self, variant: Variant) -> List<Text> {
+  features = @features.get(variant) else Set<Feature>()
+  @checks.keys().filter(id => @checks[id].is_empty() or @checks[id].has_any(features))
 }
 
 // Returns each check of each variant on each page.
 pub fn Model.questions(self) -> List<Question> {
   var questions = List<Question>()
-  for place, things in @pages {
-    for thing in things {
-      for check_id in @checks_for(thing) { questions.push(Question { place, thing, check_id }) }
+  for page, variants in @pages {
+    for variant in variants {
+      for check_id in @checks_for(variant) { questions.push(Question { page, variant, check_id }) }
     }
   }
 
@@ -74,26 +80,26 @@ pub fn Model.questions(self) -> List<Question> {
 }
 
 // It adds the page at the end if the site doesn't have it.
-pub fn Model.change_page(edit self, place: Place, things: List<Thing>) {
-  if things.any(thing => not @shows(place, thing)) { @visited.retain(other => other != place) }
-  @pages[place] = things
+pub fn Model.change_page(edit self, page: Page, variants: List<Variant>) {
+  if variants.any(variant => not @shows(page, variant)) { @visited.retain(other => other != page) }
+  @pages[page] = variants
 }
 
-pub fn Model.remove_page(edit self, place: Place) {
-  @pages.retain((other, _) => other != place)
-  @journey.retain(other => other != place)
-  @visited.retain(other => other != place)
+pub fn Model.remove_page(edit self, page: Page) {
+  @pages.retain((other, _) => other != page)
+  @journey.retain(other => other != page)
+  @visited.retain(other => other != page)
 }
 
 pub fn Model.record(edit self, entry: Entry) {
-  Question { place, thing, check_id } = entry.question
+  Question { page, variant, check_id } = entry.question
   @entries.retain(other => not entry.replaces(other))
   @entries.push(entry)
   @history.push(entry)
-  @visited.push(place)
-  others = @about(thing, check_id).filter(other => other.is_failure != entry.is_failure)
-  if not others.is_empty() and not @conflicts.has(thing) {
-    @conflicts[thing] = Dispute { entry, others }
+  @visited.push(page)
+  others = @about(variant, check_id).filter(other => other.is_failure != entry.is_failure)
+  if not others.is_empty() and not @conflicts.has(variant) {
+    @conflicts[variant] = Dispute { entry, others }
   }
 }
 
@@ -109,14 +115,16 @@ pub fn Model.would_erase_note(self, entry: Entry) -> Bool {
 }
 
 // It has failed a check that isn't retired, and that doesn't apply to it.
-pub fn Model.has_hidden_failure(self, thing: Thing) -> Bool {
+pub fn Model.has_hidden_failure(self, variant: Variant) -> Bool {
   @checks.keys().any(id => {
-    @about(thing, id).any(entry => entry.is_failure) and not @checks_for(thing).has(id)
+    @about(variant, id).any(entry => entry.is_failure) and not @checks_for(variant).has(id)
   })
 }
 
-pub fn Model.about(self, thing: Thing, check_id: Str) -> List<Entry> {
-  @entries.filter(entry => entry.question.thing == thing and entry.question.check_id == check_id)
+pub fn Model.about(self, variant: Variant, check_id: Str) -> List<Entry> {
+  @entries.filter(
+    entry => entry.question.variant == variant and entry.question.check_id == check_id
+  )
 }
 
 pub fn Model.own(self, question: Question) -> List<Entry> {
@@ -127,137 +135,139 @@ pub fn Model.own(self, question: Question) -> List<Entry> {
 pub fn Model.failures(self, question: Question) -> List<Entry> {
   @entries.filter(entry => {
     entry.is_failure
-      and question.thing.versions().any(thing => entry.question == Question { ..question, thing })
+      and question.variant.versions()
+        .any(variant => entry.question == Question { ..question, variant })
   })
 }
 
 // Returns the results that count for a page: its own, or else any that may be reused.
 pub fn Model.counted(self, question: Question) -> List<Entry> {
-  if @own(question).is_empty() and not @conflicts.has(question.thing) {
-    @about(question.thing, question.check_id)
+  if @own(question).is_empty() and not @conflicts.has(question.variant) {
+    @about(question.variant, question.check_id)
       .filter(entry => entry.is_failure or @failures(question).is_empty())
   } else {
     @own(question)
   }
 }
 
-pub fn Model.open_questions(self, place: Place) -> List<Question> {
-  @questions().filter(question => question.place == place and @counted(question).is_empty())
+pub fn Model.open_questions(self, page: Page) -> List<Question> {
+  @questions().filter(question => question.page == page and @counted(question).is_empty())
 }
 
-pub fn Model.has_checks(self, place: Place) -> Bool {
-  @questions().any(question => question.place == place)
+pub fn Model.has_checks(self, page: Page) -> Bool {
+  @questions().any(question => question.page == page)
 }
 
-pub fn Model.status(self, place: Place) -> Str {
-  if not @has_checks(place) or not @open_questions(place).is_empty() { return "untested" }
+pub fn Model.status(self, page: Page) -> Str {
+  if not @has_checks(page) or not @open_questions(page).is_empty() { return "untested" }
   was_checked =
-    @questions().any(question => question.place == place and not @own(question).is_empty())
-  if @visited.has(place) and was_checked { "tested" } else { "inferred" }
+    @questions().any(question => question.page == page and not @own(question).is_empty())
+  if @visited.has(page) and was_checked { "tested" } else { "inferred" }
 }
 
 // This is all that a mark affects.
-pub fn Model.may_plan(self, place: Place) -> Bool {
+pub fn Model.may_plan(self, page: Page) -> Bool {
   avoided = @marked.difference(Set.of(@journey))
-  not avoided.has(place)
-    or @pages[place].any(thing => @places_of(thing).all(other => avoided.has(other)))
+  not avoided.has(page)
+    or @pages[page].any(variant => @pages_of(variant).all(other => avoided.has(other)))
 }
 
 // Returns the pages to test, in order. Any `planned` ones that cover the site would do.
-pub fn Model.sample(self, planned: [Place]) -> List<Place> {
-  widened = @pages.keys().filter(place => @has_conflict(place))
-  retested = @pages.keys().filter(place => @has_retest(place))
+pub fn Model.sample(self, planned: [Page]) -> List<Page> {
+  widened = @pages.keys().filter(page => @has_conflict(page))
+  retested = @pages.keys().filter(page => @has_retest(page))
   Set.of(planned + widened + retested).keys()
 }
 
-pub fn Model.has_conflict(self, place: Place) -> Bool {
-  @pages[place].any(thing => @conflicts.has(thing))
+pub fn Model.has_conflict(self, page: Page) -> Bool {
+  @pages[page].any(variant => @conflicts.has(variant))
 }
 
-fn Model.has_retest(self, place: Place) -> Bool {
-  @open_questions(place).any(question => not @failures(question).is_empty())
+fn Model.has_retest(self, page: Page) -> Bool {
+  @open_questions(page).any(question => not @failures(question).is_empty())
 }
 
-pub fn Model.is_done(self, place: Place) -> Bool {
-  @visited.has(place) and @open_questions(place).is_empty()
+pub fn Model.is_done(self, page: Page) -> Bool {
+  @visited.has(page) and @open_questions(page).is_empty()
 }
 
-pub fn Model.unchecked(self) -> List<Thing> {
-  @things().filter(thing => @checks_for(thing).is_empty())
+pub fn Model.unchecked(self) -> List<Variant> {
+  @variants().filter(variant => @checks_for(variant).is_empty())
 }
 
-pub fn Model.is_complete(self, planned: [Place]) -> Bool {
-  @sample(planned).all(place => @is_done(place)) and @unchecked().is_empty()
+pub fn Model.is_complete(self, planned: [Page]) -> Bool {
+  @sample(planned).all(page => @is_done(page)) and @unchecked().is_empty()
 }
 
-pub data Fault {
-  thing: Thing,
+// A check that has failed for a variant, and how each page that shows the variant stands with it.
+pub data Finding {
+  variant: Variant,
   check_id: Text,
-  observed: List<Place> = [],
-  inferred: List<Place> = [],
-  untested: List<Place> = [],
+  observed: List<Page> = [],
+  inferred: List<Page> = [],
+  untested: List<Page> = [],
 }
 
-pub fn Fault.affected(self) -> Int { @observed.size + @inferred.size }
+pub fn Finding.affected(self) -> Int { @observed.size + @inferred.size }
 
 // Returns none unless the check applies to something on the site, and has a failure.
-pub fn Model.fault(self, thing: Thing, check_id: Str) -> Fault? {
-  if @places_of(thing).is_empty() or not @checks_for(thing).has(check_id) { return none }
-  if not @about(thing, check_id).any(entry => entry.is_failure) { return none }
+pub fn Model.finding(self, variant: Variant, check_id: Str) -> Finding? {
+  if @pages_of(variant).is_empty() or not @checks_for(variant).has(check_id) { return none }
+  if not @about(variant, check_id).any(entry => entry.is_failure) { return none }
 
-  var fault = Fault { thing, check_id }
-  for place in @places_of(thing) {
-    question = Question { place, thing, check_id }
+  var finding = Finding { variant, check_id }
+  for page in @pages_of(variant) {
+    question = Question { page, variant, check_id }
     if @counted(question).is_empty() {
-      fault.untested.push(place)
+      finding.untested.push(page)
     } else if @own(question).any(entry => entry.is_failure) {
-      fault.observed.push(place)
+      finding.observed.push(page)
     } else if @counted(question).any(entry => entry.is_failure) {
-      fault.inferred.push(place)
+      finding.inferred.push(page)
     }
   }
 
-  fault
+  finding
 }
 
-pub fn Model.findings(self) -> List<Fault> {
-  var left = @things().flat_map(thing => @checks.keys().filter_map(id => @fault(thing, id)))
-  left.retain(fault => fault.affected() > 0)
+pub fn Model.findings(self) -> List<Finding> {
+  var left = @variants().flat_map(variant => @checks.keys().filter_map(id => @finding(variant, id)))
+  left.retain(finding => finding.affected() > 0)
 
-  var ranked = List<Fault>()
+  var ranked = List<Finding>()
   while not left.is_empty() {
-    best = left.find_where(fault => not left.any(other => other.outranks(fault)))
+    best = left.find_where(finding => not left.any(other => other.outranks(finding)))
     ranked.push(left.remove(best else panic("none is first")))
   }
 
   ranked
 }
 
-fn Fault.outranks(self, other: Fault) -> Bool {
+fn Finding.outranks(self, other: Finding) -> Bool {
   @affected() > other.affected()
     or (@affected() == other.affected() and @untested.size > other.untested.size)
 }
 
 pub const statuses: List<Text> = ["failing", "to_retest", "fixed", "gone"]
 
-// `thing` stands for all of its versions.
-pub data Barrier { thing: Thing, check_id: Text }
+// `variant` stands for all of its versions.
+pub data Barrier { variant: Variant, check_id: Text }
 
 // These are in the order of their paths.
-pub fn Model.barrier_pages(self, barrier: Barrier) -> List<Place> {
-  Barrier { thing, check_id } = barrier
+pub fn Model.barrier_pages(self, barrier: Barrier) -> List<Page> {
+  Barrier { variant, check_id } = barrier
   if not @checks.has(check_id) { return [] }
-  Place.all.filter(place => not @failures(Question { place, thing, check_id }).is_empty())
+  Page.all.filter(page => not @failures(Question { page, variant, check_id }).is_empty())
 }
 
 // Returns the barrier's check for each version on each page, wherever it applies now.
 fn Model.questions_about(self, barrier: Barrier) -> List<Question> {
   @questions()
-    .filter(it => barrier.thing.versions().has(it.thing) and it.check_id == barrier.check_id)
+    .filter(it => barrier.variant.versions().has(it.variant) and it.check_id == barrier.check_id)
 }
 
-pub fn Model.page_status(self, barrier: Barrier, place: Place) -> Str {
-  questions = @questions_about(barrier).filter(question => question.place == place)
+pub fn Model.page_status(self, barrier: Barrier, page: Page) -> Str {
+  questions = @questions_about(barrier).filter(question => question.page == page)
   if questions.any(question => @counted(question).any(entry => entry.is_failure)) {
     return "failing"
   }
@@ -266,31 +276,29 @@ pub fn Model.page_status(self, barrier: Barrier, place: Place) -> Str {
   if questions.is_empty() { "gone" } else { "fixed" }
 }
 
-fn Model.findings_of(self, barrier: Barrier) -> List<Fault> {
+fn Model.findings_of(self, barrier: Barrier) -> List<Finding> {
   @findings()
-    .filter(it => barrier.thing.versions().has(it.thing) and it.check_id == barrier.check_id)
+    .filter(it => barrier.variant.versions().has(it.variant) and it.check_id == barrier.check_id)
 }
 
 pub fn Model.barrier_status(self, barrier: Barrier) -> Str {
   if not @findings_of(barrier).is_empty() { return "failing" }
   if @questions_about(barrier).any(question => @counted(question).is_empty()) { return "to_retest" }
-  if @barrier_pages(barrier).any(place => @page_status(barrier, place) == "fixed") {
-    return "fixed"
-  }
+  if @barrier_pages(barrier).any(page => @page_status(barrier, page) == "fixed") { return "fixed" }
 
   "gone"
 }
 
 pub fn Model.pages_affected(self, barrier: Barrier) -> Int {
-  Set.of(@findings_of(barrier).flat_map(fault => fault.observed + fault.inferred)).size
+  Set.of(@findings_of(barrier).flat_map(finding => finding.observed + finding.inferred)).size
 }
 
 // One version of each variant, in the order of their names.
-pub const first_versions: List<Thing> = [:form, :small_nav, :nav]
+pub const first_versions: List<Variant> = [:form, :small_nav, :nav]
 
 pub fn Model.barriers(self) -> List<Barrier> {
   first_versions
-    .flat_map(thing => @checks.keys().map(check_id => Barrier { thing, check_id }))
+    .flat_map(variant => @checks.keys().map(check_id => Barrier { variant, check_id }))
     .filter(barrier => not @barrier_pages(barrier).is_empty())
     .sorted_by(
       it => (statuses.find(@barrier_status(it)) else panic("no such status"), -@pages_affected(it))

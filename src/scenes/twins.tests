@@ -2,15 +2,13 @@
 import json
 import random { Rng }
 import server/scenarios { Reply }
-import /src/inventory {
-  Component, Feature, Inventory, Journey, Page, PagePath, Variant, VariantEntry,
-}
+import /src/inventory
 import ./helpers {
   Shop, barrier_pages_route, crash_and_restart, expect_bad_field, expect_error, finding_pages_route,
   with_server,
 }
 import ./model {
-  Barrier, Entry, Fault, Model, Place, Question, Tag, Tester, Thing, Wording, first_versions,
+  Barrier, Entry, Finding, Model, Page, Question, Feature, Tester, Variant, Wording, first_versions,
   statuses,
 }
 
@@ -19,39 +17,39 @@ with scenarios
 // A `pick` counts round a list of what there is to choose from.
 type Move =
   | record(pick: u8, tester: Tester, is_failure: Bool)
-  | try_to_record(Place, Thing, pick: u8, is_failure: Bool)  // whether or not the check applies
+  | try_to_record(Page, Variant, pick: u8, is_failure: Bool)  // whether or not the check applies
   | correct(pick: u8, is_failure: Bool, has_note: Bool)
   | reword(pick: u8, is_failure: Bool, Wording, replace: Bool)
-  | visit(Place)
+  | visit(Page)
   | follow_guide(is_failure: Bool)
-  | change_page(Place, Set<Thing>)
-  | release(Thing)  // in place of its other versions, on every page
-  | remove_page(Place)
-  | change_features(Thing, Set<Tag>)
-  | change_journey(Set<Place>)
-  | change_marks(Set<Place>)
-  | add_check(Set<Tag>)
+  | change_page(Page, Set<Variant>)
+  | release(Variant)  // in place of its other versions, on every page
+  | remove_page(Page)
+  | change_features(Variant, Set<Feature>)
+  | change_journey(Set<Page>)
+  | change_marks(Set<Page>)
+  | add_check(Set<Feature>)
   | retire_check(pick: u8)
   | crash
 
 // Most of these are results, so that there's something for the other moves to disturb.
 fn random_move(edit rng: Rng) -> Move {
-  (place, thing) = (Place.all[rng.below(4)], Thing.all[rng.below(Thing.all.size)])
+  (page, variant) = (Page.all[rng.below(4)], Variant.all[rng.below(Variant.all.size)])
   (pick, is_failure) = (u8(rng.below(256)), rng.chance(0.4))
-  tags = Set.of(rng.sample(Tag.all, rng.below(3)))
+  features = Set.of(rng.sample(Feature.all, rng.below(3)))
   match rng.below(30) {
-    0 => :try_to_record(place, thing, pick, is_failure)
-    1 => :visit(place)
+    0 => :try_to_record(page, variant, pick, is_failure)
+    1 => :visit(page)
     2..=4 => :follow_guide(is_failure)
-    5..=7 => :change_page(place, Set.of(rng.sample(Thing.all, rng.below(4))))
-    8 => :remove_page(place)
-    9 => :change_features(thing, tags)
-    10 => :change_journey(Set.of(rng.sample(Place.all, rng.below(3))))
-    11 => :add_check(tags)
+    5..=7 => :change_page(page, Set.of(rng.sample(Variant.all, rng.below(4))))
+    8 => :remove_page(page)
+    9 => :change_features(variant, features)
+    10 => :change_journey(Set.of(rng.sample(Page.all, rng.below(3))))
+    11 => :add_check(features)
     12 => :retire_check(pick)
     13 => :crash
     14..=17 => :correct(pick, is_failure, rng.chance(0.5))
-    24..=25 => :change_marks(Set.of(rng.sample(Place.all, rng.below(5))))
+    24..=25 => :change_marks(Set.of(rng.sample(Page.all, rng.below(5))))
     26..=29 => :reword(pick, rng.chance(0.8), Wording.all[rng.below(3)], rng.chance(0.4))
     else => :record(pick, Tester.all[rng.below(2)], is_failure)
   }
@@ -60,7 +58,7 @@ fn random_move(edit rng: Rng) -> Move {
 // Here versions come and go, and testers mostly follow the guide, so retests are common.
 fn random_release_move(edit rng: Rng) -> Move {
   match rng.below(10) {
-    0..=1 => :release(Thing.nav.versions()[rng.below(3)])
+    0..=1 => :release(Variant.nav.versions()[rng.below(3)])
     2..=6 => :follow_guide(rng.chance(0.2))
     else => random_move(edit rng)
   }
@@ -68,9 +66,9 @@ fn random_release_move(edit rng: Rng) -> Move {
 
 // Here features keep changing, and the checks that need them often fail.
 fn random_feature_move(edit rng: Rng) -> Move {
-  thing = Thing.all[rng.below(Thing.all.size)]
+  variant = Variant.all[rng.below(Variant.all.size)]
   match rng.below(10) {
-    0..=3 => :change_features(thing, Set.of(rng.sample(Tag.all, rng.below(3))))
+    0..=3 => :change_features(variant, Set.of(rng.sample(Feature.all, rng.below(3))))
     4..=7 => :record(u8(rng.below(256)), Tester.all[rng.below(2)], rng.chance(0.8))
     else => random_release_move(edit rng)
   }
@@ -80,21 +78,21 @@ type Twins {
   shop: Shop,
   model: Model,
   check_ids: List<Text> = [],  // including the retired ones
-  planned: List<Place> = [],
+  planned: List<Page> = [],
 }
 
 fn play(moves: [Move]) {
   var twins = Twins { shop: Shop(), model: Model { journey: [:d, :a] } }
-  twins.submit(site => {
-    site.change_page(:a, [:nav])
-    site.change_page(:b, [:nav, :form])
-    site.change_page(:c, [:form, :small_nav])
-    site.change_page(:d, [:new_nav, :nav])
-    site.tags[:form] = Set.of([Tag.form])
+  twins.submit(model => {
+    model.change_page(:a, [:nav])
+    model.change_page(:b, [:nav, :form])
+    model.change_page(:c, [:form, :small_nav])
+    model.change_page(:d, [:new_nav, :nav])
+    model.features[:form] = Set.of([Feature.form])
   })
 
   twins.add_check(Set())
-  twins.add_check(Set.of([Tag.form]))
+  twins.add_check(Set.of([Feature.form]))
   for move in moves {
     twins.make(move)
     twins.compare()
@@ -105,11 +103,12 @@ fn play(moves: [Move]) {
 
   // The guide has left nothing out.
   model = twins.model
-  expect model.journey.all(place => model.visited.has(place))
-  expect model.pages.keys().all(place => model.open_questions(place).is_empty())
-  expect model.things().all(thing => model.places_of(thing).any(place => model.visited.has(place)))
-  expect model.things().all(thing => {
-    model.checks_for(thing).any(check_id => not model.about(thing, check_id).is_empty())
+  expect model.journey.all(page => model.visited.has(page))
+  expect model.pages.keys().all(page => model.open_questions(page).is_empty())
+  expect model.variants()
+    .all(variant => model.pages_of(variant).any(page => model.visited.has(page)))
+  expect model.variants().all(variant => {
+    model.checks_for(variant).any(check_id => not model.about(variant, check_id).is_empty())
   })
 }
 
@@ -120,8 +119,8 @@ fn Twins.make(edit self, move: Move) {
       if questions.is_empty() { return }
       @record(Entry { question: questions[pick % questions.size], tester, is_failure })
     }
-    :try_to_record(place, thing, pick, is_failure) => {
-      question = Question { place, thing, check_id: @check_ids[pick % @check_ids.size] }
+    :try_to_record(page, variant, pick, is_failure) => {
+      question = Question { page, variant, check_id: @check_ids[pick % @check_ids.size] }
       @record(Entry { question, tester: :tom, is_failure })
     }
     :correct(pick, is_failure, has_note) => if not @model.entries.is_empty() {
@@ -131,87 +130,104 @@ fn Twins.make(edit self, move: Move) {
       entry = Entry { ..@model.entries[pick % @model.entries.size], is_failure, wording }
       @record(entry, replace: replace)
     }
-    :visit(place) => @visit(place)
+    :visit(page) => @visit(page)
     :follow_guide(is_failure) => _ = @follow_guide(is_failure)
-    :change_page(place, things) => @submit(site => site.change_page(place, things.keys()))
-    :release(thing) => @submit(
-      site => for place, things in copy site.pages {
-        released = things.map(shown => if thing.versions().has(shown) { thing } else { shown })
-        site.change_page(place, Set.of(released).keys())
+    :change_page(page, variants) => @submit(model => model.change_page(page, variants.keys()))
+    :release(variant) => @submit(
+      model => for page, variants in copy model.pages {
+        released =
+          variants.map(shown => if variant.versions().has(shown) { variant } else { shown })
+        model.change_page(page, Set.of(released).keys())
       }
     )
-    :remove_page(place) => if @model.pages.size > 1 { @submit(site => site.remove_page(place)) }
-    :change_features(thing, tags) => @submit(site => { site.tags[thing] = tags })
-    :change_journey(places) => @submit(site => {
-      site.journey = places.keys().filter(place => site.pages.has(place))
+    :remove_page(page) => if @model.pages.size > 1 { @submit(model => model.remove_page(page)) }
+    :change_features(variant, features) => @submit(model => { model.features[variant] = features })
+    :change_journey(pages) => @submit(model => {
+      model.journey = pages.keys().filter(page => model.pages.has(page))
     })
-    :change_marks(places) => @submit(site => { site.marked = places })
-    :add_check(tags) => @add_check(tags)
+    :change_marks(pages) => @submit(model => { model.marked = pages })
+    :add_check(features) => @add_check(features)
     :retire_check(pick) => @retire_check(copy @check_ids[pick % @check_ids.size])
     :crash => crash_and_restart()
   }
 }
 
-fn variant_of(thing: Thing) -> Variant {
-  Variant { component: thing.component, version: thing.version, name: thing.variant }
+fn real_variant(variant: Variant) -> inventory.Variant {
+  inventory.Variant { component: variant.component, version: variant.version, name: variant.name }
 }
 
 // Returns it in the form that the helpers take.
-fn word_of(thing: Thing) -> Text { "{thing.component}.{thing.variant}@{thing.version}" }
+fn word_of(variant: Variant) -> Text { "{variant.component}.{variant.name}@{variant.version}" }
 
-fn inventory_of(model: Model) -> Inventory {
-  var components = List<Component>()
-  for _, things in model.things().group_by(thing => "{thing.component}@{thing.version}") {
-    variants = things.map(thing => VariantEntry {
-      name: thing.variant,
-      features: (model.tags.get(thing) else Set<Tag>()).map<Feature>(tag => copy tag.name),
+fn real_inventory(model: Model) -> inventory.Inventory {
+  var components = List<inventory.Component>()
+  for _, variants in model.variants().group_by(variant => "{variant.component}@{variant.version}") {
+    entries = variants.map(variant => inventory.VariantEntry {
+      name: variant.name,
+      features: (model.features.get(variant) else Set<Feature>()).map<inventory.Feature>(
+        feature => copy feature.name
+      ),
     })
 
-    components.push(Component { name: things[0].component, version: things[0].version, variants })
+    components.push(inventory.Component {
+      name: variants[0].component,
+      version: variants[0].version,
+      variants: entries,
+    })
   }
 
-  pages = model.pages.map((place, things) => {
-    Page { path: place.path(), shows: things.map(variant_of), skip: model.marked.has(place) }
+  pages = model.pages.map((page, variants) => {
+    inventory.Page {
+      path: page.path(),
+      shows: variants.map(real_variant),
+      skip: model.marked.has(page),
+    }
   })
 
-  var site = Inventory { components, pages }
+  var real = inventory.Inventory { components, pages }
   if not model.journey.is_empty() {
-    site.journeys.push(Journey { name: "Buy", pages: model.journey.map<PagePath>(Place.path) })
+    real.journeys.push(inventory.Journey {
+      name: "Buy",
+      pages: model.journey.map<inventory.PagePath>(Page.path),
+    })
   }
 
-  site
+  real
 }
 
 // Sends the inventory that this change would give. The model takes it unless it should be refused.
 fn Twins.submit(edit self, change: fn(edit Model)) {
   var wanted = copy @model
   change(edit wanted)
-  site = inventory_of(wanted)
-  chosen = @shop.ann.send_inventory(site)
+  real = real_inventory(wanted)
+  reply = @shop.ann.send_inventory(real)
 
-  if wanted.things().is_empty() {
-    expect_bad_field(chosen, "components")
+  if wanted.variants().is_empty() {
+    expect_bad_field(reply, "components")
     return
   }
 
-  hidden = wanted.things().filter(thing => wanted.has_hidden_failure(thing)).map(variant_of)
-  for i, component in site.components {
+  hidden = wanted.variants().filter(variant => wanted.has_hidden_failure(variant)).map(real_variant)
+  for i, component in real.components {
     j = component.variants.find_where(entry => hidden.has(component.variant(entry))) else continue
-    expect_error(chosen, 409, "hides_failure")
-    expect chosen.text_at("field") == "components[{i}].variants[{j}].features"
+    expect_error(reply, 409, "hides_failure")
+    expect reply.text_at("field") == "components[{i}].variants[{j}].features"
     return
   }
 
   @model = wanted
-  @planned = List.filled_by(chosen.int_at("sample.size"), i => place_at(chosen, "sample.{i}"))
+  @planned = List.filled_by(reply.int_at("sample.size"), i => page_at(reply, "sample.{i}"))
   expect @planned.first_items(@model.journey.size) == @model.journey
-  expect @model.things().all(thing => @planned.any(place => @model.shows(place, thing)))
-  expect @planned.all(place => @model.may_plan(place))
+  expect @model.variants().all(variant => @planned.any(page => @model.shows(page, variant)))
+  expect @planned.all(page => @model.may_plan(page))
 }
 
-fn Twins.add_check(edit self, tags: Set<Tag>) {
-  id = @shop.ann.add_check("Check {@check_ids.size}", tags.map<Text>(tag => copy tag.name))
-  @model.checks[id] = tags
+fn Twins.add_check(edit self, features: Set<Feature>) {
+  id = @shop.ann.add_check(
+    "Check {@check_ids.size}",
+    features.map<Text>(feature => copy feature.name),
+  )
+  @model.checks[id] = features
   @check_ids.push(id)
 }
 
@@ -221,13 +237,13 @@ fn Twins.retire_check(edit self, id: Str) {
 }
 
 fn Twins.record(edit self, entry: Entry, has_note: Bool = true, replace: Bool = false) {
-  Question { place, thing, check_id } = entry.question
+  Question { page, variant, check_id } = entry.question
   tester = if entry.tester is :ann { @shop.ann } else { @shop.tom }
   scenarios.wait(1ms)  // so that no two results have the same time
   reply = tester.send_result(
     check_id,
-    place.path(),
-    word_of(thing),
+    page.path(),
+    word_of(variant),
     outcome: if entry.is_failure { :failed } else { :passed },
     note: if has_note { note_of(entry) } else { "" },
     replace: if replace { "true" } else { none },
@@ -248,7 +264,7 @@ fn Twins.record(edit self, entry: Entry, has_note: Bool = true, replace: Bool = 
   expect reply.status() == if is_asked { 200 } else { 409 }
   if is_asked {
     @model.record(entry)
-    expect reply.json_at("is_conflicted") == "{@model.conflicts.has(thing)}"
+    expect reply.json_at("is_conflicted") == "{@model.conflicts.has(variant)}"
   }
 }
 
@@ -262,27 +278,28 @@ fn note_of(entry: Entry) -> Text {
   }
 }
 
-fn Twins.visit(edit self, place: Place) {
-  reply = @shop.tom.send_visit(place.path())
-  expect reply.status() == if @model.pages.has(place) { 204 } else { 409 }
-  if @model.pages.has(place) { @model.visited.push(place) }
+fn Twins.visit(edit self, page: Page) {
+  reply = @shop.tom.send_visit(page.path())
+  expect reply.status() == if @model.pages.has(page) { 204 } else { 409 }
+  if @model.pages.has(page) { @model.visited.push(page) }
 }
 
 fn Twins.get(self, route: Str) -> Reply { @shop.tom.get(route) }
 
-fn place_at(reply: Reply, at: Str) -> Place {
-  Place.from_name(reply.text_at(at)[1..]) else panic("an unknown page")
+fn page_at(reply: Reply, at: Str) -> Page {
+  Page.from_name(reply.text_at(at)[1..]) else panic("an unknown page")
 }
 
 // Returns the variant that a reply names, in the fields that begin with `at`.
-fn thing_at(reply: Reply, at: Str) -> Thing {
-  named = Variant {
+fn variant_at(reply: Reply, at: Str) -> Variant {
+  named = inventory.Variant {
     component: reply.text_at("{at}component"),
     version: reply.text_at("{at}version"),
     name: reply.text_at("{at}variant"),
   }
 
-  Thing.all.first_where(thing => variant_of(thing) == named) else panic("an unknown variant")
+  Variant.all.first_where(variant => real_variant(variant) == named)
+    else panic("an unknown variant")
 }
 
 // Does the next step, which has to be one that's needed. Returns false if there's none.
@@ -290,36 +307,36 @@ fn Twins.follow_guide(edit self, is_failure: Bool) -> Bool {
   step = @get("next")
   if step.text_at("step") == "done" { return false }
   if step.text_at("step") == "add_checks" {
-    @add_check(@model.tags.get(thing_at(step, "variants.0.")) else Set<Tag>())
+    @add_check(@model.features.get(variant_at(step, "variants.0.")) else Set<Feature>())
     return true
   }
 
-  place = place_at(step, "page")
+  page = page_at(step, "page")
   if step.text_at("step") == "visit" {
-    expect not @model.visited.has(place)
-    @visit(place)
+    expect not @model.visited.has(page)
+    @visit(page)
   } else {
-    question = Question { place, thing: thing_at(step, ""), check_id: step.text_at("check.id") }
-    expect @model.open_questions(place).has(question)
+    question = Question { page, variant: variant_at(step, ""), check_id: step.text_at("check.id") }
+    expect @model.open_questions(page).has(question)
     @record(Entry { question, tester: :tom, is_failure })
   }
 
   true
 }
 
-fn paths_json(places: [Place]) -> Text { json.encode(places.map(Place.path)) }
+fn paths_json(pages: [Page]) -> Text { json.encode(pages.map(Page.path)) }
 
 fn Twins.compare(self) {
   @compare_sample()
-  for place in Place.all { @compare_page(place) }
+  for page in Page.all { @compare_page(page) }
   @compare_report()
   @compare_results()
   @compare_findings()
   @compare_barriers()
-  for thing in Thing.all {
+  for variant in Variant.all {
     for check_id in @check_ids {
-      @compare_finding_pages(thing, check_id)
-      if first_versions.has(thing) { @compare_barrier_pages(Barrier { thing, check_id }) }
+      @compare_finding_pages(variant, check_id)
+      if first_versions.has(variant) { @compare_barrier_pages(Barrier { variant, check_id }) }
     }
   }
 }
@@ -327,34 +344,34 @@ fn Twins.compare(self) {
 fn Twins.compare_sample(self) {
   (sent, sample) = (@get("sample"), @model.sample(@planned))
   expect sent.int_at("pages.size") == sample.size
-  for i, place in sample {
-    expect place_at(sent, "pages.{i}.page") == place
+  for i, page in sample {
+    expect page_at(sent, "pages.{i}.page") == page
     expect sent.text_at("pages.{i}.reason")
       == if i < @planned.size {
         "planned"
-      } else if @model.has_conflict(place) {
+      } else if @model.has_conflict(page) {
         "conflict"
       } else {
         "retest"
       }
 
-    expect sent.json_at("pages.{i}.is_done") == "{@model.is_done(place)}"
+    expect sent.json_at("pages.{i}.is_done") == "{@model.is_done(page)}"
   }
 
-  (step, unfinished) = (@get("next"), sample.first_where(place => not @model.is_done(place)))
+  (step, unfinished) = (@get("next"), sample.first_where(page => not @model.is_done(page)))
   if unfinished is none and not @model.unchecked().is_empty() {
-    variants = @model.unchecked().map(variant_of)
+    variants = @model.unchecked().map(real_variant)
     expect step.body == json.object().put("step", "add_checks").put("variants", variants).finish()
   } else {
     @compare_step(step, unfinished)
   }
 }
 
-fn Twins.compare_step(self, step: Reply, on: Place?) {
-  if on is some(place) and not @model.is_done(place) {
-    expect place_at(step, "page") == place
-    if @model.open_questions(place).first() is some(question) {
-      expect step.text_at("step") == "check" and thing_at(step, "") == question.thing
+fn Twins.compare_step(self, step: Reply, on: Page?) {
+  if on is some(page) and not @model.is_done(page) {
+    expect page_at(step, "page") == page
+    if @model.open_questions(page).first() is some(question) {
+      expect step.text_at("step") == "check" and variant_at(step, "") == question.variant
       @compare_check(step, "check.", question.check_id)
       match @retest(question) {
         some(retest) => expect step.json_at("retest") == retest.finish()
@@ -371,7 +388,7 @@ fn Twins.compare_step(self, step: Reply, on: Place?) {
 // Returns the `retest` field that an open check should have.
 fn Twins.retest(self, question: Question) -> json.Writer? {
   latest = try @model.failures(question).last()
-  json.object().put("version", latest.question.thing.version).put("note", note_of(latest))
+  json.object().put("version", latest.question.variant.version).put("note", note_of(latest))
 }
 
 fn Twins.compare_check(self, sent: Reply, at: Str, check_id: Str) {
@@ -380,22 +397,22 @@ fn Twins.compare_check(self, sent: Reply, at: Str, check_id: Str) {
     == "Check {@check_ids.find(check_id) else panic("no such check")}"
 }
 
-fn Twins.compare_page(self, place: Place) {
-  (sent, step) = (@get("page?page={place.path()}"), @get("next?page={place.path()}"))
-  things = @model.pages.get(place) else {
+fn Twins.compare_page(self, page: Page) {
+  (sent, step) = (@get("page?page={page.path()}"), @get("next?page={page.path()}"))
+  variants = @model.pages.get(page) else {
     expect sent.status() == 404 and step.status() == 404
     return
   }
 
-  @compare_step(step, place)
-  expect place_at(sent, "page") == place and sent.int_at("shows.size") == things.size
-  expect sent.json_at("is_visited") == "{@model.visited.has(place)}"
-  for i, thing in things {
-    expect thing_at(sent, "shows.{i}.") == thing
-    expect sent.json_at("shows.{i}.is_conflicted") == "{@model.conflicts.has(thing)}"
-    expect sent.int_at("shows.{i}.checks.size") == @model.checks_for(thing).size
-    for j, check_id in @model.checks_for(thing) {
-      @compare_answer(sent, "shows.{i}.checks.{j}", Question { place, thing, check_id })
+  @compare_step(step, page)
+  expect page_at(sent, "page") == page and sent.int_at("shows.size") == variants.size
+  expect sent.json_at("is_visited") == "{@model.visited.has(page)}"
+  for i, variant in variants {
+    expect variant_at(sent, "shows.{i}.") == variant
+    expect sent.json_at("shows.{i}.is_conflicted") == "{@model.conflicts.has(variant)}"
+    expect sent.int_at("shows.{i}.checks.size") == @model.checks_for(variant).size
+    for j, check_id in @model.checks_for(variant) {
+      @compare_answer(sent, "shows.{i}.checks.{j}", Question { page, variant, check_id })
     }
   }
 }
@@ -410,8 +427,8 @@ fn Twins.compare_answer(self, sent: Reply, at: Str, question: Question) {
   } else if not @model.own(question).is_empty() {
     line = line.put("basis", "own").put("outcome", outcome)
   } else {
-    source = place_at(sent, "{at}.reused_from")
-    expect counted.any(entry => entry.question.place == source)
+    source = page_at(sent, "{at}.reused_from")
+    expect counted.any(entry => entry.question.page == source)
     line = line.put("basis", "reused").put("outcome", outcome).put("reused_from", source.path())
   }
 
@@ -422,33 +439,34 @@ fn Twins.compare_report(self) {
   sent = @get("report")
   expect sent.int_at("counts.total") == @model.pages.size
   for status in ["tested", "inferred", "untested"] {
-    places = @model.pages.keys().filter(place => @model.status(place) == status)
-    expect sent.json_at("pages.{status}") == paths_json(places)
-    expect sent.int_at("counts.{status}") == places.size
+    pages = @model.pages.keys().filter(page => @model.status(page) == status)
+    expect sent.json_at("pages.{status}") == paths_json(pages)
+    expect sent.int_at("counts.{status}") == pages.size
   }
 
   expect sent.json_at("is_complete") == "{@model.is_complete(@planned)}"
-  expect sent.json_at("variants_without_checks") == json.encode(@model.unchecked().map(variant_of))
+  expect sent.json_at("variants_without_checks")
+    == json.encode(@model.unchecked().map(real_variant))
 
-  conflicted = @model.things().filter(thing => @model.conflicts.has(thing))
+  conflicted = @model.variants().filter(variant => @model.conflicts.has(variant))
   expect sent.int_at("conflicts.size") == conflicted.size
-  for i, thing in conflicted {
-    (at, dispute) = ("conflicts.{i}.", @model.conflicts[thing])
-    (passed, failed) = (place_at(sent, "{at}passed_on"), place_at(sent, "{at}failed_on"))
+  for i, variant in conflicted {
+    (at, dispute) = ("conflicts.{i}.", @model.conflicts[variant])
+    (passed, failed) = (page_at(sent, "{at}passed_on"), page_at(sent, "{at}failed_on"))
     (later, earlier) = if dispute.entry.is_failure { (failed, passed) } else { (passed, failed) }
     named = Question {
-      place: later,
-      thing: thing_at(sent, at),
+      page: later,
+      variant: variant_at(sent, at),
       check_id: sent.text_at("{at}check_id"),
     }
 
     expect named == dispute.entry.question
-    expect dispute.others.any(other => other.question.place == earlier)
+    expect dispute.others.any(other => other.question.page == earlier)
   }
 
   // A client's report differs only in that its conflicts are bare variants.
   expect @shop.cleo.get("report").body
-    == sent.body.replace(sent.json_at("conflicts"), json.encode(conflicted.map(variant_of)))
+    == sent.body.replace(sent.json_at("conflicts"), json.encode(conflicted.map(real_variant)))
 }
 
 fn Twins.compare_results(self) {
@@ -457,8 +475,8 @@ fn Twins.compare_results(self) {
   for i in 0..@model.entries.size {
     at = "results.{i}"
     question = Question {
-      place: place_at(sent, "{at}.page"),
-      thing: thing_at(sent, "{at}."),
+      page: page_at(sent, "{at}.page"),
+      variant: variant_at(sent, "{at}."),
       check_id: sent.text_at("{at}.check_id"),
     }
 
@@ -474,44 +492,44 @@ fn Twins.compare_results(self) {
   }
 }
 
-fn Twins.failure_notes(self, place: Place, fault: Fault) -> List<Text> {
-  question = Question { place, thing: fault.thing, check_id: fault.check_id }
+fn Twins.failure_notes(self, page: Page, finding: Finding) -> List<Text> {
+  question = Question { page, variant: finding.variant, check_id: finding.check_id }
   @model.own(question).filter(entry => entry.is_failure).map(note_of)
 }
 
 fn Twins.compare_findings(self) {
-  (sent, faults) = (@get("findings?limit=200"), @model.findings())
-  expect sent.int_at("total") == faults.size and sent.int_at("findings.size") == faults.size
-  for i, fault in faults {
+  (sent, findings) = (@get("findings?limit=200"), @model.findings())
+  expect sent.int_at("total") == findings.size and sent.int_at("findings.size") == findings.size
+  for i, finding in findings {
     at = "findings.{i}."
-    expect sent.int_at("{at}rank") == i + 1 and thing_at(sent, at) == fault.thing
-    @compare_check(sent, "{at}check.", fault.check_id)
-    expect sent.int_at("{at}pages_affected") == fault.affected()
-    expect sent.int_at("{at}observed") == fault.observed.size
-    expect sent.int_at("{at}inferred") == fault.inferred.size
-    expect sent.int_at("{at}untested") == fault.untested.size
+    expect sent.int_at("{at}rank") == i + 1 and variant_at(sent, at) == finding.variant
+    @compare_check(sent, "{at}check.", finding.check_id)
+    expect sent.int_at("{at}pages_affected") == finding.affected()
+    expect sent.int_at("{at}observed") == finding.observed.size
+    expect sent.int_at("{at}inferred") == finding.inferred.size
+    expect sent.int_at("{at}untested") == finding.untested.size
 
-    example = place_at(sent, "{at}example.page")
-    expect @failure_notes(example, fault).has(sent.text_at("{at}example.note"))
-    expect fault.observed.has(example) or fault.observed.is_empty()
+    example = page_at(sent, "{at}example.page")
+    expect @failure_notes(example, finding).has(sent.text_at("{at}example.note"))
+    expect finding.observed.has(example) or finding.observed.is_empty()
   }
 }
 
-fn Twins.compare_finding_pages(self, thing: Thing, check_id: Str) {
-  sent = @get(finding_pages_route(check_id, word_of(thing)))
-  fault = @model.fault(thing, check_id) else {
+fn Twins.compare_finding_pages(self, variant: Variant, check_id: Str) {
+  sent = @get(finding_pages_route(check_id, word_of(variant)))
+  finding = @model.finding(variant, check_id) else {
     expect sent.status() == 404
     return
   }
 
-  expect sent.json_at("inferred") == paths_json(fault.inferred)
-  expect sent.json_at("untested") == paths_json(fault.untested)
-  expect sent.int_at("observed.size") == fault.observed.size
-  for i, place in fault.observed {
+  expect sent.json_at("inferred") == paths_json(finding.inferred)
+  expect sent.json_at("untested") == paths_json(finding.untested)
+  expect sent.int_at("observed.size") == finding.observed.size
+  for i, page in finding.observed {
     at = "observed.{i}."
     notes = List.filled_by(sent.int_at("{at}notes.size"), j => sent.text_at("{at}notes.{j}"))
-    expect place_at(sent, "{at}page") == place
-    expect notes.sorted() == @failure_notes(place, fault).sorted()
+    expect page_at(sent, "{at}page") == page
+    expect notes.sorted() == @failure_notes(page, finding).sorted()
   }
 }
 
@@ -525,8 +543,8 @@ fn Twins.compare_barriers(self) {
 
   for i, barrier in barriers {
     at = "barriers.{i}."
-    expect sent.text_at("{at}component") == barrier.thing.component
-    expect sent.text_at("{at}variant") == barrier.thing.variant
+    expect sent.text_at("{at}component") == barrier.variant.component
+    expect sent.text_at("{at}variant") == barrier.variant.name
     @compare_check(sent, "{at}check.", barrier.check_id)
     expect sent.text_at("{at}status") == @model.barrier_status(barrier)
     expect sent.int_at("{at}pages_affected") == @model.pages_affected(barrier)
@@ -534,23 +552,23 @@ fn Twins.compare_barriers(self) {
 }
 
 fn Twins.compare_barrier_pages(self, barrier: Barrier) {
-  Barrier { thing, check_id } = barrier
-  sent = @get(barrier_pages_route(check_id, word_of(thing)))
-  places = @model.barrier_pages(barrier)
-  if places.is_empty() {
+  Barrier { variant, check_id } = barrier
+  sent = @get(barrier_pages_route(check_id, word_of(variant)))
+  pages = @model.barrier_pages(barrier)
+  if pages.is_empty() {
     expect sent.status() == 404
     return
   }
 
-  expect sent.int_at("total") == places.size and sent.int_at("pages.size") == places.size
-  for i, place in places {
+  expect sent.int_at("total") == pages.size and sent.int_at("pages.size") == pages.size
+  for i, page in pages {
     latest =
-      @model.failures(Question { place, thing, check_id }).last() else panic("it never failed")
+      @model.failures(Question { page, variant, check_id }).last() else panic("it never failed")
     expect sent.json_at("pages.{i}")
       == json.object()
-        .put("page", place.path())
-        .put("status", @model.page_status(barrier, place))
-        .put("version", latest.question.thing.version)
+        .put("page", page.path())
+        .put("status", @model.page_status(barrier, page))
+        .put("version", latest.question.variant.version)
         .put("note", note_of(latest))
         .finish()
   }
