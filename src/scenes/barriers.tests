@@ -4,7 +4,8 @@ import server/scenarios
 import /src/fixtures { inventory_of }
 import /src/inventory { Inventory }
 import ./helpers {
-  Caller, Shop, barrier_pages_route, before_and_after_restart, expect_bad_field, rows, with_server,
+  Caller, Shop, barrier_pages_route, before_and_after_restart, expect_bad_field, expect_error,
+  finding_pages_route, rows, with_server,
 }
 
 with scenarios
@@ -153,6 +154,40 @@ test "a barrier's pages are those with a failure that stands, and it's gone once
     ann.retire_check(labels)
     expect ann.barriers() == ["nav gone 0"]
     expect ann.get(barrier_pages_route(labels, "pay")).status() == 404
+  })
+}
+
+test "a release ends the chance to withdraw a failure, and a renamed page needs no retest" {
+  with_server(() => {
+    Shop { ann, tom, .. } = Shop(inventory_of(["/ nav.wide", "/a nav.wide", "/pay nav.wide"]))
+    focus = ann.add_check("Focus")
+    for page in ["/", "/pay"] { tom.record(focus, page, "nav.wide", :failed, "Trap") }
+    ann.submit(inventory_of(["/ nav.wide@2", "/a nav.wide@2", "/checkout nav.wide@2"]))
+    too_late = tom.send_result(focus, "/", "nav.wide", :passed, "Wrong build.")
+    expect_error(too_late, 409, "not_on_page")
+
+    tom.record(focus, "/", "nav.wide@2", :passed)
+    expect ann.is_complete() and ann.barriers() == ["nav fixed 0"]
+    expect barrier_pages(ann, focus, "nav.wide") == ["/ fixed 1 Trap", "/pay gone 1 Trap"]
+  })
+}
+
+test "a conflict about another check leaves a renamed page's failure to be retested" {
+  with_server(() => {
+    Shop { ann, tom, .. } = Shop(inventory_of(["/ nav.wide", "/a nav.wide", "/pay nav.wide"]))
+    (focus, name) = (ann.add_check("Focus"), ann.add_check("Name"))
+    tom.record(focus, "/pay", "nav.wide", :failed)
+    ann.submit(inventory_of(["/ nav.wide", "/a nav.wide", "/checkout nav.wide"]))
+    fields = ["check.title", "pages_affected", "example.page"]
+    expect rows(ann.get("findings"), "findings", fields) == ["Focus 3 /pay"]
+
+    tom.record(name, "/", "nav.wide", :passed)
+    tom.record(name, "/a", "nav.wide", :failed)
+    expect rows(ann.get("findings"), "findings", fields) == ["Name 1 /a"]
+    expect rows(ann.get("barriers"), "barriers", ["check.title", "status"])
+      == ["Name failing", "Focus to_retest"]
+    expect ann.get(finding_pages_route(focus, "nav.wide")).body
+      == `{"observed":[],"inferred":[],"untested":["/","/a","/checkout"]}`
   })
 }
 

@@ -74,6 +74,28 @@ test "a conflict widens the sample, and only a new version narrows it again" {
   })
 }
 
+test "listing a variant under two new names is a way out of its conflict" {
+  with_server(() => {
+    Shop { ann, tom, .. } = Shop(inventory_of(["/ nav.wide", "/a nav.wide", "/pay nav.wide"]))
+    focus = ann.add_check("Focus")
+    tom.record(focus, "/", "nav.wide", :passed)
+    tom.record(focus, "/pay", "nav.wide", :failed)
+    expect ann.sample() == ["/ planned", "/a conflict", "/pay conflict"]
+
+    split = inventory_of(["/ nav.main", "/a nav.main", "/pay nav.checkout"])
+    expect ann.send_inventory(split).json_at("sample") == `["/","/pay"]`
+    report = ann.get("report")
+    expect report.json_at("conflicts") == "[]" and report.int_at("counts.untested") == 3
+    expect ann.get("findings").int_at("total") == 0
+    expect rows(ann.get("barriers"), "barriers", ["variant", "status"]) == ["wide gone"]
+
+    tom.record(focus, "/", "nav.main", :passed)
+    tom.record(focus, "/pay", "nav.checkout", :failed)
+    expect ann.is_complete() and ann.get("report").json_at("pages.inferred") == `["/a"]`
+    expect rows(ann.get("findings"), "findings", ["variant", "pages_affected"]) == ["checkout 1"]
+  })
+}
+
 test "a journey's page needs another visit once it shows something new" {
   with_server(() => {
     Shop { ann, dev, tom, .. } = Shop(inventory_of(["/a nav", "/b nav@2"], journey: ["/a", "/b"]))

@@ -2,7 +2,7 @@
 import tasks
 import server/scenarios
 import /src/fixtures { inventory_of }
-import ./helpers { Caller, Shop, with_server }
+import ./helpers { Caller, Shop, log_in, with_server }
 
 with scenarios
 
@@ -86,6 +86,22 @@ test "a removal takes just that person's place, and needs a lead unless it's the
     var left = copy earlier
     if wanted == 204 { left.retain((other, _) => other != named) }
     expect roles_seen_by(lead) == left
+  })
+}
+
+test "a lead may step down once there's another, and logging out ends just one token" {
+  with_server(() => {
+    ann = Shop(inventory_of(["/ nav.wide", "/a nav.wide", "/pay nav.wide"])).ann
+    _ = ann.add_check("Focus")
+    expect ann.send_role("ann", "client").status() == 409
+    expect ann.send_role("tom", "lead").status() == 204
+    expect ann.send_role("ann", "client").status() == 204
+    expect ann.get("report").status() == 200 and ann.get("people").status() == 403
+
+    second_login = log_in("ann")
+    expect ann.account.post("/logout", "").status() == 204
+    expect ann.get("report").status() == 401
+    expect second_login.get(ann.path("report")).status() == 200
   })
 }
 

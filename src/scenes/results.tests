@@ -103,6 +103,23 @@ test "a pass that replaces the tester's failure needs a note, and keeps that fai
   })
 }
 
+test "withdrawing two failures of one check leaves a conflict, but no finding or barrier" {
+  with_server(() => {
+    Shop { ann, tom, .. } = Shop(inventory_of(["/ nav.wide", "/a nav.wide", "/pay nav.wide"]))
+    focus = ann.add_check("Focus")
+    for page in ["/", "/a"] { tom.record(focus, page, "nav.wide", :failed) }
+    for page in ["/", "/a"] {
+      passed = tom.send_result(focus, page, "nav.wide", :passed, "Wrong build.")
+      expect passed.body == `{"is_conflicted":true}`
+    }
+
+    expect ann.get("findings").int_at("total") == 0 and ann.barriers().is_empty()
+    step = tom.get("next")
+    expect tom.next() == "/pay nav@1" and step.text_at("check.id") == focus
+    expect not step.contains("retest")
+  })
+}
+
 test "a tester's second failure takes the place of their first one's note only with `replace`" {
   with_server(() => {
     Shop { ann, dev, tom, .. } = Shop(inventory_of(["/ nav", "/pay nav"]))
@@ -134,6 +151,23 @@ test "a tester's second failure takes the place of their first one's note only w
   })
 }
 
+test "a tester who leaves and comes back still has their failure, and may send it again" {
+  with_server(() => {
+    Shop { ann, tom, .. } = Shop(inventory_of(["/ nav.wide", "/a nav.wide", "/pay nav.wide"]))
+    focus = ann.add_check("Focus")
+    tom.record(focus, "/", "nav.wide", :failed, "Trap")
+    first_time = ann.get("results").text_at("results.0.at")
+    expect tom.delete("people/tom").status() == 204
+    expect ann.send_role("tom", "tester").status() == 204
+    expect_already_failed(tom.send_result(focus, "/", "nav.wide", :failed, "trap"))
+
+    scenarios.wait(1m)
+    tom.record(focus, "/", "nav.wide", :failed, "Trap")
+    saved = ann.get("results")
+    expect saved.int_at("results.size") == 1 and saved.text_at("results.0.at") > first_time
+  })
+}
+
 test "`replace` is true or false, and a second failure's other faults come first" {
   with_server(() => {
     Shop { ann, dev, tom, .. } = Shop(inventory_of(["/a nav"]))
@@ -150,8 +184,10 @@ test "`replace` is true or false, and a second failure's other faults come first
     expect_bad_field(tom.send_result(focus, "/a", "nav", :passed, "", replace: "true"), "note")
     ann.retire_check(focus)
     expect_error(tom.send_result(focus, "/a", "nav", :failed, "Other"), 409, "does_not_apply")
+    expect_error(tom.send_result(focus, "/a", "nav", :passed, note: ""), 409, "does_not_apply")
     dev.submit(inventory_of(["/a nav@2"]))
     expect_error(tom.send_result(focus, "/a", "nav", :failed, "Other"), 409, "not_on_page")
+    expect_bad_field(tom.send_result(focus, "/a", "nav", :failed, note: ""), "note")
   })
 }
 

@@ -23,6 +23,10 @@ fn nav_with(features: Features, version: Int = 1) -> Inventory {
   made
 }
 
+fn wording(title: Str, method: Str, instructions: Str) -> Text {
+  json.object().put("title", title).put("method", method).put("instructions", instructions).finish()
+}
+
 fn expect_hides_failure(reply: Reply, place: Str = "components[0].variants[0]") {
   expect_error(reply, 409, "hides_failure")
   expect reply.text_at("field") == "{place}.features"
@@ -158,5 +162,26 @@ test "checks are listed in the order that they were added, until they're retired
     ann.retire_check(focus)
     expect ann.delete("checks/{focus}").status() == 404
     expect ann.get("checks").text_at("checks.0.title") == "Labels"
+  })
+}
+
+test "a check and a note are limited in bytes, and a tester gets the check as it was sent" {
+  with_server(() => {
+    Shop { ann, tom, .. } = Shop(inventory_of(["/ nav.wide", "/a nav.wide", "/pay nav.wide"]))
+    focus = ann.add_check("Focus")
+    (title, method, instructions) = ("é".repeat(100), "screen_reader", "é".repeat(2_000))
+    added = ann.post("checks", wording(title, method, instructions))
+    expect added.status() == 201
+    expect_bad_field(ann.post("checks", wording(title + "é", method, instructions)), "title")
+    expect_bad_field(ann.post("checks", wording(title, "mouse", instructions)), "method")
+    expect_bad_field(ann.post("checks", wording(title, method, instructions + "a")), "instructions")
+
+    expect_bad_field(tom.send_result(focus, "/", "nav.wide", :failed, "é".repeat(1_001)), "note")
+    tom.record(focus, "/", "nav.wide", :failed, "é".repeat(1_000))
+
+    step = tom.get("next")
+    expect step.text_at("check.id") == added.text_at("id") and step.text_at("check.title") == title
+    expect step.text_at("check.method") == method
+    expect step.text_at("check.instructions") == instructions
   })
 }
