@@ -4,11 +4,12 @@ import format
 import json { Json }
 import server/http { Request, Response, SignedIn }
 import server/verbs { Verbs }
-import /src/access { Failure }
+import /src/access
 import /src/checks { Check }
 import /src/evidence { Outcome }
 import /src/history { BarrierPage }
 import /src/inventory { Page, PagePath, Variant }
+import /src/lookup { Failure }
 import /src/state { database, max_results }
 import /src/steps { Step }
 import /src/survey { Stop, Survey, Task }
@@ -24,7 +25,8 @@ data SampleView is Json { pages: List<Stop> }
 
 fn show_sample(caller: SignedIn<Text>, request: Request, audit: Str) -> SampleView {
   database.read(request, state => {
-    SampleView { pages: access.admit(state, caller, audit, :read_work).survey(state).stops() }
+    viewer = access.admit(state, caller, audit, :read_work)
+    SampleView { pages: lookup.survey(state, viewer).stops() }
   })
 }
 
@@ -60,13 +62,13 @@ fn show_next(caller: SignedIn<Text>, request: Request, audit: Str, wanted: AnyPa
   database.read(request, state => {
     viewer = access.admit(state, caller, audit, :read_work)
     result_count = state.results.count_under(viewer.audit())
-    progress = viewer.survey(state)
-    var step = next_step(progress, viewer.checks(state), result_count, wanted)
+    progress = lookup.survey(state, viewer)
+    var step = next_step(progress, lookup.checks(state, viewer), result_count, wanted)
     if edit step is :run_check(asked) {
       variant = asked.subject.value
       if progress.subjects[variant].evidence.needs_retest(asked.to_run.id, asked.page) {
         place = BarrierPage(variant, asked.to_run.id, asked.page)
-        asked.retest = Retest(viewer.latest_failures(state, Set.of([place]))[place])
+        asked.retest = Retest(lookup.latest_failures(state, viewer, Set.of([place]))[place])
       }
     }
 
@@ -162,9 +164,9 @@ data OnePage is http.Query { page: PagePath }
 fn show_page(caller: SignedIn<Text>, request: Request, audit: Str, wanted: OnePage) -> Response {
   database.read(request, state => {
     viewer = access.admit(state, caller, audit, :read_work)
-    progress = viewer.survey(state)
+    progress = lookup.survey(state, viewer)
     page = error.found(progress.site.inventory.page(wanted.page))
-    failures = viewer.latest_failures(state, progress.retests(page))
+    failures = lookup.latest_failures(state, viewer, progress.retests(page))
     shows = page.shows.map(variant => {
       subject = progress.subjects[variant]
       VariantLines {

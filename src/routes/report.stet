@@ -11,6 +11,7 @@ import /src/evidence { Conflict }
 import /src/findings { Reach }
 import /src/history { Barrier, BarrierPage }
 import /src/inventory { Family, Name, Page, PagePath, Variant }
+import /src/lookup
 import /src/state { database }
 import ./audits { PageSize }
 import ./setup { CheckView }
@@ -48,7 +49,7 @@ data Report is Json {
 fn show_report(caller: SignedIn<Text>, request: Request, audit: Str) -> Report {
   database.read(request, state => {
     viewer = access.admit(state, caller, audit, :read_report)
-    progress = viewer.survey(state)
+    progress = lookup.survey(state, viewer)
     Report {
       is_complete: progress.is_complete(),
       extent: format.Flat(coverage.of(progress)),
@@ -86,7 +87,7 @@ fn list_findings(
 ) -> FindingList {
   database.read(request, state => {
     viewer = access.admit(state, caller, audit, :read_report)
-    (progress, checks) = (viewer.survey(state), viewer.checks(state))
+    (progress, checks) = (lookup.survey(state, viewer), lookup.checks(state, viewer))
     all_findings = findings.ranked(progress)
 
     var views = List<FindingView>()
@@ -98,7 +99,10 @@ fn list_findings(
         failed_check: CheckView(check_id, checks[check_id]),
         pages_affected: reach.affected(),
         reach: format.Flat(reach),
-        example: Example { page, note: viewer.failure_notes(state, variant, check_id, page)[0] },
+        example: Example {
+          page,
+          note: lookup.failure_notes(state, viewer, variant, check_id, page)[0],
+        },
       })
     }
 
@@ -136,7 +140,7 @@ fn list_pages(
   variant = Variant { component, version, name }
   database.read(request, state => {
     viewer = access.admit(state, caller, audit, :read_report)
-    progress = viewer.survey(state)
+    progress = lookup.survey(state, viewer)
     subject = error.found(progress.subjects.get(variant))
     if not subject.check_ids.has(check_id) or subject.evidence.first_failure(check_id) is none {
       fail error.not_found()
@@ -158,7 +162,7 @@ fn list_pages(
 
       match findings.standing(subject.evidence.answer(check_id, path)) {
         :observed => {
-          notes = viewer.failure_notes(state, variant, check_id, path)
+          notes = lookup.failure_notes(state, viewer, variant, check_id, path)
           note_count += notes.size
           pages.observed.push(Sighting { page: path, notes })
         }
@@ -194,8 +198,8 @@ fn list_barriers(
 ) -> BarrierList {
   database.read(request, state => {
     viewer = access.admit(state, caller, audit, :read_report)
-    checks = viewer.checks(state)
-    all_barriers = barriers.ranked(viewer.survey(state), checks)
+    checks = lookup.checks(state, viewer)
+    all_barriers = barriers.ranked(lookup.survey(state, viewer), checks)
     matching = all_barriers.filter(it => wanted.status is none or wanted.status == it.status)
     views = window.of(matching).map(it => BarrierView {
       component: it.barrier.family.component,
@@ -224,12 +228,12 @@ fn list_barrier_pages(
   barrier = Barrier { family: Family { component, name }, check_id }
   database.read(request, state => {
     viewer = access.admit(state, caller, audit, :read_report)
-    progress = viewer.survey(state)
+    progress = lookup.survey(state, viewer)
     paths = error.found(progress.histories.get(barrier.family)).pages(check_id)
-    if paths.is_empty() or not viewer.checks(state).has(check_id) { fail error.not_found() }
+    if paths.is_empty() or not lookup.checks(state, viewer).has(check_id) { fail error.not_found() }
 
     places = window.of(paths).map(page => BarrierPage { barrier, page })
-    latest = viewer.latest_failures(state, Set.of(places))
+    latest = lookup.latest_failures(state, viewer, Set.of(places))
     pages = places.map(place => BarrierPageView {
       page: place.page,
       status: barriers.page_status(progress, barrier, place.page),

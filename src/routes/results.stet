@@ -10,6 +10,7 @@ import /src/access { Viewer }
 import /src/evidence { Evidence, Outcome }
 import /src/history
 import /src/inventory { PagePath, Variant }
+import /src/lookup
 import /src/state { database, inside, last_failure, Note, Recorded, State, Visit, Withdrawn }
 import ./audits { name_of, Paging }
 
@@ -93,7 +94,7 @@ fn withdraw(earlier: Recorded) -> Withdrawn? {
 
 // These are 409s, since the inventory or the checks may have changed while the tester worked.
 fn refuse_unless_it_applies(state: State, viewer: Viewer, new: NewResult) {
-  site = viewer.site(state)
+  site = lookup.site(state, viewer)
   variant = new.subject.value
   if not (site.inventory.page(new.page) is some(page) and page.shows.has(variant)) {
     fail error.conflict("No such page shows that version of that variant.", code: "not_on_page")
@@ -144,7 +145,7 @@ data NewVisit is Json { page: PagePath }
 fn visit(caller: SignedIn<Text>, request: Request, audit: Str, new: NewVisit) -> Response {
   database.write(request, caller, (state, tx) => {
     viewer = access.admit_writer(state, tx, audit, :record)
-    if viewer.site(state).inventory.page(new.page) is none {
+    if lookup.site(state, viewer).inventory.page(new.page) is none {
       fail error.conflict("The inventory has no such page.", code: "unknown_page")
     }
 

@@ -8,6 +8,7 @@ import server/verbs { Verbs }
 import /src/access { Viewer }
 import /src/checks { Check }
 import /src/inventory { Inventory }
+import /src/lookup
 import /src/sample { Site }
 import /src/state { database, State, visits_lapse }
 
@@ -53,10 +54,10 @@ fn set_inventory(
 fn refuse_hidden_failures(state: State, viewer: Viewer, submitted: Inventory) {
   claim succeeds == state.fits_failures(viewer.audit(), submitted)
 
-  checks = viewer.checks(state)
+  checks = lookup.checks(state, viewer)
   for i, component in submitted.components {
     for j, entry in component.variants {
-      failed_ids = viewer.failed_check_ids(state, component.variant(entry))
+      failed_ids = lookup.failed_check_ids(state, viewer, component.variant(entry))
       if failed_ids.any(id => checks.get(id) is some(it) and not it.applies(entry.features)) {
         refusal = error.conflict(
           "would hide a check that this version has failed. Restore the feature, or give a new version.",
@@ -107,7 +108,8 @@ fn replace_site(edit state: State, viewer: Viewer, site: Frozen<Site>) {
 
 fn show_inventory(caller: SignedIn<Text>, request: Request, audit: Str) -> Inventory {
   database.read(request, state => {
-    access.admit(state, caller, audit, :read_work).site(state).inventory
+    viewer = access.admit(state, caller, audit, :read_work)
+    lookup.site(state, viewer).inventory
   })
 }
 
@@ -131,7 +133,7 @@ data CheckList is Json { checks: List<CheckView> }
 fn list_checks(caller: SignedIn<Text>, request: Request, audit: Str) -> CheckList {
   database.read(request, state => {
     viewer = access.admit(state, caller, audit, :read_work)
-    CheckList { checks: viewer.checks(state).map((id, wording) => CheckView(id, wording)) }
+    CheckList { checks: lookup.checks(state, viewer).map((id, wording) => CheckView(id, wording)) }
   })
 }
 
