@@ -7,7 +7,7 @@ import ./evidence { Conflict, Observation }
 import ./history { BarrierPage }
 import ./inventory { Variant }
 import ./sample { Site }
-import ./state { inside, Recorded, State }
+import ./state { inside, is_failure, Recorded, ResultKey, State }
 import ./survey { Records, Survey }
 
 // Older data may have a site with no components, which counts as no site.
@@ -27,17 +27,21 @@ pub fn checks(state: State, viewer: Viewer) -> Map<Text, Check> {
   }
 
   claim every id, _ in result {
-    any key, _ in state.checks.contents() { key.0 == viewer.audit() and key.1 == id }
+    any (audit, check_id), _ in state.checks.contents() {
+      audit == viewer.audit() and check_id == id
+    }
   }
 
   var found = Map<Text, Check>()
   for row in state.checks.all().under(viewer.audit()) {
-    invariant every key, _ in _rest.rows_left() { key.0 == viewer.audit() }
+    invariant every (audit, ..), _ in _rest.rows_left() { audit == viewer.audit() }
     invariant every key, stored in state.checks.contents() {
-      key.0 != viewer.audit() or _rest.rows_left().has(key) or found.get(key.1) == inside(stored)
+      (audit, id) = key
+      audit != viewer.audit() or _rest.rows_left().has(key) or found.get(id) == inside(stored)
     }
 
-    found[row.key().1] = viewer.open(row.value())
+    (_, id) = row.key()
+    found[id] = viewer.open(row.value())
   }
 
   found
@@ -62,31 +66,33 @@ pub fn failure_notes(
 
 // Returns the checks that this version has failed on any page, including those that are retired.
 pub fn failed_check_ids(state: State, viewer: Viewer, variant: Variant) -> Set<Text> {
-  claim every key, stored in state.results.contents() {
-    if key.0 == viewer.audit() and key.1 == variant and inside(stored)?.outcome is some(:failed) {
-      result.has(key.2)
-    }
+  claim every (audit, tested, check_id, ..), stored in state.results.contents() {
+    if audit == viewer.audit() and tested == variant and is_failure(stored) { result.has(check_id) }
   }
 
   claim every id in result {
-    any key, stored in state.results.contents() {
-      key.0 == viewer.audit()
-        and key.1 == variant
-        and key.2 == id
-        and inside(stored)?.outcome is some(:failed)
+    any (audit, tested, check_id, ..), stored in state.results.contents() {
+      audit == viewer.audit() and tested == variant and check_id == id and is_failure(stored)
     }
   }
 
   var ids = Set<Text>()
   for row in state.results.all().under((viewer.audit(), variant)) {
-    invariant every key, _ in _rest.rows_left() { key.0 == viewer.audit() and key.1 == variant }
+    invariant every (audit, tested, ..), _ in _rest.rows_left() {
+      audit == viewer.audit() and tested == variant
+    }
+
     invariant every key, stored in state.results.contents() {
-      if key.0 == viewer.audit() and key.1 == variant and inside(stored)?.outcome is some(:failed) {
-        _rest.rows_left().has(key) or ids.has(key.2)
+      (audit, tested, check_id, ..) = key
+      if audit == viewer.audit() and tested == variant and is_failure(stored) {
+        _rest.rows_left().has(key) or ids.has(check_id)
       }
     }
 
-    if viewer.open(row.value()).outcome is :failed { ids.add(row.key().2) }
+    if viewer.open(row.value()).outcome is :failed {
+      (_, _, check_id, ..) = row.key()
+      ids.add(check_id)
+    }
   }
 
   ids
@@ -104,17 +110,19 @@ pub fn latest_failures(
   // Clients are sent these, so none may be a pass's note or a withdrawn failure's.
   claim every place, failure in result { failure.is_saved(state, viewer.audit(), place) }
   claim every key, stored in state.results.contents() {
-    key.0 != viewer.audit() or accounts_for(result, wanted, key, stored)
+    (audit, ..) = key
+    audit != viewer.audit() or accounts_for(result, wanted, key, stored)
   }
 
   var latest = Map<BarrierPage, Failure>()
   if wanted.is_empty() { return latest }
 
   for row in state.results.all().under(viewer.audit()) {
-    invariant every key, _ in _rest.rows_left() { key.0 == viewer.audit() }
+    invariant every (audit, ..), _ in _rest.rows_left() { audit == viewer.audit() }
     invariant every it, failure in latest { failure.is_saved(state, viewer.audit(), it) }
     invariant every key, stored in state.results.contents() {
-      key.0 != viewer.audit()
+      (audit, ..) = key
+      audit != viewer.audit()
         or _rest.rows_left().has(key)
         or accounts_for(latest, wanted, key, stored)
     }
@@ -131,10 +139,10 @@ pub fn latest_failures(
 }
 
 spec fn Failure.is_saved(self, state: State, audit: Str, place: BarrierPage) -> Bool {
-  any key, stored in state.results.contents() {
-    key.0 == audit
-      and place.matches(key.1, key.2, key.3)
-      and key.1.version == @version
+  any (its_audit, variant, check_id, page, _), stored in state.results.contents() {
+    its_audit == audit
+      and place.matches(variant, check_id, page)
+      and variant.version == @version
       and inside(stored) is some(saved)
       and saved.outcome is :failed
       and saved.note == @note
@@ -146,10 +154,11 @@ spec fn Failure.is_saved(self, state: State, audit: Str, place: BarrierPage) -> 
 spec fn accounts_for(
   latest: Map<BarrierPage, Failure>,
   wanted: Set<BarrierPage>,
-  key: (Text, Variant, Text, Text, Text),
+  key: ResultKey,
   stored: Private<Recorded>,
 ) -> Bool {
-  place = BarrierPage(key.1, key.2, key.3)
+  (_, variant, check_id, page, _) = key
+  place = BarrierPage(variant, check_id, page)
   saved = inside(stored) else return true
   saved.outcome is :passed
     or not wanted.has(place)
@@ -169,7 +178,8 @@ pub fn survey(state: State, viewer: Viewer) -> Survey {
   // A variant's evidence is just this audit's saved results for it.
   claim if succeeds {
     every key, stored in state.results.contents() {
-      if key.0 == viewer.audit() and result.subjects.get(key.1) is some(subject) {
+      (audit, variant, ..) = key
+      if audit == viewer.audit() and result.subjects.get(variant) is some(subject) {
         any seen in subject.evidence.observations { is_saved_as(seen, key, stored) }
       }
     }
@@ -179,7 +189,8 @@ pub fn survey(state: State, viewer: Viewer) -> Survey {
     every _, subject in result.subjects {
       every seen in subject.evidence.observations {
         any key, stored in state.results.contents() {
-          key.0 == viewer.audit() and is_saved_as(seen, key, stored)
+          (audit, ..) = key
+          audit == viewer.audit() and is_saved_as(seen, key, stored)
         }
       }
     }
@@ -217,9 +228,8 @@ pub fn survey(state: State, viewer: Viewer) -> Survey {
   claim if succeeds {
     every place: BarrierPage {
       place.is_in(result.histories) == any key, stored in state.results.contents() {
-        key.0 == viewer.audit()
-          and place.matches(key.1, key.2, key.3)
-          and inside(stored)?.outcome is some(:failed)
+        (audit, variant, check_id, page, _) = key
+        audit == viewer.audit() and place.matches(variant, check_id, page) and is_failure(stored)
       }
     }
   }
@@ -237,46 +247,47 @@ pub fn survey(state: State, viewer: Viewer) -> Survey {
 // Each of these returns what all of this audit's rows say, and nothing from another's.
 fn observations(state: State, viewer: Viewer) -> List<Observation> {
   claim every key, stored in state.results.contents() {
-    key.0 != viewer.audit() or any seen in result { is_saved_as(seen, key, stored) }
+    (audit, ..) = key
+    audit != viewer.audit() or any seen in result { is_saved_as(seen, key, stored) }
   }
 
   claim every seen in result {
     any key, stored in state.results.contents() {
-      key.0 == viewer.audit() and is_saved_as(seen, key, stored)
+      (audit, ..) = key
+      audit == viewer.audit() and is_saved_as(seen, key, stored)
     }
   }
 
-  var observations = List<Observation>()
+  var found = List<Observation>()
   for row in state.results.all().under(viewer.audit()) {
-    invariant every key, _ in _rest.rows_left() { key.0 == viewer.audit() }
+    invariant every (audit, ..), _ in _rest.rows_left() { audit == viewer.audit() }
     invariant every key, stored in state.results.contents() {
-      key.0 != viewer.audit()
+      (audit, ..) = key
+      audit != viewer.audit()
         or _rest.rows_left().has(key)
-        or any seen in observations { is_saved_as(seen, key, stored) }
+        or any seen in found { is_saved_as(seen, key, stored) }
     }
 
-    invariant every seen in observations {
+    invariant every seen in found {
       any key, stored in state.results.contents() {
-        key.0 == viewer.audit() and is_saved_as(seen, key, stored)
+        (audit, ..) = key
+        audit == viewer.audit() and is_saved_as(seen, key, stored)
       }
     }
 
     (_, variant, check_id, page, _) = row.key()
     outcome = viewer.open(row.value()).outcome
-    observations.push(Observation { variant, check_id, page, outcome })
+    found.push(Observation { variant, check_id, page, outcome })
   }
 
-  observations
+  found
 }
 
-spec fn is_saved_as(
-  seen: Observation,
-  key: (Text, Variant, Text, Text, Text),
-  stored: Private<Recorded>,
-) -> Bool {
-  key.1 == seen.variant
-    and key.2 == seen.check_id
-    and key.3 == seen.page
+spec fn is_saved_as(seen: Observation, key: ResultKey, stored: Private<Recorded>) -> Bool {
+  (_, variant, check_id, page, _) = key
+  variant == seen.variant
+    and check_id == seen.check_id
+    and page == seen.page
     and inside(stored)?.outcome == seen.outcome
 }
 
@@ -286,20 +297,24 @@ fn conflicts(state: State, viewer: Viewer) -> Map<Variant, Conflict> {
   }
 
   claim every variant, _ in result {
-    any key, _ in state.conflicts.contents() { key.0 == viewer.audit() and key.1 == variant }
+    any (audit, disputed), _ in state.conflicts.contents() {
+      audit == viewer.audit() and disputed == variant
+    }
   }
 
-  var conflicts = Map<Variant, Conflict>()
+  var found = Map<Variant, Conflict>()
   for row in state.conflicts.all().under(viewer.audit()) {
-    invariant every key, _ in _rest.rows_left() { key.0 == viewer.audit() }
+    invariant every (audit, ..), _ in _rest.rows_left() { audit == viewer.audit() }
     invariant every key, _ in state.conflicts.contents() {
-      key.0 != viewer.audit() or _rest.rows_left().has(key) or conflicts.has(key.1)
+      (audit, variant) = key
+      audit != viewer.audit() or _rest.rows_left().has(key) or found.has(variant)
     }
 
-    conflicts[row.key().1] = viewer.open(row.value())
+    (_, variant) = row.key()
+    found[variant] = viewer.open(row.value())
   }
 
-  conflicts
+  found
 }
 
 fn visited(state: State, viewer: Viewer) -> Set<Text> {
@@ -308,18 +323,20 @@ fn visited(state: State, viewer: Viewer) -> Set<Text> {
   }
 
   claim every path in result {
-    any key, _ in state.visits.contents() { key.0 == viewer.audit() and key.1 == path }
+    any (audit, page), _ in state.visits.contents() { audit == viewer.audit() and page == path }
   }
 
-  var visited = Set<Text>()
+  var found = Set<Text>()
   for row in state.visits.all().under(viewer.audit()) {
-    invariant every key, _ in _rest.rows_left() { key.0 == viewer.audit() }
+    invariant every (audit, ..), _ in _rest.rows_left() { audit == viewer.audit() }
     invariant every key, _ in state.visits.contents() {
-      key.0 != viewer.audit() or _rest.rows_left().has(key) or visited.has(key.1)
+      (audit, path) = key
+      audit != viewer.audit() or _rest.rows_left().has(key) or found.has(path)
     }
 
-    visited.add(row.key().1)
+    (_, path) = row.key()
+    found.add(path)
   }
 
-  visited
+  found
 }

@@ -15,6 +15,15 @@ const max_people = 200
 const max_checks = 200
 pub const max_results = 100_000
 
+pub type AuditId = Text
+pub type MemberId = Text
+pub type CheckId = Text
+pub type PageId = Text  // its path
+
+// It has the tester, so each can correct only their own result. It's a tuple, since the store can't
+// find rows by a record's first fields. Take it apart with a pattern, which names the parts.
+pub type ResultKey = (AuditId, Variant, CheckId, PageId, MemberId)
+
 pub type AuditName = Text where 1 <= it.size <= 200 and not it.is_blank()
 pub type Audit { pub readonly name: AuditName, pub readonly creator: Text }
 pub Audit is store.Row
@@ -32,8 +41,11 @@ pub AuditIndexes is store.Indexes<Text, Private<Audit>> {
 
 pub data SeatIndexes { member: store.Index<Text> }
 
-pub SeatIndexes is store.Indexes<(Text, Text), Role> {
-  fn add_keys(edit self, key: (Text, Text), _role: Role) { @member.add(key.1) }
+pub SeatIndexes is store.Indexes<(AuditId, MemberId), Role> {
+  fn add_keys(edit self, key: (AuditId, MemberId), _role: Role) {
+    (_, member) = key
+    @member.add(member)
+  }
 }
 
 pub type Note = Text where it.size <= 2_000, "must have at most 2,000 bytes"
@@ -46,25 +58,22 @@ pub data Visit { tester: Text, at: Moment }
 
 // Every key begins with an audit's id, and that id is the owner of each `Private` row.
 pub type State {
-  pub audits: store.Table<Text, Private<Audit>, store.InMemory, AuditIndexes> = store.Table(),
+  pub audits: store.Table<AuditId, Private<Audit>, store.InMemory, AuditIndexes> = store.Table(),
 
-  // By audit and member. These aren't `Private`, since they decide who gets to read the rest.
-  pub seats: store.Table<(Text, Text), Role, store.InMemory, SeatIndexes> = store.Table(),
+  // These aren't `Private`, since they decide who gets to read the rest.
+  pub seats: store.Table<(AuditId, MemberId), Role, store.InMemory, SeatIndexes> = store.Table(),
 
   // A site may take megabytes, so readers share it.
-  pub sites: store.Table<Text, Private<Frozen<Site>>> = store.Table(),
+  pub sites: store.Table<AuditId, Private<Frozen<Site>>> = store.Table(),
 
-  // By audit and id.
-  pub checks: store.Table<(Text, Text), Private<Check>> = store.Table(),
+  pub checks: store.Table<(AuditId, CheckId), Private<Check>> = store.Table(),
+  pub results: store.Table<ResultKey, Private<Recorded>> = store.Table(),
 
-  // By audit, variant, check, page and tester, so a tester can correct only their own result.
-  pub results: store.Table<(Text, Variant, Text, Text, Text), Private<Recorded>> = store.Table(),
+  // Each row is the first conflict that was found.
+  pub conflicts: store.Table<(AuditId, Variant), Private<Conflict>> = store.Table(),
 
-  // By audit and variant. Each row is the first conflict that was found.
-  pub conflicts: store.Table<(Text, Variant), Private<Conflict>> = store.Table(),
-
-  // By audit and page. Each row is the latest visit since the page last changed.
-  pub visits: store.Table<(Text, Text), Private<Visit>> = store.Table(),
+  // Each row is the latest visit since the page last changed.
+  pub visits: store.Table<(AuditId, PageId), Private<Visit>> = store.Table(),
 }
 
 pub State is store.Tables
@@ -88,10 +97,10 @@ pub State is saved_state.Stored {
 
     is_filed_right = audits.all_changes(before.audits, (audit, _, row) => belongs_to(row, audit))
       and sites.all_changes(before.sites, (audit, _, row) => belongs_to(row, audit))
-      and checks.all_changes(before.checks, (key, _, row) => belongs_to(row, key.0))
-      and results.all_changes(before.results, (key, _, row) => belongs_to(row, key.0))
-      and conflicts.all_changes(before.conflicts, (key, _, row) => belongs_to(row, key.0))
-      and visits.all_changes(before.visits, (key, _, row) => belongs_to(row, key.0))
+      and checks.all_changes(before.checks, ((audit, _), _, row) => belongs_to(row, audit))
+      and results.all_changes(before.results, ((audit, ..), _, row) => belongs_to(row, audit))
+      and conflicts.all_changes(before.conflicts, ((audit, _), _, row) => belongs_to(row, audit))
+      and visits.all_changes(before.visits, ((audit, _), _, row) => belongs_to(row, audit))
 
     kept_filed_right =
       tx.keeps_rule("a row is private to the audit that it's under", is_filed_right)
@@ -214,24 +223,25 @@ fn belongs_to<T>(row: Private<T>?, audit: Str) -> Bool {
 
 // Wherever two saved results for one check of a variant disagree, the variant has a saved conflict.
 pub spec fn State.keeps_conflicts(self) -> Bool {
-  every key, _ in @results.contents() {
-    @conflicts.row((key.0, key.1)) is not none or @results_agree(key.0, key.1, key.2)
+  every (audit, variant, check_id, ..), _ in @results.contents() {
+    @conflicts.row((audit, variant)) is not none or @results_agree(audit, variant, check_id)
   }
 }
 
 pub spec fn State.results_agree(self, audit: Str, variant: Variant, check_id: Str) -> Bool {
   every a, first in @results.contents() {
     every b, second in @results.contents() {
-      if a.0 == audit
-          and a.1 == variant
-          and a.2 == check_id
-          and b.0 == audit
-          and b.1 == variant
-          and b.2 == check_id {
+      if is_for_check(a, audit, variant, check_id) and is_for_check(b, audit, variant, check_id) {
         inside(first)?.outcome == inside(second)?.outcome
       }
     }
   }
+}
+
+// The result is for this check of this variant, on any page and by any tester.
+pub spec fn is_for_check(key: ResultKey, audit: Str, variant: Variant, check_id: Str) -> Bool {
+  (its_audit, its_variant, its_check_id, ..) = key
+  its_audit == audit and its_variant == variant and its_check_id == check_id
 }
 
 // Each visit is to a page that its audit's site has now.
@@ -312,11 +322,11 @@ pub spec fn State.failed_checks_apply(
   variant: Variant,
   features: Features,
 ) -> Bool {
-  every key, stored in @results.contents() {
-    if key.0 == audit
-        and key.1 == variant
-        and inside(stored)?.outcome is some(:failed)
-        and @checks.row((audit, key.2)) is some(row)
+  every (its_audit, its_variant, check_id, ..), stored in @results.contents() {
+    if its_audit == audit
+        and its_variant == variant
+        and is_failure(stored)
+        and @checks.row((audit, check_id)) is some(row)
         and inside(row) is some(wording) {
       wording.applies(features)
     }
@@ -324,6 +334,10 @@ pub spec fn State.failed_checks_apply(
 }
 
 pub spec fn State.site(self, audit: Str) -> Frozen<Site>? { inside(try @sites.row(audit)) }
+
+pub spec fn is_failure(stored: Private<Recorded>) -> Bool {
+  inside(stored)?.outcome is some(:failed)
+}
 
 // What a row holds. Only proofs can call this.
 pub spec fn inside<T: Copy>(stored: Private<T>) -> T? {

@@ -11,7 +11,9 @@ import /src/evidence { Evidence, Outcome }
 import /src/history
 import /src/inventory { PagePath, Variant }
 import /src/lookup
-import /src/state { database, inside, last_failure, Note, Recorded, State, Visit, Withdrawn }
+import /src/state {
+  database, inside, is_for_check, last_failure, Note, Recorded, State, Visit, Withdrawn,
+}
 import ./audits { name_of, Paging }
 
 pub fn add_routes(edit router: http.Router<Text>) {
@@ -120,18 +122,15 @@ fn save_any_conflict(edit state: State, viewer: Viewer, variant: Variant, check_
     invariant found.variant == variant
       and every seen in found.observations { seen.check_id == check_id }
     invariant every key, stored in state.results.contents() {
-      if key.0 == audit and key.1 == variant and key.2 == check_id {
+      if is_for_check(key, audit, variant, check_id) {
         _rest.rows_left().has(key)
           or any seen in found.observations { inside(stored)?.outcome == seen.outcome }
       }
     }
 
-    found.add(evidence.Observation {
-      variant,
-      check_id,
-      page: row.key().3,
-      outcome: viewer.open(row.value()).outcome,
-    })
+    (_, _, _, page, _) = row.key()
+    outcome = viewer.open(row.value()).outcome
+    found.add(evidence.Observation { variant, check_id, page, outcome })
   }
 
   if found.conflict is some(conflict) {

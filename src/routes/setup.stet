@@ -10,7 +10,7 @@ import /src/checks { Check }
 import /src/inventory { Inventory }
 import /src/lookup
 import /src/sample { Site }
-import /src/state { database, State, visits_lapse }
+import /src/state { AuditId, database, PageId, State, visits_lapse }
 
 pub fn add_routes(edit router: http.Router<Text>) {
   // A body of many small items can take 20 times its size once it's parsed.
@@ -79,10 +79,11 @@ fn replace_site(edit state: State, viewer: Viewer, site: Frozen<Site>) {
     earlier = viewer.open(stored)
     changed = site.inventory.pages_changed_since(earlier.inventory)
     for done, path in changed {
-      invariant every key: (Text, Text) {
+      invariant every key: (AuditId, PageId) {
+        (audit, page) = key
         (state.visits.row(key) is not none)
           == ((old state).visits.row(key) is not none
-            and not (key.0 == viewer.audit() and changed[..done].has(key.1)))
+            and not (audit == viewer.audit() and changed[..done].has(page)))
       }
 
       state.visits.remove((viewer.audit(), path))
