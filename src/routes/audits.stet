@@ -11,6 +11,8 @@ import /src/access
 import /src/agency { Agency }
 import /src/roles { Role }
 import /src/state { Audit, AuditName, database, State }
+import ./paging { Paging }
+import ./views { name_of }
 
 pub fn add_routes(edit router: http.Router<Text>) {
   router.write("POST /audits", create)
@@ -34,9 +36,6 @@ fn create(caller: SignedIn<Text>, request: Request, body: Later<NewAudit>) -> Re
     Created(AuditView { id, name: new.name, role: :lead }).respond()
   })
 }
-
-pub type PageSize = Int where 1 <= it <= 200
-pub data Paging is http.Query { from: Text = "", limit: PageSize = 50 }
 
 data AuditList is Json { audits: List<AuditView>, next: Text? }
 
@@ -63,10 +62,6 @@ fn list_people(caller: SignedIn<Text>, request: Request, audit: Str) -> People {
   })
 
   People { people: seats.map((((_, member), role)) => Person { name: name_of(member), role }) }
-}
-
-pub fn name_of(member: Str) -> Text {
-  (database.members().get(member) else panic("accounts are never removed")).name
 }
 
 // An older account may be named by an email address that isn't its owner's. So it's found only in

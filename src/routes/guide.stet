@@ -13,7 +13,7 @@ import /src/lookup { Failure }
 import /src/state { database, max_results }
 import /src/steps { Step }
 import /src/survey { Stop, Survey, Task }
-import ./setup { CheckView }
+import ./views { CheckView }
 
 pub fn add_routes(edit router: http.Router<Text>) {
   router.read("GET /audits/:audit/sample", show_sample)

@@ -13,13 +13,13 @@ import /src/history { Barrier, BarrierPage }
 import /src/inventory { Family, Name, Page, PagePath, Variant }
 import /src/lookup
 import /src/state { database }
-import ./audits { PageSize }
-import ./setup { CheckView }
+import ./paging { Window }
+import ./views { CheckView }
 
 pub fn add_routes(edit router: http.Router<Text>) {
   router.read("GET /audits/:audit/report", show_report)
   router.read("GET /audits/:audit/findings", list_findings)
-  router.read("GET /audits/:audit/findings/pages", list_pages)
+  router.read("GET /audits/:audit/findings/pages", list_finding_pages)
   router.read("GET /audits/:audit/barriers", list_barriers)
   router.read("GET /audits/:audit/barriers/pages", list_barrier_pages)
 }
@@ -75,9 +75,6 @@ data FindingView {
 FindingView is Json { failed_check as "check" }
 
 data FindingList is Json { total: Int, findings: List<FindingView> }
-data Window is http.Query { offset: Size = 0, limit: PageSize = 50 }
-
-fn Window.of<T>(self, items: [T]) -> [T] { items[min(@offset, items.size)..].first_items(@limit) }
 
 fn list_findings(
   caller: SignedIn<Text>,
@@ -91,10 +88,10 @@ fn list_findings(
     all_findings = findings.ranked(progress)
 
     var views = List<FindingView>()
-    for i in window.offset..min(window.offset + window.limit, all_findings.size) {
-      findings.Finding { variant, check_id, reach, example: page } = all_findings[i]
+    for i, finding in window.of(all_findings) {
+      findings.Finding { variant, check_id, reach, example: page } = finding
       views.push(FindingView {
-        rank: i + 1,
+        rank: window.offset + i + 1,
         subject: format.Flat(variant),
         failed_check: CheckView(check_id, checks[check_id]),
         pages_affected: reach.affected(),
@@ -130,7 +127,7 @@ data FindingPages is Json {
   next: Text? = none,
 }
 
-fn list_pages(
+fn list_finding_pages(
   caller: SignedIn<Text>,
   request: Request,
   audit: Str,

@@ -14,7 +14,8 @@ import /src/lookup
 import /src/state {
   database, inside, is_for_check, last_failure, Note, Recorded, State, Visit, Withdrawn,
 }
-import ./audits { name_of, Paging }
+import ./paging { Paging }
+import ./views { name_of }
 
 pub fn add_routes(edit router: http.Router<Text>) {
   // allow(mass-assignment): the Variant only names one that the inventory has to have

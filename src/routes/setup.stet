@@ -1,6 +1,5 @@
 // What an audit starts from: the developers' inventory and the lead's checks.
 import error
-import format
 import json { Json }
 import server/http { Created, Later, Reply, Request, Response, SignedIn }
 import server/private_rows { Private }
@@ -11,6 +10,7 @@ import /src/inventory { Inventory }
 import /src/lookup
 import /src/sample { Site }
 import /src/state { AuditId, database, PageId, State, visits_lapse }
+import ./views { CheckView }
 
 pub fn add_routes(edit router: http.Router<Text>) {
   // A body of many small items can take 20 times its size once it's parsed.
@@ -112,12 +112,6 @@ fn show_inventory(caller: SignedIn<Text>, request: Request, audit: Str) -> Inven
     viewer = access.admit(state, caller, audit, :read_work)
     lookup.site(state, viewer).inventory
   })
-}
-
-pub data CheckView is Json { id: Text, wording: format.Flat<Check> }
-
-pub fn CheckView.new(id: Str, wording: Check) -> CheckView {
-  CheckView { id, wording: format.Flat(wording) }
 }
 
 fn add_check(caller: SignedIn<Text>, request: Request, audit: Str, new: Check) -> Response {
