@@ -39,12 +39,6 @@ data Receipt is Json { is_conflicted: Bool }
 fn record(caller: SignedIn<Text>, request: Request, audit: Str, new: NewResult) -> Response {
   database.write(request, caller, (state, tx) => {
     viewer = access.admit_writer(state, tx, audit, :record)
-    if new.outcome is :failed and new.note.is_blank() {
-      fail error.with_field(error.bad_request("must say what went wrong"), "note")
-    }
-
-    refuse_unless_it_applies(state, viewer, new)
-
     variant = new.subject.value
     save_result(edit state, tx, viewer, new)
     save_any_conflict(edit state, viewer, variant, new.check_id)
@@ -63,23 +57,10 @@ fn save_result(edit state: State, tx: Tx, viewer: Viewer, new: NewResult) {
   }
 
   key = (copy viewer.audit(), new.subject.value, new.check_id, new.page, tx.user_id)
-  var withdrawn: Withdrawn? = none
-  if state.results.get(key) is some(stored) {
-    earlier = viewer.open(stored)
-    if new.outcome is :passed {
-      withdrawn = withdraw(earlier)
-    } else if earlier.outcome is :failed and earlier.note != new.note and not new.replace {
-      fail error.conflict(
-        `You have already failed this check here. Put everything in one note, and send it with "replace": true.`,
-        code: "already_failed",
-      )
-    }
-  }
+  earlier = state.results.get(key).map(stored => viewer.open(stored))
+  refuse_bad_result(state, viewer, new, earlier)
 
-  if withdrawn is not none and new.note.is_blank() {
-    fail error.with_field(error.bad_request("must say why your failure is withdrawn"), "note")
-  }
-
+  withdrawn = failure_kept_by(new, earlier)
   recorded = Recorded { outcome: new.outcome, note: new.note, at: tx.now, withdrawn }
   spec contents = recorded
   row = Private(viewer.audit(), recorded)
@@ -87,17 +68,15 @@ fn save_result(edit state: State, tx: Tx, viewer: Viewer, new: NewResult) {
   state.results.put(key, row)
 }
 
-// Returns the failure that a pass keeps when it replaces `earlier`.
-fn withdraw(earlier: Recorded) -> Withdrawn? {
-  match earlier.outcome {
-    :failed => Withdrawn { note: earlier.note, at: earlier.at }
-    :passed => earlier.withdrawn
+// A result with several faults is refused for the first of these. `earlier` is the one that it
+// would replace. The limit on an audit's results comes after them all, in `State.rules`.
+fn refuse_bad_result(state: State, viewer: Viewer, new: NewResult, earlier: Recorded?) {
+  if new.outcome is :failed and new.note.is_blank() {
+    fail error.with_field(error.bad_request("must say what went wrong"), "note")
   }
-}
 
-// These are 409s, since the inventory or the checks may have changed while the tester worked.
-fn refuse_unless_it_applies(state: State, viewer: Viewer, new: NewResult) {
-  site = lookup.site(state, viewer)
+  // These are 409s, since the inventory or the checks may have changed while the tester worked.
+  site = lookup.site(state, viewer)  // This refuses an audit that has no inventory.
   variant = new.subject.value
   if not (site.inventory.page(new.page) is some(page) and page.shows.has(variant)) {
     fail error.conflict("No such page shows that version of that variant.", code: "not_on_page")
@@ -107,6 +86,32 @@ fn refuse_unless_it_applies(state: State, viewer: Viewer, new: NewResult) {
   stored = state.checks.get((viewer.audit(), new.check_id))
   if not (stored is some(found) and viewer.open(found).applies(features)) {
     fail error.conflict("No such check applies to that variant.", code: "does_not_apply")
+  }
+
+  if would_erase_note(new, earlier) and not new.replace {
+    fail error.conflict(
+      `You have already failed this check here. Put everything in one note, and send it with "replace": true.`,
+      code: "already_failed",
+    )
+  }
+
+  if new.note.is_blank() and failure_kept_by(new, earlier) is not none {
+    fail error.with_field(error.bad_request("must say why your failure is withdrawn"), "note")
+  }
+}
+
+fn would_erase_note(new: NewResult, earlier: Recorded?) -> Bool {
+  was = earlier else return false
+  new.outcome is :failed and was.outcome is :failed and new.note != was.note
+}
+
+// A pass keeps the failure that it withdraws, and so does each pass after it.
+fn failure_kept_by(new: NewResult, earlier: Recorded?) -> Withdrawn? {
+  if new.outcome is :failed { return none }
+  was = try earlier
+  match was.outcome {
+    :failed => Withdrawn { note: was.note, at: was.at }
+    :passed => was.withdrawn
   }
 }
 
