@@ -141,15 +141,18 @@ pub fn Survey.open_task(self, page: Page) -> Task? {
   none
 }
 
-// Returns the barriers that this page has to be retested for.
-pub fn Survey.retests(self, page: Page) -> Set<BarrierPage> {
+pub fn Survey.tasks(self, page: Page) -> List<Task> {
+  page.shows.flat_map(variant => {
+    @subjects[variant].check_ids.map(check_id => Task { variant, check_id })
+  })
+}
+
+// Returns the barriers that a page has to be retested for, among these of its tasks.
+pub fn Survey.retests(self, path: Str, tasks: [Task]) -> Set<BarrierPage> {
   var retests = Set<BarrierPage>()
-  for variant in page.shows {
-    subject = @subjects[variant]
-    for id in subject.check_ids {
-      if subject.evidence.needs_retest(id, page.path) {
-        retests.add(BarrierPage(variant, id, page.path))
-      }
+  for Task { variant, check_id } in tasks {
+    if @subjects[variant].evidence.needs_retest(check_id, path) {
+      retests.add(BarrierPage(variant, check_id, path))
     }
   }
 

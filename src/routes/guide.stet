@@ -4,13 +4,13 @@ import format
 import json { Json }
 import server/http { Request, Response, SignedIn }
 import server/verbs { Verbs }
-import /src/access
+import /src/access { Viewer }
 import /src/checks { Check }
-import /src/evidence { Outcome }
+import /src/evidence { Evidence, Outcome }
 import /src/history { BarrierPage }
 import /src/inventory { Page, PagePath, Variant }
 import /src/lookup { Failure }
-import /src/state { database, max_results }
+import /src/state { database, max_results, State }
 import /src/steps { Step }
 import /src/survey { Stop, Survey, Task }
 import ./views { CheckView }
@@ -30,18 +30,32 @@ fn show_sample(caller: SignedIn<Text>, request: Request, audit: Str) -> SampleVi
   })
 }
 
+// What went wrong when the check last failed on the same page.
+data Retest { version: Text, note: Text }
+
+type Retests { latest: Map<BarrierPage, Failure> = Map() }
+
+// Finds those among these tasks of one page, in a single pass over the audit's results.
+fn find_retests(
+  state: State,
+  viewer: Viewer,
+  progress: Survey,
+  path: Str,
+  tasks: [Task],
+) -> Retests {
+  Retests { latest: lookup.latest_failures(state, viewer, progress.retests(path, tasks)) }
+}
+
+fn Retests.for_open_check(self, variant: Variant, check_id: Str, path: Str) -> Retest? {
+  failure = try @latest.get(BarrierPage(variant, check_id, path))
+  Retest { version: failure.version, note: failure.note }
+}
+
 type StepView = run_check(CheckStep) | visit(VisitStep) | add_checks(AddChecksStep) | done
 
 StepView is Json {
   tag = :member("step")
   run_check as "check"
-}
-
-// What went wrong when the check last failed on the same page.
-data Retest { version: Text, note: Text }
-
-fn Retest.new(failure: Failure) -> Retest {
-  Retest { version: failure.version, note: failure.note }
 }
 
 data CheckStep {
@@ -55,84 +69,20 @@ CheckStep is Json { to_run as "check" }
 data VisitStep { page: Text }
 data AddChecksStep { variants: List<Variant> }
 
-// Testers who work side by side each name a page of their own.
-data AnyPage is http.Query { page: PagePath? }
-
-fn show_next(caller: SignedIn<Text>, request: Request, audit: Str, wanted: AnyPage) -> StepView {
-  database.read(request, state => {
-    viewer = access.admit(state, caller, audit, :read_work)
-    result_count = state.results.count_under(viewer.audit())
-    progress = lookup.survey(state, viewer)
-    var step = next_step(progress, lookup.checks(state, viewer), result_count, wanted)
-    if edit step is :run_check(asked) {
-      variant = asked.subject.value
-      if progress.subjects[variant].evidence.needs_retest(asked.to_run.id, asked.page) {
-        place = BarrierPage(variant, asked.to_run.id, asked.page)
-        asked.retest = Retest(lookup.latest_failures(state, viewer, Set.of([place]))[place])
-      }
-    }
-
-    step
-  })
-}
-
-fn next_step(
-  progress: Survey,
-  checks: Map<Text, Check>,
-  result_count: Size,
-  wanted: AnyPage,
-) -> StepView {
-  spec is_on_site = wanted.page is not some(path) or progress.site.inventory.has_page(path)
-  claim if succeeds { is_on_site }
-
-  // It never asks for a result that there's no room to save, and refuses nothing else.
-  claim if succeeds and result is :run_check(_) { result_count < 100_000 }
-  claim if is_on_site and not succeeds {
-    result_count >= 100_000 and any page in progress.site.inventory.pages {
-      wanted.includes(progress, page) and not progress.is_answered(page)
-    }
-  }
-
-  claim if succeeds and wanted.page is none {
-    (result is :done) == progress.is_complete()
-      and (result is :add_checks(_) | :done) == progress.has_finished_sample()
-  }
-
-  claim if succeeds and result is :add_checks(it) {
-    it.variants == progress.variants_without_checks()
-  }
-
-  claim if succeeds and (result is not :add_checks(_) | :done or wanted.page is not none) {
-    any page in progress.site.inventory.pages {
-      wanted.includes(progress, page) and steps.is_due(progress, result.step(), page)
-    }
-  }
-
-  step = match wanted.page {
-    some(path) => steps.on_page(progress, error.found(progress.site.inventory.page(path)))
-    none => steps.next(progress)
-  }
+fn StepView.new(step: Step, checks: Map<Text, Check>, retests: Retests) -> StepView {
+  claim result.step() == step
 
   match step {
-    :run_check(page, Task { variant, check_id }) => {
-      if result_count >= max_results {
-        fail error.conflict(
-          "This audit is full of results. Go on in a new audit.",
-          code: "audit_full",
-        )
-      }
-
-      to_run = CheckView(check_id, checks[check_id])
-      :run_check(CheckStep { page, subject: format.Flat(variant), to_run })
-    }
+    :run_check(page, Task { variant, check_id }) => :run_check(CheckStep {
+      page,
+      subject: format.Flat(variant),
+      to_run: CheckView(check_id, checks[check_id]),
+      retest: retests.for_open_check(variant, check_id, page),
+    })
     :visit(page) => :visit(VisitStep { page })
     :add_checks(variants) => :add_checks(AddChecksStep { variants })
     :done => :done
   }
-}
-
-spec fn AnyPage.includes(self, progress: Survey, page: Page) -> Bool {
-  if @page is some(path) { page.path == path } else { progress.is_in_sample(page) }
 }
 
 // What the reply tells a tester to do.
@@ -146,6 +96,67 @@ spec fn StepView.step(self) -> Step {
   }
 }
 
+// Testers who work side by side each name a page of their own.
+data AnyPage is http.Query { page: PagePath? }
+
+fn show_next(caller: SignedIn<Text>, request: Request, audit: Str, wanted: AnyPage) -> StepView {
+  database.read(request, state => {
+    viewer = access.admit(state, caller, audit, :read_work)
+    result_count = state.results.count_under(viewer.audit())
+    progress = lookup.survey(state, viewer)
+    step = next_step(progress, result_count, wanted)
+    retests = match step {
+      :run_check(path, task) => find_retests(state, viewer, progress, path, [task])
+      else => Retests {}
+    }
+
+    StepView.new(step, lookup.checks(state, viewer), retests)
+  })
+}
+
+fn next_step(progress: Survey, result_count: Size, wanted: AnyPage) -> Step {
+  spec is_on_site = wanted.page is not some(path) or progress.site.inventory.has_page(path)
+  claim if succeeds { is_on_site }
+
+  // It never asks for a result that there's no room to save, and refuses nothing else.
+  claim if succeeds and result is :run_check(..) { result_count < 100_000 }
+  claim if is_on_site and not succeeds {
+    result_count >= 100_000 and any page in progress.site.inventory.pages {
+      wanted.includes(progress, page) and not progress.is_answered(page)
+    }
+  }
+
+  claim if succeeds and wanted.page is none {
+    (result is :done) == progress.is_complete()
+      and (result is :add_checks(_) | :done) == progress.has_finished_sample()
+  }
+
+  claim if succeeds and result is :add_checks(variants) {
+    variants == progress.variants_without_checks()
+  }
+
+  claim if succeeds and (result is not :add_checks(_) | :done or wanted.page is not none) {
+    any page in progress.site.inventory.pages {
+      wanted.includes(progress, page) and steps.is_due(progress, result, page)
+    }
+  }
+
+  step = match wanted.page {
+    some(path) => steps.on_page(progress, error.found(progress.site.inventory.page(path)))
+    none => steps.next(progress)
+  }
+
+  if step is :run_check(..) and result_count >= max_results {
+    fail error.conflict("This audit is full of results. Go on in a new audit.", code: "audit_full")
+  }
+
+  step
+}
+
+spec fn AnyPage.includes(self, progress: Survey, page: Page) -> Bool {
+  if @page is some(path) { page.path == path } else { progress.is_in_sample(page) }
+}
+
 type Basis = own | reused | open
 
 data CheckLine {
@@ -154,6 +165,17 @@ data CheckLine {
   outcome: Outcome? = none,
   reused_from: Text? = none,
   retest: Retest? = none,
+}
+
+fn CheckLine.new(found: Evidence, check_id: Str, path: Str, retests: Retests) -> CheckLine {
+  match found.answer(check_id, path) {
+    :own(outcome) => CheckLine { check_id, basis: :own, outcome }
+    :reused(outcome, source) => CheckLine { check_id, basis: :reused, outcome, reused_from: source }
+    :open => {
+      retest = retests.for_open_check(found.variant, check_id, path)
+      CheckLine { check_id, basis: :open, retest }
+    }
+  }
 }
 
 data VariantLines { subject: format.Flat<Variant>, is_conflicted: Bool, checks: List<CheckLine> }
@@ -166,16 +188,13 @@ fn show_page(caller: SignedIn<Text>, request: Request, audit: Str, wanted: OnePa
     viewer = access.admit(state, caller, audit, :read_work)
     progress = lookup.survey(state, viewer)
     page = error.found(progress.site.inventory.page(wanted.page))
-    failures = lookup.latest_failures(state, viewer, progress.retests(page))
+    retests = find_retests(state, viewer, progress, page.path, progress.tasks(page))
     shows = page.shows.map(variant => {
       subject = progress.subjects[variant]
       VariantLines {
         subject: format.Flat(variant),
         is_conflicted: subject.evidence.conflict is not none,
-        checks: subject.check_ids.map(id => {
-          failure = failures.get(BarrierPage(variant, id, page.path))
-          check_line(id, subject.evidence.answer(id, page.path), failure)
-        }),
+        checks: subject.check_ids.map(id => CheckLine(subject.evidence, id, page.path, retests)),
       }
     })
 
@@ -183,12 +202,4 @@ fn show_page(caller: SignedIn<Text>, request: Request, audit: Str, wanted: OnePa
     view = PageView { page: page.path, is_visited: progress.visited.has(page.path), shows }
     http.json_of(200, view)
   })
-}
-
-fn check_line(check_id: Str, answer: evidence.Answer, failure: Failure?) -> CheckLine {
-  match answer {
-    :own(outcome) => CheckLine { check_id, basis: :own, outcome }
-    :reused(outcome, source) => CheckLine { check_id, basis: :reused, outcome, reused_from: source }
-    :open => CheckLine { check_id, basis: :open, retest: failure.map(Retest.new) }
-  }
 }

@@ -2,10 +2,9 @@ import /src/fixtures { inventory_of, survey_of }
 
 // Returns the kind of step, or the error's status.
 fn answer(progress: Survey, result_count: Size, page: PagePath? = none) -> Text {
-  checks: Map<Text, Check> = Map.of_pairs([("focus", Check { title: "Focus", method: :keyboard })])
-  step = next_step(progress, checks, result_count, AnyPage { page }) catch e { return "{e.status}" }
+  step = next_step(progress, result_count, AnyPage { page }) catch e { return "{e.status}" }
   match step {
-    :run_check(_) => "check"
+    :run_check(..) => "check"
     :visit(_) => "visit"
     :add_checks(_) => "add_checks"
     :done => "done"
