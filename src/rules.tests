@@ -1,4 +1,4 @@
-// These tests break each rule in `State.rules` on purpose. The routes never do, so nothing else
+// These tests break each rule that's checked, on purpose. The routes never do, so nothing else
 // would notice if a rule were weakened or removed.
 import ./fixtures { inventory_of, variant }
 
@@ -142,7 +142,7 @@ test "a result is written only by its own tester, and never removed" {
   expect who_may(state => _ = state.results.remove_range(:under("a"))).is_empty()
 }
 
-test "an audit has at most 100,000 results" {
+test "results that start no conflict fill an audit at 100,000" {
   set_time_limit(120s)
   expect is_allowed("ann", state => for i in 1..100_000 { add_result(edit state, "/{i}", "ann") })
   expect not is_allowed(
