@@ -7,7 +7,7 @@ import ./evidence { Evidence }
 import ./findings { affects, Finding }
 import ./history { Barrier, BarrierPage }
 import ./inventory { Family, Page, Variant }
-import ./survey { Subject, Survey }
+import ./survey { Subject, Survey, the_sample_is_enough }
 
 // Barriers are listed in this order.
 pub type Status = failing | to_retest | fixed | gone
@@ -65,22 +65,22 @@ fn Tally.status(self) -> Status {
 pub data Summary { barrier: Barrier, status: Status, pages_affected: Size }
 
 // They're in order of status, of most pages affected, of component and variant, and of the checks.
-pub fn ranked(progress: Survey, checks: Map<Text, Check>) -> List<Summary> {
-  claim every summary in result { summary.is_true_of(progress) }
-  claim every summary in result { is_barrier(summary.barrier, progress, checks) }
+pub fn ranked(survey: Survey, checks: Map<Text, Check>) -> List<Summary> {
+  claim every summary in result { summary.is_true_of(survey) }
+  claim every summary in result { is_barrier(summary.barrier, survey, checks) }
   claim every barrier: Barrier {
-    if is_barrier(barrier, progress, checks) { lists(result, barrier) }
+    if is_barrier(barrier, survey, checks) { lists(result, barrier) }
   }
 
   claim result.all_distinct(summary => summary.barrier)
   claim every i in 1..result.size { not result[i].outranks(result[i - 1]) }
 
-  paths = findings.pages_by_variant(progress.site.inventory.pages)
+  paths = findings.pages_by_variant(survey.site.inventory.pages)
   versions = paths.keys().group_by(variant => variant.family())
 
   var summaries = List<Summary>()
-  for barrier in all_barriers(progress, checks) {
-    summaries.push(summarize(progress, barrier, versions.get(barrier.family) else [], paths))
+  for barrier in all_barriers(survey, checks) {
+    summaries.push(summarize(survey, barrier, versions.get(barrier.family) else [], paths))
   }
 
   summaries.sort_by(it => {
@@ -92,15 +92,14 @@ pub fn ranked(progress: Survey, checks: Map<Text, Check>) -> List<Summary> {
 }
 
 // Each family's are in the checks' order.
-fn all_barriers(progress: Survey, checks: Map<Text, Check>) -> List<Barrier> {
-  claim every barrier: Barrier { result.has(barrier) == is_barrier(barrier, progress, checks) }
+fn all_barriers(survey: Survey, checks: Map<Text, Check>) -> List<Barrier> {
+  claim every barrier: Barrier { result.has(barrier) == is_barrier(barrier, survey, checks) }
   claim result.all_distinct(barrier => barrier)
 
   var found = List<Barrier>()
-  for family, failures in progress.histories {
+  for family, failures in survey.histories {
     invariant every barrier: Barrier {
-      found.has(barrier)
-        == (not _rest.has(barrier.family) and is_barrier(barrier, progress, checks))
+      found.has(barrier) == (not _rest.has(barrier.family) and is_barrier(barrier, survey, checks))
     }
 
     found.append(barriers_of(family, failures.check_ids(), checks))
@@ -128,67 +127,64 @@ fn barriers_of(family: Family, failed_ids: Set<Text>, checks: Map<Text, Check>) 
 
 // `versions` are those of the barrier's variant that are on the site, and `paths` has their pages.
 fn summarize(
-  progress: Survey,
+  survey: Survey,
   barrier: Barrier,
   versions: [Variant],
   paths: Map<Variant, List<Text>>,
 ) -> Summary {
-  proved require locates(barrier.family, versions, paths, progress.site.inventory.pages)
-  claim result.barrier == barrier and result.is_true_of(progress)
+  proved require locates(barrier.family, versions, paths, survey.site.inventory.pages)
+  claim result.barrier == barrier and result.is_true_of(survey)
 
   var tally = Tally {}
   for done, variant in versions {
-    invariant tally.sums_up(progress, barrier, versions[..done], paths)
+    invariant tally.sums_up(survey, barrier, versions[..done], paths)
 
-    tally.add(progress.subjects[variant], barrier.check_id, paths[variant])
+    tally.add(survey.subjects[variant], barrier.check_id, paths[variant])
   }
 
-  proof a_full_tally_is_true(tally, progress, barrier, versions, paths)
+  proof a_full_tally_is_true(tally, survey, barrier, versions, paths)
   Summary { barrier, status: tally.status(), pages_affected: tally.affected.size }
 }
 
 // Returns the status of one of the barrier's pages.
-pub fn page_status(progress: Survey, barrier: Barrier, path: Text) -> Status {
-  claim progress.site.inventory.has_page(path) or result is :gone
-  claim if BarrierPage { barrier, page: path }.is_in(progress.histories) {
-    every page in progress.site.inventory.pages {
-      page.path != path or result == true_page_status(progress, barrier, page)
+pub fn page_status(survey: Survey, barrier: Barrier, path: Text) -> Status {
+  claim survey.site.inventory.has_page(path) or result is :gone
+  claim if BarrierPage { barrier, page: path }.is_in(survey.histories) {
+    every page in survey.site.inventory.pages {
+      page.path != path or result == true_page_status(survey, barrier, page)
     }
   }
 
-  page = progress.site.inventory.page(path) else return :gone
+  page = survey.site.inventory.page(path) else return :gone
   var tally = Tally {}
   for done, variant in page.shows {
     invariant every other: Text {
       tally.affected.has(other)
         == (other == path
-          and any it in page.shows[..done] { is_failing(progress, barrier, it, path) })
+          and any it in page.shows[..done] { is_failing(survey, barrier, it, path) })
     }
 
-    invariant tally.is_open == any it in page.shows[..done] { is_open(progress, barrier, it, path) }
-    invariant tally.has_fix
-      == any it in page.shows[..done] { is_fixed(progress, barrier, it, path) }
+    invariant tally.is_open == any it in page.shows[..done] { is_open(survey, barrier, it, path) }
+    invariant tally.has_fix == any it in page.shows[..done] { is_fixed(survey, barrier, it, path) }
 
     if variant.family() == barrier.family {
-      tally.add(progress.subjects[variant], barrier.check_id, [path])
+      tally.add(survey.subjects[variant], barrier.check_id, [path])
     }
   }
 
   // The check has failed on this page, so a version that's neither failing nor open is fixed.
-  prove if BarrierPage { barrier, page: path }.is_in(progress.histories) {
+  prove if BarrierPage { barrier, page: path }.is_in(survey.histories) {
     every it in page.shows {
-      if applies(progress, barrier, it) {
-        is_failing(progress, barrier, it, path)
-          or is_open(progress, barrier, it, path)
-          or is_fixed(progress, barrier, it, path)
+      if applies(survey, barrier, it) {
+        is_failing(survey, barrier, it, path)
+          or is_open(survey, barrier, it, path)
+          or is_fixed(survey, barrier, it, path)
       }
     }
   }
 
   // No two pages share a path.
-  prove every other in progress.site.inventory.pages {
-    other.path != path or identical(other, page)
-  }
+  prove every other in survey.site.inventory.pages { other.path != path or identical(other, page) }
 
   tally.status()
 }
@@ -206,9 +202,9 @@ pub fn count(summaries: [Summary]) -> Counts {
   }
 }
 
-pub spec fn is_barrier(barrier: Barrier, progress: Survey, checks: Map<Text, Check>) -> Bool {
+pub spec fn is_barrier(barrier: Barrier, survey: Survey, checks: Map<Text, Check>) -> Bool {
   checks.has(barrier.check_id)
-    and progress.histories.get(barrier.family) is some(failures)
+    and survey.histories.get(barrier.family) is some(failures)
     and any page: Text { failures.has(barrier.check_id, page) }
 }
 
@@ -221,96 +217,94 @@ pub spec fn Summary.outranks(self, other: Summary) -> Bool {
     or (@status == other.status and @pages_affected > other.pages_affected)
 }
 
-pub spec fn Summary.is_true_of(self, progress: Survey) -> Bool {
-  @status == true_status(progress, @barrier)
-    and @pages_affected == progress.site.inventory.pages.count(
-      page => true_page_status(progress, @barrier, page) is :failing
+pub spec fn Summary.is_true_of(self, survey: Survey) -> Bool {
+  @status == true_status(survey, @barrier)
+    and @pages_affected == survey.site.inventory.pages.count(
+      page => true_page_status(survey, @barrier, page) is :failing
     )
 }
 
-pub spec fn true_status(progress: Survey, barrier: Barrier) -> Status {
-  pages = progress.site.inventory.pages
-  if pages.any(page => true_page_status(progress, barrier, page) is :failing) { return :failing }
-  if pages.any(page => true_page_status(progress, barrier, page) is :to_retest) {
-    return :to_retest
-  }
+pub spec fn true_status(survey: Survey, barrier: Barrier) -> Status {
+  pages = survey.site.inventory.pages
+  if pages.any(page => true_page_status(survey, barrier, page) is :failing) { return :failing }
+  if pages.any(page => true_page_status(survey, barrier, page) is :to_retest) { return :to_retest }
 
   has_fixed_page = any page in pages {
-    BarrierPage { barrier, page: page.path }.is_in(progress.histories)
-      and true_page_status(progress, barrier, page) is :fixed
+    BarrierPage { barrier, page: page.path }.is_in(survey.histories)
+      and true_page_status(survey, barrier, page) is :fixed
   }
 
   if has_fixed_page { :fixed } else { :gone }
 }
 
-pub spec fn true_page_status(progress: Survey, barrier: Barrier, page: Page) -> Status {
-  if page.shows.any(it => is_failing(progress, barrier, it, page.path)) { return :failing }
-  if page.shows.any(it => is_open(progress, barrier, it, page.path)) { return :to_retest }
-  if page.shows.any(it => applies(progress, barrier, it)) { :fixed } else { :gone }
+pub spec fn true_page_status(survey: Survey, barrier: Barrier, page: Page) -> Status {
+  if page.shows.any(it => is_failing(survey, barrier, it, page.path)) { return :failing }
+  if page.shows.any(it => is_open(survey, barrier, it, page.path)) { return :to_retest }
+  if page.shows.any(it => applies(survey, barrier, it)) { :fixed } else { :gone }
 }
 
 // The variant is a version of the barrier's that is on the site, and the check applies to it.
-pub spec fn applies(progress: Survey, barrier: Barrier, variant: Variant) -> Bool {
+pub spec fn applies(survey: Survey, barrier: Barrier, variant: Variant) -> Bool {
   variant.component == barrier.family.component
     and variant.name == barrier.family.name
-    and progress.subjects.get(variant) is some(subject)
+    and survey.subjects.get(variant) is some(subject)
     and subject.check_ids.has(barrier.check_id)
 }
 
-pub spec fn is_failing(progress: Survey, barrier: Barrier, variant: Variant, path: Str) -> Bool {
-  applies(progress, barrier, variant)
-    and progress.subjects.get(variant) is some(subject)
+pub spec fn is_failing(survey: Survey, barrier: Barrier, variant: Variant, path: Str) -> Bool {
+  applies(survey, barrier, variant)
+    and survey.subjects.get(variant) is some(subject)
     and affects(subject.evidence, barrier.check_id, path)
 }
 
-pub spec fn is_open(progress: Survey, barrier: Barrier, variant: Variant, path: Str) -> Bool {
-  applies(progress, barrier, variant)
-    and progress.subjects.get(variant) is some(subject)
+pub spec fn is_open(survey: Survey, barrier: Barrier, variant: Variant, path: Str) -> Bool {
+  applies(survey, barrier, variant)
+    and survey.subjects.get(variant) is some(subject)
     and subject.evidence.is_open(barrier.check_id, path)
 }
 
-spec fn is_fixed(progress: Survey, barrier: Barrier, variant: Variant, path: Str) -> Bool {
-  applies(progress, barrier, variant)
-    and progress.subjects.get(variant) is some(subject)
+spec fn is_fixed(survey: Survey, barrier: Barrier, variant: Variant, path: Str) -> Bool {
+  applies(survey, barrier, variant)
+    and survey.subjects.get(variant) is some(subject)
     and is_fix(subject.evidence, barrier.check_id, path)
 }
 
 // The client is never told that a barrier is fixed on the word of another page or another version.
-pub proof fn a_fix_was_seen_wherever_it_failed(progress: Survey, summary: Summary) {
-  require summary.is_true_of(progress) and summary.status is :fixed
+pub proof fn a_fix_was_seen_wherever_it_failed(survey: Survey, summary: Summary) {
+  require summary.is_true_of(survey) and summary.status is :fixed
 
   spec barrier = summary.barrier
-  claim every page in progress.site.inventory.pages {
+  claim every page in survey.site.inventory.pages {
     every variant in page.shows {
-      if BarrierPage { barrier, page: page.path }.is_in(progress.histories)
-          and applies(progress, barrier, variant) {
-        progress.subjects[variant].evidence.has_seen(barrier.check_id, page.path, :passed)
+      if BarrierPage { barrier, page: page.path }.is_in(survey.histories)
+          and applies(survey, barrier, variant) {
+        survey.subjects[variant].evidence.has_seen(barrier.check_id, page.path, :passed)
       }
     }
   }
 }
 
-pub proof fn a_retest_keeps_the_audit_open(progress: Survey, summary: Summary) {
-  require summary.is_true_of(progress) and summary.status is :to_retest
-  claim not progress.is_complete()
+pub proof fn a_retest_keeps_the_audit_open(survey: Survey, summary: Summary) {
+  require summary.is_true_of(survey) and summary.status is :to_retest
+  claim not survey.is_complete()
 
-  if progress.has_finished_sample() { survey.the_sample_is_enough(progress) }
+  if survey.has_finished_sample() { the_sample_is_enough(survey) }
 }
 
 // It requires of the findings only what `findings.ranked` claims.
 pub proof fn it_fails_just_while_the_findings_have_it(
-  progress: Survey,
+  survey: Survey,
   summary: Summary,
   all_findings: [Finding],
 ) {
   spec barrier = summary.barrier
-  spec pages = progress.site.inventory.pages
+  spec pages = survey.site.inventory.pages
 
-  require summary.is_true_of(progress)
-  require every finding in all_findings { finding.is_true_of(progress) }
+  require summary.is_true_of(survey)
+  require every finding in all_findings { finding.is_true_of(survey) }
   require every page in pages {
     every variant in page.shows {
-      progress.subjects.get(variant) is some(subject)
+      survey.subjects.get(variant) is some(subject)
         and findings.reports(all_findings, subject, page.path)
     }
   }
@@ -321,9 +315,9 @@ pub proof fn it_fails_just_while_the_findings_have_it(
 
   prove every finding in all_findings {
     if finding.variant.family() == barrier.family and finding.check_id == barrier.check_id {
-      any page in pages { true_page_status(progress, barrier, page) is :failing }
+      any page in pages { true_page_status(survey, barrier, page) is :failing }
     }
   } by {
-    a_finding_has_a_page(progress, finding)
+    a_finding_has_a_page(survey, finding)
   }
 }

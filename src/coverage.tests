@@ -12,28 +12,28 @@ test "a page is tested, inferred or untested" {
 
 test "a conflict takes back what was inferred, even on a visited page" {
   site = inventory_of(["/a nav", "/b nav", "/walked nav", "/alike nav"])
-  progress = survey_of(
+  survey = survey_of(
     site,
     [("/a", "nav", "focus", :passed), ("/b", "nav", "focus", :failed)],
     visited: ["/walked"],
   )
-  expect of(progress).pages == Paths { tested: ["/a", "/b"], untested: ["/walked", "/alike"] }
+  expect of(survey).pages == Paths { tested: ["/a", "/b"], untested: ["/walked", "/alike"] }
 }
 
 test "a page isn't tested by its result for an old version or a retired check" {
   (word, check_id) = each(("nav", "focus"), ("nav@2", "retired"))
-  progress = survey_of(inventory_of(["/a nav@2", "/b nav@2"]), [
+  survey = survey_of(inventory_of(["/a nav@2", "/b nav@2"]), [
     ("/a", "nav@2", "focus", :passed),
     ("/b", word, check_id, :passed),
   ])
-  expect of(progress).pages == Paths { tested: ["/a"], inferred: ["/b"] }
+  expect of(survey).pages == Paths { tested: ["/a"], inferred: ["/b"] }
 }
 
 test "a page with nothing to check is untested" {
-  progress = survey_of(
+  survey = survey_of(
     inventory_of(["/blank", "/walked", "/a nav"]),
     [("/a", "nav", "focus", :passed)],
     visited: ["/walked"],
   )
-  expect of(progress).pages == Paths { tested: ["/a"], untested: ["/blank", "/walked"] }
+  expect of(survey).pages == Paths { tested: ["/a"], untested: ["/blank", "/walked"] }
 }

@@ -25,31 +25,31 @@ pub data Finding { variant: Variant, check_id: Text, reach: Reach, example: Text
 
 // Those that affect the most pages come first. A tie goes to the one with more pages still to test,
 // and then to the order of the inventory's pages and of the checks.
-pub fn ranked(progress: Survey) -> List<Finding> {
-  spec pages = progress.site.inventory.pages
-  claim every finding in result { finding.is_true_of(progress) }
+pub fn ranked(survey: Survey) -> List<Finding> {
+  spec pages = survey.site.inventory.pages
+  claim every finding in result { finding.is_true_of(survey) }
   claim result.all_distinct(finding => (finding.variant, finding.check_id))
   claim every page in pages {
     every variant in page.shows {
-      progress.subjects.get(variant) is some(subject) and reports(result, subject, page.path)
+      survey.subjects.get(variant) is some(subject) and reports(result, subject, page.path)
     }
   }
 
   claim every i in 1..result.size { not result[i].reach.outranks(result[i - 1].reach) }
 
   var findings = List<Finding>()
-  by_variant = pages_by_variant(progress.site.inventory.pages)
+  by_variant = pages_by_variant(survey.site.inventory.pages)
   for variant, paths in by_variant {
-    invariant every finding in findings { finding.is_true_of(progress) }
+    invariant every finding in findings { finding.is_true_of(survey) }
     invariant every finding in findings { not _rest.has(finding.variant) }
     invariant findings.all_distinct(finding => (finding.variant, finding.check_id))
     invariant every done, its_paths in by_variant {
       _rest.has(done)
-        or (progress.subjects.get(done) is some(subject)
+        or (survey.subjects.get(done) is some(subject)
           and every path in its_paths { reports(findings, subject, path) })
     }
 
-    findings.append(findings_for(progress.subjects[variant], paths))
+    findings.append(findings_for(survey.subjects[variant], paths))
   }
 
   findings.sort_by(finding => (-finding.reach.affected(), -finding.reach.untested))
@@ -62,10 +62,10 @@ pub spec fn Reach.outranks(self, other: Reach) -> Bool {
 }
 
 // Its check applies to a variant on the site, and it describes the pages that show that variant.
-pub spec fn Finding.is_true_of(self, progress: Survey) -> Bool {
-  progress.subjects.get(@variant) is some(subject)
+pub spec fn Finding.is_true_of(self, survey: Survey) -> Bool {
+  survey.subjects.get(@variant) is some(subject)
     and subject.check_ids.has(@check_id)
-    and @describes(subject.evidence, paths_showing(progress.site.inventory.pages, @variant))
+    and @describes(subject.evidence, paths_showing(survey.site.inventory.pages, @variant))
 }
 
 pub spec fn paths_showing(pages: [Page], variant: Variant) -> [Text] {

@@ -6,12 +6,12 @@ fn finding(word: Str, check_id: Str, reach: Reach, example: Str) -> Finding {
 
 test "findings are ranked by the pages that they affect" {
   site = inventory_of(["/a form nav map", "/b nav", "/c nav", "/d nav@2"])
-  progress = survey_of(site, [
+  survey = survey_of(site, [
     ("/a", "form", "labels", :failed),
     ("/a", "map", "focus", :passed),
     ("/b", "nav", "focus", :failed),
   ])
-  expect ranked(progress) == [
+  expect ranked(survey) == [
     finding("nav", "focus", Reach { observed: 1, inferred: 2 }, "/b"),
     finding("form", "labels", Reach { observed: 1 }, "/a"),
   ]
@@ -19,30 +19,30 @@ test "findings are ranked by the pages that they affect" {
 
 test "after a conflict a finding is inferred nowhere, but wins a tie while pages are untested" {
   site = inventory_of(["/a form nav", "/b nav", "/c nav"])
-  progress = survey_of(site, [
+  survey = survey_of(site, [
     ("/a", "form", "focus", :failed),
     ("/a", "nav", "focus", :passed),
     ("/b", "nav", "focus", :failed),
   ])
-  expect ranked(progress) == [
+  expect ranked(survey) == [
     finding("nav", "focus", Reach { observed: 1, untested: 1 }, "/b"),
     finding("form", "focus", Reach { observed: 1 }, "/a"),
   ]
 }
 
 test "a failure outlives its page, but not its version" {
-  progress = survey_of(inventory_of(["/a nav form@2"]), [
+  survey = survey_of(inventory_of(["/a nav form@2"]), [
     ("/gone", "nav", "focus", :failed),
     ("/a", "form", "focus", :failed),
   ])
-  expect ranked(progress) == [finding("nav", "focus", Reach { inferred: 1 }, "/gone")]
+  expect ranked(survey) == [finding("nav", "focus", Reach { inferred: 1 }, "/gone")]
 }
 
 test "a finding's example is a page that still has the fault" {
-  progress = survey_of(inventory_of(["/fixed form", "/b nav", "/c nav"]), [
+  survey = survey_of(inventory_of(["/fixed form", "/b nav", "/c nav"]), [
     ("/gone", "nav", "focus", :failed),
     ("/fixed", "nav", "focus", :failed),
     ("/c", "nav", "focus", :failed),
   ])
-  expect ranked(progress) == [finding("nav", "focus", Reach { observed: 1, inferred: 1 }, "/c")]
+  expect ranked(survey) == [finding("nav", "focus", Reach { observed: 1, inferred: 1 }, "/c")]
 }

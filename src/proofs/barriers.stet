@@ -27,7 +27,7 @@ spec fn locates(
 
 spec fn Tally.sums_up(
   self,
-  progress: Survey,
+  survey: Survey,
   barrier: Barrier,
   versions: [Variant],
   paths: Map<Variant, List<Text>>,
@@ -36,104 +36,104 @@ spec fn Tally.sums_up(
     @affected.has(path) == any it in versions {
       paths.get(it) is some(its_paths)
         and its_paths.has(path)
-        and is_failing(progress, barrier, it, path)
+        and is_failing(survey, barrier, it, path)
     }
   })
     and @is_open == (any it in versions {
       paths.get(it) is some(its_paths)
-        and any path in its_paths { is_open(progress, barrier, it, path) }
+        and any path in its_paths { is_open(survey, barrier, it, path) }
     })
     and @has_fix == (any it in versions {
       paths.get(it) is some(its_paths)
-        and any path in its_paths { is_fixed(progress, barrier, it, path) }
+        and any path in its_paths { is_fixed(survey, barrier, it, path) }
     })
 }
 
 proof fn a_full_tally_is_true(
   tally: Tally,
-  progress: Survey,
+  survey: Survey,
   barrier: Barrier,
   versions: [Variant],
   paths: Map<Variant, List<Text>>,
 ) {
-  spec pages = progress.site.inventory.pages
+  spec pages = survey.site.inventory.pages
 
   require locates(barrier.family, versions, paths, pages)
-  require tally.sums_up(progress, barrier, versions, paths)
+  require tally.sums_up(survey, barrier, versions, paths)
 
-  claim tally.status() == true_status(progress, barrier)
+  claim tally.status() == true_status(survey, barrier)
   claim tally.affected.size
-    == pages.count(page => true_page_status(progress, barrier, page) is :failing)
+    == pages.count(page => true_page_status(survey, barrier, page) is :failing)
 
   prove every page in pages {
     every it in page.shows {
-      (tally.affected.has(page.path) or not is_failing(progress, barrier, it, page.path))
-        and (tally.is_open or not is_open(progress, barrier, it, page.path))
-        and (tally.has_fix or not is_fixed(progress, barrier, it, page.path))
+      (tally.affected.has(page.path) or not is_failing(survey, barrier, it, page.path))
+        and (tally.is_open or not is_open(survey, barrier, it, page.path))
+        and (tally.has_fix or not is_fixed(survey, barrier, it, page.path))
     }
   }
 
   prove every path in tally.affected {
     any page in pages {
-      page.path == path and any it in page.shows { is_failing(progress, barrier, it, page.path) }
+      page.path == path and any it in page.shows { is_failing(survey, barrier, it, page.path) }
     }
   }
 
   prove if tally.is_open {
     any page in pages {
-      any it in page.shows { is_open(progress, barrier, it, page.path) }
+      any it in page.shows { is_open(survey, barrier, it, page.path) }
     }
   }
 
   prove if tally.has_fix {
     any page in pages {
-      any it in page.shows { is_fixed(progress, barrier, it, page.path) }
+      any it in page.shows { is_fixed(survey, barrier, it, page.path) }
     }
   }
 
-  the_pages_give_the_status(tally, progress, barrier)
+  the_pages_give_the_status(tally, survey, barrier)
 }
 
-proof fn the_pages_give_the_status(tally: Tally, progress: Survey, barrier: Barrier) {
-  spec pages = progress.site.inventory.pages
+proof fn the_pages_give_the_status(tally: Tally, survey: Survey, barrier: Barrier) {
+  spec pages = survey.site.inventory.pages
 
   require every page in pages {
     every it in page.shows {
-      tally.affected.has(page.path) or not is_failing(progress, barrier, it, page.path)
+      tally.affected.has(page.path) or not is_failing(survey, barrier, it, page.path)
     }
   }
 
   require every path in tally.affected {
     any page in pages {
-      page.path == path and any it in page.shows { is_failing(progress, barrier, it, page.path) }
+      page.path == path and any it in page.shows { is_failing(survey, barrier, it, page.path) }
     }
   }
 
   require tally.is_open == any page in pages {
-    any it in page.shows { is_open(progress, barrier, it, page.path) }
+    any it in page.shows { is_open(survey, barrier, it, page.path) }
   }
 
   require tally.has_fix == any page in pages {
-    any it in page.shows { is_fixed(progress, barrier, it, page.path) }
+    any it in page.shows { is_fixed(survey, barrier, it, page.path) }
   }
 
-  claim tally.status() == true_status(progress, barrier)
+  claim tally.status() == true_status(survey, barrier)
   claim tally.affected.size
-    == pages.count(page => true_page_status(progress, barrier, page) is :failing)
+    == pages.count(page => true_page_status(survey, barrier, page) is :failing)
 
   prove every page in pages {
-    tally.affected.has(page.path) == (true_page_status(progress, barrier, page) is :failing)
+    tally.affected.has(page.path) == (true_page_status(survey, barrier, page) is :failing)
   }
 
   counts_its_pages(tally.affected, pages)
   prove tally.affected.is_empty()
-    == every page in pages { true_page_status(progress, barrier, page) is not :failing }
+    == every page in pages { true_page_status(survey, barrier, page) is not :failing }
   if tally.affected.is_empty() and not tally.is_open {
     prove every page in pages {
       every it in page.shows {
-        is_fixed(progress, barrier, it, page.path)
-          == (applies(progress, barrier, it)
-            and BarrierPage { barrier, page: page.path }.is_in(progress.histories))
+        is_fixed(survey, barrier, it, page.path)
+          == (applies(survey, barrier, it)
+            and BarrierPage { barrier, page: page.path }.is_in(survey.histories))
       }
     }
   }
@@ -152,11 +152,11 @@ proof fn counts_its_pages(paths: Set<Text>, pages: [Page]) {
   pigeonhole(paths.keys(), path => path, listed)
 }
 
-proof fn a_finding_has_a_page(progress: Survey, finding: Finding) {
-  require finding.is_true_of(progress)
+proof fn a_finding_has_a_page(survey: Survey, finding: Finding) {
+  require finding.is_true_of(survey)
 
-  spec found = progress.subjects[finding.variant].evidence
-  claim any page in progress.site.inventory.pages {
+  spec found = survey.subjects[finding.variant].evidence
+  claim any page in survey.site.inventory.pages {
     page.shows.has(finding.variant) and affects(found, finding.check_id, page.path)
   }
 }

@@ -36,14 +36,8 @@ data Retest { version: Text, note: Text }
 type Retests { latest: Map<BarrierPage, Failure> = Map() }
 
 // Finds those among these tasks of one page, in a single pass over the audit's results.
-fn find_retests(
-  state: State,
-  viewer: Viewer,
-  progress: Survey,
-  path: Str,
-  tasks: [Task],
-) -> Retests {
-  Retests { latest: lookup.latest_failures(state, viewer, progress.retests(path, tasks)) }
+fn find_retests(state: State, viewer: Viewer, survey: Survey, path: Str, tasks: [Task]) -> Retests {
+  Retests { latest: lookup.latest_failures(state, viewer, survey.retests(path, tasks)) }
 }
 
 fn Retests.for_open_check(self, variant: Variant, check_id: Str, path: Str) -> Retest? {
@@ -103,10 +97,10 @@ fn show_next(caller: SignedIn<Text>, request: Request, audit: Str, wanted: AnyPa
   database.read(request, state => {
     viewer = access.admit(state, caller, audit, :read_work)
     result_count = state.results.count_under(viewer.audit())
-    progress = lookup.survey(state, viewer)
-    step = next_step(progress, result_count, wanted)
+    survey = lookup.survey(state, viewer)
+    step = next_step(survey, result_count, wanted)
     retests = match step {
-      :run_check(path, task) => find_retests(state, viewer, progress, path, [task])
+      :run_check(path, task) => find_retests(state, viewer, survey, path, [task])
       else => Retests {}
     }
 
@@ -114,36 +108,36 @@ fn show_next(caller: SignedIn<Text>, request: Request, audit: Str, wanted: AnyPa
   })
 }
 
-fn next_step(progress: Survey, result_count: Size, wanted: AnyPage) -> Step {
-  spec is_on_site = wanted.page is not some(path) or progress.site.inventory.has_page(path)
+fn next_step(survey: Survey, result_count: Size, wanted: AnyPage) -> Step {
+  spec is_on_site = wanted.page is not some(path) or survey.site.inventory.has_page(path)
   claim if succeeds { is_on_site }
 
   // It never asks for a result that there's no room to save, and refuses nothing else.
   claim if succeeds and result is :run_check(..) { result_count < 100_000 }
   claim if is_on_site and not succeeds {
-    result_count >= 100_000 and any page in progress.site.inventory.pages {
-      wanted.includes(progress, page) and not progress.is_answered(page)
+    result_count >= 100_000 and any page in survey.site.inventory.pages {
+      wanted.includes(survey, page) and not survey.is_answered(page)
     }
   }
 
   claim if succeeds and wanted.page is none {
-    (result is :done) == progress.is_complete()
-      and (result is :add_checks(_) | :done) == progress.has_finished_sample()
+    (result is :done) == survey.is_complete()
+      and (result is :add_checks(_) | :done) == survey.has_finished_sample()
   }
 
   claim if succeeds and result is :add_checks(variants) {
-    variants == progress.variants_without_checks()
+    variants == survey.variants_without_checks()
   }
 
   claim if succeeds and (result is not :add_checks(_) | :done or wanted.page is not none) {
-    any page in progress.site.inventory.pages {
-      wanted.includes(progress, page) and steps.is_due(progress, result, page)
+    any page in survey.site.inventory.pages {
+      wanted.includes(survey, page) and steps.is_due(survey, result, page)
     }
   }
 
   step = match wanted.page {
-    some(path) => steps.on_page(progress, error.found(progress.site.inventory.page(path)))
-    none => steps.next(progress)
+    some(path) => steps.on_page(survey, error.found(survey.site.inventory.page(path)))
+    none => steps.next(survey)
   }
 
   if step is :run_check(..) and result_count >= max_results {
@@ -153,8 +147,8 @@ fn next_step(progress: Survey, result_count: Size, wanted: AnyPage) -> Step {
   step
 }
 
-spec fn AnyPage.includes(self, progress: Survey, page: Page) -> Bool {
-  if @page is some(path) { page.path == path } else { progress.is_in_sample(page) }
+spec fn AnyPage.includes(self, survey: Survey, page: Page) -> Bool {
+  if @page is some(path) { page.path == path } else { survey.is_in_sample(page) }
 }
 
 type Basis = own | reused | open
@@ -186,11 +180,11 @@ data OnePage is http.Query { page: PagePath }
 fn show_page(caller: SignedIn<Text>, request: Request, audit: Str, wanted: OnePage) -> Response {
   database.read(request, state => {
     viewer = access.admit(state, caller, audit, :read_work)
-    progress = lookup.survey(state, viewer)
-    page = error.found(progress.site.inventory.page(wanted.page))
-    retests = find_retests(state, viewer, progress, page.path, progress.tasks(page))
+    survey = lookup.survey(state, viewer)
+    page = error.found(survey.site.inventory.page(wanted.page))
+    retests = find_retests(state, viewer, survey, page.path, survey.tasks(page))
     shows = page.shows.map(variant => {
-      subject = progress.subjects[variant]
+      subject = survey.subjects[variant]
       VariantLines {
         subject: format.Flat(variant),
         is_conflicted: subject.evidence.conflict is not none,
@@ -199,7 +193,7 @@ fn show_page(caller: SignedIn<Text>, request: Request, audit: Str, wanted: OnePa
     })
 
     // With its retests' notes, this may take longer to encode than a request gets outside a read.
-    view = PageView { page: page.path, is_visited: progress.visited.has(page.path), shows }
+    view = PageView { page: page.path, is_visited: survey.visited.has(page.path), shows }
     http.json_of(200, view)
   })
 }

@@ -1,8 +1,8 @@
 import /src/fixtures { inventory_of, survey_of }
 
 // Returns the kind of step, or the error's status.
-fn answer(progress: Survey, result_count: Size, page: PagePath? = none) -> Text {
-  step = next_step(progress, result_count, AnyPage { page }) catch e { return "{e.status}" }
+fn answer(survey: Survey, result_count: Size, page: PagePath? = none) -> Text {
+  step = next_step(survey, result_count, AnyPage { page }) catch e { return "{e.status}" }
   match step {
     :run_check(..) => "check"
     :visit(_) => "visit"

@@ -49,14 +49,14 @@ data Report is Json {
 fn show_report(caller: SignedIn<Text>, request: Request, audit: Str) -> Report {
   database.read(request, state => {
     viewer = access.admit(state, caller, audit, :read_report)
-    progress = lookup.survey(state, viewer)
+    survey = lookup.survey(state, viewer)
     Report {
-      is_complete: progress.is_complete(),
-      extent: format.Flat(coverage.of(progress)),
-      conflicts: progress.subjects.filter_map((variant, subject) => {
+      is_complete: survey.is_complete(),
+      extent: format.Flat(coverage.of(survey)),
+      conflicts: survey.subjects.filter_map((variant, subject) => {
         ConflictView(viewer, variant, try subject.evidence.conflict)
       }),
-      variants_without_checks: progress.variants_without_checks(),
+      variants_without_checks: survey.variants_without_checks(),
     }
   })
 }
@@ -84,8 +84,8 @@ fn list_findings(
 ) -> FindingList {
   database.read(request, state => {
     viewer = access.admit(state, caller, audit, :read_report)
-    (progress, checks) = (lookup.survey(state, viewer), lookup.checks(state, viewer))
-    all_findings = findings.ranked(progress)
+    (survey, checks) = (lookup.survey(state, viewer), lookup.checks(state, viewer))
+    all_findings = findings.ranked(survey)
 
     var views = List<FindingView>()
     for i, finding in window.of(all_findings) {
@@ -137,13 +137,13 @@ fn list_finding_pages(
   variant = Variant { component, version, name }
   database.read(request, state => {
     viewer = access.admit(state, caller, audit, :read_report)
-    progress = lookup.survey(state, viewer)
-    subject = error.found(progress.subjects.get(variant))
+    survey = lookup.survey(state, viewer)
+    subject = error.found(survey.subjects.get(variant))
     if not subject.check_ids.has(check_id) or subject.evidence.first_failure(check_id) is none {
       fail error.not_found()
     }
 
-    site_pages = progress.site.inventory.pages
+    site_pages = survey.site.inventory.pages
     start = match wanted.from {
       some(path) => error.found(site_pages.find_where(page => page.path == path))
       none => 0
@@ -225,15 +225,15 @@ fn list_barrier_pages(
   barrier = Barrier { family: Family { component, name }, check_id }
   database.read(request, state => {
     viewer = access.admit(state, caller, audit, :read_report)
-    progress = lookup.survey(state, viewer)
-    paths = error.found(progress.histories.get(barrier.family)).pages(check_id)
+    survey = lookup.survey(state, viewer)
+    paths = error.found(survey.histories.get(barrier.family)).pages(check_id)
     if paths.is_empty() or not lookup.checks(state, viewer).has(check_id) { fail error.not_found() }
 
     places = window.of(paths).map(page => BarrierPage { barrier, page })
     latest = lookup.latest_failures(state, viewer, Set.of(places))
     pages = places.map(place => BarrierPageView {
       page: place.page,
-      status: barriers.page_status(progress, barrier, place.page),
+      status: barriers.page_status(survey, barrier, place.page),
       version: latest[place].version,
       note: latest[place].note,
     })
