@@ -45,13 +45,13 @@ fn Tally.add(edit self, subject: Subject, check_id: Str, paths: [Text]) {
     match findings.standing(subject.evidence.answer(check_id, path)) {
       :observed | :inferred => @affected.add(path)
       :untested => @is_open = true
-      :clear => if subject.evidence.failures.has(check_id, path) { @has_fix = true }
+      :clear => if subject.evidence.history.has(check_id, path) { @has_fix = true }
     }
   }
 }
 
 spec fn is_fix(found: Evidence, check_id: Str, path: Str) -> Bool {
-  found.failures.has(check_id, path)
+  found.history.has(check_id, path)
     and not found.is_open(check_id, path)
     and not affects(found, check_id, path)
 }
@@ -97,12 +97,12 @@ fn all_barriers(survey: Survey, checks: Map<Text, Check>) -> List<Barrier> {
   claim result.all_distinct(barrier => barrier)
 
   var found = List<Barrier>()
-  for family, failures in survey.histories {
+  for family, history in survey.histories {
     invariant every barrier: Barrier {
       found.has(barrier) == (not _rest.has(barrier.family) and is_barrier(barrier, survey, checks))
     }
 
-    found.append(barriers_of(family, failures.check_ids(), checks))
+    found.append(barriers_of(family, history.check_ids(), checks))
   }
 
   found
@@ -204,8 +204,8 @@ pub fn count(summaries: [Summary]) -> Counts {
 
 pub spec fn is_barrier(barrier: Barrier, survey: Survey, checks: Map<Text, Check>) -> Bool {
   checks.has(barrier.check_id)
-    and survey.histories.get(barrier.family) is some(failures)
-    and any page: Text { failures.has(barrier.check_id, page) }
+    and survey.histories.get(barrier.family) is some(history)
+    and any page: Text { history.has(barrier.check_id, page) }
 }
 
 pub spec fn lists(summaries: [Summary], barrier: Barrier) -> Bool {

@@ -16,7 +16,7 @@ test "a page that two versions fail on is affected once" {
 }
 
 test "a barrier is fixed only once it has passed on each of its pages, at each version there" {
-  site = ["/a nav@2", "/b nav@2 nav@3", "/c nav@3"]
+  lines = ["/a nav@2", "/b nav@2 nav@3", "/c nav@3"]
   earlier: List<(Str, Str, Str, Outcome)> = [
     ("/a", "nav", "focus", :failed),
     ("/b", "nav", "focus", :failed),
@@ -27,11 +27,11 @@ test "a barrier is fixed only once it has passed on each of its pages, at each v
     ("/b", "nav@2", "focus", :passed),
     ("/b", "nav@3", "focus", :passed),
   ]
-  expect listed(site, earlier + retests) == ["nav.default focus fixed 0"]
-  expect listed(site + ["/d nav@4"], earlier + retests) == ["nav.default focus to_retest 0"]
+  expect listed(lines, earlier + retests) == ["nav.default focus fixed 0"]
+  expect listed(lines + ["/d nav@4"], earlier + retests) == ["nav.default focus to_retest 0"]
 
   _ = retests.remove(each(0..3))
-  expect listed(site, earlier + retests) == ["nav.default focus to_retest 0"]
+  expect listed(lines, earlier + retests) == ["nav.default focus to_retest 0"]
 }
 
 test "a barrier is gone once its page, its variant or its check's feature has gone" {

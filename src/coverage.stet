@@ -120,9 +120,9 @@ pub fn of(survey: Survey) -> Coverage {
 proof fn a_finished_audit_knows_a_page(survey: Survey) {
   require survey.has_finished_sample() and survey.checks_every_variant()
 
-  spec site = survey.site.inventory
-  claim any page in site.pages { true_status(survey, page) is not :untested }
+  spec inventory = survey.site.inventory
+  claim any page in inventory.pages { true_status(survey, page) is not :untested }
 
-  spec first = site.components[0].variant(site.components[0].variants[0])
-  prove any page in site.pages { survey.site.sample.has(page.path) and page.shows.has(first) }
+  spec first = inventory.components[0].variant(inventory.components[0].variants[0])
+  prove any page in inventory.pages { survey.site.sample.has(page.path) and page.shows.has(first) }
 }

@@ -2,18 +2,19 @@ import ./evidence { Outcome }
 import ./fixtures { inventory_of, survey_of }
 
 test "a page is tested, inferred or untested" {
-  site = inventory_of(["/own nav", "/walked nav", "/alike nav", "/half nav form", "/newer nav@2"])
+  inventory =
+    inventory_of(["/own nav", "/walked nav", "/alike nav", "/half nav form", "/newer nav@2"])
   results = [("/own", "nav", "focus", Outcome.failed), ("/half", "form", "focus", Outcome.passed)]
-  found = of(survey_of(site, results, visited: ["/walked"]))
+  found = of(survey_of(inventory, results, visited: ["/walked"]))
   expect found.pages
     == Paths { tested: ["/own"], inferred: ["/walked", "/alike"], untested: ["/half", "/newer"] }
   expect found.counts == Counts { total: 5, tested: 1, inferred: 2, untested: 2 }
 }
 
 test "a conflict takes back what was inferred, even on a visited page" {
-  site = inventory_of(["/a nav", "/b nav", "/walked nav", "/alike nav"])
+  inventory = inventory_of(["/a nav", "/b nav", "/walked nav", "/alike nav"])
   survey = survey_of(
-    site,
+    inventory,
     [("/a", "nav", "focus", :passed), ("/b", "nav", "focus", :failed)],
     visited: ["/walked"],
   )

@@ -19,7 +19,7 @@ pub type Answer = own(Outcome) | reused(outcome: Outcome, source: Text) | open
 pub type Evidence {
   pub readonly variant: Variant,
   pub readonly conflict: Conflict?,
-  pub readonly failures: Frozen<History>,  // at this version and at every other
+  pub readonly history: Frozen<History>,  // where it has failed, at any version
   pub readonly observations: List<Observation> = [],
   outcomes: Map<Text, Map<Text, Outcome>> = Map(),  // by check and page
 }
@@ -49,9 +49,9 @@ pub spec fn all_agree(observations: [Observation]) -> Bool {
 pub fn Evidence.new(
   variant: Variant,
   earlier_conflict: Conflict?,
-  failures: Frozen<History>,
+  history: Frozen<History>,
 ) -> Evidence {
-  Evidence { variant, conflict: earlier_conflict, failures }
+  Evidence { variant, conflict: earlier_conflict, history }
 }
 
 pub fn Evidence.add(edit self, seen: Observation) {
@@ -88,21 +88,21 @@ pub fn Evidence.answer(self, check_id: Str, page: Str) -> Answer {
     @has_seen(check_id, source, outcome) and @conflict is none and all_agree(@observations)
   }
 
-  claim if result is :reused(:passed, _) { not @failures.has(check_id, page) }
+  claim if result is :reused(:passed, _) { not @history.has(check_id, page) }
 
   by_page = @outcomes.get(check_id) else return :open
   if by_page.get(page) is some(outcome) { return :own(outcome) }
   if @conflict is not none { return :open }
 
   // A pass somewhere else doesn't show that this page's fault was fixed.
-  if by_page.value_at(0) is :passed and @failures.has(check_id, page) { return :open }
+  if by_page.value_at(0) is :passed and @history.has(check_id, page) { return :open }
   :reused(by_page.value_at(0), by_page.key_at(0))
 }
 
 pub fn Evidence.needs_retest(self, check_id: Str, page: Str) -> Bool {
-  claim result == (@failures.has(check_id, page) and @is_open(check_id, page))
+  claim result == (@history.has(check_id, page) and @is_open(check_id, page))
 
-  @failures.has(check_id, page) and @answer(check_id, page) is :open
+  @history.has(check_id, page) and @answer(check_id, page) is :open
 }
 
 // Returns the first page on which the check failed.
@@ -138,7 +138,7 @@ pub spec fn Evidence.was_tried_on(self, check_id: Str, page: Str) -> Bool {
 pub spec fn Evidence.is_open(self, check_id: Str, page: Str) -> Bool {
   if @conflict is not none {
     not @was_tried_on(check_id, page)
-  } else if @failures.has(check_id, page) {
+  } else if @history.has(check_id, page) {
     not @was_tried_on(check_id, page) and not @has_failed(check_id)
   } else {
     every seen in @observations { seen.check_id != check_id }
@@ -157,12 +157,12 @@ pub fn gather(
     found.variant == variant and found.is_drawn_from(observations, conflicts)
   }
 
-  claim every variant, found in result { found.failures.is_of(variant.family(), histories) }
+  claim every variant, found in result { found.history.is_of(variant.family(), histories) }
 
   var gathered = Map<Variant, Evidence>()
   for variant in variants {
-    failures = histories.get(variant.family()) else history.empty()
-    gathered[variant] = Evidence(variant, conflicts.get(variant), failures)
+    its_history = histories.get(variant.family()) else history.empty()
+    gathered[variant] = Evidence(variant, conflicts.get(variant), its_history)
   }
 
   for done, seen in observations {

@@ -5,8 +5,8 @@ fn finding(word: Str, check_id: Str, reach: Reach, example: Str) -> Finding {
 }
 
 test "findings are ranked by the pages that they affect" {
-  site = inventory_of(["/a form nav map", "/b nav", "/c nav", "/d nav@2"])
-  survey = survey_of(site, [
+  inventory = inventory_of(["/a form nav map", "/b nav", "/c nav", "/d nav@2"])
+  survey = survey_of(inventory, [
     ("/a", "form", "labels", :failed),
     ("/a", "map", "focus", :passed),
     ("/b", "nav", "focus", :failed),
@@ -18,8 +18,8 @@ test "findings are ranked by the pages that they affect" {
 }
 
 test "after a conflict a finding is inferred nowhere, but wins a tie while pages are untested" {
-  site = inventory_of(["/a form nav", "/b nav", "/c nav"])
-  survey = survey_of(site, [
+  inventory = inventory_of(["/a form nav", "/b nav", "/c nav"])
+  survey = survey_of(inventory, [
     ("/a", "form", "focus", :failed),
     ("/a", "nav", "focus", :passed),
     ("/b", "nav", "focus", :failed),

@@ -51,7 +51,7 @@ pub fn usual_checks() -> Map<Text, Check> {
 // Each result is a page, a variant, one of the usual checks and an outcome. The pages that have
 // results count as visited, along with `visited`.
 pub fn survey_of(
-  site: Inventory,
+  inventory: Inventory,
   results: [(Str, Str, Str, Outcome)],
   visited: [Str] = [],
 ) -> Survey {
@@ -62,5 +62,5 @@ pub fn survey_of(
     records.visited.add(page)
   }
 
-  Survey(Frozen.of(Site(site)), usual_checks(), records)
+  Survey(Frozen.of(Site(inventory)), usual_checks(), records)
 }

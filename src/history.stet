@@ -82,7 +82,7 @@ pub fn gather(observations: [Observation]) -> Map<Family, Frozen<History>> {
 
   // They're frozen last, since each edit of a frozen value copies it.
   var finished = Map<Family, Frozen<History>>()
-  for family, failures in histories {
+  for family, history in histories {
     invariant every other: Family {
       finished.has(other) == (histories.has(other) and not _rest.has(other))
     }
@@ -91,7 +91,7 @@ pub fn gather(observations: [Observation]) -> Map<Family, Frozen<History>> {
       histories.get(other) is some(was) and identical(it.failed, was.failed)
     }
 
-    finished[family] = Frozen.of(failures)
+    finished[family] = Frozen.of(history)
   }
 
   prove every place: BarrierPage {
@@ -104,7 +104,7 @@ pub fn gather(observations: [Observation]) -> Map<Family, Frozen<History>> {
 }
 
 pub spec fn BarrierPage.is_in(self, histories: Map<Family, Frozen<History>>) -> Bool {
-  histories.get(@barrier.family) is some(failures) and failures.has(@barrier.check_id, @page)
+  histories.get(@barrier.family) is some(history) and history.has(@barrier.check_id, @page)
 }
 
 pub spec fn BarrierPage.failed_in(self, observations: [Observation]) -> Bool {
@@ -123,7 +123,7 @@ pub spec fn BarrierPage.matches(self, variant: Variant, check_id: Str, page: Str
 // It's this family's history, or an empty one if the family has none.
 pub spec fn History.is_of(self, family: Family, histories: Map<Family, Frozen<History>>) -> Bool {
   match histories.get(family) {
-    some(failures) => identical(@failed, failures.failed)
+    some(history) => identical(@failed, history.failed)
     none => @failed.is_empty()
   }
 }

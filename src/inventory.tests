@@ -15,21 +15,21 @@ test "nothing may be listed twice" {
     fault: :repeated,
   }
 
-  var site = inventory_of(["/ nav"])
-  site.components.push(site.components[0])
-  expect site.validate() fails Invalid { field: "components[1].variants[0]", fault: :repeated }
+  var inventory = inventory_of(["/ nav"])
+  inventory.components.push(inventory.components[0])
+  expect inventory.validate() fails Invalid { field: "components[1].variants[0]", fault: :repeated }
 }
 
 test "a page shows only what's declared, at that version" {
-  var site = inventory_of(["/ nav"])
-  site.pages[0].shows.push(variant("nav@2"))
-  expect site.validate() fails Invalid { field: "pages[0].shows[1]", fault: :unknown_variant }
+  var inventory = inventory_of(["/ nav"])
+  inventory.pages[0].shows.push(variant("nav@2"))
+  expect inventory.validate() fails Invalid { field: "pages[0].shows[1]", fault: :unknown_variant }
 }
 
 test "a variant that no page shows is refused" {
-  var site = inventory_of(["/ nav"])
-  site.components[0].variants.push(VariantEntry { name: "small" })
-  expect site.validate() fails Invalid {
+  var inventory = inventory_of(["/ nav"])
+  inventory.components[0].variants.push(VariantEntry { name: "small" })
+  expect inventory.validate() fails Invalid {
     field: "components[0].variants[1]",
     fault: :unused_variant,
   }
@@ -53,14 +53,14 @@ test "a site has at most 2,000 variants" {
 }
 
 test "a site's pages show at most 200,000 variants in all" {
-  var site = inventory_of(["/0 {List.filled_by(100, i => "nav@{i}").join(" ")}"])
+  var inventory = inventory_of(["/0 {List.filled_by(100, i => "nav@{i}").join(" ")}"])
   for i in 1..2_000 {
-    site.pages.push(Page { path: "/{i}", shows: site.pages[0].shows })
+    inventory.pages.push(Page { path: "/{i}", shows: inventory.pages[0].shows })
   }
 
-  site.validate()
-  site.pages.push(Page { path: "/more", shows: [variant("nav")] })
-  expect site.validate() fails Invalid { fault: :too_many_shown, .. }
+  inventory.validate()
+  inventory.pages.push(Page { path: "/more", shows: [variant("nav")] })
+  expect inventory.validate() fails Invalid { fault: :too_many_shown, .. }
 }
 
 test "a page has changed if it's gone or shows something new" {

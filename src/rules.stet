@@ -125,8 +125,8 @@ spec fn new_sites_hide_no_failure(before: State, after: State) -> Bool {
 }
 
 // Each check that one of the inventory's variants has failed, at that version, applies to it.
-pub spec fn State.fits_failures(self, audit: Str, site: Inventory) -> Bool {
-  every component in site.components {
+pub spec fn State.fits_failures(self, audit: Str, inventory: Inventory) -> Bool {
+  every component in inventory.components {
     every entry in component.variants {
       @failed_checks_apply(audit, component.variant(entry), entry.features)
     }

@@ -30,28 +30,28 @@ pub fn Site.new(take submitted: Inventory) -> Site {
 
 // A site that's read from the disk is tested with these two functions.
 // Running `covers` itself would compare every page with every other.
-fn is_valid(site: Inventory) -> Bool {
-  claim result == (site.is_within_limits() and site.is_consistent())
+fn is_valid(inventory: Inventory) -> Bool {
+  claim result == (inventory.is_within_limits() and inventory.is_consistent())
 
-  site.validate() catch _ { return false }
+  inventory.validate() catch _ { return false }
   true
 }
 
-fn is_covering(sample: Set<Text>, site: Inventory) -> Bool {
-  claim result == covers(sample, site)
+fn is_covering(sample: Set<Text>, inventory: Inventory) -> Bool {
+  claim result == covers(sample, inventory)
 
-  covered = variants_on(sample, site.pages)
-  site.journeys.all(journey => journey.pages.all(path => sample.has(path)))
-    and site.pages.all(page => page.shows.all(variant => covered.has(variant)))
+  covered = variants_on(sample, inventory.pages)
+  inventory.journeys.all(journey => journey.pages.all(path => sample.has(path)))
+    and inventory.pages.all(page => page.shows.all(variant => covered.has(variant)))
 }
 
 // The sample has every page of every journey, and whatever a page shows is on a page of the sample.
-pub spec fn covers(sample: Set<Text>, site: Inventory) -> Bool {
-  (every journey in site.journeys {
+pub spec fn covers(sample: Set<Text>, inventory: Inventory) -> Bool {
+  (every journey in inventory.journeys {
     every path in journey.pages { sample.has(path) }
   })
-    and every page in site.pages {
-      every variant in page.shows { is_on_sample(variant, sample, site.pages) }
+    and every page in inventory.pages {
+      every variant in page.shows { is_on_sample(variant, sample, inventory.pages) }
     }
 }
 
@@ -61,55 +61,59 @@ pub spec fn is_on_sample(variant: Variant, sample: Set<Text>, pages: [Page]) -> 
 
 // Outside the journeys, a marked page is in the sample only if it shows a variant that testers
 // couldn't meet without going to such a page.
-spec fn respects_marks(sample: Set<Text>, site: Inventory) -> Bool {
-  every page in site.pages {
-    if sample.has(page.path) and is_to_avoid(page, site) {
-      any variant in page.shows { not is_within_reach(variant, site) }
+spec fn respects_marks(sample: Set<Text>, inventory: Inventory) -> Bool {
+  every page in inventory.pages {
+    if sample.has(page.path) and is_to_avoid(page, inventory) {
+      any variant in page.shows { not is_within_reach(variant, inventory) }
     }
   }
 }
 
-spec fn is_to_avoid(page: Page, site: Inventory) -> Bool {
-  page.skip and not any journey in site.journeys { journey.pages.has(page.path) }
+spec fn is_to_avoid(page: Page, inventory: Inventory) -> Bool {
+  page.skip and not any journey in inventory.journeys { journey.pages.has(page.path) }
 }
 
-spec fn is_within_reach(variant: Variant, site: Inventory) -> Bool {
-  any page in site.pages { page.shows.has(variant) and not is_to_avoid(page, site) }
+spec fn is_within_reach(variant: Variant, inventory: Inventory) -> Bool {
+  any page in inventory.pages { page.shows.has(variant) and not is_to_avoid(page, inventory) }
 }
 
-fn choose(site: Inventory) -> Set<Text> {
-  proved require site.lists_pages_once()
-  claim covers(result, site)
-  claim respects_marks(result, site)
+fn choose(inventory: Inventory) -> Set<Text> {
+  proved require inventory.lists_pages_once()
+  claim covers(result, inventory)
+  claim respects_marks(result, inventory)
 
-  var sample = site.journey_pages()
-  var covered = variants_on(sample, site.pages)
-  within_reach = covered.union(variants_on_unmarked(site.pages))
+  var sample = inventory.journey_pages()
+  var covered = variants_on(sample, inventory.pages)
+  within_reach = covered.union(variants_on_unmarked(inventory.pages))
 
   // This set is just what the claim about marks means by "within reach".
-  prove every variant: Variant { within_reach.has(variant) == is_within_reach(variant, site) }
+  prove every variant: Variant {
+    within_reach.has(variant) == is_within_reach(variant, inventory)
+  }
 
   // Every variant needs a page, even if only marked ones show it. Testers have to go to those pages
   // anyway, so they're chosen first, and stand in for all that they show.
-  unavoidable = propose(site.pages, within_reach, from_marked: true)
+  unavoidable = propose(inventory.pages, within_reach, from_marked: true)
   for page in unavoidable { covered.extend(page.shows) }
-  unmarked = propose(site.pages, covered, from_marked: false)
+  unmarked = propose(inventory.pages, covered, from_marked: false)
 
   // They're tested last, so that a page that's hard to reach doesn't hold up the rest.
   for page in unmarked + unavoidable { sample.add(page.path) }
-  complete(edit sample, site.pages, within_reach)
+  complete(edit sample, inventory.pages, within_reach)
 
   // What a page that's passed over shows is covered by the others.
-  prove every variant in within_reach { is_on_sample(variant, sample, site.pages) } by {
+  prove every variant in within_reach { is_on_sample(variant, sample, inventory.pages) } by {
     // The journeys' pages are still in the sample.
-    prove every page in site.pages {
-      if page.skip and not is_to_avoid(page, site) { sample.has(page.path) }
+    prove every page in inventory.pages {
+      if page.skip and not is_to_avoid(page, inventory) { sample.has(page.path) }
     }
   }
 
   // No two pages share a path, so nothing but a journey has added one that's passed over.
-  prove every page in site.pages {
-    if sample.has(page.path) and is_to_avoid(page, site) { not is_passed_over(page, within_reach) }
+  prove every page in inventory.pages {
+    if sample.has(page.path) and is_to_avoid(page, inventory) {
+      not is_passed_over(page, within_reach)
+    }
   }
 
   sample

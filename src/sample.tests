@@ -4,9 +4,9 @@ import random { Rng }
 import ./fixtures { inventory_of }
 
 // Unlike `Site.new`, this takes a site whose pages all show nothing.
-fn planned_for(site: Inventory) -> List<Text> {
-  site.validate()
-  choose(site).keys()
+fn planned_for(inventory: Inventory) -> List<Text> {
+  inventory.validate()
+  choose(inventory).keys()
 }
 
 fn sample_of(lines: [Str], journey: [Str] = []) -> List<Text> {
@@ -115,13 +115,13 @@ fn plain_picks(pages: [Page], covered: [Variant]) -> List<Page> {
 fn gain(page: Page, seen: [Variant]) -> Int { page.shows.count(variant => not seen.has(variant)) }
 fn shown_on(pages: [Page]) -> List<Variant> { pages.flat_map(page => page.shows) }
 
-fn plain_journey(site: Inventory) -> List<Page> {
-  stops = site.journeys.flat_map(journey => journey.pages)
-  stops.flat_map(path => site.pages.filter(page => page.path == path))
+fn plain_journey(inventory: Inventory) -> List<Page> {
+  stops = inventory.journeys.flat_map(journey => journey.pages)
+  stops.flat_map(path => inventory.pages.filter(page => page.path == path))
 }
 
 // Its pages have so few variants to choose from that ties and spare pages are common.
-fn random_site(edit rng: Rng) -> Inventory {
+fn random_inventory(edit rng: Rng) -> Inventory {
   words = "a b c d e f g h i j".words().list()
   paths = List.filled_by(1 + rng.below(10), i => "/{i}")
   lines = paths.map(path => "{path} {rng.sample(words, rng.below(5)).join(" ")}")
@@ -132,22 +132,22 @@ fn random_site(edit rng: Rng) -> Inventory {
 test "a site with no marked page gets the sample that a plain search gives" {
   var rng = random.new(1)
   for _ in 0..2_000 {
-    site = random_site(edit rng)
-    journey = plain_journey(site)
-    planned = journey + plain_picks(site.pages, shown_on(journey))
-    expect planned_for(site) == planned.map<Text>(page => page.path)
+    inventory = random_inventory(edit rng)
+    journey = plain_journey(inventory)
+    planned = journey + plain_picks(inventory.pages, shown_on(journey))
+    expect planned_for(inventory) == planned.map<Text>(page => page.path)
   }
 }
 
 test "marked pages are chosen only for what's on no others, and the rest as if they weren't there" {
   var rng = random.new(2)
   for _ in 0..2_000 {
-    var site = random_site(edit rng)
-    for edit page in site.pages { page.skip = rng.chance(0.4) }
-    (journey, unmarked) = (plain_journey(site), site.pages.filter(page => not page.skip))
-    unavoidable = plain_picks(site.pages, shown_on(journey + unmarked))
+    var inventory = random_inventory(edit rng)
+    for edit page in inventory.pages { page.skip = rng.chance(0.4) }
+    (journey, unmarked) = (plain_journey(inventory), inventory.pages.filter(page => not page.skip))
+    unavoidable = plain_picks(inventory.pages, shown_on(journey + unmarked))
     planned = journey + plain_picks(unmarked, shown_on(journey + unavoidable)) + unavoidable
-    expect planned_for(site) == planned.map<Text>(page => page.path)
+    expect planned_for(inventory) == planned.map<Text>(page => page.path)
   }
 }
 

@@ -31,7 +31,7 @@ pub type Survey {
   claim every variant, subject in @subjects { subject.evidence.variant == variant }
   claim every _, subject in @subjects { subject.check_ids.all_distinct(id => id) }
   claim every variant, subject in @subjects {
-    subject.evidence.failures.is_of(variant.family(), @histories)
+    subject.evidence.history.is_of(variant.family(), @histories)
   }
 
 pub fn Survey.new(site: Frozen<Site>, checks: Map<Text, Check>, records: Records) -> Survey {
@@ -106,13 +106,13 @@ fn Subject.has_retest(self, path: Str) -> Bool {
   claim result == @awaits_retest(path)
 
   // This runs for every page of the site, and most have far fewer failures than checks.
-  failed_ids = @evidence.failures.check_ids_on(path) else return false
+  failed_ids = @evidence.history.check_ids_on(path) else return false
   failed_ids.any(id => @evidence.needs_retest(id, path) and @check_ids.has(id))
 }
 
 spec fn Subject.awaits_retest(self, path: Str) -> Bool {
   any id in @check_ids {
-    @evidence.failures.has(id, path) and @evidence.is_open(id, path)
+    @evidence.history.has(id, path) and @evidence.is_open(id, path)
   }
 }
 
@@ -278,16 +278,16 @@ spec fn Survey.has_result_for(self, variant: Variant) -> Bool {
 pub proof fn the_sample_is_enough(survey: Survey) {
   require survey.has_finished_sample()
 
-  spec site = survey.site.inventory
+  spec inventory = survey.site.inventory
 
-  claim every page in site.pages { survey.is_answered(page) }
-  claim every journey in site.journeys {
+  claim every page in inventory.pages { survey.is_answered(page) }
+  claim every journey in inventory.journeys {
     every path in journey.pages { survey.visited.has(path) }
   }
 
-  claim every component in site.components {
+  claim every component in inventory.components {
     every entry in component.variants {
-      sample.is_on_sample(component.variant(entry), survey.visited, site.pages)
+      sample.is_on_sample(component.variant(entry), survey.visited, inventory.pages)
     }
   }
 }

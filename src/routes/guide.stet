@@ -54,7 +54,7 @@ StepView is Json {
 
 data CheckStep {
   page: Text,
-  subject: format.Flat<Variant>,
+  variant: format.Flat<Variant>,
   to_run: CheckView,
   retest: Retest? = none,
 }
@@ -69,7 +69,7 @@ fn StepView.new(step: Step, checks: Map<Text, Check>, retests: Retests) -> StepV
   match step {
     :run_check(page, Task { variant, check_id }) => :run_check(CheckStep {
       page,
-      subject: format.Flat(variant),
+      variant: format.Flat(variant),
       to_run: CheckView(check_id, checks[check_id]),
       retest: retests.for_open_check(variant, check_id, page),
     })
@@ -83,7 +83,7 @@ fn StepView.new(step: Step, checks: Map<Text, Check>, retests: Retests) -> StepV
 spec fn StepView.step(self) -> Step {
   match self {
     :run_check(it) =>
-      :run_check(it.page, Task { variant: it.subject.value, check_id: it.to_run.id })
+      :run_check(it.page, Task { variant: it.variant.value, check_id: it.to_run.id })
     :visit(it) => :visit(it.page)
     :add_checks(it) => :add_checks(it.variants)
     :done => :done
@@ -172,7 +172,7 @@ fn CheckLine.new(found: Evidence, check_id: Str, path: Str, retests: Retests) ->
   }
 }
 
-data VariantLines { subject: format.Flat<Variant>, is_conflicted: Bool, checks: List<CheckLine> }
+data VariantLines { variant: format.Flat<Variant>, is_conflicted: Bool, checks: List<CheckLine> }
 data PageView is Json { page: Text, is_visited: Bool, shows: List<VariantLines> }
 data OnePage is http.Query { page: PagePath }
 
@@ -186,7 +186,7 @@ fn show_page(caller: SignedIn<Text>, request: Request, audit: Str, wanted: OnePa
     shows = page.shows.map(variant => {
       subject = survey.subjects[variant]
       VariantLines {
-        subject: format.Flat(variant),
+        variant: format.Flat(variant),
         is_conflicted: subject.evidence.conflict is not none,
         checks: subject.check_ids.map(id => CheckLine(subject.evidence, id, page.path, retests)),
       }

@@ -14,17 +14,17 @@ fn answer(survey: Survey, result_count: Size, page: PagePath? = none) -> Text {
 test "a full audit's guide refuses just where it would have asked for a check" {
   count = each(99_999, 100_000, 100_001)
   for_check = if count < 100_000 { "check" } else { "409" }
-  site = inventory_of(["/a nav", "/b nav", "/c map"], journey: ["/a", "/b", "/c"])
-  expect answer(survey_of(site, []), count) == for_check
+  inventory = inventory_of(["/a nav", "/b nav", "/c map"], journey: ["/a", "/b", "/c"])
+  expect answer(survey_of(inventory, []), count) == for_check
 
   // The visit to /b comes before the check that's open on /c.
-  begun = survey_of(site, [("/a", "nav", "focus", :passed)])
+  begun = survey_of(inventory, [("/a", "nav", "focus", :passed)])
   expect answer(begun, count) == "visit" and answer(begun, count, "/b") == "visit"
   expect answer(begun, count, "/a") == "done" and answer(begun, count, "/c") == for_check
   expect answer(begun, count, "/gone") == "404"
 
   finished = survey_of(
-    site,
+    inventory,
     [("/a", "nav", "focus", :passed), ("/c", "map", "focus", :passed)],
     visited: ["/b"],
   )

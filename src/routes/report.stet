@@ -25,7 +25,7 @@ pub fn add_routes(edit router: http.Router<Text>) {
 }
 
 data ConflictView {
-  subject: format.Flat<Variant>,
+  variant: format.Flat<Variant>,
   check_id: Text? = none,
   passed_on: Text? = none,
   failed_on: Text? = none,
@@ -33,10 +33,9 @@ data ConflictView {
 
 // A conflict outlasts a failure that's withdrawn, so a client is told only its variant.
 fn ConflictView.new(viewer: Viewer, variant: Variant, conflict: Conflict) -> ConflictView {
-  subject = format.Flat(variant)
-  if not viewer.may(:read_work) { return ConflictView { subject } }
+  if not viewer.may(:read_work) { return ConflictView { variant: format.Flat(variant) } }
   Conflict { check_id, passed_on, failed_on } = conflict
-  ConflictView { subject, check_id, passed_on, failed_on }
+  ConflictView { variant: format.Flat(variant), check_id, passed_on, failed_on }
 }
 
 data Report is Json {
@@ -65,7 +64,7 @@ data Example { page: Text, note: Text }
 
 data FindingView {
   rank: Int,
-  subject: format.Flat<Variant>,
+  variant: format.Flat<Variant>,
   failed_check: CheckView,
   pages_affected: Int,
   reach: format.Flat<Reach>,
@@ -92,7 +91,7 @@ fn list_findings(
       findings.Finding { variant, check_id, reach, example: page } = finding
       views.push(FindingView {
         rank: window.offset + i + 1,
-        subject: format.Flat(variant),
+        variant: format.Flat(variant),
         failed_check: CheckView(check_id, checks[check_id]),
         pages_affected: reach.affected(),
         reach: format.Flat(reach),

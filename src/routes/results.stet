@@ -27,7 +27,7 @@ pub fn add_routes(edit router: http.Router<Text>) {
 // It names the version that was tested, so a late result can't be taken for a newer version's.
 data NewResult is Json {
   page: PagePath,
-  subject: format.Flat<Variant>,
+  variant: format.Flat<Variant>,
   check_id: Text,
   outcome: Outcome,
   note: Note = "",
@@ -39,7 +39,7 @@ data Receipt is Json { is_conflicted: Bool }
 fn record(caller: SignedIn<Text>, request: Request, audit: Str, new: NewResult) -> Response {
   database.write(request, caller, (state, tx) => {
     viewer = access.admit_writer(state, tx, audit, :record)
-    variant = new.subject.value
+    variant = new.variant.value
     save_result(edit state, tx, viewer, new)
     save_any_conflict(edit state, viewer, variant, new.check_id)
     save_visit(edit state, tx, viewer, new.page)
@@ -56,7 +56,7 @@ fn save_result(edit state: State, tx: Tx, viewer: Viewer, new: NewResult) {
     }
   }
 
-  key = (copy viewer.audit(), new.subject.value, new.check_id, new.page, tx.user_id)
+  key = (copy viewer.audit(), new.variant.value, new.check_id, new.page, tx.user_id)
   earlier = state.results.get(key).map(stored => viewer.open(stored))
   refuse_bad_result(state, viewer, new, earlier)
 
@@ -77,7 +77,7 @@ fn refuse_bad_result(state: State, viewer: Viewer, new: NewResult, earlier: Reco
 
   // These are 409s, since the inventory or the checks may have changed while the tester worked.
   site = lookup.site(state, viewer)  // This refuses an audit that has no inventory.
-  variant = new.subject.value
+  variant = new.variant.value
   if not (site.inventory.page(new.page) is some(page) and page.shows.has(variant)) {
     fail error.conflict("No such page shows that version of that variant.", code: "not_on_page")
   }
@@ -166,7 +166,7 @@ fn save_visit(edit state: State, tx: Tx, viewer: Viewer, page: Str) {
 
 data ResultView is Json {
   page: Text,
-  subject: format.Flat<Variant>,
+  variant: format.Flat<Variant>,
   check_id: Text,
   outcome: Outcome,
   note: Text,
@@ -188,7 +188,7 @@ fn list(caller: SignedIn<Text>, request: Request, audit: Str, paging: Paging) ->
         Recorded { outcome, note, at, withdrawn } = viewer.open(stored)
         ResultView {
           page: path,
-          subject: format.Flat(variant),
+          variant: format.Flat(variant),
           check_id,
           outcome,
           note,

@@ -16,9 +16,10 @@ fn expect_needs_checks(caller: Caller, words: [Str]) {
 // Submits an inventory whose /orders shows all that its other pages do, and returns the reply's
 // sample.
 fn submit_orders(dev: Caller, skip: Bool, journey: [Str] = []) -> Text {
-  var made = inventory_of(["/orders nav table", "/ nav", "/prices table", "/help nav"], journey)
-  made.pages[0].skip = skip
-  dev.send_inventory(made).json_at("sample")
+  var inventory =
+    inventory_of(["/orders nav table", "/ nav", "/prices table", "/help nav"], journey)
+  inventory.pages[0].skip = skip
+  dev.send_inventory(inventory).json_at("sample")
 }
 
 fn expect_orders_skipped(caller: Caller) {

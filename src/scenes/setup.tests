@@ -18,9 +18,9 @@ fn two_pages(more: Str) -> Text {
 
 // Both of its pages show one version of the nav, which has these features.
 fn nav_with(features: Features, version: Int = 1) -> Inventory {
-  var made = inventory_of(["/ nav@{version}", "/pay nav@{version}"])
-  made.components[0].variants[0].features = features
-  made
+  var inventory = inventory_of(["/ nav@{version}", "/pay nav@{version}"])
+  inventory.components[0].variants[0].features = features
+  inventory
 }
 
 fn wording(title: Str, method: Str, instructions: Str) -> Text {
