@@ -32,7 +32,8 @@ fn Tally.add(edit self, subject: Subject, check_id: Str, paths: [Text]) {
   claim @is_open
     == (old @is_open or (is_asked and any path in paths { found.is_open(check_id, path) }))
   claim @has_fix
-    == (old @has_fix or (is_asked and any path in paths { is_fix(found, check_id, path) }))
+    == (old @has_fix
+      or (is_asked and any path in paths { passes_where_it_failed(found, check_id, path) }))
 
   if not subject.check_ids.has(check_id) { return }
 
@@ -50,7 +51,7 @@ fn Tally.add(edit self, subject: Subject, check_id: Str, paths: [Text]) {
   }
 }
 
-spec fn is_fix(found: Evidence, check_id: Str, path: Str) -> Bool {
+spec fn passes_where_it_failed(found: Evidence, check_id: Str, path: Str) -> Bool {
   found.history.has(check_id, path)
     and not found.is_open(check_id, path)
     and not affects(found, check_id, path)
@@ -263,10 +264,11 @@ pub spec fn is_open(survey: Survey, barrier: Barrier, variant: Variant, path: St
     and subject.evidence.is_open(barrier.check_id, path)
 }
 
+// The barrier is fixed for this version on this page.
 spec fn is_fixed(survey: Survey, barrier: Barrier, variant: Variant, path: Str) -> Bool {
   applies(survey, barrier, variant)
     and survey.subjects.get(variant) is some(subject)
-    and is_fix(subject.evidence, barrier.check_id, path)
+    and passes_where_it_failed(subject.evidence, barrier.check_id, path)
 }
 
 // The client is never told that a barrier is fixed on the word of another page or another version.

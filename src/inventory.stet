@@ -41,8 +41,8 @@ pub Page is Json { omits_defaults = true }
 
 pub type Pages = List<Page> where 1 <= it.size <= 10_000, "must have 1 to 10,000 pages"
 
-pub type Stops = List<PagePath> where 1 <= it.size <= 100, "must have 1 to 100 pages"
-pub data Journey { name: Name, pages: Stops }
+pub type JourneyPages = List<PagePath> where 1 <= it.size <= 100, "must have 1 to 100 pages"
+pub data Journey { name: Name, pages: JourneyPages }
 pub type Journeys = List<Journey> where it.size <= 200, "must have at most 200 journeys"
 
 pub data Inventory { components: List<Component>, pages: Pages, journeys: Journeys = [] }
@@ -285,7 +285,7 @@ pub fn Inventory.journey_pages(self) -> Set<Text> {
   }
 
   claim every path in result {
-    any journey in @journeys { journey.pages.any(stop => stop == path) }
+    any journey in @journeys { journey.pages.any(page => page == path) }
   }
 
   var paths = Set<Text>()

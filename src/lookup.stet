@@ -100,9 +100,9 @@ pub fn failed_check_ids(state: State, viewer: Viewer, variant: Variant) -> Set<T
 
 pub data Failure { version: Text, note: Text, at: Moment }
 
-// Returns the latest failure in each of these places, at any version. A survey leaves the notes
-// out, since an audit may have 200 MB of them.
-pub fn latest_failures(
+// Returns the latest failure that isn't withdrawn in each of these places, at any version. A survey
+// leaves the notes out, since an audit may have 200 MB of them.
+pub fn latest_standing_failures(
   state: State,
   viewer: Viewer,
   wanted: Set<BarrierPage>,

@@ -214,9 +214,10 @@ spec fn results_are_current(before: State, after: State) -> Bool {
 // No other result has a withdrawn failure.
 spec fn failures_leave_a_trace(before: State, after: State) -> Bool {
   every key, stored in after.results.contents() {
+    earlier = standing_or_withdrawn_failure(before.results.row(key))
     identical(before.results.row(key), some(stored))
       or (inside(stored) is some(saved)
-        and if saved.outcome is :passed and last_failure(before.results.row(key)) is some(failure) {
+        and if saved.outcome is :passed and earlier is some(failure) {
           saved.withdrawn == failure and not saved.note.is_blank()
         } else {
           saved.withdrawn is none
@@ -224,7 +225,7 @@ spec fn failures_leave_a_trace(before: State, after: State) -> Bool {
   }
 }
 
-pub spec fn last_failure(row: Private<Recorded>?) -> Withdrawn? {
+pub spec fn standing_or_withdrawn_failure(row: Private<Recorded>?) -> Withdrawn? {
   saved = try inside(try row)
   if saved.outcome is :failed {
     Withdrawn { note: saved.note, at: saved.at }

@@ -99,7 +99,7 @@ fn choose(inventory: Inventory) -> Set<Text> {
 
   // They're tested last, so that a page that's hard to reach doesn't hold up the rest.
   for page in unmarked + unavoidable { sample.add(page.path) }
-  complete(edit sample, inventory.pages, within_reach)
+  fill_gaps(edit sample, inventory.pages, within_reach)
 
   // What a page that's passed over shows is covered by the others.
   prove every variant in within_reach { is_on_sample(variant, sample, inventory.pages) } by {
@@ -121,7 +121,7 @@ fn choose(inventory: Inventory) -> Set<Text> {
 
 // Adds each page that shows something new, unless it's passed over. `propose` leaves nothing for
 // this to add, but with it the coverage doesn't depend on that search, which is free to change.
-fn complete(edit sample: Set<Text>, pages: [Page], within_reach: Set<Variant>) {
+fn fill_gaps(edit sample: Set<Text>, pages: [Page], within_reach: Set<Variant>) {
   claim every path in old sample { sample.has(path) }
   claim every path in sample {
     (old sample).has(path)

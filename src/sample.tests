@@ -63,10 +63,10 @@ test "a marked page isn't favored for what unmarked pages show too" {
   expect sample_of(lines) == ["/", "/both"]
 }
 
-test "completing a sample passes over the marked pages that it can" {
+test "filling a sample's gaps passes over the marked pages that it can" {
   pages = inventory_of(["skip /a nav", "/b nav", "skip /c nav form"]).pages
   var sample = Set<Text>()
-  complete(edit sample, pages, variants_on_unmarked(pages))
+  fill_gaps(edit sample, pages, variants_on_unmarked(pages))
   expect sample.keys() == ["/b", "/c"]
 }
 
@@ -81,11 +81,12 @@ test "a sample covers the site, and has no page to spare" (first: Drawn, rest: L
   })
 
   indexes = List.filled_by(drawn.size, i => i)
-  stops = indexes.filter(i => drawn[i].is_on_journey).map(i => "/{i}")
-  sample = sample_of(lines.map(line => line[..]), stops.first_items(100).map(path => path[..]))
+  journey_paths = indexes.filter(i => drawn[i].is_on_journey).map(i => "/{i}")
+  sample =
+    sample_of(lines.map(line => line[..]), journey_paths.first_items(100).map(path => path[..]))
 
   chosen = indexes.filter(i => sample.has("/{i}"))
-  expect chosen.size == sample.size and stops.first_items(100).all(path => sample.has(path))
+  expect chosen.size == sample.size and journey_paths.first_items(100).all(path => sample.has(path))
   expect drawn.all(page => page.shows.all(word => chosen.any(i => drawn[i].shows.has(word))))
   for i in chosen {
     is_needed = drawn[i].shows.any(word => chosen.all(j => j == i or not drawn[j].shows.has(word)))
@@ -116,8 +117,8 @@ fn gain(page: Page, seen: [Variant]) -> Int { page.shows.count(variant => not se
 fn shown_on(pages: [Page]) -> List<Variant> { pages.flat_map(page => page.shows) }
 
 fn plain_journey(inventory: Inventory) -> List<Page> {
-  stops = inventory.journeys.flat_map(journey => journey.pages)
-  stops.flat_map(path => inventory.pages.filter(page => page.path == path))
+  journey_paths = inventory.journeys.flat_map(journey => journey.pages)
+  journey_paths.flat_map(path => inventory.pages.filter(page => page.path == path))
 }
 
 // Its pages have so few variants to choose from that ties and spare pages are common.

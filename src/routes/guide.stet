@@ -37,7 +37,7 @@ type Retests { latest: Map<BarrierPage, Failure> = Map() }
 
 // Finds those among these tasks of one page, in a single pass over the audit's results.
 fn find_retests(state: State, viewer: Viewer, survey: Survey, path: Str, tasks: [Task]) -> Retests {
-  Retests { latest: lookup.latest_failures(state, viewer, survey.retests(path, tasks)) }
+  Retests { latest: lookup.latest_standing_failures(state, viewer, survey.retests(path, tasks)) }
 }
 
 fn Retests.for_open_check(self, variant: Variant, check_id: Str, path: Str) -> Retest? {

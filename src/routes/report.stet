@@ -229,7 +229,7 @@ fn list_barrier_pages(
     if paths.is_empty() or not lookup.checks(state, viewer).has(check_id) { fail error.not_found() }
 
     places = window.of(paths).map(page => BarrierPage { barrier, page })
-    latest = lookup.latest_failures(state, viewer, Set.of(places))
+    latest = lookup.latest_standing_failures(state, viewer, Set.of(places))
     pages = places.map(place => BarrierPageView {
       page: place.page,
       status: barriers.page_status(survey, barrier, place.page),

@@ -12,7 +12,8 @@ import /src/history
 import /src/inventory { PagePath, Variant }
 import /src/lookup
 import /src/state {
-  database, inside, is_for_check, last_failure, Note, Recorded, State, Visit, Withdrawn,
+  database, inside, is_for_check, Note, Recorded, standing_or_withdrawn_failure, State, Visit,
+  Withdrawn,
 }
 import ./paging { Paging }
 import ./views { name_of }
@@ -52,7 +53,7 @@ fn save_result(edit state: State, tx: Tx, viewer: Viewer, new: NewResult) {
   // No failure's note is lost unless its tester asks for that.
   claim new.replace or every key, stored in (old state).results.contents() {
     if inside(stored) is some(was) and was.outcome is :failed {
-      last_failure(state.results.row(key))?.note == was.note
+      standing_or_withdrawn_failure(state.results.row(key))?.note == was.note
     }
   }
 
