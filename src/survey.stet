@@ -141,18 +141,20 @@ pub fn Survey.open_task(self, page: Page) -> Task? {
   none
 }
 
-pub fn Survey.tasks(self, page: Page) -> List<Task> {
-  page.shows.flat_map(variant => {
-    @subjects[variant].check_ids.map(check_id => Task { variant, check_id })
-  })
-}
-
-// Returns the barriers that a page has to be retested for, among these of its tasks.
-pub fn Survey.retests(self, path: Str, tasks: [Task]) -> Set<BarrierPage> {
+// Returns the barriers that a page has to be retested for, among these of the variants that it
+// shows.
+pub fn Survey.retests(
+  self,
+  path: Str,
+  variants: [Variant],
+  only_check: Str? = none,
+) -> Set<BarrierPage> {
   var retests = Set<BarrierPage>()
-  for Task { variant, check_id } in tasks {
-    if @subjects[variant].evidence.needs_retest(check_id, path) {
-      retests.add(BarrierPage(variant, check_id, path))
+  for variant in variants {
+    subject = @subjects[variant]
+    for id in subject.check_ids {
+      if only_check is some(wanted) and id != wanted { continue }
+      if subject.evidence.needs_retest(id, path) { retests.add(BarrierPage(variant, id, path)) }
     }
   }
 

@@ -33,11 +33,11 @@ fn show_sample(caller: SignedIn<Text>, request: Request, audit: Str) -> SampleVi
 // What went wrong when the check last failed on the same page.
 data Retest { version: Text, note: Text }
 
+// Those that one reply needs. They're found together, since that reads all of the audit's results.
 type Retests { latest: Map<BarrierPage, Failure> = Map() }
 
-// Finds those among these tasks of one page, in a single pass over the audit's results.
-fn find_retests(state: State, viewer: Viewer, survey: Survey, path: Str, tasks: [Task]) -> Retests {
-  Retests { latest: lookup.latest_standing_failures(state, viewer, survey.retests(path, tasks)) }
+fn find_retests(state: State, viewer: Viewer, places: Set<BarrierPage>) -> Retests {
+  Retests { latest: lookup.latest_standing_failures(state, viewer, places) }
 }
 
 fn Retests.for_open_check(self, variant: Variant, check_id: Str, path: Str) -> Retest? {
@@ -100,7 +100,8 @@ fn show_next(caller: SignedIn<Text>, request: Request, audit: Str, wanted: AnyPa
     survey = lookup.survey(state, viewer)
     step = next_step(survey, result_count, wanted)
     retests = match step {
-      :run_check(path, task) => find_retests(state, viewer, survey, path, [task])
+      :run_check(path, task) =>
+        find_retests(state, viewer, survey.retests(path, [task.variant], only_check: task.check_id))
       else => Retests {}
     }
 
@@ -182,7 +183,7 @@ fn show_page(caller: SignedIn<Text>, request: Request, audit: Str, wanted: OnePa
     viewer = access.admit(state, caller, audit, :read_work)
     survey = lookup.survey(state, viewer)
     page = error.found(survey.site.inventory.page(wanted.page))
-    retests = find_retests(state, viewer, survey, page.path, survey.tasks(page))
+    retests = find_retests(state, viewer, survey.retests(page.path, page.shows))
     shows = page.shows.map(variant => {
       subject = survey.subjects[variant]
       VariantLines {
