@@ -116,7 +116,6 @@ pub fn of(survey: Survey) -> Coverage {
   Coverage { counts, pages: paths }
 }
 
-// There's a variant, so there's a page of the sample that shows it and has its checks.
 proof fn a_finished_audit_knows_a_page(survey: Survey) {
   require survey.has_finished_sample() and survey.checks_every_variant()
 
@@ -124,5 +123,7 @@ proof fn a_finished_audit_knows_a_page(survey: Survey) {
   claim any page in inventory.pages { true_status(survey, page) is not :untested }
 
   spec first = inventory.components[0].variant(inventory.components[0].variants[0])
+
+  // There's a variant, so there's a page of the sample that shows it and has its checks.
   prove any page in inventory.pages { survey.site.sample.has(page.path) and page.shows.has(first) }
 }
